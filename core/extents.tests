@@ -1,0 +1,82 @@
+const everything = Span { start: 0, end: block_limit }
+
+fn replica_at(site: Int, shift: Int = 0) -> Replica {
+  Replica { shift, site: SiteId(u32(site)), state: :current }
+}
+
+// Adds the replica, or removes the one that its site already has.
+fn toggle(edit replicas: List<Replica>, replica: Replica) {
+  if replicas.find_where(other => other.site == replica.site) is some(at) {
+    _ = replicas.remove(at)
+  } else {
+    replicas.push(replica)
+  }
+}
+
+test "blocks that lie side by side make one extent, whatever order they came in" {
+  var table = ExtentTable.new(2)
+  for block in [5, 1, 3, 0, 4, 2] {
+    table.update(
+      Span { start: block, end: block + 1 },
+      (edit replicas) => replicas.push(replica_at(0)),
+    )
+  }
+
+  expect table.first_in(everything).span == Span { start: 0, end: 6 }
+  expect table.size() == 2
+}
+
+test "the last block can be held" {
+  var table = ExtentTable.new()
+  last = Span { start: block_limit - 1, end: block_limit }
+  table.update(last, (edit replicas) => replicas.push(replica_at(0)))
+  expect table.first_in(last).replicas == [replica_at(0)]
+  expect table.size() == 2
+}
+
+test "a table that heals gives its pages back" {
+  var table = ExtentTable.new()
+  for block in 0..2000 by 2 {
+    table.update(
+      Span { start: block, end: block + 1 },
+      (edit replicas) => replicas.push(replica_at(0)),
+    )
+  }
+
+  expect table.size() == 2000
+  for start in 1..2000 by 100 {
+    table.update(Span { start, end: start + 99 }, (edit replicas) => replicas.clear())
+  }
+
+  expect table.size() == 40 and table.pages.size <= 3
+}
+
+type Block = Int where 0 <= it <= 40
+type Few = Int where 0 <= it <= 2
+type PageRows = Int where 2 <= it <= 8
+data Toggle { from: Block, to: Block, site: Few, shift: Few }
+
+test "it agrees with a list that has an entry for each block" (
+  toggles: List<Toggle>,
+  rows: PageRows,
+) {
+  var table = ExtentTable.new(rows), model = List.filled(41, List<Replica>())
+  for step in toggles {
+    span = Span { start: min(step.from, step.to), end: max(step.from, step.to) }
+    replica = replica_at(step.site, step.shift)
+    table.update(span, (edit replicas) => toggle(edit replicas, replica))
+    for block in span.start..span.end {
+      toggle(edit model[block], replica)
+      model[block].sort_by(each => each.site)
+    }
+
+    var listed = List<List<Replica>>()
+    for extent in table.within(Span { start: 0, end: model.size }) {
+      listed.grow_by(extent.span.size(), copy extent.replicas)
+    }
+
+    expect listed == model
+    listed.dedup()
+    expect table.size() == listed.size
+  }
+}

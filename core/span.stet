@@ -1,0 +1,27 @@
+// One past the last block that a volume or a site can have.
+pub const block_limit = 1 << 56
+
+// The blocks from `start` up to, but not including, `end`.
+pub data Span { start: Size, end: Size } where start <= end
+
+pub fn Span.size(self) -> Size { @end - @start }
+
+pub fn Span.is_empty(self) -> Bool { @start == @end }
+
+pub fn Span.covers(self, other: Span) -> Bool { @start <= other.start and other.end <= @end }
+
+// Returns the first `count` blocks, or all of them if there are fewer.
+pub fn Span.first(self, count: Size) -> Span {
+  Span { start: @start, end: @start + min(count, @size()) }
+}
+
+// Returns the blocks from `block` on.
+pub fn Span.rest_from(self, block: Size) -> Span {
+  require @start <= block <= @end
+
+  Span { start: block, end: @end }
+}
+
+Span is Shown {
+  fn text(self) -> Text { "{@start}..{@end}" }
+}
