@@ -16,6 +16,8 @@ pub type Event =
   | copies_set(Copies)
   // The site was given these blocks to hold. It's recorded before any of their bytes are sent.
   | placed(SiteId, Span)
+  // What the site held can no longer be trusted.
+  | lost(SiteId)
 
 pub type Range {
   pub readonly name: Text,
@@ -54,3 +56,5 @@ internal fn Range.record_placement(edit self, site: SiteId, blocks: Span) {
   @unplaced_from = max(@unplaced_from, blocks.end)
   @history.push(:placed(site, blocks))
 }
+
+internal fn Range.record_loss(edit self, site: SiteId) { @history.push(:lost(site)) }

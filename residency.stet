@@ -2,14 +2,16 @@
 
 pub module
 
+part access
+
 import sorted { SortedMap }
-import ./core/extents { ExtentTable, Replica, State }
+import ./core/extents { Extent, ExtentTable, Replica, State }
 import ./core/placement
 import ./core/site { Site, index_of }
 import ./core/space { Space }
 import ./core/span as spans { block_limit }
 import ./range as ranges
-import ./sites { SiteId }
+import ./sites { Outcome, SiteId, Sites }
 
 pub type Span = spans.Span
 pub type Range = ranges.Range
@@ -34,6 +36,13 @@ pub type Problem =
   | site_too_large
   | empty_range
   | overlaps(RangeId)
+  | partial_block
+  // Each of the rest names the first block that it's about.
+  | unmapped(Int)
+  | unreachable(Size)
+  | lost(Size)
+  | no_approved_room(Size)
+  | write_failed(Size)
 
 Problem is Shown {
   fn text(self) -> Text {
@@ -43,6 +52,12 @@ Problem is Shown {
       :site_too_large => "a site can hold at most 2^56 bytes"
       :empty_range => "a range needs at least one block"
       :overlaps(range) => "those blocks overlap range {u32(range)}"
+      :partial_block => "the data isn't a whole number of blocks"
+      :unmapped(block) => "block {block} isn't in any range"
+      :unreachable(block) => "every up-to-date copy of block {block} is at a site that's down"
+      :lost(block) => "every up-to-date copy of block {block} has been lost"
+      :no_approved_room(block) => "block {block} has no room at an approved site that's up"
+      :write_failed(block) => "no approved site took block {block}"
     }
   }
 }
@@ -75,6 +90,30 @@ pub fn Volume.site(self, id: SiteId) -> SiteStatus fails Problem {
   site = @sites[index_of(id)]
   capacity = site.space.capacity
   SiteStatus { name: site.name, capacity, used: capacity - site.space.free, is_up: site.is_up }
+}
+
+// Stops using a site until `mark_up`. A site that fails a call is marked down without being asked.
+pub fn Volume.mark_down(edit self, id: SiteId) fails Problem {
+  @check_site(id)
+  @set_up(id, false)
+}
+
+// Starts using a site again, which must still have its data. If it doesn't, call `mark_lost` first.
+pub fn Volume.mark_up(edit self, id: SiteId) fails Problem {
+  @check_site(id)
+  @set_up(id, true)
+}
+
+// Stops trusting what a site holds now, as when its disk has been replaced. That doesn't count as
+// erasing it, since some of the data may still be there.
+pub fn Volume.mark_lost(edit self, id: SiteId) fails Problem {
+  @check_site(id)
+  for edit range in @ranges {
+    if @table.within(range.span).any(extent => extent.replica_at(id) is some(r) and r.is_fresh()) {
+      @table.set_state(range.span, id, :stale)
+      range.record_loss(id)
+    }
+  }
 }
 
 // Puts `span` in the care of its guardians, and gives its copies the room that's free at the sites
@@ -122,6 +161,10 @@ pub fn Volume.locations(self, id: RangeId) -> List<Location> fails Problem {
 // Counts the entries in the extent table, including those for gaps between ranges.
 pub fn Volume.extent_count(self) -> Int { @table.size() }
 
+fn Volume.is_up(self, site: SiteId) -> Bool { @sites[index_of(site)].is_up }
+
+fn Volume.set_up(edit self, site: SiteId, is_up: Bool) { @sites[index_of(site)].is_up = is_up }
+
 // Gives a site the first of `blocks`, up to `limit` of them, and returns those that it got. The
 // site has to have some room, and none of the blocks yet.
 fn Volume.reserve(
@@ -148,7 +191,7 @@ fn Volume.reserve(
 fn Volume.continuation(self, site: SiteId, block: Size) -> Size? {
   if block == 0 { return none }
   before = @table.first_in(Span { start: block - 1, end: block })
-  block + (try before.replicas.first_where(replica => replica.site == site)).shift
+  block + (try before.replica_at(site)).shift
 }
 
 // Returns the last range that has any of these blocks.

@@ -20,6 +20,15 @@ fn Volume.add(edit self, blocks: Span, approved: [SiteId], copies: Copies) -> Ra
 
 fn Volume.usage(self) -> List<Int> { @sites.map(site => site.space.capacity - site.space.free) }
 
+// Returns blocks that are each filled with one of these values.
+fn blocks_of(values: [u8]) -> List<u8> { values.flat_map(value => [value, value]) }
+
+fn Volume.bytes_in(edit self, blocks: Span) -> List<u8> {
+  var bytes = List.filled(blocks.size() * 2, u8(255))
+  @read(blocks.start, edit bytes)
+  bytes
+}
+
 test "a range goes to the emptiest approved sites, and not to an emptier one that isn't approved" {
   var volume = volume_with([20, 10, 30, 1000])
   id = volume.add(span(5, 15), [marae, office, city], 2)

@@ -25,6 +25,12 @@ pub fn Replica.is_fresh(self) -> Bool { @state is not :stale }
 // The replicas are in order of site, with at most one for each.
 pub data Extent { span: Span, replicas: [Replica] }
 
+pub fn Extent.replica_at(self, site: SiteId) -> Replica? {
+  claim if result is some(replica) { replica.site == site }
+
+  @replicas.first_where(replica => replica.site == site)
+}
+
 // A row's extent ends where the next row starts, and so do its replicas.
 type Row { start: Size, first_replica: u32 }
 
@@ -82,6 +88,15 @@ pub fn ExtentTable.update(edit self, span: Span, change: fn(edit List<Replica>))
     if replicas != extent.replicas { @set(part, replicas) }
     rest = rest.rest_from(part.end)
   }
+}
+
+// Changes the state of whichever of these blocks the site holds.
+pub fn ExtentTable.set_state(edit self, span: Span, site: SiteId, state: State) {
+  @update(span, (edit replicas) => {
+    if edit replicas.first_where(each => each.site == site) is some(replica) {
+      replica.state = state
+    }
+  })
 }
 
 // The span has to lie in one extent.

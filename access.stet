@@ -1,0 +1,174 @@
+// Reading and writing a volume's blocks.
+
+part of residency
+
+// Fills `bytes` with whole blocks, from `first_block` on. If a site fails, it tries the next copy.
+pub fn Volume.read(edit self, first_block: Int, edit bytes: [u8]) fails Problem uses Sites {
+  blocks = @blocks_for(first_block, bytes.size)
+  var rest = blocks
+  while not rest.is_empty() {
+    extent = @table.first_in(rest)
+    var part = extent.span
+    if @best_source(extent) is some(source) {
+      if not @fetch(source, part, edit bytes[@bytes_between(blocks.start, part.start)..]) {
+        continue
+      }
+    } else {
+      (id, in_range) = @first_range_in(part)
+      if not @range_at(id).is_unplaced(part.start) { fail why_unreadable(extent) }
+      part = in_range
+      bytes[@bytes_between(blocks.start, part.start)..@bytes_between(blocks.start, part.end)].fill(
+        0
+      )
+    }
+
+    rest = rest.rest_from(part.end)
+  }
+}
+
+// Writes whole blocks, from `first_block` on, to each approved site that's up and has room for
+// them. It returns the fewest copies that any block got, which is at least one, or 0 if there are
+// no blocks.
+//
+// If it fails with `write_failed`, the blocks before the one that's named were written, and each
+// byte from there on is either old or new. Any other failure changes nothing.
+pub fn Volume.write(edit self, first_block: Int, bytes: [u8]) -> ignorable Size fails Problem
+    uses Sites {
+  blocks = @blocks_for(first_block, bytes.size)
+  @check_writable(blocks)
+
+  var rest = blocks, fewest: Size? = none
+  while not rest.is_empty() {
+    (id, in_range) = @first_range_in(rest)
+    (part, copies) = @write_first(id, in_range, bytes[@bytes_between(blocks.start, rest.start)..])
+    if copies == 0 { fail :write_failed(part.start) }
+    fewest = min(copies, fewest else copies)
+    rest = rest.rest_from(part.end)
+  }
+
+  fewest else 0
+}
+
+fn Volume.check_writable(self, blocks: Span) fails Problem {
+  var rest = blocks
+  while not rest.is_empty() {
+    (id, in_range) = @first_range_in(rest)
+    for extent in @table.within(in_range) {
+      if not extent.replicas.any(replica => @may_write(id, replica.site)) {
+        fail :no_approved_room(extent.span.start)
+      }
+    }
+
+    rest = rest.rest_from(in_range.end)
+  }
+}
+
+fn Volume.may_write(self, id: RangeId, site: SiteId) -> Bool {
+  @range_at(id).approves(site) and @is_up(site)
+}
+
+// Writes the first extent in `blocks`. It returns that extent's span, and how many sites took it.
+fn Volume.write_first(edit self, id: RangeId, blocks: Span, bytes: [u8]) -> (Span, Size) {
+  extent = @table.first_in(blocks)
+  part = extent.span
+
+  // While all is well, neither list allocates and the table isn't touched.
+  var missed = List<SiteId>(), torn = List<SiteId>(), has_stale = false
+  for replica in extent.replicas {
+    has_stale = has_stale or not replica.is_fresh()
+    if not @may_write(id, replica.site) {
+      missed.push(replica.site)
+      continue
+    }
+
+    outcome = @store(id, replica, part, bytes)
+    if outcome is not :done {
+      @sites[index_of(replica.site)].is_up = false
+      missed.push(replica.site)
+      if outcome is :interrupted { torn.push(replica.site) }
+    }
+  }
+
+  copies = extent.replicas.size - missed.size
+  if copies == 0 {
+    @table.update(part, (edit replicas) => distrust_torn(edit replicas, torn))
+  } else if has_stale or not missed.is_empty() {
+    @table.update(part, (edit replicas) => {
+      for edit replica in replicas {
+        replica.state = if missed.has(replica.site) { :stale } else { :current }
+      }
+    })
+  }
+
+  (part, copies)
+}
+
+// After a write that no site finished, the copies that it never reached are still good. If there
+// are none, one torn copy is kept, since that's all there is, and every later read has to agree.
+fn distrust_torn(edit replicas: [Replica], torn: [SiteId]) {
+  for at in 0..replicas.size {
+    if torn.has(replicas[at].site) and replicas.count(replica => replica.is_fresh()) > 1 {
+      replicas[at].state = :stale
+    }
+  }
+}
+
+// Sends the start of `bytes` to a site, as these blocks of a range. Nothing else writes to a site.
+fn Volume.store(self, id: RangeId, to: Replica, blocks: Span, bytes: [u8]) -> Outcome {
+  require @range_at(id).approves(to.site), @range_at(id).span.covers(blocks)
+
+  Sites.write(to.site, @offset_at(to, blocks), bytes[..@bytes_between(blocks.start, blocks.end)])
+}
+
+// Reads blocks into the start of `bytes`. If the site fails, it's marked down and this returns
+// false.
+fn Volume.fetch(edit self, from: Replica, blocks: Span, edit bytes: [u8]) -> Bool {
+  size = @bytes_between(blocks.start, blocks.end)
+  if Sites.read(from.site, @offset_at(from, blocks), edit bytes[..size]) is :done { return true }
+  @set_up(from.site, false)
+  false
+}
+
+// A withdrawn site is read only if no approved one can be.
+fn Volume.best_source(self, extent: Extent) -> Replica? {
+  claim if result is some(source) { source.state is not :stale }
+
+  @reachable(extent, :current) else @reachable(extent, :withdrawn)
+}
+
+fn Volume.reachable(self, extent: Extent, state: State) -> Replica? {
+  extent.replicas.first_where(replica => replica.state == state and @is_up(replica.site))
+}
+
+fn why_unreadable(extent: Extent) -> Problem {
+  block = extent.span.start
+  if extent.replicas.any(replica => replica.is_fresh()) {
+    :unreachable(block)
+  } else {
+    :lost(block)
+  }
+}
+
+// Returns the range that has the first of `blocks`, and as many of them as are in it.
+fn Volume.first_range_in(self, blocks: Span) -> (RangeId, Span) fails Problem {
+  id = @range_overlapping(blocks.first(1)) else fail :unmapped(blocks.start)
+  (id, blocks.first(@range_at(id).span.end - blocks.start))
+}
+
+fn Volume.blocks_for(self, first_block: Int, size: Size) -> Span fails Problem {
+  if size % @options.block_size != 0 { fail :partial_block }
+  if not 0 <= first_block <= block_limit { fail :unmapped(first_block) }
+
+  end = first_block + size / @options.block_size
+  if end > block_limit { fail :unmapped(block_limit) }
+  Span { start: first_block, end }
+}
+
+fn Volume.bytes_between(self, start: Size, end: Size) -> Size {
+  (end - start) * @options.block_size
+}
+
+// Returns the byte at which a site keeps the first of `blocks`.
+fn Volume.offset_at(self, replica: Replica, blocks: Span) -> Size {
+  (blocks.start + replica.shift) * @options.block_size
+}
