@@ -152,6 +152,7 @@ fn why_unreadable(extent: Extent) -> Problem {
 // Returns the range that has the first of `blocks`, and as many of them as are in it.
 fn Volume.first_range_in(self, blocks: Span) -> (RangeId, Span) fails Problem {
   id = @range_overlapping(blocks.first(1)) else fail :unmapped(blocks.start)
+  if @range_at(id).is_destroyed { fail :destroyed(id) }
   (id, blocks.first(@range_at(id).span.end - blocks.start))
 }
 

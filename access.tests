@@ -94,3 +94,30 @@ test "lost blocks fail to read, rather than read as zeros, until they're written
   expect volume.bytes_in(span(0, 1)) == blocks_of([3])
   expect volume.bytes_in(span(0, 2)) fails :lost(1)
 }
+
+test "from the moment that a site is withdrawn, it's sent nothing, and is read only as a last resort" {
+  var volume = volume_with([10, 10])
+  id = volume.add(span(0, 2), [marae, office], 2)
+  volume.write(0, blocks_of([1, 2]))
+  volume.withdraw(id, marae)
+  expect volume.write(1, blocks_of([3])) == 1
+  expect Sites.count_held(marae, 3) == 0
+  expect volume.bytes_in(span(0, 2)) == blocks_of([1, 3])
+  expect Sites.read(site: marae) never called
+
+  volume.mark_down(office)
+  expect volume.write(0, blocks_of([4])) fails :no_approved_room(0)
+  expect volume.bytes_in(span(0, 1)) == blocks_of([1])
+  expect volume.bytes_in(span(1, 2)) fails :unreachable(1)
+}
+
+test "a destroyed range can't be read, written or brought back" {
+  var volume = volume_with([10])
+  id = volume.add(span(0, 2), [marae], 1)
+  volume.destroy(id)
+  expect volume.bytes_in(span(0, 1)) fails :destroyed(id)
+  expect volume.write(0, blocks_of([1])) fails :destroyed(id)
+  expect volume.set_rule(id, rule([marae], 1)) fails :destroyed(id)
+  expect volume.add(span(0, 2), [marae], 1) fails :overlaps(id)
+  expect volume.range(id).withdrawal(marae) == :pending(2)
+}

@@ -13,48 +13,100 @@ pub data Rule { approved: List<SiteId>, copies: Copies }
 
 pub type Event =
   | approved(SiteId)
+  | withdrawn(SiteId)
+  | withdrawal_complete(SiteId)
   | copies_set(Copies)
+  | destroyed
   // The site was given these blocks to hold. It's recorded before any of their bytes are sent.
   | placed(SiteId, Span)
   // What the site held can no longer be trusted.
   | lost(SiteId)
+
+// While it's pending, it has the number of blocks that the site has yet to erase.
+pub type Withdrawal = pending(Size) | complete
+
+// How many of a range's blocks a site has been given, and hasn't erased.
+data Holding { site: SiteId, blocks: Size }
 
 pub type Range {
   pub readonly name: Text,
   pub readonly guardians: Text,
   pub readonly span: Span,
   pub readonly rule: Rule,
+  pub readonly is_destroyed: Bool = false,
   // Oldest first. Nothing is ever removed from it.
   pub readonly history: List<Event>,
+  // There's one for each site that has ever been approved.
+  holdings: List<Holding> = [],
   // The blocks from here on have never had room at any site, so they've never been written. That's
   // how they're told apart from blocks whose copies were all lost.
   unplaced_from: Size,
 }
 
 internal fn Range.new(name: Str, guardians: Str, span: Span, rule: Rule) -> Range {
-  approved = Set.of(rule.approved).keys()
-  var history = approved.map(site => Event.approved(site))
-  history.push(:copies_set(rule.copies))
-  Range {
+  var range = Range {
     name,
     guardians,
     span,
-    rule: Rule { ..rule, approved },
-    history,
+    rule: Rule { approved: [], copies: rule.copies },
+    history: [:copies_set(rule.copies)],
     unplaced_from: span.start,
   }
+
+  range.set_rule(rule)
+  range
 }
 
 pub fn Range.approves(self, site: SiteId) -> Bool { @rule.approved.has(site) }
 
+// Returns none if the site is approved now, or never was.
+pub fn Range.withdrawal(self, site: SiteId) -> Withdrawal? {
+  if @approves(site) { return none }
+  blocks = (try @holding(site)).blocks
+  if blocks == 0 { :complete } else { :pending(blocks) }
+}
+
 internal fn Range.is_unplaced(self, block: Size) -> Bool { block >= @unplaced_from }
+
+internal fn Range.set_rule(edit self, rule: Rule) {
+  former = replace(edit @rule, Rule { ..rule, approved: Set.of(rule.approved).keys() })
+  for site in @rule.approved {
+    if not former.approved.has(site) { @history.push(:approved(site)) }
+    if @holding(site) is none { @holdings.push(Holding { site, blocks: 0 }) }
+  }
+
+  for site in former.approved {
+    if not @approves(site) {
+      @history.push(:withdrawn(site))
+      @record_if_complete(site)
+    }
+  }
+
+  if rule.copies != former.copies { @history.push(:copies_set(rule.copies)) }
+}
+
+internal fn Range.destroy(edit self) {
+  @is_destroyed = true
+  @history.push(:destroyed)
+  @set_rule(Rule { approved: [], copies: @rule.copies })
+}
 
 internal fn Range.record_placement(edit self, site: SiteId, blocks: Span) {
   require @approves(site), @span.covers(blocks)
   require blocks.start <= @unplaced_from
 
+  edit holding = @holding(site) else panic("every approved site has a holding")
+  holding.blocks += blocks.size()
   @unplaced_from = max(@unplaced_from, blocks.end)
   @history.push(:placed(site, blocks))
 }
 
 internal fn Range.record_loss(edit self, site: SiteId) { @history.push(:lost(site)) }
+
+fn Range.record_if_complete(edit self, site: SiteId) {
+  if @withdrawal(site) is some(:complete) { @history.push(:withdrawal_complete(site)) }
+}
+
+fn Range.holding(self, site: SiteId) -> edit Holding? {
+  @holdings.first_where(holding => holding.site == site)
+}

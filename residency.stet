@@ -19,6 +19,7 @@ pub type RangeId = ranges.RangeId
 pub type Rule = ranges.Rule
 pub type Copies = ranges.Copies
 pub type Event = ranges.Event
+pub type Withdrawal = ranges.Withdrawal
 
 pub type Positive = Size where it >= 1
 pub type Percent = Int where 0 <= it <= 100
@@ -36,6 +37,7 @@ pub type Problem =
   | site_too_large
   | empty_range
   | overlaps(RangeId)
+  | destroyed(RangeId)
   | partial_block
   // Each of the rest names the first block that it's about.
   | unmapped(Int)
@@ -52,6 +54,7 @@ Problem is Shown {
       :site_too_large => "a site can hold at most 2^56 bytes"
       :empty_range => "a range needs at least one block"
       :overlaps(range) => "those blocks overlap range {u32(range)}"
+      :destroyed(range) => "range {u32(range)} has been destroyed"
       :partial_block => "the data isn't a whole number of blocks"
       :unmapped(block) => "block {block} isn't in any range"
       :unreachable(block) => "every up-to-date copy of block {block} is at a site that's down"
@@ -139,7 +142,43 @@ pub fn Volume.add_range(edit self, name: Str, guardians: Str, span: Span, rule: 
   id
 }
 
-// Gives a range's name, guardians, rule and history.
+// Replaces a range's rule. It binds every write from now on, whether or not there's room to meet
+// it.
+pub fn Volume.set_rule(edit self, id: RangeId, rule: Rule) fails Problem {
+  if @range(id).is_destroyed { fail :destroyed(id) }
+  for site in rule.approved { @check_site(site) }
+
+  @range_at(id).set_rule(rule)
+  @table.update(@range_at(id).span, (edit replicas) => {
+    for edit replica in replicas {
+      if replica.is_fresh() {
+        replica.state = if rule.approved.has(replica.site) { :current } else { :withdrawn }
+      }
+    }
+  })
+}
+
+// Takes one site off a range's list, if it's on it. `Range.withdrawal` says when that's complete.
+pub fn Volume.withdraw(edit self, id: RangeId, site: SiteId) fails Problem {
+  @check_site(site)
+  rule = @range(id).rule
+  if rule.approved.has(site) {
+    @set_rule(id, Rule { ..rule, approved: rule.approved.filter(other => other != site) })
+  }
+}
+
+// Withdraws a range from every site, and lets even its last copy be erased. This can't be undone.
+// The range keeps its history, and its blocks, so that an old address can't reach others' data.
+pub fn Volume.destroy(edit self, id: RangeId) fails Problem {
+  if @range(id).is_destroyed { return }
+
+  @range_at(id).destroy()
+  @table.update(@range_at(id).span, (edit replicas) => {
+    for edit replica in replicas { replica.state = :stale }
+  })
+}
+
+// Gives a range's name, guardians, rule, withdrawals and history.
 pub fn Volume.range(self, id: RangeId) -> read Range fails Problem {
   @check_range(id)
   @range_at(id)

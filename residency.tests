@@ -35,10 +35,10 @@ test "a range goes to the emptiest approved sites, and not to an emptier one tha
   expect volume.locations(id) == [Location { blocks: span(5, 15), fresh: [marae, city], stale: [] }]
   expect volume.site(city) == SiteStatus { name: "site 2", capacity: 30, used: 10, is_up: true }
   expect volume.range(id).history == [
+    :copies_set(2),
     :approved(marae),
     :approved(office),
     :approved(city),
-    :copies_set(2),
     :placed(city, span(5, 15)),
     :placed(marae, span(5, 15)),
   ]
@@ -87,4 +87,32 @@ test "bad sites and ranges are refused, and change nothing" {
   expect volume.usage() == [10]
   expect volume.add(span(0, 10), [marae], 1) succeeds
   expect volume.add(span(20, 30), [marae], 1) succeeds
+}
+
+test "a withdrawal is pending while the site holds blocks, and complete at once if it has none" {
+  var volume = volume_with([20, 10, 10])
+  id = volume.add(span(0, 5), [marae, office], 1)
+  expect volume.range(id).withdrawal(each(marae, city)) is none
+
+  volume.set_rule(id, rule([city], 2))
+  expect volume.range(id).withdrawal(marae) == :pending(5)
+  expect volume.range(id).withdrawal(office) == :complete
+  expect volume.range(id).history.last_items(5) == [
+    :approved(city),
+    :withdrawn(marae),
+    :withdrawn(office),
+    :withdrawal_complete(office),
+    :copies_set(2),
+  ]
+
+  volume.set_rule(id, rule([marae], 2))
+  expect volume.range(id).withdrawal(marae) is none
+}
+
+test "a rule that names an unknown site is refused whole" {
+  var volume = volume_with([10])
+  id = volume.add(span(0, 5), [marae], 1)
+  expect volume.set_rule(id, rule([office], 1)) fails :unknown_site(office)
+  expect volume.withdraw(id, office) fails :unknown_site(office)
+  expect volume.range(id).rule == rule([marae], 1)
 }
