@@ -66,6 +66,10 @@ pub fn Range.withdrawal(self, site: SiteId) -> Withdrawal? {
   if blocks == 0 { :complete } else { :pending(blocks) }
 }
 
+internal fn Range.placed(self) -> Span { Span { start: @span.start, end: @unplaced_from } }
+
+internal fn Range.unplaced(self) -> Span { @span.rest_from(@unplaced_from) }
+
 internal fn Range.is_unplaced(self, block: Size) -> Bool { block >= @unplaced_from }
 
 internal fn Range.set_rule(edit self, rule: Rule) {

@@ -2,11 +2,13 @@
 
 pub module
 
-part access
+part access, moving
 
 import sorted { SortedMap }
 import ./core/extents { Extent, ExtentTable, Replica, State }
 import ./core/placement
+import ./core/plan as plans
+import ./core/planner
 import ./core/site { Site, index_of }
 import ./core/space { Space }
 import ./core/span as spans { block_limit }
@@ -20,6 +22,12 @@ pub type Rule = ranges.Rule
 pub type Copies = ranges.Copies
 pub type Event = ranges.Event
 pub type Withdrawal = ranges.Withdrawal
+pub type Plan = plans.Plan
+pub type Move = plans.Move
+pub type Action = plans.Action
+pub type Reason = plans.Reason
+pub type Shortfall = plans.Shortfall
+pub type Cause = plans.Cause
 
 pub type Positive = Size where it >= 1
 pub type Percent = Int where 0 <= it <= 100
@@ -112,7 +120,7 @@ pub fn Volume.mark_up(edit self, id: SiteId) fails Problem {
 pub fn Volume.mark_lost(edit self, id: SiteId) fails Problem {
   @check_site(id)
   for edit range in @ranges {
-    if @table.within(range.span).any(extent => extent.replica_at(id) is some(r) and r.is_fresh()) {
+    if @table.within(range.span).any(extent => extent.is_fresh_at(id)) {
       @table.set_state(range.span, id, :stale)
       range.record_loss(id)
     }

@@ -31,6 +31,10 @@ pub fn Extent.replica_at(self, site: SiteId) -> Replica? {
   @replicas.first_where(replica => replica.site == site)
 }
 
+pub fn Extent.is_fresh_at(self, site: SiteId) -> Bool {
+  @replica_at(site) is some(replica) and replica.is_fresh()
+}
+
 // A row's extent ends where the next row starts, and so do its replicas.
 type Row { start: Size, first_replica: u32 }
 

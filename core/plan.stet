@@ -1,0 +1,34 @@
+// What a volume intends to do, and what it can't.
+
+import ../range { RangeId }
+import ../sites { SiteId }
+import ./span { Span }
+
+pub type Action =
+  // Gives the site room for the blocks, if it has none yet, and copies them there. Blocks that
+  // can't be read just get the room, so that they can be written again.
+  | fill(SiteId)
+  | erase(SiteId)
+
+pub type Reason = too_few_copies | out_of_date | withdrawn | surplus
+
+pub data Move { range: RangeId, blocks: Span, action: Action, reason: Reason }
+
+pub type Cause =
+  // Copies are missing because the approved sites are full. The shortfall counts each copy of a
+  // block.
+  | no_room
+  // The same, but because fewer approved sites are up than the rule asks for copies.
+  | too_few_sites
+  // Every up-to-date copy is at a site that's down.
+  | unreachable
+  // There's no up-to-date copy anywhere.
+  | lost
+  // A withdrawn site still has blocks, because it's down or they have no approved copy.
+  | unerased(SiteId)
+
+// A way in which a range's rule still won't be met once all the moves are made.
+pub data Shortfall { range: RangeId, cause: Cause, blocks: i128 }
+
+// The moves are in the order they'll be made, and the shortfalls are in order of range.
+pub data Plan { moves: List<Move>, shortfalls: List<Shortfall> }

@@ -1,0 +1,235 @@
+// Works out the moves that bring a volume as close to its rules as its sites allow.
+//
+// The planner only proposes. It touches no site, and each move is checked again as it's made.
+
+part survey
+
+import ../range { Range, RangeId }
+import ../sites { SiteId }
+import ./extents { Extent, ExtentTable }
+import ./plan { Cause, Move, Plan, Reason, Shortfall }
+import ./site { Site, index_of }
+import ./span { Span }
+
+type Content = readable | unreachable | lost
+
+// Blocks of one range that can be planned for together, as they'll be after the moves so far.
+type Piece {
+  range: RangeId,
+  blocks: Span,
+  content: Content,
+  // The approved sites that are up and hold it.
+  holders: List<SiteId> = [],
+  // The withdrawn sites that are up and have it up to date.
+  leaving: List<SiteId> = [],
+}
+
+type PieceId = u32
+
+// For each site, a stack of pieces that could go there. Entries aren't removed when a piece
+// changes, so each is checked when it comes to the top.
+type Candidates = Map<SiteId, List<PieceId>>
+
+// The pieces that are getting a copy now: those that can or can't be read, and have so many
+// holders.
+data Round { is_readable: Bool, holders: Int }
+
+type Planner {
+  sites: [Site],
+  ranges: [Range],
+  // By site, after the moves so far.
+  free: List<Size>,
+  // By site, the pieces that may be leaving it.
+  departures: List<List<PieceId>>,
+  pieces: List<Piece> = [],
+  round: Round? = none,
+  waiting: Candidates = Map(),
+  moves: List<Move> = [],
+  shortfalls: Map<(RangeId, Cause), i128> = Map(),
+}
+
+pub fn plan(sites: [Site], ranges: [Range], table: ExtentTable) -> Plan {
+  var planner = Planner {
+    sites,
+    ranges,
+    free: sites.map(site => site.space.free),
+    departures: sites.map(_ => List<PieceId>()),
+  }
+
+  for at, range in ranges { planner.survey(table, RangeId(u32(at)), range) }
+  for id in 0..planner.pieces.size { planner.plan_departures(u32(id)) }
+
+  // When room is scarce, everyone's first copy comes before anyone's second, and data that can be
+  // copied comes before room for data that can't.
+  most_copies = ranges.map(range => min(range.rule.copies, range.rule.approved.size)).max() else 0
+  for is_readable in [true, false] {
+    for holders in 0..most_copies { planner.add_copies(Round { is_readable, holders }) }
+  }
+
+  // A withdrawal doesn't wait for copies that there's no room for.
+  for at in 0..sites.size {
+    while planner.erase_early(SiteId(u32(at))) {}
+  }
+
+  for id in 0..planner.pieces.size { planner.report_piece(u32(id)) }
+  var shortfalls =
+    planner.shortfalls.map(((range, cause), blocks) => Shortfall { range, cause, blocks })
+  shortfalls.sort_by(shortfall => shortfall.range)
+  Plan { moves: take planner.moves, shortfalls }
+}
+
+// Gives one more copy to as much of the round's pieces as there's room for.
+fn Planner.add_copies(edit self, round: Round) {
+  @round = round
+  @waiting.clear()
+  for id in reverse 0..@pieces.size { @list_if_waiting(u32(id)) }
+
+  loop {
+    wanted = @waiting.keys().filter(site => @next_waiting(site) is not none)
+    if @roomiest(wanted) is some(site) {
+      id = @next_waiting(site) else panic("the site is wanted")
+      @add_copy(id, site, min(@pieces[id].blocks.size(), @room_for_one_move(site)))
+    } else if not wanted.any(site => @erase_early(site)) {
+      return
+    }
+  }
+}
+
+fn Planner.add_copy(edit self, id: PieceId, site: SiteId, count: Size) {
+  @split(id, count)
+  @pieces[id].holders.push(site)
+  @free[index_of(site)] -= count
+  piece = @pieces[id]
+  @add_move(Move {
+    range: piece.range,
+    blocks: piece.blocks,
+    action: :fill(site),
+    reason: :too_few_copies,
+  })
+
+  @plan_departures(id)
+}
+
+// Cuts a piece down to its first `count` blocks, and makes a new piece of any others.
+fn Planner.split(edit self, id: PieceId, count: Size) {
+  blocks = @pieces[id].blocks
+  if count == blocks.size() { return }
+
+  @pieces[id].blocks = blocks.first(count)
+  @pieces.push(Piece { ..@pieces[id], blocks: blocks.rest_from(blocks.start + count) })
+  rest = u32(@pieces.size - 1)
+  @list_if_waiting(rest)
+  @plan_departures(rest)
+}
+
+// Erases a piece's withdrawn copies if they've all been replaced. If it only has some approved
+// copies, they're kept for now, and listed for `erase_early`.
+fn Planner.plan_departures(edit self, id: PieceId) {
+  piece = @pieces[id]
+  if piece.leaving.is_empty() or piece.holders.is_empty() { return }
+
+  if @is_short(piece) {
+    for site in piece.leaving { @departures[index_of(site)].push(id) }
+  } else {
+    for site in replace(edit @pieces[id].leaving, []) {
+      @erase(@pieces[id].range, @pieces[id].blocks, site, :withdrawn)
+    }
+  }
+}
+
+// Erases one withdrawn copy whose piece has an approved one, though not as many as it should. It
+// returns false if the site has no such copy.
+fn Planner.erase_early(edit self, site: SiteId) -> Bool {
+  while @departures[index_of(site)].pop() is some(id) {
+    if @pieces[id].leaving.find(site) is some(at) {
+      _ = @pieces[id].leaving.remove(at)
+      @erase(@pieces[id].range, @pieces[id].blocks, site, :withdrawn)
+      return true
+    }
+  }
+
+  false
+}
+
+fn Planner.erase(edit self, range: RangeId, blocks: Span, site: SiteId, reason: Reason) {
+  @free[index_of(site)] += blocks.size()
+  @add_move(Move { range, blocks, action: :erase(site), reason })
+}
+
+fn Planner.add_move(edit self, move: Move) {
+  if edit @moves.last() is some(last)
+      and last.blocks.end == move.blocks.start
+      and last == (Move { ..move, blocks: last.blocks }) {
+    last.blocks.end = move.blocks.end
+  } else {
+    @moves.push(move)
+  }
+}
+
+fn Planner.list_if_waiting(edit self, id: PieceId) {
+  if not @is_waiting(@pieces[id]) { return }
+  for site in @ranges[u32(@pieces[id].range)].rule.approved {
+    if @may_go_to(@pieces[id], site) { @waiting.get_or_insert(site, []).push(id) }
+  }
+}
+
+// Returns a piece that's waiting for a copy, and could have it at this site.
+fn Planner.next_waiting(edit self, site: SiteId) -> PieceId? {
+  loop {
+    id = try (try @waiting.get(site)).last()
+    if @is_waiting(@pieces[id]) and @may_go_to(@pieces[id], site) { return id }
+    _ = @waiting[site].pop()
+  }
+}
+
+fn Planner.is_waiting(self, piece: Piece) -> Bool {
+  @round == Round { is_readable: piece.content is :readable, holders: piece.holders.size }
+    and @is_short(piece)
+}
+
+fn Planner.is_short(self, piece: Piece) -> Bool {
+  piece.holders.size < @range(piece.range).rule.copies
+}
+
+// The site has to be one that the piece's range approves.
+fn Planner.may_go_to(self, piece: Piece, site: SiteId) -> Bool {
+  @is_up(site) and not piece.holders.has(site)
+}
+
+// Returns the site that's furthest from full, unless none of them has a free block.
+fn Planner.roomiest(self, sites: [SiteId]) -> SiteId? {
+  sites.filter(site => @free[index_of(site)] > 0).max_by(site => @headroom(site))
+}
+
+// A move stops when its site becomes full, in case another site has more room by then.
+fn Planner.room_for_one_move(self, site: SiteId) -> Size {
+  if @headroom(site) > 0 { @headroom(site) } else { @free[index_of(site)] }
+}
+
+fn Planner.headroom(self, site: SiteId) -> Int {
+  @free[index_of(site)] - @sites[index_of(site)].spare
+}
+
+fn Planner.report_piece(edit self, id: PieceId) {
+  piece = @pieces[id]
+  rule = @range(piece.range).rule
+  possible = min(rule.copies, rule.approved.count(site => @is_up(site)))
+  @report(piece, :no_room, possible - piece.holders.size)
+  @report(piece, :too_few_sites, rule.copies - possible)
+  for site in piece.leaving { @report(piece, :unerased(site), 1) }
+  match piece.content {
+    :readable => {}
+    :unreachable => @report(piece, :unreachable, 1)
+    :lost => @report(piece, :lost, 1)
+  }
+}
+
+fn Planner.report(edit self, piece: Piece, cause: Cause, copies: Int) {
+  if copies > 0 {
+    @shortfalls.get_or_insert((piece.range, cause), 0) += i128(copies) * piece.blocks.size()
+  }
+}
+
+fn Planner.range(self, id: RangeId) -> read Range { @ranges[u32(id)] }
+
+fn Planner.is_up(self, site: SiteId) -> Bool { @sites[index_of(site)].is_up }
