@@ -72,8 +72,8 @@ fn Volume.write_first(edit self, id: RangeId, blocks: Span, bytes: [u8]) -> (Spa
   extent = @table.first_in(blocks)
   part = extent.span
 
-  // While all is well, neither list allocates and the table isn't touched.
-  var missed = List<SiteId>(), torn = List<SiteId>(), has_stale = false
+  // While all is well, these lists don't allocate and the table isn't touched.
+  var missed = List<SiteId>(), failed = List<SiteId>(), torn = List<SiteId>(), has_stale = false
   for replica in extent.replicas {
     has_stale = has_stale or not replica.is_fresh()
     if not @may_write(id, replica.site) {
@@ -83,13 +83,14 @@ fn Volume.write_first(edit self, id: RangeId, blocks: Span, bytes: [u8]) -> (Spa
 
     outcome = @store(id, replica, part, bytes)
     if outcome is not :done {
-      @sites[index_of(replica.site)].is_up = false
+      failed.push(replica.site)
       missed.push(replica.site)
       if outcome is :interrupted { torn.push(replica.site) }
     }
   }
 
   copies = extent.replicas.size - missed.size
+  for site in failed { @set_up(site, false) }
   if copies == 0 {
     @table.update(part, (edit replicas) => distrust_torn(edit replicas, torn))
   } else if has_stale or not missed.is_empty() {

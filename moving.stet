@@ -1,6 +1,117 @@
-// Planning moves.
+// Planning moves, and carrying them out a step at a time.
+//
+// Anything that could make the plan wrong, such as a new rule or a site that fails, throws it away.
+// The table is right after every step, so the next plan goes on from there. A write doesn't throw
+// it away, since it reaches every approved copy, and so can only save the plan some copying.
 
 part of residency
 
-// Works out the moves that the volume needs, and how far it will still fall short of its rules.
-pub fn Volume.plan(edit self) -> Plan { planner.plan(@sites, @ranges, @table) }
+// Works out the moves that the volume needs, and how far it will still fall short of its rules. The
+// next steps make those moves, unless a rule or a site changes first.
+pub fn Volume.plan(edit self) -> Plan {
+  plan = planner.plan(@sites, @ranges, @table)
+  @moves = plan.moves.reversed()
+  plan
+}
+
+// Carries out part of the next move, which copies or erases at most `step_blocks` blocks, and
+// returns that part. It returns none if there's nothing more that can be done. Any other call can
+// be made between steps.
+pub fn Volume.step(edit self) -> Move? uses Sites {
+  loop {
+    if @moves is none { _ = @plan() }
+    move = try @moves?.last()
+
+    // If a site fails, it's marked down, so the next plan does without it.
+    done = @carry_out(move) else continue
+
+    edit moves = @moves else panic("a step that succeeds keeps the plan")
+    _ = moves.pop()
+    if done != move.blocks {
+      moves.push(Move { ..move, blocks: move.blocks.rest_from(done.end) })
+    }
+
+    return Move { ..move, blocks: done }
+  }
+}
+
+// Takes steps until there's nothing more that can be done. If it returns no shortfalls, every rule
+// is met and every withdrawal is complete, as far as the volume knows which sites are up.
+pub fn Volume.settle(edit self) -> List<Shortfall> uses Sites {
+  while @step() is not none {}
+  @plan().shortfalls
+}
+
+// Like `fill` and `erase`, this returns the start of the move that it did, or none if a site
+// failed.
+fn Volume.carry_out(edit self, move: Move) -> Span? {
+  match move.action {
+    :fill(site) => @fill(move.range, move.blocks, site)
+    :erase(site) => @erase(move.range, move.blocks, site)
+  }
+}
+
+fn Volume.fill(edit self, id: RangeId, blocks: Span, site: SiteId) -> Span? {
+  if not @range_at(id).approves(site) { panic("a plan only fills approved sites") }
+
+  extent = @table.first_in(blocks)
+  whole = extent.span
+  if extent.is_fresh_at(site) { return whole }
+
+  has_room = extent.replica_at(site) is not none
+  source = @best_source(extent) else {
+    if has_room { return whole }
+
+    // Free room is blank, which is right only for blocks that have never been written.
+    state: State = if @range_at(id).is_unplaced(whole.start) { :current } else { :stale }
+    return @reserve(id, site, blocks, whole.size(), state)
+  }
+
+  // The room is taken before anything is sent, so even a torn copy is on record to be erased.
+  var part = whole.first(@options.step_blocks)
+  if not has_room { part = @reserve(id, site, blocks, part.size(), :stale) }
+  target = @table.first_in(part).replica_at(site) else panic("the site has room for these blocks")
+
+  var bytes = List.filled(@bytes_between(part.start, part.end), u8(0))
+  if not @fetch(source, part, edit bytes) { return none }
+  if @store(id, target, part, bytes) is not :done {
+    @set_up(site, false)
+    return none
+  }
+
+  @table.set_state(part, site, :current)
+  part
+}
+
+fn Volume.erase(edit self, id: RangeId, blocks: Span, site: SiteId) -> Span? {
+  extent = @table.first_in(blocks.first(@options.step_blocks))
+  part = extent.span
+  replica = extent.replica_at(site) else panic("a plan only erases what a site holds")
+  if replica.is_fresh() {
+    survivor = extent.replicas.first_where(
+      other => other.site != site and other.state is :current and @is_up(other.site)
+    ) else panic("a plan never erases the last good copy")
+
+    // Its site may have failed since it was last used, so it has to answer first.
+    var probe = List.filled(@options.block_size, u8(0))
+    if not @fetch(survivor, part.first(1), edit probe) { return none }
+  }
+
+  outcome = Sites.erase(site, @offset_at(replica, part), @bytes_between(part.start, part.end))
+  if outcome is not :done {
+    if outcome is :interrupted { @table.set_state(part, site, :stale) }
+    @set_up(site, false)
+    return none
+  }
+
+  @release(id, replica, part)
+  part
+}
+
+// Frees the room of blocks that a site has erased.
+fn Volume.release(edit self, id: RangeId, erased: Replica, blocks: Span) {
+  @table.update(blocks, (edit replicas) => replicas.retain(replica => replica.site != erased.site))
+  room = Span { start: blocks.start + erased.shift, end: blocks.end + erased.shift }
+  @sites[index_of(erased.site)].space.release(room)
+  @range_at(id).record_erasure(erased.site, blocks)
+}

@@ -85,3 +85,127 @@ test "the largest shortfall is reported exactly" {
   _ = volume.add(span(0, block_limit), [], Int.max_value())
   expect volume.short() == [(:too_few_sites, i128(block_limit) * Int.max_value())]
 }
+
+// A range of five written blocks, with its only copy at the marae, which has just been withdrawn in
+// favor of the office and the city.
+fn leaving_the_marae() -> (Volume, RangeId) {
+  var volume = volume_with([10, 20, 10, 1000])
+  id = volume.add(span(0, 5), [marae], 1)
+  volume.write(0, blocks_of([7, 7, 7, 7, 7]))
+  volume.set_rule(id, rule([office, city], 1))
+  (volume, id)
+}
+
+test "a withdrawal is complete only after the step that erases its last block" {
+  var (volume, id) = leaving_the_marae()
+  var seen = List<(Withdrawal?, Int)>()
+  while volume.step() is not none {
+    seen.push((volume.range(id).withdrawal(marae), Sites.count_held(marae, 7) / 2))
+    expect volume.bytes_in(span(0, 5)) == blocks_of([7, 7, 7, 7, 7])
+  }
+
+  expect seen == [
+    (:pending(5), 5),
+    (:pending(5), 5),
+    (:pending(5), 5),
+    (:pending(3), 3),
+    (:pending(1), 1),
+    (:complete, 0),
+  ]
+  expect volume.range(id).history.last_items(4) == [
+    :withdrawn(marae),
+    :placed(office, span(0, 5)),
+    :erased(marae, span(0, 5)),
+    :withdrawal_complete(marae),
+  ]
+
+  expect volume.locations(id) == [Location { blocks: span(0, 5), fresh: [office], stale: [] }]
+}
+
+test "a change of mind partway through a move stops it, and erases what it had copied" {
+  var (volume, id) = leaving_the_marae()
+  _ = volume.step()
+  volume.withdraw(id, office)
+  expect volume.range(id).withdrawal(office) == :pending(2)
+  expect volume.settle() == []
+  expect Sites.bytes_written(office) == 4 and Sites.count_held(office, 7) == 0
+  expect volume.range(id).withdrawal(office) == :complete
+  expect Sites.count_held(city, 7) == 10
+}
+
+test "a write partway through a move isn't lost" {
+  var (volume, _) = leaving_the_marae()
+  _ = volume.step()
+  volume.write(1, blocks_of([8]))
+  expect volume.write(2, blocks_of([9])) fails :no_approved_room(2)
+  expect volume.settle() == []
+  expect volume.bytes_in(span(0, 5)) == blocks_of([7, 8, 7, 7, 7])
+}
+
+test "a torn copy keeps a withdrawal pending until its site comes back and erases it" {
+  var (volume, id) = leaving_the_marae()
+  Sites.interrupt_next(office)
+  expect volume.settle() == []
+  volume.withdraw(id, office)
+  expect volume.settle() == [Shortfall { range: id, cause: :unerased(office), blocks: 2 }]
+  expect Sites.count_held(office, 7) == 2
+
+  Sites.bring_up(office)
+  volume.mark_up(office)
+  expect volume.settle() == []
+  expect Sites.count_held(office, 7) == 0
+}
+
+test "the old copy is kept if the new one's site has failed unnoticed" {
+  var (volume, id) = leaving_the_marae()
+  volume.withdraw(id, city)
+  for _ in 0..3 { _ = volume.step() }
+  Sites.take_down(office)
+  expect volume.step() is none
+  expect volume.range(id).withdrawal(marae) == :pending(5)
+  expect volume.bytes_in(span(0, 5)) == blocks_of([7, 7, 7, 7, 7])
+}
+
+test "destroying a range erases its last copy, and the next range there starts blank" {
+  var (volume, id) = leaving_the_marae()
+  volume.destroy(id)
+  expect volume.settle() == []
+  expect volume.range(id).withdrawal(marae) == :complete
+  _ = volume.add(span(5, 15), [marae], 1)
+  expect volume.bytes_in(span(5, 15)).all(byte => byte == 0)
+}
+
+test "a range that had no room gets it once a site is approved" {
+  var volume = volume_with([2, 10])
+  id = volume.add(span(0, 5), [marae], 1)
+  expect volume.settle() == [Shortfall { range: id, cause: :no_room, blocks: 3 }]
+  volume.set_rule(id, rule([marae, office], 1))
+  expect volume.settle() == []
+  volume.write(3, blocks_of([1]))
+  expect volume.bytes_in(span(0, 5)) == blocks_of([0, 0, 0, 1, 0])
+}
+
+test "two ranges can trade sites with one free block, but never by way of a third site" {
+  spare = each(0, 1)
+  var volume = volume_with([5, 5 + spare, 1000])
+  first = volume.add(span(0, 5), [marae], 1)
+  second = volume.add(span(5, 10), [office], 1)
+  data = blocks_of([1, 2, 3, 4, 5, 6, 7, 8, 9, 10])
+  volume.write(0, data)
+  volume.set_rule(first, rule([office], 1))
+  volume.set_rule(second, rule([marae], 1))
+  expect volume.settle().is_empty() == (spare == 1)
+  expect volume.bytes_in(span(0, 10)) == data and Sites.bytes_written(city) == 0
+}
+
+test "the table is compact again after writes during an outage" {
+  var volume = volume_with([100, 100, 100])
+  id = volume.add(span(0, 50), [marae, office, city], 2)
+  volume.mark_down(marae)
+  for block in 0..50 by 3 { volume.write(block, blocks_of([1])) }
+  expect volume.settle() == []
+  volume.mark_up(marae)
+  expect volume.settle() == []
+  expect volume.locations(id)
+    == [Location { blocks: span(0, 50), fresh: [office, city], stale: [] }]
+}

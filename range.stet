@@ -19,6 +19,8 @@ pub type Event =
   | destroyed
   // The site was given these blocks to hold. It's recorded before any of their bytes are sent.
   | placed(SiteId, Span)
+  // The site confirmed that it had erased these blocks.
+  | erased(SiteId, Span)
   // What the site held can no longer be trusted.
   | lost(SiteId)
 
@@ -34,7 +36,8 @@ pub type Range {
   pub readonly span: Span,
   pub readonly rule: Rule,
   pub readonly is_destroyed: Bool = false,
-  // Oldest first. Nothing is ever removed from it.
+  // Oldest first. Nothing is ever removed from it. The steps of one move make one event, which
+  // grows.
   pub readonly history: List<Event>,
   // There's one for each site that has ever been approved.
   holdings: List<Holding> = [],
@@ -102,10 +105,34 @@ internal fn Range.record_placement(edit self, site: SiteId, blocks: Span) {
   edit holding = @holding(site) else panic("every approved site has a holding")
   holding.blocks += blocks.size()
   @unplaced_from = max(@unplaced_from, blocks.end)
-  @history.push(:placed(site, blocks))
+  @record_step(:placed(site, blocks))
+}
+
+internal fn Range.record_erasure(edit self, site: SiteId, blocks: Span) {
+  edit holding = @holding(site) else panic("a site erases only what it was given")
+  holding.blocks -= blocks.size()
+  @record_step(:erased(site, blocks))
+  @record_if_complete(site)
 }
 
 internal fn Range.record_loss(edit self, site: SiteId) { @history.push(:lost(site)) }
+
+fn Range.record_step(edit self, event: Event) {
+  if edit @history.last() is some(last) and joined(last, event) is some(both) {
+    last = both
+  } else {
+    @history.push(event)
+  }
+}
+
+// Returns one event for both, if the second takes up where the first left off.
+fn joined(first: Event, second: Event) -> Event? {
+  match (first, second) {
+    (:placed(site, a), :placed(other, b)) if site == other => :placed(site, try a.followed_by(b))
+    (:erased(site, a), :erased(other, b)) if site == other => :erased(site, try a.followed_by(b))
+    else => none
+  }
+}
 
 fn Range.record_if_complete(edit self, site: SiteId) {
   if @withdrawal(site) is some(:complete) { @history.push(:withdrawal_complete(site)) }

@@ -35,6 +35,8 @@ pub type Percent = Int where 0 <= it <= 100
 pub data Options {
   // In bytes.
   block_size: Positive = 4096,
+  // The most blocks that one step copies or erases.
+  step_blocks: Positive = 256,
   // A site counts as full once this much of it is used.
   full_percent: Percent = 90,
 }
@@ -80,6 +82,8 @@ pub unique type Volume {
   ranges: List<Range> = [],
   ranges_by_start: SortedMap<Size, RangeId> = SortedMap.new(),
   table: ExtentTable = ExtentTable.new(),
+  // What's left of the plan, with the next move last. It's none if a new plan is needed.
+  moves: List<Move>? = none,
 }
 
 pub fn Volume.new(options: Options = Options {}) -> Volume { Volume { options } }
@@ -119,6 +123,7 @@ pub fn Volume.mark_up(edit self, id: SiteId) fails Problem {
 // erasing it, since some of the data may still be there.
 pub fn Volume.mark_lost(edit self, id: SiteId) fails Problem {
   @check_site(id)
+  @moves = none
   for edit range in @ranges {
     if @table.within(range.span).any(extent => extent.is_fresh_at(id)) {
       @table.set_state(range.span, id, :stale)
@@ -135,6 +140,7 @@ pub fn Volume.add_range(edit self, name: Str, guardians: Str, span: Span, rule: 
   for site in rule.approved { @check_site(site) }
   if @range_overlapping(span) is some(other) { fail :overlaps(other) }
 
+  @moves = none
   id = RangeId(u32(@ranges.size))
   @ranges.push(Range.new(name, guardians, span, rule))
   _ = @ranges_by_start.put(span.start, id)
@@ -156,6 +162,7 @@ pub fn Volume.set_rule(edit self, id: RangeId, rule: Rule) fails Problem {
   if @range(id).is_destroyed { fail :destroyed(id) }
   for site in rule.approved { @check_site(site) }
 
+  @moves = none
   @range_at(id).set_rule(rule)
   @table.update(@range_at(id).span, (edit replicas) => {
     for edit replica in replicas {
@@ -180,6 +187,7 @@ pub fn Volume.withdraw(edit self, id: RangeId, site: SiteId) fails Problem {
 pub fn Volume.destroy(edit self, id: RangeId) fails Problem {
   if @range(id).is_destroyed { return }
 
+  @moves = none
   @range_at(id).destroy()
   @table.update(@range_at(id).span, (edit replicas) => {
     for edit replica in replicas { replica.state = :stale }
@@ -210,7 +218,11 @@ pub fn Volume.extent_count(self) -> Int { @table.size() }
 
 fn Volume.is_up(self, site: SiteId) -> Bool { @sites[index_of(site)].is_up }
 
-fn Volume.set_up(edit self, site: SiteId, is_up: Bool) { @sites[index_of(site)].is_up = is_up }
+fn Volume.set_up(edit self, site: SiteId, is_up: Bool) {
+  if @is_up(site) == is_up { return }
+  @sites[index_of(site)].is_up = is_up
+  @moves = none
+}
 
 // Gives a site the first of `blocks`, up to `limit` of them, and returns those that it got. The
 // site has to have some room, and none of the blocks yet.

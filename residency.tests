@@ -3,9 +3,9 @@ const office = SiteId(1)
 const city = SiteId(2)
 const overseas = SiteId(3)
 
-// The sites are the constants above, in order. A block is two bytes.
+// The sites are the constants above, in order. A block is two bytes, and a step is two blocks.
 fn volume_with(capacities: [Size], full_percent: Percent = 100) -> Volume {
-  var volume = Volume.new(Options { block_size: 2, full_percent })
+  var volume = Volume.new(Options { block_size: 2, step_blocks: 2, full_percent })
   for at, capacity in capacities { _ = volume.add_site("site {at}", capacity) }
   volume
 }

@@ -22,6 +22,11 @@ pub fn Span.rest_from(self, block: Size) -> Span {
   Span { start: block, end: @end }
 }
 
+// Returns both as one span, if `next` starts where this ends.
+pub fn Span.followed_by(self, next: Span) -> Span? {
+  if @end == next.start { Span { start: @start, end: next.end } } else { none }
+}
+
 Span is Shown {
   fn text(self) -> Text { "{@start}..{@end}" }
 }
