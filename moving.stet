@@ -46,15 +46,21 @@ pub fn Volume.settle(edit self) -> List<Shortfall> uses Sites {
 // failed.
 fn Volume.carry_out(edit self, move: Move) -> Span? {
   match move.action {
-    :fill(site) => @fill(move.range, move.blocks, site)
+    :fill(site) => @fill(move.range, move.blocks, site, move.blocks.size())
     :erase(site) => @erase(move.range, move.blocks, site)
+    :transfer(from, to) => {
+      // If the erase were left for later, a new plan could take the new copy for a surplus one.
+      filled = try @fill(move.range, move.blocks, to, @options.step_blocks)
+      @erase(move.range, filled, from)
+    }
   }
 }
 
-fn Volume.fill(edit self, id: RangeId, blocks: Span, site: SiteId) -> Span? {
+// Fills at most `limit` blocks, and copies at most `step_blocks`.
+fn Volume.fill(edit self, id: RangeId, blocks: Span, site: SiteId, limit: Size) -> Span? {
   if not @range_at(id).approves(site) { panic("a plan only fills approved sites") }
 
-  extent = @table.first_in(blocks)
+  extent = @table.first_in(blocks.first(limit))
   whole = extent.span
   if extent.is_fresh_at(site) { return whole }
 

@@ -209,3 +209,39 @@ test "the table is compact again after writes during an outage" {
   expect volume.locations(id)
     == [Location { blocks: span(0, 50), fresh: [office, city], stale: [] }]
 }
+
+test "room is made by a chain of moves, each to a site that its own guardians approve" {
+  var volume = volume_with([5, 5, 5, 1000])
+  first = volume.add(span(0, 5), [marae, office], 1)
+  second = volume.add(span(5, 10), [office, city], 1)
+  data = blocks_of([1, 2, 3, 4, 5, 6, 7, 8, 9, 10])
+  volume.write(0, data)
+  strict = volume.add(span(10, 15), [marae], 1)
+  expect volume.plan().moves == [
+    Move {
+      range: second,
+      blocks: span(5, 10),
+      action: :transfer(office, city),
+      reason: :making_room,
+    },
+    Move {
+      range: first,
+      blocks: span(0, 5),
+      action: :transfer(marae, office),
+      reason: :making_room,
+    },
+    Move { range: strict, blocks: span(10, 15), action: :fill(marae), reason: :too_few_copies },
+  ]
+
+  expect volume.settle() == []
+  expect volume.bytes_in(span(0, 15)) == data + blocks_of([0, 0, 0, 0, 0])
+  expect volume.range(first).history.last_items(3)
+    == [:placed(marae, span(0, 5)), :placed(office, span(0, 5)), :erased(marae, span(0, 5))]
+}
+
+test "no range gives up a copy to make room for another" {
+  var volume = volume_with([5, 5])
+  _ = volume.add(span(0, 5), [marae, office], 2)
+  _ = volume.add(span(5, 10), [marae], 1)
+  expect volume.planned() == [] and volume.short() == [(:no_room, 5)]
+}

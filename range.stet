@@ -118,11 +118,10 @@ internal fn Range.record_erasure(edit self, site: SiteId, blocks: Span) {
 internal fn Range.record_loss(edit self, site: SiteId) { @history.push(:lost(site)) }
 
 fn Range.record_step(edit self, event: Event) {
-  if edit @history.last() is some(last) and joined(last, event) is some(both) {
-    last = both
-  } else {
-    @history.push(event)
-  }
+  // A transfer's steps take turns to place blocks at one site and erase them from another.
+  is_transfer = event is :placed(to, _) and @history.last() is some(:erased(from, _)) and from != to
+  at = @history.size - if is_transfer { 2 } else { 1 }
+  if joined(@history[at], event) is some(both) { @history[at] = both } else { @history.push(event) }
 }
 
 // Returns one event for both, if the second takes up where the first left off.

@@ -9,8 +9,10 @@ pub type Action =
   // can't be read just get the room, so that they can be written again.
   | fill(SiteId)
   | erase(SiteId)
+  // Fills the second site, and erases the same blocks from the first in the same step.
+  | transfer(SiteId, SiteId)
 
-pub type Reason = too_few_copies | out_of_date | withdrawn | surplus
+pub type Reason = too_few_copies | out_of_date | withdrawn | surplus | making_room
 
 pub data Move { range: RangeId, blocks: Span, action: Action, reason: Reason }
 

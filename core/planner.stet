@@ -2,7 +2,7 @@
 //
 // The planner only proposes. It touches no site, and each move is checked again as it's made.
 
-part survey
+part survey, room
 
 import ../range { Range, RangeId }
 import ../sites { SiteId }
@@ -44,6 +44,8 @@ type Planner {
   pieces: List<Piece> = [],
   round: Round? = none,
   waiting: Candidates = Map(),
+  // By site, the pieces that could move from it. It's left empty until some piece has to.
+  movable: List<Candidates> = [],
   moves: List<Move> = [],
   shortfalls: Map<(RangeId, Cause), i128> = Map(),
 }
@@ -85,11 +87,10 @@ fn Planner.add_copies(edit self, round: Round) {
   for id in reverse 0..@pieces.size { @list_if_waiting(u32(id)) }
 
   loop {
-    wanted = @waiting.keys().filter(site => @next_waiting(site) is not none)
-    if @roomiest(wanted) is some(site) {
-      id = @next_waiting(site) else panic("the site is wanted")
-      @add_copy(id, site, min(@pieces[id].blocks.size(), @room_for_one_move(site)))
-    } else if not wanted.any(site => @erase_early(site)) {
+    search = @search_for_room()
+    if search.room_at is some(site) {
+      @follow_chain(search.came_from, site)
+    } else if not search.came_from.any((site, _) => @erase_early(site)) {
       return
     }
   }
@@ -107,7 +108,7 @@ fn Planner.add_copy(edit self, id: PieceId, site: SiteId, count: Size) {
     reason: :too_few_copies,
   })
 
-  @plan_departures(id)
+  @list_piece(id)
 }
 
 // Cuts a piece down to its first `count` blocks, and makes a new piece of any others.
@@ -117,9 +118,14 @@ fn Planner.split(edit self, id: PieceId, count: Size) {
 
   @pieces[id].blocks = blocks.first(count)
   @pieces.push(Piece { ..@pieces[id], blocks: blocks.rest_from(blocks.start + count) })
-  rest = u32(@pieces.size - 1)
-  @list_if_waiting(rest)
-  @plan_departures(rest)
+  @list_piece(u32(@pieces.size - 1))
+}
+
+// Follows up on a piece that's new, or whose holders have changed.
+fn Planner.list_piece(edit self, id: PieceId) {
+  @list_if_waiting(id)
+  @list_if_movable(id)
+  @plan_departures(id)
 }
 
 // Erases a piece's withdrawn copies if they've all been replaced. If it only has some approved
