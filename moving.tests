@@ -245,3 +245,25 @@ test "no range gives up a copy to make room for another" {
   _ = volume.add(span(5, 10), [marae], 1)
   expect volume.planned() == [] and volume.short() == [(:no_room, 5)]
 }
+
+test "a site that fills sheds only data that may go elsewhere, and only as much as it has to" {
+  var volume = volume_with([20, 10, 1000], full_percent: 80)
+  flexible = volume.add(span(0, 6), [marae, office], 1)
+  _ = volume.add(span(6, 20), [marae], 1)
+  expect volume.plan().moves == [
+    Move {
+      range: flexible,
+      blocks: span(0, 4),
+      action: :transfer(marae, office),
+      reason: :site_full,
+    },
+  ]
+
+  expect volume.settle() == [] and volume.usage() == [16, 4, 0]
+}
+
+test "a full site doesn't pass its trouble on to another" {
+  var volume = volume_with([10, 10], full_percent: 50)
+  _ = volume.add(span(0, 14), [marae, office], 1)
+  expect volume.usage() == [9, 5] and volume.planned() == []
+}

@@ -37,7 +37,7 @@ pub data Options {
   block_size: Positive = 4096,
   // The most blocks that one step copies or erases.
   step_blocks: Positive = 256,
-  // A site counts as full once this much of it is used.
+  // A site counts as full once this much of it is used, and sheds any more if it can.
   full_percent: Percent = 90,
 }
 

@@ -12,7 +12,7 @@ pub type Action =
   // Fills the second site, and erases the same blocks from the first in the same step.
   | transfer(SiteId, SiteId)
 
-pub type Reason = too_few_copies | out_of_date | withdrawn | surplus | making_room
+pub type Reason = too_few_copies | out_of_date | withdrawn | surplus | making_room | site_full
 
 pub data Move { range: RangeId, blocks: Span, action: Action, reason: Reason }
 

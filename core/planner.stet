@@ -73,6 +73,8 @@ pub fn plan(sites: [Site], ranges: [Range], table: ExtentTable) -> Plan {
     while planner.erase_early(SiteId(u32(at))) {}
   }
 
+  for at in 0..sites.size { planner.relieve(SiteId(u32(at))) }
+
   for id in 0..planner.pieces.size { planner.report_piece(u32(id)) }
   var shortfalls =
     planner.shortfalls.map(((range, cause), blocks) => Shortfall { range, cause, blocks })

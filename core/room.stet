@@ -96,3 +96,16 @@ fn Planner.next_movable(edit self, from: SiteId, to: SiteId) -> PieceId? {
     _ = @movable[index_of(from)][to].pop()
   }
 }
+
+// Moves data off a site that's past full, until it isn't. No other site is taken past full, so
+// nothing ever has to move back.
+fn Planner.relieve(edit self, from: SiteId) {
+  while @headroom(from) < 0 {
+    to = @roomiest(@destinations(from)) else return
+    if @headroom(to) <= 0 { return }
+
+    piece = @next_movable(from, to) else panic("it's a destination")
+    count = min(@pieces[piece].blocks.size(), min(-@headroom(from), @headroom(to)))
+    @transfer(Hop { piece, from, to }, count, :site_full)
+  }
+}
