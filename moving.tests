@@ -267,3 +267,11 @@ test "a full site doesn't pass its trouble on to another" {
   _ = volume.add(span(0, 14), [marae, office], 1)
   expect volume.usage() == [9, 5] and volume.planned() == []
 }
+
+test "each new copy lets one withdrawn copy go" {
+  var volume = volume_with([5, 5, 5, 5])
+  id = volume.add(span(0, 5), [marae, office], 2)
+  volume.set_rule(id, rule([city, overseas], 2))
+  expect volume.plan().moves.map(move => move.action)
+    == [:fill(city), :erase(marae), :fill(overseas), :erase(office)]
+}

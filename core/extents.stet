@@ -3,7 +3,7 @@
 // An extent is a run of blocks that lie side by side at the same sites. Neighbors that match are
 // always joined, so the table's size follows how scattered the data is, and not how much there is.
 // An extent takes 16 bytes, and 16 more for each replica. They're kept in small sorted pages, so a
-// lookup is two binary searches, and an edit only shifts one page.
+// lookup is a binary search and a short scan, and an edit only shifts one page.
 
 import ../sites { SiteId }
 import ./span { Span, block_limit }
@@ -116,7 +116,10 @@ fn ExtentTable.set(edit self, span: Span, replicas: [Replica]) {
 // Returns the page and the row of the extent that has `block`.
 fn ExtentTable.find(self, block: Size) -> (Int, Int) {
   page_at = @page_starts.partition_point(start => start <= block) - 1
-  (page_at, @pages[page_at].rows.partition_point(row => row.start <= block) - 1)
+
+  // A scan loads a page's cache lines all at once, where a binary search would wait for each in
+  // turn.
+  (page_at, @pages[page_at].rows.count(row => row.start <= block) - 1)
 }
 
 // Makes an extent start at `block`.

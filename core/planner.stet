@@ -69,13 +69,11 @@ pub fn plan(sites: [Site], ranges: [Range], table: ExtentTable) -> Plan {
   }
 
   // A withdrawal doesn't wait for copies that there's no room for.
-  for at in 0..sites.size {
-    while planner.erase_early(SiteId(u32(at))) {}
-  }
+  for at in 0..sites.size { _ = planner.erase_early(SiteId(u32(at))) }
 
   for at in 0..sites.size { planner.relieve(SiteId(u32(at))) }
 
-  for id in 0..planner.pieces.size { planner.report_piece(u32(id)) }
+  for piece in replace(edit planner.pieces, []) { planner.report_piece(piece) }
   var shortfalls =
     planner.shortfalls.map(((range, cause), blocks) => Shortfall { range, cause, blocks })
   shortfalls.sort_by(shortfall => shortfall.range)
@@ -89,11 +87,9 @@ fn Planner.add_copies(edit self, round: Round) {
   for id in reverse 0..@pieces.size { @list_if_waiting(u32(id)) }
 
   loop {
-    search = @search_for_room()
-    if search.room_at is some(site) {
-      @follow_chain(search.came_from, site)
-    } else if not search.came_from.any((site, _) => @erase_early(site)) {
-      return
+    match @search_for_room() {
+      :found(site, came_from) => @follow_chain(came_from, site)
+      :all_full(sites) => if not sites.any(site => @erase_early(site)) { return }
     }
   }
 }
@@ -130,33 +126,35 @@ fn Planner.list_piece(edit self, id: PieceId) {
   @plan_departures(id)
 }
 
-// Erases a piece's withdrawn copies if they've all been replaced. If it only has some approved
-// copies, they're kept for now, and listed for `erase_early`.
+// Erases a withdrawn copy for each one that's been replaced, starting at the fullest site. If the
+// piece has an approved copy, any others are listed for `erase_early`.
 fn Planner.plan_departures(edit self, id: PieceId) {
-  piece = @pieces[id]
-  if piece.leaving.is_empty() or piece.holders.is_empty() { return }
+  if @pieces[id].holders.is_empty() { return }
 
-  if @is_short(piece) {
-    for site in piece.leaving { @departures[index_of(site)].push(id) }
-  } else {
-    for site in replace(edit @pieces[id].leaving, []) {
-      @erase(@pieces[id].range, @pieces[id].blocks, site, :withdrawn)
-    }
+  copies = @range(@pieces[id].range).rule.copies
+  while @pieces[id].holders.size + @pieces[id].leaving.size > copies {
+    site = @pieces[id].leaving.min_by(each => @headroom(each))
+      else panic("a piece has no surplus holders")
+    @depart(id, site)
   }
+
+  for site in @pieces[id].leaving { @departures[index_of(site)].push(id) }
 }
 
-// Erases one withdrawn copy whose piece has an approved one, though not as many as it should. It
-// returns false if the site has no such copy.
+// Erases the site's withdrawn copies of pieces that have an approved copy, though not as many as
+// they should. It returns false if there are none.
 fn Planner.erase_early(edit self, site: SiteId) -> Bool {
-  while @departures[index_of(site)].pop() is some(id) {
-    if @pieces[id].leaving.find(site) is some(at) {
-      _ = @pieces[id].leaving.remove(at)
-      @erase(@pieces[id].range, @pieces[id].blocks, site, :withdrawn)
-      return true
-    }
+  free_before = @free[index_of(site)]
+  for id in replace(edit @departures[index_of(site)], []) {
+    if @pieces[id].leaving.has(site) { @depart(id, site) }
   }
 
-  false
+  @free[index_of(site)] > free_before
+}
+
+fn Planner.depart(edit self, id: PieceId, site: SiteId) {
+  @pieces[id].leaving.retain(other => other != site)
+  @erase(@pieces[id].range, @pieces[id].blocks, site, :withdrawn)
 }
 
 fn Planner.erase(edit self, range: RangeId, blocks: Span, site: SiteId, reason: Reason) {
@@ -218,12 +216,11 @@ fn Planner.headroom(self, site: SiteId) -> Int {
   @free[index_of(site)] - @sites[index_of(site)].spare
 }
 
-fn Planner.report_piece(edit self, id: PieceId) {
-  piece = @pieces[id]
-  rule = @range(piece.range).rule
-  possible = min(rule.copies, rule.approved.count(site => @is_up(site)))
+fn Planner.report_piece(edit self, piece: Piece) {
+  copies = @range(piece.range).rule.copies
+  possible = min(copies, @range(piece.range).rule.approved.count(site => @is_up(site)))
   @report(piece, :no_room, possible - piece.holders.size)
-  @report(piece, :too_few_sites, rule.copies - possible)
+  @report(piece, :too_few_sites, copies - possible)
   for site in piece.leaving { @report(piece, :unerased(site), 1) }
   match piece.content {
     :readable => {}

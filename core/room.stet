@@ -5,40 +5,49 @@
 
 part of planner
 
-// `came_from` has each site that was reached, with the site that would send it a piece, or none if
-// it's one that was wanted.
-data Search { came_from: Map<SiteId, SiteId?>, room_at: SiteId? }
+// How a search got to a site: a waiting piece wants it, or another site could send it a piece.
+type Origin = not_reached | wanted | sent_by(SiteId)
+
+type Search =
+  // A site with room, and the origin of every site.
+  | found(SiteId, List<Origin>)
+  // The sites that were reached, nearest first.
+  | all_full(List<SiteId>)
 
 data Hop { piece: PieceId, from: SiteId, to: SiteId }
 
 // Searches outward from the sites that waiting pieces want, for the nearest one with a free block.
 // Since the chain is a shortest one, no piece is in it twice.
 fn Planner.search_for_room(edit self) -> Search {
-  var nearest = @waiting.keys().filter(site => @next_waiting(site) is not none)
-  var came_from = Map<SiteId, SiteId?>()
-  for site in nearest { came_from[site] = none }
+  var reached = @waiting.keys().filter(site => @next_waiting(site) is not none)
+  var came_from = List.filled(@sites.size, Origin.not_reached)
+  for site in reached { came_from[index_of(site)] = :wanted }
 
-  while not nearest.is_empty() {
-    if @roomiest(nearest) is some(site) { return Search { came_from, room_at: site } }
+  // The sites before `expanded` have had their neighbors added, and those before `full` have no
+  // room.
+  var expanded = 0, full = 0
+  while expanded < reached.size {
+    if @roomiest(reached[full..]) is some(site) { return :found(site, came_from) }
+    full = reached.size
 
-    for from in replace(edit nearest, []) {
-      for to in @destinations(from) {
-        if not came_from.has(to) {
-          came_from[to] = from
-          nearest.push(to)
-        }
+    from = reached[expanded]
+    expanded += 1
+    for to in @destinations(from) {
+      if came_from[index_of(to)] is :not_reached and @next_movable(from, to) is not none {
+        came_from[index_of(to)] = :sent_by(from)
+        reached.push(to)
       }
     }
   }
 
-  Search { came_from, room_at: none }
+  :all_full(reached)
 }
 
 // Moves as much as it can along the chain that ends at `room_at`, starting there, and gives the
 // room that this leaves to a waiting piece.
-fn Planner.follow_chain(edit self, came_from: Map<SiteId, SiteId?>, room_at: SiteId) {
+fn Planner.follow_chain(edit self, came_from: [Origin], room_at: SiteId) {
   var hops = List<Hop>(), site = room_at, count = @room_for_one_move(room_at)
-  while came_from[site] is some(from) {
+  while came_from[index_of(site)] is :sent_by(from) {
     piece = @next_movable(from, site) else panic("the search came this way")
     hops.push(Hop { piece, from, to: site })
     count = min(count, @pieces[piece].blocks.size())
@@ -68,14 +77,14 @@ fn Planner.transfer(edit self, hop: Hop, count: Size, reason: Reason) {
   @list_piece(hop.piece)
 }
 
-// Returns the sites that some piece at `from` could move to.
+// Returns every site that a piece at `from` could move to, and perhaps some that none can any more.
 fn Planner.destinations(edit self, from: SiteId) -> List<SiteId> {
   if @movable.is_empty() {
     @movable = @sites.map(_ => Candidates())
     for id in reverse 0..@pieces.size { @list_if_movable(u32(id)) }
   }
 
-  @movable[index_of(from)].keys().filter(to => @next_movable(from, to) is not none)
+  @movable[index_of(from)].keys()
 }
 
 fn Planner.list_if_movable(edit self, id: PieceId) {
@@ -101,9 +110,9 @@ fn Planner.next_movable(edit self, from: SiteId, to: SiteId) -> PieceId? {
 // nothing ever has to move back.
 fn Planner.relieve(edit self, from: SiteId) {
   while @headroom(from) < 0 {
-    to = @roomiest(@destinations(from)) else return
-    if @headroom(to) <= 0 { return }
-
+    open = @destinations(from)
+      .filter(site => @headroom(site) > 0 and @next_movable(from, site) is not none)
+    to = @roomiest(open) else return
     piece = @next_movable(from, to) else panic("it's a destination")
     count = min(@pieces[piece].blocks.size(), min(-@headroom(from), @headroom(to)))
     @transfer(Hop { piece, from, to }, count, :site_full)
