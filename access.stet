@@ -114,9 +114,11 @@ fn distrust_torn(edit replicas: [Replica], torn: [SiteId]) {
   }
 }
 
-// Sends the start of `bytes` to a site, as these blocks of a range. Nothing else writes to a site.
+// Sends the start of `bytes` to a site, as these blocks of a range.
 fn Volume.store(self, id: RangeId, to: Replica, blocks: Span, bytes: [u8]) -> Outcome {
-  require @range_at(id).approves(to.site), @range_at(id).span.covers(blocks)
+  require u32(id) < @ranges.size, @ranges[u32(id)].span.covers(blocks)
+  proved require @ranges[u32(id)].rule.approved.has(to.site)
+  claim before Sites.write(site, _, _) { @ranges[u32(id)].rule.approved.has(site) }
 
   Sites.write(to.site, @offset_at(to, blocks), bytes[..@bytes_between(blocks.start, blocks.end)])
 }
@@ -124,6 +126,8 @@ fn Volume.store(self, id: RangeId, to: Replica, blocks: Span, bytes: [u8]) -> Ou
 // Reads blocks into the start of `bytes`. If the site fails, it's marked down and this returns
 // false.
 fn Volume.fetch(edit self, from: Replica, blocks: Span, edit bytes: [u8]) -> Bool {
+  claim if result { Sites.read(site: from.site) returned :done }
+
   size = @bytes_between(blocks.start, blocks.end)
   if Sites.read(from.site, @offset_at(from, blocks), edit bytes[..size]) is :done { return true }
   @set_up(from.site, false)

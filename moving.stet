@@ -90,28 +90,60 @@ fn Volume.fill(edit self, id: RangeId, blocks: Span, site: SiteId, limit: Size) 
 }
 
 fn Volume.erase(edit self, id: RangeId, blocks: Span, site: SiteId) -> Span? {
+  // A good copy is erased only after another has answered for the same blocks.
+  claim before Volume.wipe(_, _, doomed, wiped) {
+    doomed.state is :stale
+      or Volume.has_survivor(id: id, blocks: wiped, site: doomed.site) returned true
+  }
+
   extent = @table.first_in(blocks.first(@options.step_blocks))
   part = extent.span
   replica = extent.replica_at(site) else panic("a plan only erases what a site holds")
-  if replica.is_fresh() {
-    survivor = extent.replicas.first_where(
-      other => other.site != site and other.state is :current and @is_up(other.site)
-    ) else panic("a plan never erases the last good copy")
+  if replica.is_fresh() and not @has_survivor(id, part, site) { return none }
+  if @wipe(id, replica, part) { part } else { none }
+}
 
-    // Its site may have failed since it was last used, so it has to answer first.
-    var probe = List.filled(@options.block_size, u8(0))
-    if not @fetch(survivor, part.first(1), edit probe) { return none }
+// Asks another approved site for the first of these blocks, since it may have failed after it was
+// last used. The blocks have to lie in one extent.
+fn Volume.has_survivor(edit self, id: RangeId, blocks: Span, site: SiteId) -> Bool {
+  claim if result { last Volume.fetch(_, _, _, _) returned true }
+  claim before Volume.fetch(_, survivor, _, _) {
+    survivor.site != site
+      and survivor.state is not :stale
+      and (old self).ranges[u32(id)].rule.approved.has(survivor.site)
   }
 
-  outcome = Sites.erase(site, @offset_at(replica, part), @bytes_between(part.start, part.end))
+  survivor = @table.first_in(blocks).replicas
+      .first_where(other => other.site != site and other.is_fresh() and @may_write(id, other.site))
+    else panic("a plan never erases the last good copy")
+
+  var probe = List.filled(@options.block_size, u8(0))
+  @fetch(survivor, blocks.first(1), edit probe)
+}
+
+// Tells a site to erase its copy of these blocks, and returns whether it did.
+fn Volume.wipe(edit self, id: RangeId, replica: Replica, blocks: Span) -> Bool {
+  spec block_size = old @options.block_size
+
+  // Blocks count as erased only once their site has said that it erased just those bytes.
+  claim before Volume.release(_, range, erased, released) {
+    range == id
+      and last Sites.erase(at, offset, size) returned :done
+      and at == erased.site
+      and offset == (released.start + erased.shift) * block_size
+      and size == (released.end - released.start) * block_size
+  }
+
+  outcome =
+    Sites.erase(replica.site, @offset_at(replica, blocks), @bytes_between(blocks.start, blocks.end))
   if outcome is not :done {
-    if outcome is :interrupted { @table.set_state(part, site, :stale) }
-    @set_up(site, false)
-    return none
+    if outcome is :interrupted { @table.set_state(blocks, replica.site, :stale) }
+    @set_up(replica.site, false)
+    return false
   }
 
-  @release(id, replica, part)
-  part
+  @release(id, replica, blocks)
+  true
 }
 
 // Frees the room of blocks that a site has erased.

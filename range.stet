@@ -45,6 +45,14 @@ pub type Range {
   // how they're told apart from blocks whose copies were all lost.
   unplaced_from: Size,
 }
+  // Only an erasure can bring a withdrawal closer to complete.
+  claim every method except [record_erasure, holding] {
+    every site: SiteId { @blocks_at(site) >= (old self).blocks_at(site) }
+  }
+
+spec fn Range.blocks_at(self, site: SiteId) -> Int {
+  @holdings.first_where(holding => holding.site == site)?.blocks else 0
+}
 
 internal fn Range.new(name: Str, guardians: Str, span: Span, rule: Rule) -> Range {
   var range = Range {
@@ -64,6 +72,11 @@ pub fn Range.approves(self, site: SiteId) -> Bool { @rule.approved.has(site) }
 
 // Returns none if the site is approved now, or never was.
 pub fn Range.withdrawal(self, site: SiteId) -> Withdrawal? {
+  claim if result is some(:complete) { @blocks_at(site) == 0 and not @rule.approved.has(site) }
+  claim if @blocks_at(site) > 0 and not @rule.approved.has(site) {
+    result is some(:pending(left)) and left == @blocks_at(site)
+  }
+
   if @approves(site) { return none }
   blocks = (try @holding(site)).blocks
   if blocks == 0 { :complete } else { :pending(blocks) }
@@ -76,6 +89,8 @@ internal fn Range.unplaced(self) -> Span { @span.rest_from(@unplaced_from) }
 internal fn Range.is_unplaced(self, block: Size) -> Bool { block >= @unplaced_from }
 
 internal fn Range.set_rule(edit self, rule: Rule) {
+  claim every site: SiteId { @rule.approved.has(site) == rule.approved.has(site) }
+
   former = replace(edit @rule, Rule { ..rule, approved: Set.of(rule.approved).keys() })
   for site in @rule.approved {
     if not former.approved.has(site) { @history.push(:approved(site)) }
@@ -101,6 +116,7 @@ internal fn Range.destroy(edit self) {
 internal fn Range.record_placement(edit self, site: SiteId, blocks: Span) {
   require @approves(site), @span.covers(blocks)
   require blocks.start <= @unplaced_from
+  claim @blocks_at(site) == (old self).blocks_at(site) + blocks.size()
 
   edit holding = @holding(site) else panic("every approved site has a holding")
   holding.blocks += blocks.size()
@@ -109,6 +125,11 @@ internal fn Range.record_placement(edit self, site: SiteId, blocks: Span) {
 }
 
 internal fn Range.record_erasure(edit self, site: SiteId, blocks: Span) {
+  claim @blocks_at(site) == (old self).blocks_at(site) - blocks.size()
+  claim every other: SiteId {
+    other == site or @blocks_at(other) == (old self).blocks_at(other)
+  }
+
   edit holding = @holding(site) else panic("a site erases only what it was given")
   holding.blocks -= blocks.size()
   @record_step(:erased(site, blocks))

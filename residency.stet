@@ -15,6 +15,14 @@ import ./core/span as spans { block_limit }
 import ./range as ranges
 import ./sites { Outcome, SiteId, Sites }
 
+// There's one way to write to a site, one way to erase, and one way for a site's count of a range's
+// blocks to go down. So the claims on those functions cover every call of a volume.
+claim never uses Sites.write except [Volume.store]
+claim never uses Volume.wipe except [Volume.erase]
+claim never uses Sites.erase except [Volume.wipe]
+claim never uses Volume.release except [Volume.wipe]
+claim never uses Range.record_erasure except [Volume.release]
+
 pub type Span = spans.Span
 pub type Range = ranges.Range
 pub type RangeId = ranges.RangeId
@@ -159,6 +167,12 @@ pub fn Volume.add_range(edit self, name: Str, guardians: Str, span: Span, rule: 
 // Replaces a range's rule. It binds every write from now on, whether or not there's room to meet
 // it.
 pub fn Volume.set_rule(edit self, id: RangeId, rule: Rule) fails Problem {
+  claim if succeeds {
+    every site: SiteId {
+      @ranges[u32(id)].rule.approved.has(site) == rule.approved.has(site)
+    }
+  }
+
   if @range(id).is_destroyed { fail :destroyed(id) }
   for site in rule.approved { @check_site(site) }
 
@@ -175,6 +189,8 @@ pub fn Volume.set_rule(edit self, id: RangeId, rule: Rule) fails Problem {
 
 // Takes one site off a range's list, if it's on it. `Range.withdrawal` says when that's complete.
 pub fn Volume.withdraw(edit self, id: RangeId, site: SiteId) fails Problem {
+  claim if succeeds { not @ranges[u32(id)].rule.approved.has(site) }
+
   @check_site(site)
   rule = @range(id).rule
   if rule.approved.has(site) {
@@ -242,6 +258,8 @@ fn Volume.reserve(
 
   replica = Replica { shift: run.start - placed.start, site, state }
   @table.update(placed, (edit replicas) => replicas.push(replica))
+
+  // allow(slow-guard): the loop is only over one range's approved sites.
   @range_at(id).record_placement(site, placed)
   placed
 }
