@@ -13,3 +13,18 @@
 4. No move, repair or withdrawal erases the last good copy of our data.
 5. If our approved sites lack room, we're told by how much, and our list stands. If moves can make room, they're made.
 6. Our history names every site that has held any of our data.
+
+## Other rules
+- A place in the guardians' list is one site, and two copies of a block are never at the same site.
+- A rule is never refused for lack of room, even if it approves fewer sites than it asks for copies, or none.
+- A range takes its room when it's added, whether or not it's written. Blocks that have never had room read as zeros, and can't be written yet.
+- Ranges can't overlap, and a destroyed range's block numbers aren't used again.
+- A write needs one approved copy to succeed. So blocks whose copies are all withdrawn or down can't be written until steps have given them approved room.
+- Until it's erased, a withdrawn copy is read if no approved one can be.
+- A withdrawn copy is erased once it's been replaced. It goes sooner if an approved copy is up to date, and either its site's room is needed or it can't be replaced.
+- Approving a site again calls off its pending withdrawal.
+- Repair starts at the first step after a site goes down. If the site comes back, copies beyond the rule's number are erased.
+- When room is scarce, every range's first copy comes before any range's second. No range gives up an approved copy for another.
+- A site is full at 90% unless `full_percent` says otherwise. It then sheds data to approved sites that aren't full, but it's filled to the last block before a shortfall is reported.
+- Lost blocks fail to read until they're written again. Losing a disk doesn't count as erasing it.
+- A history gives the order of events, and no times.
