@@ -9,17 +9,14 @@ pub fn Volume.read(edit self, first_block: Int, edit bytes: [u8]) fails Problem 
   while not rest.is_empty() {
     extent = @table.first_in(rest)
     var part = extent.span
+    edit unread = bytes[@bytes_between(blocks.start, part.start)..]
     if @best_source(extent) is some(source) {
-      if not @fetch(source, part, edit bytes[@bytes_between(blocks.start, part.start)..]) {
-        continue
-      }
+      if not @fetch(source, part, edit unread) { continue }
     } else {
       (id, in_range) = @first_range_in(part)
       if not @range_at(id).is_unplaced(part.start) { fail why_unreadable(extent) }
       part = in_range
-      bytes[@bytes_between(blocks.start, part.start)..@bytes_between(blocks.start, part.end)].fill(
-        0
-      )
+      unread[..@bytes_between(part.start, part.end)].fill(0)
     }
 
     rest = rest.rest_from(part.end)

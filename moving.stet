@@ -126,6 +126,7 @@ fn Volume.wipe(edit self, id: RangeId, replica: Replica, blocks: Span) -> Bool {
   spec block_size = old @options.block_size
 
   // Blocks count as erased only once their site has said that it erased just those bytes.
+  claim Volume.release.calls.size <= 1
   claim before Volume.release(_, range, erased, released) {
     range == id
       and last Sites.erase(at, offset, size) returned :done
@@ -148,6 +149,9 @@ fn Volume.wipe(edit self, id: RangeId, replica: Replica, blocks: Span) -> Bool {
 
 // Frees the room of blocks that a site has erased.
 fn Volume.release(edit self, id: RangeId, erased: Replica, blocks: Span) {
+  claim Range.record_erasure.calls.size <= 1
+  claim before Range.record_erasure(_, site, counted) { site == erased.site and counted == blocks }
+
   @table.update(blocks, (edit replicas) => replicas.retain(replica => replica.site != erased.site))
   room = Span { start: blocks.start + erased.shift, end: blocks.end + erased.shift }
   @sites[index_of(erased.site)].space.release(room)

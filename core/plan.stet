@@ -26,7 +26,7 @@ pub type Cause =
   | unreachable
   // There's no up-to-date copy anywhere.
   | lost
-  // A withdrawn site still has blocks, because it's down or they have no approved copy.
+  // A withdrawn site still has blocks, because it's down or no approved copy is up.
   | unerased(SiteId)
 
 // A way in which a range's rule still won't be met once all the moves are made.
