@@ -275,3 +275,32 @@ test "each new copy lets one withdrawn copy go" {
   expect volume.plan().moves.map(move => move.action)
     == [:fill(city), :erase(marae), :fill(overseas), :erase(office)]
 }
+
+test "a block that's lost or unreachable is counted once, however many copies it should have" {
+  var volume = volume_with([10, 10, 10])
+  _ = volume.add(span(0, 5), [marae, office, city], 3)
+  for site in [marae, office, city] { volume.mark_down(site) }
+  expect volume.short() == [(:too_few_sites, 15), (:unreachable, 5)]
+
+  for site in [marae, office, city] {
+    volume.mark_lost(site)
+    volume.mark_up(site)
+  }
+
+  expect volume.short() == [(:lost, 5)]
+}
+
+test "a transfer takes only as much new room as it frees in that step, even with nothing to copy" {
+  var volume = volume_with([5, 5])
+  id = volume.add(span(0, 5), [marae, office], 1)
+  if each(false, true) { volume.mark_lost(marae) }
+  _ = volume.add(span(5, 10), [marae], 1)
+  expect volume.step() == Move {
+    range: id,
+    blocks: span(0, 2),
+    action: :transfer(marae, office),
+    reason: :making_room,
+  }
+
+  expect volume.usage() == [3, 2]
+}

@@ -116,3 +116,15 @@ test "a rule that names an unknown site is refused whole" {
   expect volume.withdraw(id, office) fails :unknown_site(office)
   expect volume.range(id).rule == rule([marae], 1)
 }
+
+test "destroying a range withdraws every site, and its history says so once" {
+  var volume = volume_with([20, 10])
+  id = volume.add(span(0, 5), [marae, office], 1)
+  earlier = volume.range(id).history
+  for _ in 0..2 {
+    volume.destroy(id)
+    expect volume.range(id).is_destroyed and volume.range(id).rule == rule([], 1)
+    expect volume.range(id).history
+      == earlier + [:destroyed, :withdrawn(marae), :withdrawn(office), :withdrawal_complete(office)]
+  }
+}
