@@ -10,39 +10,84 @@ const most_ranges = 5
 const block_size = 2
 const all_sites = List.filled_by(site_count, at => SiteId(u32(at)))
 
-fn byte_for(range: Int, version: Int) -> u8 { u8(1 + range + most_ranges * (version % 50)) }
+// No range is ever given this byte.
+const junk: u8 = 255
+
+// Bytes that are written together differ, so that one in the wrong place is noticed.
+fn byte_for(range: Int, version: Int) -> u8 { u8(1 + range + most_ranges * (version % 47)) }
 
 fn owner_of(byte: u8) -> Int? {
   if byte == 0 { none } else { (Int(byte) - 1) % most_ranges }
 }
 
-type Health = up | down | failing
+type Health = up | down | failing_to_read | failing_to_change
 
 data Disk { bytes: List<u8>, health: Health = :up }
 
-// `approved` is by range. The other two have each range and site that a write has brought together.
+// `approved` is by range. `visits` and `trespasses` have each range and site that a write has
+// brought together.
 shared type Watcher {
+  rng: random.Rng = random.new(0),
   disks: List<Disk> = [],
   approved: List<List<SiteId>> = [],
   visits: Set<(Int, SiteId)> = Set(),
   trespasses: List<(Int, SiteId)> = [],
+  // The sites that the volume has been told are down, by a call that failed or by `mark_down`.
+  known_down: Set<SiteId> = Set(),
 }
 
-fn Disk.change(edit self, offset: Size, bytes: [u8]) -> Outcome {
-  if @health is :down { return :down }
-  size = if @health is :failing { bytes.size / 2 } else { bytes.size }
-  @bytes[offset..][..size].copy_from(bytes[..size])
-  if @health is :up { return :done }
-  @health = :down
-  :interrupted
+// Chooses which of `size` bytes a fault reaches. That may be any of them, including all or none.
+fn reached_bytes(edit rng: random.Rng, size: Size) -> List<Bool> {
+  cut = rng.below(size + 1)
+  match rng.below(5) {
+    0 => List.filled(size, false)
+    1 => List.filled(size, true)
+    2 => List.filled_by(size, at => at < cut)
+    3 => List.filled_by(size, at => at >= cut)
+    else => List.filled_by(size, _ => rng.chance(0.5))
+  }
+}
+
+fn Watcher.change(edit self, site: SiteId, offset: Size, bytes: [u8]) -> Outcome {
+  edit disk = @disks[u32(site)]
+  match disk.health {
+    :up | :failing_to_read => {
+      disk.bytes[offset..][..bytes.size].copy_from(bytes)
+      :done
+    }
+    :failing_to_change => {
+      for at, is_reached in reached_bytes(edit @rng, bytes.size) {
+        if is_reached { disk.bytes[offset + at] = bytes[at] }
+      }
+
+      @break_down(site, :interrupted)
+    }
+    :down => @break_down(site, :down)
+  }
+}
+
+fn Watcher.break_down(edit self, site: SiteId, outcome: Outcome) -> Outcome {
+  @disks[u32(site)].health = :down
+  @known_down.add(site)
+  outcome
 }
 
 Watcher is Sites {
   fn read(edit self, site: SiteId, offset: Size, edit bytes: [u8]) -> Outcome {
-    disk = @disks[u32(site)]
-    if disk.health is :down { return :down }
-    bytes.copy_from(disk.bytes[offset..][..bytes.size])
-    :done
+    match @disks[u32(site)].health {
+      :up | :failing_to_change => {
+        bytes.copy_from(@disks[u32(site)].bytes[offset..][..bytes.size])
+        :done
+      }
+      :failing_to_read => {
+        for at, is_reached in reached_bytes(edit @rng, bytes.size) {
+          bytes[at] = if is_reached { @disks[u32(site)].bytes[offset + at] } else { junk }
+        }
+
+        @break_down(site, :interrupted)
+      }
+      :down => @break_down(site, :down)
+    }
   }
 
   fn write(edit self, site: SiteId, offset: Size, bytes: [u8]) -> Outcome {
@@ -51,11 +96,11 @@ Watcher is Sites {
       if not @approved[range].has(site) { @trespasses.push((range, site)) }
     }
 
-    @disks[u32(site)].change(offset, bytes)
+    @change(site, offset, bytes)
   }
 
   fn erase(edit self, site: SiteId, offset: Size, size: Size) -> Outcome {
-    @disks[u32(site)].change(offset, List.filled(size, u8(0)))
+    @change(site, offset, List.filled(size, u8(0)))
   }
 }
 
@@ -69,7 +114,7 @@ data World {
   collections: List<Collection> = [],
   // By byte, the values that a read may give. There are several after a write has failed.
   contents: List<List<u8>> = [],
-  // The blocks whose last copy was on a disk that was replaced.
+  // The blocks whose last copy was on a disk that was lost.
   lost: Set<Int> = Set(),
   version: Int = 0,
 }
@@ -78,6 +123,7 @@ fn id_of(range: Int) -> RangeId { RangeId(u32(range)) }
 
 fn World.new(seed: i128) -> World {
   var rng = random.new(seed)
+  Sites.rng = random.stream(seed, 1)
   options = Options {
     block_size,
     step_blocks: 1 + rng.below(4),
@@ -137,12 +183,13 @@ fn World.change_rule(edit self, range: Int) {
 }
 
 fn World.write(edit self, blocks: Span) {
-  @version += 1
   first = blocks.start * block_size
   bytes = List.filled_by(
     blocks.size() * block_size,
-    at => byte_for(@range_of((first + at) / block_size), @version),
+    at => byte_for(@range_of((first + at) / block_size), @version + at),
   )
+  @version += bytes.size
+
   var written_to = blocks.end
   _ = @volume.write(blocks.start, bytes) catch problem {
     :write_failed(block) = problem else {
@@ -166,7 +213,7 @@ fn World.write(edit self, blocks: Span) {
 
 // Rules 3 and 4.
 fn World.check_read(edit self, blocks: Span) {
-  var bytes = List.filled(blocks.size() * block_size, u8(255))
+  var bytes = List.filled(blocks.size() * block_size, junk)
   @volume.read(blocks.start, edit bytes) catch problem {
     match problem {
       :lost(block) => expect @lost.has(block)
@@ -184,7 +231,23 @@ fn World.check_read(edit self, blocks: Span) {
   }
 }
 
-fn World.replace_disk(edit self, site: SiteId) {
+// A read asks only one site. This reads each site alone, so that a bad copy can't hide behind a
+// good one. Every site has to be up.
+fn World.check_every_copy(edit self) {
+  for site in all_sites {
+    for other in all_sites.filter(each => each != site) { @mark_down(other) }
+    for range in 0..@collections.size {
+      for location in @volume.locations(id_of(range)) {
+        if location.fresh.has(site) { @check_read(location.blocks) }
+      }
+    }
+
+    for other in all_sites { @bring_up(other) }
+  }
+}
+
+// Any part of the site's data is blanked or corrupted, and the rest is still there to be erased.
+fn World.lose_disk(edit self, site: SiteId) {
   for range in 0..@collections.size {
     for location in @volume.locations(id_of(range)) {
       if location.fresh == [site] {
@@ -193,12 +256,30 @@ fn World.replace_disk(edit self, site: SiteId) {
     }
   }
 
-  Sites.disks[u32(site)].bytes.fill(0)
+  var bytes = copy Sites.disks[u32(site)].bytes
+  is_blanked = @rng.chance(0.5)
+  for at, is_reached in reached_bytes(edit @rng, bytes.size) {
+    if is_reached and owner_of(bytes[at]) is some(range) {
+      bytes[at] = if is_blanked { 0 } else { byte_for(range, @rng.below(100)) }
+    }
+  }
+
+  Sites.disks[u32(site)].bytes = bytes
   @volume.mark_lost(site)
+}
+
+fn World.mark_down(edit self, site: SiteId) {
+  Sites.known_down.add(site)
+  @volume.mark_down(site)
+}
+
+fn weaken(site: SiteId, health: Health) {
+  if Sites.disks[u32(site)].health is :up { Sites.disks[u32(site)].health = health }
 }
 
 fn World.bring_up(edit self, site: SiteId) {
   Sites.disks[u32(site)].health = :up
+  _ = Sites.known_down.swap_remove(site)
   @volume.mark_up(site)
 }
 
@@ -206,6 +287,7 @@ fn World.bring_up(edit self, site: SiteId) {
 fn World.check_disks(self) {
   expect Sites.trespasses == []
   for site in all_sites {
+    expect @volume.site(site).is_up == not Sites.known_down.has(site)
     owners = Sites.disks[u32(site)].bytes.filter_map(owner_of)
     for at in 0..@collections.size {
       range = @volume.range(id_of(at))
@@ -337,11 +419,12 @@ fn World.act(edit self) {
     20..=39 => @write(@any_blocks())
     40..=49 => @check_read(@any_blocks())
     50..=51 => Sites.disks[u32(site)].health = :down
-    52..=55 => if Sites.disks[u32(site)].health is :up { Sites.disks[u32(site)].health = :failing }
-    56 => @volume.mark_down(site)
-    57 => @replace_disk(site)
-    58..=72 => @bring_up(site)
-    73..=77 => @check_settles()
+    52..=55 => weaken(site, :failing_to_change)
+    56..=57 => weaken(site, :failing_to_read)
+    58 => @mark_down(site)
+    59 => @lose_disk(site)
+    60..=76 => @bring_up(site)
+    77..=81 => @check_settles()
     else => _ = @volume.step()
   }
 }
@@ -361,5 +444,6 @@ test "every rule holds through failures, moves and changes of mind" (seed: u64) 
     world.check_read(Span { start: block, end: block + 1 })
   }
 
+  world.check_every_copy()
   for range in 0..world.collections.size { world.check_history(range) }
 }
