@@ -5,10 +5,10 @@ import random
 import residency { Options, RangeId, Rule, Shortfall, Span, Volume }
 import residency/sites { Outcome, SiteId, Sites }
 
-const site_count = 5
+const most_sites = 5
 const most_ranges = 5
 const block_size = 2
-const all_sites = List.filled_by(site_count, at => SiteId(u32(at)))
+const block_limit = 1 << 56
 
 // No range is ever given this byte.
 const junk: u8 = 255
@@ -108,12 +108,20 @@ with Sites = Watcher {}
 
 data Collection { span: Span, copies: Int, is_destroyed: Bool = false }
 
+// The most blocks that a range, a site and one call have.
+data Scale { range: Int, site: Int, call: Int }
+
 data World {
   rng: random.Rng,
+  scale: Scale,
   volume: Volume,
+  // The blocks that ranges are taken from.
+  window: Span,
+  sites: List<SiteId> = [],
   collections: List<Collection> = [],
-  // By byte, the values that a read may give. There are several after a write has failed.
-  contents: List<List<u8>> = [],
+  // For each byte in the window, the values that a read may give. There are several after a write
+  // has failed.
+  contents: List<List<u8>>,
   // The blocks whose last copy was on a disk that was lost.
   lost: Set<Int> = Set(),
   version: Int = 0,
@@ -121,47 +129,86 @@ data World {
 
 fn id_of(range: Int) -> RangeId { RangeId(u32(range)) }
 
-fn World.new(seed: i128) -> World {
+fn World.new(seed: i128, scale: Scale) -> World {
   var rng = random.new(seed)
   Sites.rng = random.stream(seed, 1)
   options = Options {
     block_size,
-    step_blocks: 1 + rng.below(4),
+    step_blocks: 1 + rng.below(scale.call),
     full_percent: 100 - 25 * rng.below(3),
   }
 
-  var volume = Volume.new(options)
-  for _ in 0..site_count {
-    capacity = rng.below(20)
-    _ = volume.add_site("site", capacity)
-    Sites.disks.push(Disk { bytes: List.filled(capacity * block_size, u8(0)) })
+  size = (most_ranges + 1) * scale.range
+  start = [0, 1000, block_limit - size][rng.below(3)]
+  World {
+    rng,
+    scale,
+    volume: Volume.new(options),
+    window: Span { start, end: start + size },
+    contents: List.filled(size * block_size, [0]),
   }
-
-  World { rng, volume }
 }
+
+fn World.any_site(edit self) -> SiteId { @sites[@rng.below(@sites.size)] }
 
 fn World.any_rule(edit self) -> Rule {
-  Rule { approved: all_sites.filter(_ => @rng.chance(0.6)), copies: 1 + @rng.below(3) }
+  Rule { approved: @sites.filter(_ => @rng.chance(0.6)), copies: 1 + @rng.below(3) }
 }
 
+// Returns `size` blocks from `start`, or else the nearest ones that are in the window.
+fn World.blocks_near(self, start: Int, size: Int) -> Span {
+  first = start.clamp(@window.start, @window.end - size)
+  Span { start: first, end: first + size }
+}
+
+// They begin in a range or just before one, and may run on into the next range or into a gap.
 fn World.any_blocks(edit self) -> Span {
-  end = @contents.size / block_size
-  start = @rng.below(end)
-  Span { start, end: min(end, start + 1 + @rng.below(4)) }
+  span = @collections[@rng.below(@collections.size)].span
+  @blocks_near(span.start - 1 + @rng.below(span.size() + 1), 1 + @rng.below(@scale.call))
 }
 
-fn World.range_of(self, block: Int) -> Int {
-  @collections.find_where(each => block < each.span.end) else panic("the block is in a range")
+// It's anywhere in the window, and often right before or after a range.
+fn World.any_span(edit self) -> Span {
+  size = 1 + @rng.below(@scale.range)
+  neighbor = @rng.choice(@collections)?.span
+  start = match @rng.below(4) {
+    0 => neighbor?.end else @window.start
+    1 => (neighbor?.start else @window.end) - size
+    else => @window.start + @rng.below(@window.size())
+  }
+
+  @blocks_near(start, size)
 }
 
-fn World.add_range(edit self) {
-  start = @contents.size / block_size
-  span = Span { start, end: start + 1 + @rng.below(10) }
-  rule = @any_rule()
+fn World.range_of(self, block: Int) -> Int? {
+  @collections.find_where(each => each.span.start <= block < each.span.end)
+}
+
+fn World.first_byte(self, blocks: Span) -> Int { (blocks.start - @window.start) * block_size }
+
+fn World.add_site(edit self, capacity: Size) {
+  @sites.push(@volume.add_site("site", capacity))
+  Sites.disks.push(Disk { bytes: List.filled(capacity * block_size, u8(0)) })
+}
+
+// Returns false if the span overlaps a range, and so is refused.
+fn World.add_range(edit self, span: Span, rule: Rule) -> Bool {
+  in_the_way = @collections.map(each => each.span.start < span.end and span.start < each.span.end)
+  id = @volume.add_range("collection", "guardians", span, rule) catch problem {
+    expect problem is :overlaps(other) and in_the_way[u32(other)]
+    return false
+  }
+
+  expect id == id_of(@collections.size) and not in_the_way.has(true)
   Sites.approved.push(rule.approved)
-  _ = @volume.add_range("collection", "guardians", span, rule)
   @collections.push(Collection { span, copies: rule.copies })
-  @contents.grow_by(span.size() * block_size, [0])
+  true
+}
+
+fn World.add_any_range(edit self) {
+  for _ in 0..5 {
+    if @add_range(@any_span(), @any_rule()) { return }
+  }
 }
 
 fn World.change_rule(edit self, range: Int) {
@@ -171,7 +218,7 @@ fn World.change_rule(edit self, range: Int) {
     @collections[range].is_destroyed = true
     @volume.destroy(id_of(range))
   } else if @rng.chance(0.5) {
-    site = all_sites[@rng.below(site_count)]
+    site = @any_site()
     Sites.approved[range].retain(other => other != site)
     @volume.withdraw(id_of(range), site)
   } else {
@@ -183,10 +230,11 @@ fn World.change_rule(edit self, range: Int) {
 }
 
 fn World.write(edit self, blocks: Span) {
-  first = blocks.start * block_size
+  first = @first_byte(blocks)
   bytes = List.filled_by(
     blocks.size() * block_size,
-    at => byte_for(@range_of((first + at) / block_size), @version + at),
+    at => @range_of(blocks.start + at / block_size).map(range => byte_for(range, @version + at))
+      else junk,
   )
   @version += bytes.size
 
@@ -194,6 +242,7 @@ fn World.write(edit self, blocks: Span) {
   _ = @volume.write(blocks.start, bytes) catch problem {
     :write_failed(block) = problem else {
       expect problem is :no_approved_room(_) | :destroyed(_)
+        or (problem is :unmapped(gap) and @range_of(gap) is none)
       return
     }
 
@@ -201,7 +250,8 @@ fn World.write(edit self, blocks: Span) {
   }
 
   for at, byte in bytes {
-    block = (first + at) / block_size
+    block = blocks.start + at / block_size
+    expect @range_of(block) is not none
     if block < written_to {
       @contents[first + at].clear()
       _ = @lost.swap_remove(block)
@@ -217,7 +267,8 @@ fn World.check_read(edit self, blocks: Span) {
   @volume.read(blocks.start, edit bytes) catch problem {
     match problem {
       :lost(block) => expect @lost.has(block)
-      :unreachable(_) => expect all_sites.any(site => not @volume.site(site).is_up)
+      :unreachable(_) => expect @sites.any(site => not @volume.site(site).is_up)
+      :unmapped(block) => expect @range_of(block) is none
       else => expect problem is :destroyed(id) and @collections[u32(id)].is_destroyed
     }
 
@@ -225,7 +276,8 @@ fn World.check_read(edit self, blocks: Span) {
   }
 
   for at, byte in bytes {
-    edit allowed = @contents[blocks.start * block_size + at]
+    expect @range_of(blocks.start + at / block_size) is not none
+    edit allowed = @contents[@first_byte(blocks) + at]
     expect allowed.has(byte)
     allowed = [byte]
   }
@@ -234,15 +286,15 @@ fn World.check_read(edit self, blocks: Span) {
 // A read asks only one site. This reads each site alone, so that a bad copy can't hide behind a
 // good one. Every site has to be up.
 fn World.check_every_copy(edit self) {
-  for site in all_sites {
-    for other in all_sites.filter(each => each != site) { @mark_down(other) }
+  for site in copy @sites {
+    for other in @sites.filter(each => each != site) { @mark_down(other) }
     for range in 0..@collections.size {
       for location in @volume.locations(id_of(range)) {
         if location.fresh.has(site) { @check_read(location.blocks) }
       }
     }
 
-    for other in all_sites { @bring_up(other) }
+    for other in copy @sites { @bring_up(other) }
   }
 }
 
@@ -286,7 +338,7 @@ fn World.bring_up(edit self, site: SiteId) {
 // Rules 1, 2 and 6.
 fn World.check_disks(self) {
   expect Sites.trespasses == []
-  for site in all_sites {
+  for site in @sites {
     expect @volume.site(site).is_up == not Sites.known_down.has(site)
     owners = Sites.disks[u32(site)].bytes.filter_map(owner_of)
     for at in 0..@collections.size {
@@ -333,9 +385,9 @@ fn World.check_history(self, range: Int) {
 // Rule 5. Take any group of sites. The copies that can't go outside it, less its room, have to be
 // missing. By the max-flow min-cut theorem, the worst group gives the fewest that can be missing.
 fn World.fewest_missing(self, shortfalls: [Shortfall]) -> i128 {
-  up = all_sites.filter(site => @volume.site(site).is_up)
+  up = @sites.filter(site => @volume.site(site).is_up)
   var worst: i128 = 0
-  for bits in 0..1 << site_count {
+  for bits in 0..1 << @sites.size {
     group = up.filter(site => (bits >> Int(u32(site))) % 2 == 1)
     var missing: i128 = 0
     for at, collection in @collections {
@@ -358,7 +410,7 @@ fn World.fewest_missing(self, shortfalls: [Shortfall]) -> i128 {
 
 fn World.check_settles(edit self) {
   will_fail =
-    all_sites.any(site => @volume.site(site).is_up and Sites.disks[u32(site)].health is not :up)
+    @sites.any(site => @volume.site(site).is_up and Sites.disks[u32(site)].health is not :up)
   plan = @volume.plan()
   if @rng.chance(0.3) {
     // A program that asks for the plan before every step still gets to the end.
@@ -400,7 +452,7 @@ fn World.check_settled(self, range: Int, shortfalls: [Shortfall]) {
 
   expect shortfalls.filter(each => each.cause is :no_room | :too_few_sites).sum(each => each.blocks)
     == missing
-  for site in all_sites {
+  for site in @sites {
     unerased = shortfalls.filter(each => each.cause == :unerased(site)).sum(each => each.blocks)
     expect unerased
       == if @volume.range(id_of(range)).withdrawal(site) is some(:pending(blocks)) {
@@ -412,9 +464,10 @@ fn World.check_settled(self, range: Int, shortfalls: [Shortfall]) {
 }
 
 fn World.act(edit self) {
-  site = all_sites[@rng.below(site_count)]
+  site = @any_site()
   match @rng.below(100) {
-    0..=7 => if @collections.size < most_ranges { @add_range() }
+    0..=5 => if @collections.size < most_ranges { @add_any_range() }
+    6..=7 => if @sites.size < most_sites { @add_site(@rng.below(@scale.site)) }
     8..=19 => @change_rule(@rng.below(@collections.size))
     20..=39 => @write(@any_blocks())
     40..=49 => @check_read(@any_blocks())
@@ -429,21 +482,39 @@ fn World.act(edit self) {
   }
 }
 
+fn World.run(edit self, acts: Int) {
+  for _ in 0..acts {
+    @act()
+    @check_disks()
+  }
+
+  for site in copy @sites { @bring_up(site) }
+  @check_settles()
+  for block in @window.start..@window.end { @check_read(Span { start: block, end: block + 1 }) }
+  @check_every_copy()
+  for range in 0..@collections.size { @check_history(range) }
+}
+
 test "every rule holds through failures, moves and changes of mind" (seed: u64) {
   set_time_limit(120s)
-  var world = World.new(seed)
-  world.add_range()
-  for _ in 0..300 {
-    world.act()
-    world.check_disks()
-  }
+  var world = World.new(seed, Scale { range: 10, site: 20, call: 4 })
+  for _ in 0..=world.rng.below(most_sites) { world.add_site(world.rng.below(world.scale.site)) }
+  world.add_any_range()
+  world.run(300)
+}
 
-  for site in all_sites { world.bring_up(site) }
-  world.check_settles()
-  for block in 0..world.contents.size / block_size {
-    world.check_read(Span { start: block, end: block + 1 })
-  }
+test "every rule holds in a table of several pages" (seed: u64) {
+  set_time_limit(120s)
+  var world = World.new(seed, Scale { range: 100, site: 200, call: 16 })
+  for _ in 0..2 { world.add_site(160 + world.rng.below(100)) }
+  span = world.blocks_near(world.window.start + world.rng.below(400), 160)
+  expect world.add_range(span, Rule { approved: world.sites, copies: 2 })
 
-  world.check_every_copy()
-  for range in 0..world.collections.size { world.check_history(range) }
+  // Each write that a site misses makes two more extents, and a page has at most 64.
+  absent = world.any_site()
+  world.mark_down(absent)
+  for block in span.start..span.end by 2 { world.write(Span { start: block, end: block + 1 }) }
+  expect world.volume.extent_count() > 2 * 64
+  if world.rng.chance(0.5) { world.bring_up(absent) }
+  world.run(200)
 }
