@@ -2,7 +2,7 @@
 // time. It judges by the bytes on its own disks, each of which says what range it belongs to.
 
 import random
-import residency { Options, RangeId, Rule, Shortfall, Span, Volume }
+import residency { Cause, Location, Options, Problem, RangeId, Rule, Shortfall, Span, Volume }
 import residency/sites { Outcome, SiteId, Sites }
 
 const most_sites = 5
@@ -34,6 +34,9 @@ shared type Watcher {
   trespasses: List<(Int, SiteId)> = [],
   // The sites that the volume has been told are down, by a call that failed or by `mark_down`.
   known_down: Set<SiteId> = Set(),
+  // The bytes that sites have been asked to write or erase.
+  written: Int = 0,
+  erased: Int = 0,
 }
 
 // Chooses which of `size` bytes a fault reaches. That may be any of them, including all or none.
@@ -96,17 +99,20 @@ Watcher is Sites {
       if not @approved[range].has(site) { @trespasses.push((range, site)) }
     }
 
+    @written += bytes.size
     @change(site, offset, bytes)
   }
 
   fn erase(edit self, site: SiteId, offset: Size, size: Size) -> Outcome {
+    @erased += size
     @change(site, offset, List.filled(size, u8(0)))
   }
 }
 
 with Sites = Watcher {}
 
-data Collection { span: Span, copies: Int, is_destroyed: Bool = false }
+// `losses` has each site that was lost while it had some of the range up to date.
+data Collection { span: Span, copies: Int, is_destroyed: Bool = false, losses: List<SiteId> = [] }
 
 // The most blocks that a range, a site and one call have.
 data Scale { range: Int, site: Int, call: Int }
@@ -186,6 +192,33 @@ fn World.range_of(self, block: Int) -> Int? {
 
 fn World.first_byte(self, blocks: Span) -> Int { (blocks.start - @window.start) * block_size }
 
+fn World.is_up(self, site: SiteId) -> Bool { @volume.site(site).is_up }
+
+// The approved sites that are up and have room for these blocks.
+fn World.holders(self, range: Int, location: Location) -> List<SiteId> {
+  (location.fresh + location.stale).filter(site => @is_up(site) and Sites.approved[range].has(site))
+}
+
+// For each of `blocks`, its range and where it is, or else why it can't be used.
+type Place = held(Int, Location) | unusable(Problem)
+
+fn World.places(self, blocks: Span) -> List<Place> {
+  var places = List.filled_by(blocks.size(), at => Place.unusable(:unmapped(blocks.start + at)))
+  for range, collection in @collections {
+    for location in @volume.locations(id_of(range)) {
+      for block in max(location.blocks.start, blocks.start)..min(location.blocks.end, blocks.end) {
+        places[block - blocks.start] = if collection.is_destroyed {
+          :unusable(:destroyed(id_of(range)))
+        } else {
+          :held(range, location)
+        }
+      }
+    }
+  }
+
+  places
+}
+
 fn World.add_site(edit self, capacity: Size) {
   @sites.push(@volume.add_site("site", capacity))
   Sites.disks.push(Disk { bytes: List.filled(capacity * block_size, u8(0)) })
@@ -229,6 +262,19 @@ fn World.change_rule(edit self, range: Int) {
   }
 }
 
+fn World.why_unwritable(self, blocks: Span) -> Problem? {
+  for at, place in @places(blocks) {
+    match place {
+      :unusable(problem) => return problem
+      :held(range, location) => if @holders(range, location).is_empty() {
+        return :no_approved_room(blocks.start + at)
+      }
+    }
+  }
+
+  none
+}
+
 fn World.write(edit self, blocks: Span) {
   first = @first_byte(blocks)
   bytes = List.filled_by(
@@ -238,20 +284,29 @@ fn World.write(edit self, blocks: Span) {
   )
   @version += bytes.size
 
-  var written_to = blocks.end
-  _ = @volume.write(blocks.start, bytes) catch problem {
-    :write_failed(block) = problem else {
-      expect problem is :no_approved_room(_) | :destroyed(_)
-        or (problem is :unmapped(gap) and @range_of(gap) is none)
-      return
-    }
+  if @why_unwritable(blocks) is some(expected) {
+    written = Sites.written
+    expect @volume.write(blocks.start, bytes) fails problem and problem == expected
+    expect Sites.written == written
+    return
+  }
 
+  var written_to = blocks.end
+  copies = @volume.write(blocks.start, bytes) catch problem {
+    :write_failed(block) = problem else panic("a write that has room was refused: {problem}")
+    expect @why_unwritable(@blocks_near(block, 1)) == :no_approved_room(block)
     written_to = block
+    0
+  }
+
+  // Just the sites that took a block have it up to date.
+  if written_to == blocks.end {
+    expect copies
+      == @places(blocks).map(place => if place is :held(_, now) { now.fresh.size } else { 0 }).min()
   }
 
   for at, byte in bytes {
     block = blocks.start + at / block_size
-    expect @range_of(block) is not none
     if block < written_to {
       @contents[first + at].clear()
       _ = @lost.swap_remove(block)
@@ -261,22 +316,35 @@ fn World.write(edit self, blocks: Span) {
   }
 }
 
+fn World.why_unreadable(self, blocks: Span) -> Problem? {
+  for at, place in @places(blocks) {
+    block = blocks.start + at
+    match place {
+      :unusable(problem) => return problem
+      :held(_, location) => {
+        if @lost.has(block) { return :lost(block) }
+        if @is_unreachable(location) { return :unreachable(block) }
+      }
+    }
+  }
+
+  none
+}
+
+fn World.is_unreachable(self, location: Location) -> Bool {
+  not location.fresh.is_empty() and not location.fresh.any(site => @is_up(site))
+}
+
 // Rules 3 and 4.
 fn World.check_read(edit self, blocks: Span) {
   var bytes = List.filled(blocks.size() * block_size, junk)
   @volume.read(blocks.start, edit bytes) catch problem {
-    match problem {
-      :lost(block) => expect @lost.has(block)
-      :unreachable(_) => expect @sites.any(site => not @volume.site(site).is_up)
-      :unmapped(block) => expect @range_of(block) is none
-      else => expect problem is :destroyed(id) and @collections[u32(id)].is_destroyed
-    }
-
+    expect problem == @why_unreadable(blocks)
     return
   }
 
+  expect @why_unreadable(blocks) is none
   for at, byte in bytes {
-    expect @range_of(blocks.start + at / block_size) is not none
     edit allowed = @contents[@first_byte(blocks) + at]
     expect allowed.has(byte)
     allowed = [byte]
@@ -301,7 +369,9 @@ fn World.check_every_copy(edit self) {
 // Any part of the site's data is blanked or corrupted, and the rest is still there to be erased.
 fn World.lose_disk(edit self, site: SiteId) {
   for range in 0..@collections.size {
-    for location in @volume.locations(id_of(range)) {
+    locations = @volume.locations(id_of(range))
+    if locations.any(location => location.fresh.has(site)) { @collections[range].losses.push(site) }
+    for location in locations {
       if location.fresh == [site] {
         @lost.extend(List.filled_by(location.blocks.size(), at => location.blocks.start + at))
       }
@@ -339,7 +409,7 @@ fn World.bring_up(edit self, site: SiteId) {
 fn World.check_disks(self) {
   expect Sites.trespasses == []
   for site in @sites {
-    expect @volume.site(site).is_up == not Sites.known_down.has(site)
+    expect @is_up(site) == not Sites.known_down.has(site)
     owners = Sites.disks[u32(site)].bytes.filter_map(owner_of)
     for at in 0..@collections.size {
       range = @volume.range(id_of(at))
@@ -352,15 +422,25 @@ fn World.check_disks(self) {
   }
 }
 
-// Rule 6. Going through a range's history leads to where it is now.
+// Rule 6. Going through a range's history leads to its rule, its withdrawals and where it is now.
 fn World.check_history(self, range: Int) {
-  var approved = Set<SiteId>(), held = Set<(SiteId, Int)>()
+  span = @collections[range].span
+  var approved = Set<SiteId>()
+  var held = Set<(SiteId, Int)>()
+  var replayed = Collection { span, copies: 0 }
+  var pending = Set<SiteId>(), complete = Set<SiteId>()
   for event in @volume.range(id_of(range)).history {
     match event {
-      :approved(site) => expect approved.add(site)
-      :withdrawn(site) => _ = approved.swap_remove(site)
-      :withdrawal_complete(site) =>
-        expect not approved.has(site) and held.all(((holder, _)) => holder != site)
+      :approved(site) => {
+        expect approved.add(site)
+        _ = pending.swap_remove(site)
+        _ = complete.swap_remove(site)
+      }
+      :withdrawn(site) => expect approved.swap_remove(site) and pending.add(site)
+      :withdrawal_complete(site) => {
+        expect pending.swap_remove(site) and complete.add(site)
+        expect held.all(((holder, _)) => holder != site)
+      }
       :placed(site, blocks) => for block in blocks.start..blocks.end {
         expect approved.has(site) and held.add((site, block))
       }
@@ -368,7 +448,19 @@ fn World.check_history(self, range: Int) {
         expect held.has((site, block))
         _ = held.swap_remove((site, block))
       }
-      :copies_set(_) | :destroyed | :lost(_) => {}
+      :copies_set(copies) => expect replace(edit replayed.copies, copies) != copies
+      :destroyed => expect not replace(edit replayed.is_destroyed, true)
+      :lost(site) => replayed.losses.push(site)
+    }
+  }
+
+  expect replayed == @collections[range]
+  for site in @sites {
+    withdrawal = @volume.range(id_of(range)).withdrawal(site)
+    if pending.has(site) {
+      expect withdrawal == :pending(held.count(((holder, _)) => holder == site))
+    } else {
+      expect withdrawal == if complete.has(site) { :complete } else { none }
     }
   }
 
@@ -385,7 +477,7 @@ fn World.check_history(self, range: Int) {
 // Rule 5. Take any group of sites. The copies that can't go outside it, less its room, have to be
 // missing. By the max-flow min-cut theorem, the worst group gives the fewest that can be missing.
 fn World.fewest_missing(self, shortfalls: [Shortfall]) -> i128 {
-  up = @sites.filter(site => @volume.site(site).is_up)
+  up = @sites.filter(site => @is_up(site))
   var worst: i128 = 0
   for bits in 0..1 << @sites.size {
     group = up.filter(site => (bits >> Int(u32(site))) % 2 == 1)
@@ -409,8 +501,7 @@ fn World.fewest_missing(self, shortfalls: [Shortfall]) -> i128 {
 }
 
 fn World.check_settles(edit self) {
-  will_fail =
-    @sites.any(site => @volume.site(site).is_up and Sites.disks[u32(site)].health is not :up)
+  will_fail = @sites.any(site => @is_up(site) and Sites.disks[u32(site)].health is not :up)
   plan = @volume.plan()
   if @rng.chance(0.3) {
     // A program that asks for the plan before every step still gets to the end.
@@ -437,30 +528,67 @@ fn World.check_settles(edit self) {
 // A range's shortfalls are just what it lacks, and a withdrawn copy is left only if it has to be.
 fn World.check_settled(self, range: Int, shortfalls: [Shortfall]) {
   approved = Sites.approved[range]
-  var missing = 0
+  collection = @collections[range]
+  possible = min(collection.copies, approved.count(site => @is_up(site)))
+  var lacks = Map<Cause, Int>()
   for location in @volume.locations(id_of(range)) {
-    fresh = location.fresh.filter(site => @volume.site(site).is_up)
-    stale = location.stale.filter(site => @volume.site(site).is_up)
-    holders = (fresh + stale).count(site => approved.has(site))
-    expect holders <= @collections[range].copies
+    fresh = location.fresh.filter(site => @is_up(site))
+    stale = location.stale.filter(site => @is_up(site))
+    holders = @holders(range, location).size
+    expect holders <= collection.copies
     expect stale.all(site => approved.has(site) and fresh.is_empty())
     expect holders == 0 or fresh.all(site => approved.has(site))
-    if not @collections[range].is_destroyed {
-      missing += (@collections[range].copies - holders) * location.blocks.size()
+
+    size = location.blocks.size()
+    for site in location.fresh + location.stale {
+      if not approved.has(site) { lacks.get_or_insert(:unerased(site), 0) += size }
+    }
+
+    if not collection.is_destroyed {
+      lacks.get_or_insert(:no_room, 0) += (possible - holders) * size
+      lacks.get_or_insert(:too_few_sites, 0) += (collection.copies - possible) * size
+      if @is_unreachable(location) { lacks.get_or_insert(:unreachable, 0) += size }
     }
   }
 
-  expect shortfalls.filter(each => each.cause is :no_room | :too_few_sites).sum(each => each.blocks)
-    == missing
-  for site in @sites {
-    unerased = shortfalls.filter(each => each.cause == :unerased(site)).sum(each => each.blocks)
-    expect unerased
-      == if @volume.range(id_of(range)).withdrawal(site) is some(:pending(blocks)) {
-        blocks
-      } else {
-        0
-      }
+  if not collection.is_destroyed {
+    lacks[:lost] = @lost.count(block => @range_of(block) == range)
   }
+
+  lacks.retain((_, blocks) => blocks != 0)
+  expect Map.of(shortfalls, each => (each.cause, Int(each.blocks))) == lacks
+  expect shortfalls.size == lacks.size
+  for site in @sites {
+    withdrawal = @volume.range(id_of(range)).withdrawal(site)
+    expect lacks.get(:unerased(site))
+      == if withdrawal is some(:pending(left)) { left } else { none }
+  }
+}
+
+fn World.usage(self) -> List<Int> { @sites.map(site => @volume.site(site).used) }
+
+// Unless a site fails in it, a step does just what it says, and no more than a step's work.
+fn World.check_step(edit self) {
+  (written, erased, down) = (Sites.written, Sites.erased, Sites.known_down.size)
+  var usage = @usage()
+  step = @volume.step()
+  if Sites.known_down.size > down { return }
+
+  size = step?.blocks.size() else 0
+  limit = min(size, @volume.options.step_blocks) * block_size
+  expect Sites.written - written <= limit and Sites.erased - erased <= limit
+  match step?.action {
+    none => {}
+    // The site may have had the room already.
+    some(:fill(to)) => if @usage() != usage { usage[u32(to)] += size }
+    some(:erase(from)) => usage[u32(from)] -= size
+    some(:transfer(from, to)) => {
+      usage[u32(from)] -= size
+      usage[u32(to)] += size
+    }
+  }
+
+  expect @usage() == usage
 }
 
 fn World.act(edit self) {
@@ -478,7 +606,7 @@ fn World.act(edit self) {
     59 => @lose_disk(site)
     60..=76 => @bring_up(site)
     77..=81 => @check_settles()
-    else => _ = @volume.step()
+    else => @check_step()
   }
 }
 
@@ -488,6 +616,7 @@ fn World.run(edit self, acts: Int) {
     @check_disks()
   }
 
+  for range in 0..@collections.size { @check_history(range) }
   for site in copy @sites { @bring_up(site) }
   @check_settles()
   for block in @window.start..@window.end { @check_read(Span { start: block, end: block + 1 }) }
