@@ -25,6 +25,7 @@
 - Approving a site again calls off its pending withdrawal.
 - Repair starts at the first step after a site goes down. If the site comes back, copies beyond the rule's number are erased.
 - When room is scarce, every range's first copy comes before any range's second. No range gives up an approved copy for another.
+- Room for lost or unreachable blocks isn't a copy, so it's given after every copy that can be made.
 - A site is full at 90% unless `full_percent` says otherwise. It then sheds data to approved sites that aren't full, but it's filled to the last block before a shortfall is reported.
 - Lost blocks fail to read until they're written again. Losing a disk doesn't count as erasing it.
 - A history gives the order of events, and no times.

@@ -7,6 +7,7 @@ import residency/sites { Outcome, SiteId, Sites }
 
 const most_sites = 5
 const most_ranges = 5
+const most_copies = 3
 const block_size = 2
 const block_limit = 1 << 56
 
@@ -158,7 +159,7 @@ fn World.new(seed: i128, scale: Scale) -> World {
 fn World.any_site(edit self) -> SiteId { @sites[@rng.below(@sites.size)] }
 
 fn World.any_rule(edit self) -> Rule {
-  Rule { approved: @sites.filter(_ => @rng.chance(0.6)), copies: 1 + @rng.below(3) }
+  Rule { approved: @sites.filter(_ => @rng.chance(0.6)), copies: 1 + @rng.below(most_copies) }
 }
 
 // Returns `size` blocks from `start`, or else the nearest ones that are in the window.
@@ -474,19 +475,20 @@ fn World.check_history(self, range: Int) {
   expect held == located and approved == Set.of(Sites.approved[range])
 }
 
+// So many of a range's blocks that each want so many copies.
+type Demands = Map<(Int, Int), Int>
+
 // Rule 5. Take any group of sites. The copies that can't go outside it, less its room, have to be
 // missing. By the max-flow min-cut theorem, the worst group gives the fewest that can be missing.
-fn World.fewest_missing(self, shortfalls: [Shortfall]) -> i128 {
+fn World.fewest_missing(self, demands: Demands, shortfalls: [Shortfall]) -> i128 {
   up = @sites.filter(site => @is_up(site))
   var worst: i128 = 0
   for bits in 0..1 << @sites.size {
     group = up.filter(site => (bits >> Int(u32(site))) % 2 == 1)
     var missing: i128 = 0
-    for at, collection in @collections {
-      outside = Sites.approved[at].count(site => up.has(site) and not group.has(site))
-      if not collection.is_destroyed {
-        missing += collection.span.size() * max(collection.copies - outside, 0)
-      }
+    for (range, copies), blocks in demands {
+      outside = Sites.approved[range].count(site => up.has(site) and not group.has(site))
+      missing += blocks * max(copies - outside, 0)
     }
 
     for site in group {
@@ -500,8 +502,61 @@ fn World.fewest_missing(self, shortfalls: [Shortfall]) -> i128 {
   worst
 }
 
+// How well one block is held. `copies` leaves out any beyond its rule's number.
+data Standing { range: Int, copies: Int, is_readable: Bool }
+
+// There's one for each block of each range that isn't destroyed.
+fn World.standings(self) -> List<Standing> {
+  var standings = List<Standing>()
+  for at, place in @places(@window) {
+    :held(range, location) = place else continue
+    standings.push(Standing {
+      range,
+      copies: min(@holders(range, location).size, @collections[range].copies),
+      is_readable: not @lost.has(@window.start + at) and not @is_unreachable(location),
+    })
+  }
+
+  standings
+}
+
+// Scarce room goes to first copies, then to second and third ones, and then in the same order to
+// blocks that can't be read. So if all the later turns' copies were left out, there would still be
+// no way to find room for more of the earlier ones. No block gives up a copy for another.
+fn World.check_fair(self, before: [Standing], shortfalls: [Shortfall]) {
+  after = @standings()
+  for at, was in before { expect after[at].copies >= was.copies }
+  for turn in 1..=2 * most_copies {
+    var demands = Demands(), missing = 0
+    for at, was in before {
+      due = if was.is_readable { turn } else { turn - most_copies }
+      wanted = due.clamp(was.copies, @collections[was.range].copies)
+      demands.increment((was.range, wanted))
+      missing += max(wanted - after[at].copies, 0)
+    }
+
+    expect missing == @fewest_missing(demands, shortfalls)
+  }
+}
+
+// A site stays past full only if none of its data may go to a site that isn't full.
+fn World.check_balanced(self) {
+  percent = @volume.options.full_percent
+  headroom =
+    @sites.map(id => @volume.site(id)).map(site => site.capacity * percent / 100 - site.used)
+  for range, approved in copy Sites.approved {
+    for location in @volume.locations(id_of(range)) {
+      holders = @holders(range, location)
+      others = approved.filter(site => @is_up(site) and not holders.has(site))
+      expect holders.all(site => headroom[u32(site)] >= 0)
+        or others.all(site => headroom[u32(site)] <= 0)
+    }
+  }
+}
+
 fn World.check_settles(edit self) {
   will_fail = @sites.any(site => @is_up(site) and Sites.disks[u32(site)].health is not :up)
+  before = @standings()
   plan = @volume.plan()
   if @rng.chance(0.3) {
     // A program that asks for the plan before every step still gets to the end.
@@ -519,7 +574,14 @@ fn World.check_settles(edit self) {
   expect @volume.plan().moves == []
   missing =
     shortfalls.filter(each => each.cause is :no_room | :too_few_sites).sum(each => each.blocks)
-  expect missing == @fewest_missing(shortfalls)
+  var demands = Demands()
+  for range, each in @collections {
+    if not each.is_destroyed { demands[(range, each.copies)] = each.span.size() }
+  }
+
+  expect missing == @fewest_missing(demands, shortfalls)
+  if not will_fail { @check_fair(before, shortfalls) }
+  @check_balanced()
   for range in 0..@collections.size {
     @check_settled(range, shortfalls.filter(each => each.range == id_of(range)))
   }
