@@ -11,6 +11,11 @@ pub type Copies = Int where it >= 1
 // Each block is to have `copies` copies, each at a different one of the `approved` sites.
 pub data Rule { approved: List<SiteId>, copies: Copies }
 
+// The order of a list doesn't matter, and nor does naming a site twice.
+pub spec fn Rule.is_same_as(self, other: Rule) -> Bool {
+  @copies == other.copies and every site: SiteId { @approved.has(site) == other.approved.has(site) }
+}
+
 pub type Event =
   | approved(SiteId)
   | withdrawn(SiteId)
@@ -45,6 +50,9 @@ pub type Range {
   // how they're told apart from blocks whose copies were all lost.
   unplaced_from: Size,
 }
+  claim every method except [set_rule, destroy, holding] { @rule == old @rule }
+  claim every method except [destroy, holding] { @is_destroyed == old @is_destroyed }
+  claim every method except [holding] { @span == old @span }
   // Only an erasure can bring a withdrawal closer to complete.
   claim every method except [record_erasure, holding] {
     every site: SiteId { @blocks_at(site) >= (old self).blocks_at(site) }
@@ -55,6 +63,8 @@ spec fn Range.blocks_at(self, site: SiteId) -> Int {
 }
 
 internal fn Range.new(name: Str, guardians: Str, span: Span, rule: Rule) -> Range {
+  claim result.span == span and not result.is_destroyed and result.rule.is_same_as(rule)
+
   var range = Range {
     name,
     guardians,
@@ -89,7 +99,7 @@ internal fn Range.unplaced(self) -> Span { @span.rest_from(@unplaced_from) }
 internal fn Range.is_unplaced(self, block: Size) -> Bool { block >= @unplaced_from }
 
 internal fn Range.set_rule(edit self, rule: Rule) {
-  claim every site: SiteId { @rule.approved.has(site) == rule.approved.has(site) }
+  claim @rule.is_same_as(rule)
 
   former = replace(edit @rule, Rule { ..rule, approved: Set.of(rule.approved).keys() })
   for site in @rule.approved {
@@ -108,6 +118,8 @@ internal fn Range.set_rule(edit self, rule: Rule) {
 }
 
 internal fn Range.destroy(edit self) {
+  claim @is_destroyed and @rule.approved.is_empty()
+
   @is_destroyed = true
   @history.push(:destroyed)
   @set_rule(Rule { approved: [], copies: @rule.copies })

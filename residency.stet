@@ -93,6 +93,23 @@ pub unique type Volume {
   // What's left of the plan, with the next move last. It's none if a new plan is needed.
   moves: List<Move>? = none,
 }
+  // A destroyed range approves no site, so nothing of it is ever written again.
+  claim every range in @ranges { not range.is_destroyed or range.rule.approved.is_empty() }
+  claim every range in @ranges {
+    every site in range.rule.approved { u32(site) < @sites.size }
+  }
+  // A rule changes only when a call asks for that.
+  claim every method except [add_range, set_rule, withdraw, destroy, range_at] {
+    @ranges.size == old @ranges.size and @keeps_rules(old self, changed: none)
+  }
+
+// Each range that `earlier` had, other than `changed`, is still there with the same rule.
+spec fn Volume.keeps_rules(self, earlier: Volume, changed: RangeId?) -> Bool {
+  @ranges.size >= earlier.ranges.size and every at, was in earlier.ranges {
+    (changed is some(id) and at == u32(id))
+      or (@ranges[at].rule == was.rule and @ranges[at].is_destroyed == was.is_destroyed)
+  }
+}
 
 pub fn Volume.new(options: Options = Options {}) -> Volume { Volume { options } }
 
@@ -144,6 +161,16 @@ pub fn Volume.mark_lost(edit self, id: SiteId) fails Problem {
 // they approve. Its blocks read as zeros until they're written.
 pub fn Volume.add_range(edit self, name: Str, guardians: Str, span: Span, rule: Rule) -> RangeId
     fails Problem {
+  claim if succeeds {
+    u32(result) == old @ranges.size
+      and @ranges.size == old @ranges.size + 1
+      and @ranges[u32(result)].span == span
+      and @ranges[u32(result)].rule.is_same_as(rule)
+  }
+
+  claim @keeps_rules(old self, changed: none)
+  claim if fails { identical(self, old self) }
+
   if span.is_empty() { fail :empty_range }
   for site in rule.approved { @check_site(site) }
   if @range_overlapping(span) is some(other) { fail :overlaps(other) }
@@ -167,11 +194,15 @@ pub fn Volume.add_range(edit self, name: Str, guardians: Str, span: Span, rule: 
 // Replaces a range's rule. It binds every write from now on, whether or not there's room to meet
 // it.
 pub fn Volume.set_rule(edit self, id: RangeId, rule: Rule) fails Problem {
-  claim if succeeds {
-    every site: SiteId {
-      @ranges[u32(id)].rule.approved.has(site) == rule.approved.has(site)
-    }
-  }
+  claim if succeeds { @ranges[u32(id)].rule.is_same_as(rule) }
+  claim @keeps_rules(old self, changed: id)
+  claim if fails { identical(self, old self) }
+
+  // A lack of room is never a reason to refuse.
+  claim succeeds
+    == (u32(id) < old @ranges.size
+      and not (old @ranges)[u32(id)].is_destroyed
+      and every site in rule.approved { u32(site) < old @sites.size })
 
   if @range(id).is_destroyed { fail :destroyed(id) }
   for site in rule.approved { @check_site(site) }
@@ -190,6 +221,17 @@ pub fn Volume.set_rule(edit self, id: RangeId, rule: Rule) fails Problem {
 // Takes one site off a range's list, if it's on it. `Range.withdrawal` says when that's complete.
 pub fn Volume.withdraw(edit self, id: RangeId, site: SiteId) fails Problem {
   claim if succeeds { not @ranges[u32(id)].rule.approved.has(site) }
+  claim if succeeds {
+    was = (old @ranges)[u32(id)].rule
+    now = @ranges[u32(id)].rule
+    now.copies == was.copies and every other: SiteId {
+      other == site or now.approved.has(other) == was.approved.has(other)
+    }
+  }
+
+  claim @keeps_rules(old self, changed: id)
+  claim if fails { identical(self, old self) }
+  claim succeeds == (u32(id) < old @ranges.size and u32(site) < old @sites.size)
 
   @check_site(site)
   rule = @range(id).rule
@@ -201,6 +243,13 @@ pub fn Volume.withdraw(edit self, id: RangeId, site: SiteId) fails Problem {
 // Withdraws a range from every site, and lets even its last copy be erased. This can't be undone.
 // The range keeps its history, and its blocks, so that an old address can't reach others' data.
 pub fn Volume.destroy(edit self, id: RangeId) fails Problem {
+  claim if succeeds {
+    @ranges[u32(id)].is_destroyed and @ranges[u32(id)].rule.approved.is_empty()
+  }
+
+  claim @keeps_rules(old self, changed: id)
+  claim succeeds == (u32(id) < old @ranges.size)
+
   if @range(id).is_destroyed { return }
 
   @moves = none
