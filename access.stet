@@ -89,13 +89,9 @@ fn Volume.write_first(edit self, id: RangeId, blocks: Span, bytes: [u8]) -> (Spa
   copies = extent.replicas.size - missed.size
   for site in failed { @set_up(site, false) }
   if copies == 0 {
-    @table.update(part, (edit replicas) => distrust_torn(edit replicas, torn))
+    @distrust_torn(part, torn)
   } else if has_stale or not missed.is_empty() {
-    @table.update(part, (edit replicas) => {
-      for edit replica in replicas {
-        replica.state = if missed.has(replica.site) { :stale } else { :current }
-      }
-    })
+    @table.set_states(part, replica => if missed.has(replica.site) { :stale } else { :current })
   }
 
   (part, copies)
@@ -103,10 +99,10 @@ fn Volume.write_first(edit self, id: RangeId, blocks: Span, bytes: [u8]) -> (Spa
 
 // After a write that no site finished, the copies that it never reached are still good. If there
 // are none, one torn copy is kept, since that's all there is, and every later read has to agree.
-fn distrust_torn(edit replicas: [Replica], torn: [SiteId]) {
-  for at in 0..replicas.size {
-    if torn.has(replicas[at].site) and replicas.count(replica => replica.is_fresh()) > 1 {
-      replicas[at].state = :stale
+fn Volume.distrust_torn(edit self, blocks: Span, torn: [SiteId]) {
+  for site in torn {
+    if @table.first_in(blocks).replicas.count(replica => replica.is_fresh()) > 1 {
+      @table.set_state(blocks, site, :stale)
     }
   }
 }

@@ -152,7 +152,7 @@ fn Volume.release(edit self, id: RangeId, erased: Replica, blocks: Span) {
   claim Range.record_erasure.calls.size <= 1
   claim before Range.record_erasure(_, site, counted) { site == erased.site and counted == blocks }
 
-  @table.update(blocks, (edit replicas) => replicas.retain(replica => replica.site != erased.site))
+  @table.remove(blocks, erased.site)
   room = Span { start: blocks.start + erased.shift, end: blocks.end + erased.shift }
   @sites[index_of(erased.site)].space.release(room)
   @range_at(id).record_erasure(erased.site, blocks)

@@ -209,12 +209,9 @@ pub fn Volume.set_rule(edit self, id: RangeId, rule: Rule) fails Problem {
 
   @moves = none
   @range_at(id).set_rule(rule)
-  @table.update(@range_at(id).span, (edit replicas) => {
-    for edit replica in replicas {
-      if replica.is_fresh() {
-        replica.state = if rule.approved.has(replica.site) { :current } else { :withdrawn }
-      }
-    }
+  @table.set_states(@range_at(id).span, replica => {
+    if not replica.is_fresh() { return :stale }
+    if rule.approved.has(replica.site) { :current } else { :withdrawn }
   })
 }
 
@@ -254,9 +251,7 @@ pub fn Volume.destroy(edit self, id: RangeId) fails Problem {
 
   @moves = none
   @range_at(id).destroy()
-  @table.update(@range_at(id).span, (edit replicas) => {
-    for edit replica in replicas { replica.state = :stale }
-  })
+  @table.set_states(@range_at(id).span, _ => :stale)
 }
 
 // Gives a range's name, guardians, rule, withdrawals and history.
@@ -305,8 +300,7 @@ fn Volume.reserve(
   placed = blocks.first(min(limit, run.size()))
   space.allocate(run.first(placed.size()))
 
-  replica = Replica { shift: run.start - placed.start, site, state }
-  @table.update(placed, (edit replicas) => replicas.push(replica))
+  @table.add(placed, Replica { shift: run.start - placed.start, site, state })
 
   // allow(slow-guard): the loop is only over one range's approved sites.
   @range_at(id).record_placement(site, placed)

@@ -78,29 +78,49 @@ pub Extents is Iterator {
   }
 }
 
-// Lets `change` edit the replicas of each extent in `span`. Blocks outside it are left as they
-// were.
-pub fn ExtentTable.update(edit self, span: Span, change: fn(edit List<Replica>)) {
-  var rest = span, replicas = List<Replica>()
+// Gives a site these blocks. It mustn't have any of them yet.
+pub fn ExtentTable.add(edit self, span: Span, replica: Replica) {
+  var rest = span
   while not rest.is_empty() {
     extent = @first_in(rest)
     part = extent.span
-    replicas.clear()
-    replicas.extend(extent.replicas)
-    change(edit replicas)
-    replicas.sort_by(replica => replica.site)
-    if replicas != extent.replicas { @set(part, replicas) }
+    if extent.replica_at(replica.site) is not none { panic("a site is given a block only once") }
+
+    var replicas = copy extent.replicas
+    replicas.insert(replicas.count(other => other.site < replica.site), replica)
+    @set(part, replicas)
+    rest = rest.rest_from(part.end)
+  }
+}
+
+// Forgets whichever of these blocks the site holds.
+pub fn ExtentTable.remove(edit self, span: Span, site: SiteId) {
+  var rest = span
+  while not rest.is_empty() {
+    extent = @first_in(rest)
+    part = extent.span
+    @set(part, extent.replicas.filter(replica => replica.site != site))
+    rest = rest.rest_from(part.end)
+  }
+}
+
+// Gives each replica of these blocks the state that `state_of` returns for it.
+pub fn ExtentTable.set_states(edit self, span: Span, state_of: fn(Replica) -> State) {
+  var rest = span
+  while not rest.is_empty() {
+    extent = @first_in(rest)
+    part = extent.span
+    if extent.replicas.any(replica => state_of(replica) != replica.state) {
+      @set(part, extent.replicas.map(replica => Replica { ..replica, state: state_of(replica) }))
+    }
+
     rest = rest.rest_from(part.end)
   }
 }
 
 // Changes the state of whichever of these blocks the site holds.
 pub fn ExtentTable.set_state(edit self, span: Span, site: SiteId, state: State) {
-  @update(span, (edit replicas) => {
-    if edit replicas.first_where(each => each.site == site) is some(replica) {
-      replica.state = state
-    }
-  })
+  @set_states(span, replica => if replica.site == site { state } else { replica.state })
 }
 
 // The span has to lie in one extent.

@@ -13,13 +13,17 @@ fn toggle(edit replicas: List<Replica>, replica: Replica) {
   }
 }
 
+fn ExtentTable.toggle(edit self, span: Span, replica: Replica) {
+  parts = @within(span).map(extent => (extent.span, extent.replica_at(replica.site)))
+  for (part, held) in parts {
+    if held is none { @add(part, replica) } else { @remove(part, replica.site) }
+  }
+}
+
 test "blocks that lie side by side make one extent, whatever order they came in" {
   var table = ExtentTable.new(2)
   for block in [5, 1, 3, 0, 4, 2] {
-    table.update(
-      Span { start: block, end: block + 1 },
-      (edit replicas) => replicas.push(replica_at(0)),
-    )
+    table.add(Span { start: block, end: block + 1 }, replica_at(0))
   }
 
   expect table.first_in(everything).span == Span { start: 0, end: 6 }
@@ -29,7 +33,7 @@ test "blocks that lie side by side make one extent, whatever order they came in"
 test "the last block can be held" {
   var table = ExtentTable.new()
   last = Span { start: block_limit - 1, end: block_limit }
-  table.update(last, (edit replicas) => replicas.push(replica_at(0)))
+  table.add(last, replica_at(0))
   expect table.first_in(last).replicas == [replica_at(0)]
   expect table.size() == 2
 }
@@ -37,16 +41,11 @@ test "the last block can be held" {
 test "a table that heals gives its pages back" {
   var table = ExtentTable.new()
   for block in 0..2000 by 2 {
-    table.update(
-      Span { start: block, end: block + 1 },
-      (edit replicas) => replicas.push(replica_at(0)),
-    )
+    table.add(Span { start: block, end: block + 1 }, replica_at(0))
   }
 
   expect table.size() == 2000
-  for start in 1..2000 by 100 {
-    table.update(Span { start, end: start + 99 }, (edit replicas) => replicas.clear())
-  }
+  for start in 1..2000 by 100 { table.remove(Span { start, end: start + 99 }, SiteId(0)) }
 
   expect table.size() == 40 and table.pages.size <= 3
 }
@@ -54,20 +53,31 @@ test "a table that heals gives its pages back" {
 type Block = Int where 0 <= it <= 40
 type Few = Int where 0 <= it <= 2
 type PageRows = Int where 2 <= it <= 8
-data Toggle { from: Block, to: Block, site: Few, shift: Few }
+type Change = toggle(Few) | set_state(State)
+data Step { from: Block, to: Block, site: Few, change: Change }
 
-test "it agrees with a list that has an entry for each block" (
-  toggles: List<Toggle>,
-  rows: PageRows,
-) {
+test "it agrees with a list that has an entry for each block" (steps: List<Step>, rows: PageRows) {
   var table = ExtentTable.new(rows), model = List.filled(41, List<Replica>())
-  for step in toggles {
+  for step in steps {
     span = Span { start: min(step.from, step.to), end: max(step.from, step.to) }
-    replica = replica_at(step.site, step.shift)
-    table.update(span, (edit replicas) => toggle(edit replicas, replica))
-    for block in span.start..span.end {
-      toggle(edit model[block], replica)
-      model[block].sort_by(each => each.site)
+    match step.change {
+      :toggle(shift) => {
+        replica = replica_at(step.site, shift)
+        table.toggle(span, replica)
+        for edit replicas in model[span.start..span.end] {
+          toggle(edit replicas, replica)
+          replicas.sort_by(each => each.site)
+        }
+      }
+      :set_state(state) => {
+        site = SiteId(u32(step.site))
+        table.set_state(span, site, state)
+        for edit replicas in model[span.start..span.end] {
+          for edit replica in replicas {
+            if replica.site == site { replica.state = state }
+          }
+        }
+      }
     }
 
     var listed = List<List<Replica>>()
