@@ -1,6 +1,6 @@
 // A range of a volume: its guardians' rule, and where it has been.
 
-import ./core/span { Span }
+import ./core/span { Span, block_limit }
 import ./sites { SiteId }
 
 // A volume numbers its ranges from 0, in the order they were added.
@@ -29,6 +29,25 @@ pub type Event =
   // What the site held can no longer be trusted.
   | lost(SiteId)
 
+// Counts the times that a history says a site was given a block.
+pub spec fn placements(history: [Event], site: SiteId, block: Int) -> Int {
+  history.count(event => event is :placed(to, blocks) and to == site and blocks.has(block))
+}
+
+pub spec fn erasures(history: [Event], site: SiteId, block: Int) -> Int {
+  history.count(event => event is :erased(from, blocks) and from == site and blocks.has(block))
+}
+
+// The history `now` has every placement and erasure that `was` had, and just those in `added` more.
+spec fn follows(now: [Event], was: [Event], added: [Event]) -> Bool {
+  every site: SiteId {
+    every block in 0..block_limit {
+      placements(now, site, block) == placements(was, site, block) + placements(added, site, block)
+        and erasures(now, site, block) == erasures(was, site, block) + erasures(added, site, block)
+    }
+  }
+}
+
 // While it's pending, it has the number of blocks that the site has yet to erase.
 pub type Withdrawal = pending(Size) | complete
 
@@ -53,6 +72,10 @@ pub type Range {
   claim every method except [set_rule, destroy, holding] { @rule == old @rule }
   claim every method except [destroy, holding] { @is_destroyed == old @is_destroyed }
   claim every method except [holding] { @span == old @span }
+  // The history never forgets where a block has been, and never makes that up.
+  claim every method except [record_placement, record_erasure, holding] {
+    follows(@history, old @history, [])
+  }
   // Only an erasure can bring a withdrawal closer to complete.
   claim every method except [record_erasure, holding] {
     every site: SiteId { @blocks_at(site) >= (old self).blocks_at(site) }
@@ -64,6 +87,7 @@ spec fn Range.blocks_at(self, site: SiteId) -> Int {
 
 internal fn Range.new(name: Str, guardians: Str, span: Span, rule: Rule) -> Range {
   claim result.span == span and not result.is_destroyed and result.rule.is_same_as(rule)
+  claim follows(result.history, [], [])
 
   var range = Range {
     name,
@@ -100,6 +124,7 @@ internal fn Range.is_unplaced(self, block: Size) -> Bool { block >= @unplaced_fr
 
 internal fn Range.set_rule(edit self, rule: Rule) {
   claim @rule.is_same_as(rule)
+  claim (old @history).is_prefix_of(@history)
 
   former = replace(edit @rule, Rule { ..rule, approved: Set.of(rule.approved).keys() })
   for site in @rule.approved {
@@ -118,7 +143,7 @@ internal fn Range.set_rule(edit self, rule: Rule) {
 }
 
 internal fn Range.destroy(edit self) {
-  claim @is_destroyed and @rule.approved.is_empty()
+  claim @is_destroyed and @rule.approved.is_empty() and @history.has(:destroyed)
 
   @is_destroyed = true
   @history.push(:destroyed)
@@ -129,32 +154,36 @@ internal fn Range.record_placement(edit self, site: SiteId, blocks: Span) {
   require @approves(site), @span.covers(blocks)
   require blocks.start <= @unplaced_from
   claim @blocks_at(site) == (old self).blocks_at(site) + blocks.size()
+  claim follows(@history, old @history, [:placed(site, blocks)])
 
   edit holding = @holding(site) else panic("every approved site has a holding")
   holding.blocks += blocks.size()
   @unplaced_from = max(@unplaced_from, blocks.end)
-  @record_step(:placed(site, blocks))
+  record_step(edit @history, :placed(site, blocks))
 }
 
 internal fn Range.record_erasure(edit self, site: SiteId, blocks: Span) {
   claim @blocks_at(site) == (old self).blocks_at(site) - blocks.size()
+  claim follows(@history, old @history, [:erased(site, blocks)])
   claim every other: SiteId {
     other == site or @blocks_at(other) == (old self).blocks_at(other)
   }
 
   edit holding = @holding(site) else panic("a site erases only what it was given")
   holding.blocks -= blocks.size()
-  @record_step(:erased(site, blocks))
+  record_step(edit @history, :erased(site, blocks))
   @record_if_complete(site)
 }
 
 internal fn Range.record_loss(edit self, site: SiteId) { @history.push(:lost(site)) }
 
-fn Range.record_step(edit self, event: Event) {
+fn record_step(edit history: List<Event>, event: Event) {
+  claim follows(history, old history, [event])
+
   // A transfer's steps take turns to place blocks at one site and erase them from another.
-  is_transfer = event is :placed(to, _) and @history.last() is some(:erased(from, _)) and from != to
-  at = @history.size - if is_transfer { 2 } else { 1 }
-  if joined(@history[at], event) is some(both) { @history[at] = both } else { @history.push(event) }
+  is_transfer = event is :placed(to, _) and history.last() is some(:erased(from, _)) and from != to
+  at = history.size - if is_transfer { 2 } else { 1 }
+  if joined(history[at], event) is some(both) { history[at] = both } else { history.push(event) }
 }
 
 // Returns one event for both, if the second takes up where the first left off.
