@@ -111,8 +111,23 @@ fn Volume.distrust_torn(edit self, blocks: Span, torn: [SiteId]) {
 fn Volume.store(self, id: RangeId, to: Replica, blocks: Span, bytes: [u8]) -> Outcome {
   require u32(id) < @ranges.size, @ranges[u32(id)].span.covers(blocks)
   proved require @ranges[u32(id)].rule.approved.has(to.site)
+  proved require @table.has(blocks, to)
   claim before Sites.write(site, _, _) { @ranges[u32(id)].rule.approved.has(site) }
 
+  // Before a byte is sent, the site's count and the range's history both have its block.
+  claim before Sites.write(site, _, _) {
+    @ranges[u32(id)].blocks_at(site) >= blocks.size()
+      and every block in blocks.start..blocks.end { is_held(@ranges[u32(id)].history, site, block) }
+  }
+
+  // The bytes go to just the room that the table has for those blocks, which is what gets erased.
+  claim before Sites.write(site, offset, sent) {
+    site == to.site
+      and offset == (blocks.start + to.shift) * @options.block_size
+      and sent.size == (blocks.end - blocks.start) * @options.block_size
+  }
+
+  proof @ranges[u32(id)].counts_what_is_held(to.site, blocks)
   Sites.write(to.site, @offset_at(to, blocks), bytes[..@bytes_between(blocks.start, blocks.end)])
 }
 

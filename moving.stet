@@ -76,6 +76,10 @@ fn Volume.fill(edit self, id: RangeId, blocks: Span, site: SiteId, limit: Size) 
   // The room is taken before anything is sent, so even a torn copy is on record to be erased.
   var part = whole.first(@options.step_blocks)
   if not has_room { part = @reserve(id, site, blocks, part.size(), :stale) }
+  prove every block in part.start..part.end {
+    @table.replica_at(block, site) == @table.replica_at(part.start, site)
+  }
+
   target = @table.first_in(part).replica_at(site) else panic("the site has room for these blocks")
 
   var bytes = List.filled(@bytes_between(part.start, part.end), u8(0))
@@ -124,6 +128,8 @@ fn Volume.has_survivor(edit self, id: RangeId, blocks: Span, site: SiteId) -> Bo
 // Tells a site to erase its copy of these blocks, and returns whether it did.
 fn Volume.wipe(edit self, id: RangeId, replica: Replica, blocks: Span) -> Bool {
   spec block_size = old @options.block_size
+  require u32(id) < @ranges.size, @ranges[u32(id)].span.covers(blocks)
+  proved require @table.has(blocks, replica)
 
   // Blocks count as erased only once their site has said that it erased just those bytes.
   claim Volume.release.calls.size <= 1
@@ -149,11 +155,13 @@ fn Volume.wipe(edit self, id: RangeId, replica: Replica, blocks: Span) -> Bool {
 
 // Frees the room of blocks that a site has erased.
 fn Volume.release(edit self, id: RangeId, erased: Replica, blocks: Span) {
+  proved require u32(id) < @ranges.size and @ranges[u32(id)].span.covers(blocks)
+  proved require @table.has(blocks, erased)
   claim Range.record_erasure.calls.size <= 1
   claim before Range.record_erasure(_, site, counted) { site == erased.site and counted == blocks }
 
   @table.remove(blocks, erased.site)
   room = Span { start: blocks.start + erased.shift, end: blocks.end + erased.shift }
   @sites[index_of(erased.site)].space.release(room)
-  @range_at(id).record_erasure(erased.site, blocks)
+  @ranges[u32(id)].record_erasure(erased.site, blocks)
 }

@@ -1,5 +1,7 @@
 // A range of a volume: its guardians' rule, and where it has been.
 
+part proofs/range
+
 import ./core/span { Span, block_limit }
 import ./sites { SiteId }
 
@@ -38,6 +40,15 @@ pub spec fn erasures(history: [Event], site: SiteId, block: Int) -> Int {
   history.count(event => event is :erased(from, blocks) and from == site and blocks.has(block))
 }
 
+// The history says that the site was given the block, and hasn't erased it since.
+pub spec fn is_held(history: [Event], site: SiteId, block: Int) -> Bool {
+  placements(history, site, block) > erasures(history, site, block)
+}
+
+spec fn count_held(history: [Event], site: SiteId, start: Int, end: Int) -> Int {
+  range_list(start, end).count(block => is_held(history, site, block))
+}
+
 // The history `now` has every placement and erasure that `was` had, and just those in `added` more.
 spec fn follows(now: [Event], was: [Event], added: [Event]) -> Bool {
   every site: SiteId {
@@ -69,6 +80,16 @@ pub type Range {
   // how they're told apart from blocks whose copies were all lost.
   unplaced_from: Size,
 }
+  // A site is given a block, and erases it, by turns.
+  claim every site: SiteId {
+    every block in @span.start..@span.end {
+      0 <= placements(@history, site, block) - erasures(@history, site, block) <= 1
+    }
+  }
+  // A site's count is just the blocks that the history says it still has.
+  claim every site: SiteId {
+    @blocks_at(site) == count_held(@history, site, @span.start, @span.end)
+  }
   claim every method except [set_rule, destroy, holding] { @rule == old @rule }
   claim every method except [destroy, holding] { @is_destroyed == old @is_destroyed }
   claim every method except [holding] { @span == old @span }
@@ -81,7 +102,7 @@ pub type Range {
     every site: SiteId { @blocks_at(site) >= (old self).blocks_at(site) }
   }
 
-spec fn Range.blocks_at(self, site: SiteId) -> Int {
+pub spec fn Range.blocks_at(self, site: SiteId) -> Int {
   @holdings.first_where(holding => holding.site == site)?.blocks else 0
 }
 
@@ -107,12 +128,22 @@ pub fn Range.approves(self, site: SiteId) -> Bool { @rule.approved.has(site) }
 // Returns none if the site is approved now, or never was.
 pub fn Range.withdrawal(self, site: SiteId) -> Withdrawal? {
   claim if result is some(:complete) { @blocks_at(site) == 0 and not @rule.approved.has(site) }
+  claim if result is some(:complete) {
+    every block in @span.start..@span.end { not is_held(@history, site, block) }
+  }
+
   claim if @blocks_at(site) > 0 and not @rule.approved.has(site) {
     result is some(:pending(left)) and left == @blocks_at(site)
   }
 
   if @approves(site) { return none }
   blocks = (try @holding(site)).blocks
+  prove every block in @span.start..@span.end {
+    blocks > 0 or not is_held(@history, site, block)
+  } by {
+    @counts_what_is_held(site, Span { start: block, end: block + 1 })
+  }
+
   if blocks == 0 { :complete } else { :pending(blocks) }
 }
 
@@ -127,42 +158,57 @@ internal fn Range.set_rule(edit self, rule: Rule) {
   claim (old @history).is_prefix_of(@history)
 
   former = replace(edit @rule, Rule { ..rule, approved: Set.of(rule.approved).keys() })
-  for site in @rule.approved {
-    if not former.approved.has(site) { @history.push(:approved(site)) }
+  for site in copy @rule.approved {
+    invariant follows(@history, old @history, [])
+
+    if not former.approved.has(site) { @record(:approved(site)) }
     if @holding(site) is none { @holdings.push(Holding { site, blocks: 0 }) }
   }
 
   for site in former.approved {
+    invariant follows(@history, old @history, [])
+
     if not @approves(site) {
-      @history.push(:withdrawn(site))
+      @record(:withdrawn(site))
       @record_if_complete(site)
     }
   }
 
-  if rule.copies != former.copies { @history.push(:copies_set(rule.copies)) }
+  if rule.copies != former.copies { @record(:copies_set(rule.copies)) }
 }
 
 internal fn Range.destroy(edit self) {
   claim @is_destroyed and @rule.approved.is_empty() and @history.has(:destroyed)
 
   @is_destroyed = true
-  @history.push(:destroyed)
+  @record(:destroyed)
   @set_rule(Rule { approved: [], copies: @rule.copies })
 }
 
 internal fn Range.record_placement(edit self, site: SiteId, blocks: Span) {
   require @approves(site), @span.covers(blocks)
   require blocks.start <= @unplaced_from
+  proved require every block in blocks.start..blocks.end { not is_held(@history, site, block) }
   claim @blocks_at(site) == (old self).blocks_at(site) + blocks.size()
   claim follows(@history, old @history, [:placed(site, blocks)])
 
   edit holding = @holding(site) else panic("every approved site has a holding")
   holding.blocks += blocks.size()
   @unplaced_from = max(@unplaced_from, blocks.end)
+  spec was = @history
   record_step(edit @history, :placed(site, blocks))
+  prove every other: SiteId {
+    count_held(@history, other, @span.start, @span.end)
+      == count_held(was, other, @span.start, @span.end)
+        + if other == site { blocks.size() } else { 0 }
+  } by {
+    count_grows(was, @history, other, @span, if other == site { blocks } else { blocks.first(0) })
+  }
 }
 
 internal fn Range.record_erasure(edit self, site: SiteId, blocks: Span) {
+  proved require @span.covers(blocks)
+  proved require every block in blocks.start..blocks.end { is_held(@history, site, block) }
   claim @blocks_at(site) == (old self).blocks_at(site) - blocks.size()
   claim follows(@history, old @history, [:erased(site, blocks)])
   claim every other: SiteId {
@@ -171,11 +217,29 @@ internal fn Range.record_erasure(edit self, site: SiteId, blocks: Span) {
 
   edit holding = @holding(site) else panic("a site erases only what it was given")
   holding.blocks -= blocks.size()
+  spec was = @history
   record_step(edit @history, :erased(site, blocks))
+  prove every other: SiteId {
+    count_held(was, other, @span.start, @span.end)
+      == count_held(@history, other, @span.start, @span.end)
+        + if other == site { blocks.size() } else { 0 }
+  } by {
+    count_grows(@history, was, other, @span, if other == site { blocks } else { blocks.first(0) })
+  }
+
   @record_if_complete(site)
 }
 
-internal fn Range.record_loss(edit self, site: SiteId) { @history.push(:lost(site)) }
+internal fn Range.record_loss(edit self, site: SiteId) { @record(:lost(site)) }
+
+// Adds an event that isn't a step of a move.
+fn Range.record(edit self, event: Event) {
+  proved require event is not (:placed(_, _) | :erased(_, _))
+  claim @history == old @history + [event]
+
+  @history.push(event)
+  proof same_counts(@history, old @history, @span)
+}
 
 fn record_step(edit history: List<Event>, event: Event) {
   claim follows(history, old history, [event])
@@ -196,7 +260,7 @@ fn joined(first: Event, second: Event) -> Event? {
 }
 
 fn Range.record_if_complete(edit self, site: SiteId) {
-  if @withdrawal(site) is some(:complete) { @history.push(:withdrawal_complete(site)) }
+  if @withdrawal(site) is some(:complete) { @record(:withdrawal_complete(site)) }
 }
 
 fn Range.holding(self, site: SiteId) -> edit Holding? {

@@ -12,7 +12,7 @@ import ./core/planner
 import ./core/site { Site, index_of }
 import ./core/space { Space }
 import ./core/span as spans { block_limit }
-import ./range as ranges
+import ./range as ranges { is_held }
 import ./sites { Outcome, SiteId, Sites }
 
 // There's one way to write to a site, one way to erase, and one way for a site's count of a range's
@@ -93,6 +93,26 @@ pub unique type Volume {
   // What's left of the plan, with the next move last. It's none if a new plan is needed.
   moves: List<Move>? = none,
 }
+  // No block is in two ranges.
+  claim every j in 0..@ranges.size {
+    every i in 0..j { not @ranges[i].span.overlaps(@ranges[j].span) }
+  }
+  claim @ranges_by_start.is_valid()
+  claim every at, range in @ranges {
+    not range.span.is_empty()
+      and @ranges_by_start.get(range.span.start) is some(id)
+      and u32(id) == at
+  }
+  claim every entry in @ranges_by_start.entries() {
+    u32(entry.value) < @ranges.size and @ranges[u32(entry.value)].span.start == entry.key
+  }
+  // The table has a block at a site just when the history of the block's range says so.
+  claim every range in @ranges { agrees(@table, range) }
+  claim every block in 0..block_limit {
+    every site: SiteId {
+      @table.replica_at(block, site) is none or any range in @ranges { range.span.has(block) }
+    }
+  }
   // A destroyed range approves no site, so nothing of it is ever written again.
   claim every range in @ranges { not range.is_destroyed or range.rule.approved.is_empty() }
   claim every range in @ranges {
@@ -102,6 +122,14 @@ pub unique type Volume {
   claim every method except [add_range, set_rule, withdraw, destroy, range_at] {
     @ranges.size == old @ranges.size and @keeps_rules(old self, changed: none)
   }
+
+spec fn agrees(table: ExtentTable, range: Range) -> Bool {
+  every site: SiteId {
+    every block in range.span.start..range.span.end {
+      is_held(range.history, site, block) == (table.replica_at(block, site) is not none)
+    }
+  }
+}
 
 // Each range that `earlier` had, other than `changed`, is still there with the same rule.
 spec fn Volume.keeps_rules(self, earlier: Volume, changed: RangeId?) -> Bool {
@@ -294,6 +322,12 @@ fn Volume.reserve(
   limit: Size,
   state: State,
 ) -> Span {
+  require u32(id) < @ranges.size, @ranges[u32(id)].span.covers(blocks)
+  claim result.start == blocks.start and result.size() <= limit
+  claim every block in result.start..result.end {
+    @table.replica_at(block, site) == @table.replica_at(result.start, site)
+  }
+
   continuing = @continuation(site, blocks.start)
   edit space = @sites[index_of(site)].space
   run = space.best_run(blocks.size(), continuing) else panic("a site is only chosen if it has room")
@@ -303,7 +337,7 @@ fn Volume.reserve(
   @table.add(placed, Replica { shift: run.start - placed.start, site, state })
 
   // allow(slow-guard): the loop is only over one range's approved sites.
-  @range_at(id).record_placement(site, placed)
+  @ranges[u32(id)].record_placement(site, placed)
   placed
 }
 
@@ -316,6 +350,12 @@ fn Volume.continuation(self, site: SiteId, block: Size) -> Size? {
 
 // Returns the last range that has any of these blocks.
 fn Volume.range_overlapping(self, blocks: Span) -> RangeId? {
+  claim if result is some(id) {
+    u32(id) < @ranges.size and @ranges[u32(id)].span.overlaps(blocks)
+  } else {
+    every range in @ranges { not range.span.overlaps(blocks) }
+  }
+
   id = (try @ranges_by_start.iter().less_than(blocks.end).descending().first()).value
   if @range_at(id).span.end > blocks.start { id } else { none }
 }

@@ -99,6 +99,10 @@ pub spec fn ExtentTable.replica_at(self, block: Int, site: SiteId) -> Replica? {
   }
 }
 
+pub spec fn ExtentTable.has(self, blocks: Span, replica: Replica) -> Bool {
+  every block in blocks.start..blocks.end { @replica_at(block, replica.site) == replica }
+}
+
 spec fn ExtentTable.is_one_extent(self, span: Span) -> Bool {
   every block in span.start + 1..span.end { not @starts_extent[block] }
 }
@@ -128,9 +132,7 @@ pub fn ExtentTable.first_in(self, span: Span) -> Extent {
   claim span.start == result.span.start < result.span.end <= span.end
   claim @is_one_extent(result.span)
   claim every block in result.span.start..result.span.end { @by_block[block] == result.replicas }
-  claim every block in result.span.start..result.span.end {
-    every replica in result.replicas { @replica_at(block, replica.site) == replica }
-  }
+  claim every replica in result.replicas { @has(result.span, replica) }
 
   (page_at, row_at) = @find(span.start)
   page = @pages[page_at]
