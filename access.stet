@@ -66,12 +66,32 @@ fn Volume.may_write(self, id: RangeId, site: SiteId) -> Bool {
 
 // Writes the first extent in `blocks`. It returns that extent's span, and how many sites took it.
 fn Volume.write_first(edit self, id: RangeId, blocks: Span, bytes: [u8]) -> (Span, Size) {
+  // Once any site has taken a write, no copy that missed it counts as up to date.
+  claim if result.1 > 0 {
+    every block in result.0.start..result.0.end {
+      every site: SiteId {
+        if @table.replica_at(block, site) is some(replica) and replica.state is not :stale {
+          any Volume.store(_, _, to, stored, _) returned :done {
+            to.site == site and stored == result.0
+          }
+        }
+      }
+    }
+  }
+
   extent = @table.first_in(blocks)
   part = extent.span
 
   // While all is well, these lists don't allocate and the table isn't touched.
   var missed = List<SiteId>(), failed = List<SiteId>(), torn = List<SiteId>(), has_stale = false
-  for replica in extent.replicas {
+  for at, replica in extent.replicas {
+    invariant every i in 0..at {
+      missed.has(extent.replicas[i].site)
+        or any Volume.store(_, _, to, stored, _) returned :done {
+          to.site == extent.replicas[i].site and stored == part
+        }
+    }
+
     has_stale = has_stale or not replica.is_fresh()
     if not @may_write(id, replica.site) {
       missed.push(replica.site)
@@ -134,7 +154,12 @@ fn Volume.store(self, id: RangeId, to: Replica, blocks: Span, bytes: [u8]) -> Ou
 // Reads blocks into the start of `bytes`. If the site fails, it's marked down and this returns
 // false.
 fn Volume.fetch(edit self, from: Replica, blocks: Span, edit bytes: [u8]) -> Bool {
+  spec block_size = old @options.block_size
+  proved require @table.has(blocks, from) and from.state is not :stale
   claim if result { Sites.read(site: from.site) returned :done }
+  claim before Sites.read(site, offset, _) {
+    site == from.site and offset == (blocks.start + from.shift) * block_size
+  }
 
   size = @bytes_between(blocks.start, blocks.end)
   if Sites.read(from.site, @offset_at(from, blocks), edit bytes[..size]) is :done { return true }
@@ -144,7 +169,7 @@ fn Volume.fetch(edit self, from: Replica, blocks: Span, edit bytes: [u8]) -> Boo
 
 // A withdrawn site is read only if no approved one can be.
 fn Volume.best_source(self, extent: Extent) -> Replica? {
-  claim if result is some(source) { source.state is not :stale }
+  claim if result is some(source) { source.state is not :stale and extent.replicas.has(source) }
 
   @reachable(extent, :current) else @reachable(extent, :withdrawn)
 }

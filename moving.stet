@@ -58,6 +58,15 @@ fn Volume.carry_out(edit self, move: Move) -> Span? {
 
 // Fills at most `limit` blocks, and copies at most `step_blocks`.
 fn Volume.fill(edit self, id: RangeId, blocks: Span, site: SiteId, limit: Size) -> Span? {
+  // A copy is marked up to date only once those blocks have been fetched, and its site has them.
+  claim before ExtentTable.set_state(_, marked, at, _) {
+    last Volume.fetch(_, _, fetched, _) returned true
+      and last Volume.store(_, _, to, stored, _) returned :done
+      and fetched == marked
+      and stored == marked
+      and to.site == at
+  }
+
   if not @range_at(id).approves(site) { panic("a plan only fills approved sites") }
 
   extent = @table.first_in(blocks.first(limit))
@@ -110,10 +119,12 @@ fn Volume.erase(edit self, id: RangeId, blocks: Span, site: SiteId) -> Span? {
 // Asks another approved site for the first of these blocks, since it may have failed after it was
 // last used. The blocks have to lie in one extent.
 fn Volume.has_survivor(edit self, id: RangeId, blocks: Span, site: SiteId) -> Bool {
+  proved require not blocks.is_empty() and @table.is_one_extent(blocks)
   claim if result { last Volume.fetch(_, _, _, _) returned true }
   claim before Volume.fetch(_, survivor, _, _) {
     survivor.site != site
       and survivor.state is not :stale
+      and (old self).table.has(blocks, survivor)
       and (old self).ranges[u32(id)].rule.approved.has(survivor.site)
   }
 

@@ -90,6 +90,12 @@ pub type Range {
   claim every site: SiteId {
     @blocks_at(site) == count_held(@history, site, @span.start, @span.end)
   }
+  // The history calls a withdrawal complete only when all that the site was given has been erased.
+  claim every at, event in @history {
+    if event is :withdrawal_complete(site) {
+      every block in @span.start..@span.end { not is_held(@history[..at], site, block) }
+    }
+  }
   claim every method except [set_rule, destroy, holding] { @rule == old @rule }
   claim every method except [destroy, holding] { @is_destroyed == old @is_destroyed }
   claim every method except [holding] { @span == old @span }
@@ -235,6 +241,10 @@ internal fn Range.record_loss(edit self, site: SiteId) { @record(:lost(site)) }
 // Adds an event that isn't a step of a move.
 fn Range.record(edit self, event: Event) {
   proved require event is not (:placed(_, _) | :erased(_, _))
+  proved require if event is :withdrawal_complete(site) {
+    every block in @span.start..@span.end { not is_held(@history, site, block) }
+  }
+
   claim @history == old @history + [event]
 
   @history.push(event)
@@ -242,7 +252,13 @@ fn Range.record(edit self, event: Event) {
 }
 
 fn record_step(edit history: List<Event>, event: Event) {
+  proved require event is :placed(_, _) | :erased(_, _)
   claim follows(history, old history, [event])
+  claim every at, each in history {
+    if each is :withdrawal_complete(_) {
+      at < old history.size and each == (old history)[at] and history[..at] == (old history)[..at]
+    }
+  }
 
   // A transfer's steps take turns to place blocks at one site and erase them from another.
   is_transfer = event is :placed(to, _) and history.last() is some(:erased(from, _)) and from != to

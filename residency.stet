@@ -18,6 +18,7 @@ import ./sites { Outcome, SiteId, Sites }
 // There's one way to write to a site, one way to erase, and one way for a site's count of a range's
 // blocks to go down. So the claims on those functions cover every call of a volume.
 claim never uses Sites.write except [Volume.store]
+claim never uses Sites.read except [Volume.fetch]
 claim never uses Volume.wipe except [Volume.erase]
 claim never uses Sites.erase except [Volume.wipe]
 claim never uses Volume.release except [Volume.wipe]

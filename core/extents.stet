@@ -103,7 +103,7 @@ pub spec fn ExtentTable.has(self, blocks: Span, replica: Replica) -> Bool {
   every block in blocks.start..blocks.end { @replica_at(block, replica.site) == replica }
 }
 
-spec fn ExtentTable.is_one_extent(self, span: Span) -> Bool {
+pub spec fn ExtentTable.is_one_extent(self, span: Span) -> Bool {
   every block in span.start + 1..span.end { not @starts_extent[block] }
 }
 
@@ -130,7 +130,7 @@ pub fn ExtentTable.size(self) -> Int { @pages.sum(page => page.rows.size) }
 pub fn ExtentTable.first_in(self, span: Span) -> Extent {
   require not span.is_empty()
   claim span.start == result.span.start < result.span.end <= span.end
-  claim @is_one_extent(result.span)
+  claim @is_one_extent(result.span) and (result.span == span or not @is_one_extent(span))
   claim every block in result.span.start..result.span.end { @by_block[block] == result.replicas }
   claim every replica in result.replicas { @has(result.span, replica) }
 
