@@ -1,6 +1,7 @@
 # Notes
 
 ## Open questions about the spec
+- **How hard must the planner search when withdrawals wait on each other's room?** Rule 5 can still be broken there. Say that sites A and B are full, C has one free block, and three one-block ranges are told to move: from B to C, from C to A or B, and from A to B. If the second takes B, the third is stuck, though another order fits them all. The shortfall is reported and no data is lost. A full cure is a new planner, which chooses where everything ends up before it orders the moves.
 - **What if the only copy is at a site that has lost approval, and no approved site has room?** The copy stays, nothing more is written to it, and the withdrawal stays pending with a shortfall. Erasing it can't be undone, so that takes the guardians' own call to `destroy`.
 - **What if there's room for some of the copies, but not all?** The withdrawal wins. The old copy is erased once one approved copy is up to date, and the missing ones are reported.
 - **What if a withdrawn site never comes back?** Its withdrawal stays pending. Only the site's own answer to an erase counts.
@@ -25,6 +26,7 @@
 - Approving a site again calls off its pending withdrawal.
 - Repair starts at the first step after a site goes down. If the site comes back, copies beyond the rule's number are erased.
 - When room is scarce, every range's first copy comes before any range's second. No range gives up an approved copy for another.
+- Among first copies, blocks that are leaving a site where another's first copy could go come first.
 - Room for lost or unreachable blocks isn't a copy, so it's given after every copy that can be made.
 - A site is full at 90% unless `full_percent` says otherwise. It then sheds data to approved sites that aren't full, but it's filled to the last block before a shortfall is reported.
 - Lost blocks fail to read until they're written again. Losing a disk doesn't count as erasing it.

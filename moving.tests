@@ -304,3 +304,26 @@ test "a transfer takes only as much new room as it frees in that step, even with
 
   expect volume.usage() == [3, 2]
 }
+
+test "a range doesn't take the only room that another could use, when that one would make way" {
+  var volume = volume_with([5, 5, 5])
+  flexible = volume.add(span(0, 5), [marae], 1)
+  strict = volume.add(span(5, 10), [city], 1)
+  volume.set_rule(flexible, rule([office, city], 1))
+  volume.set_rule(strict, rule([office], 1))
+  expect volume.settle() == [] and volume.usage() == [0, 5, 5]
+}
+
+test "two ranges trade sites before a third takes the room that they need for it" {
+  var volume = volume_with([5, 7, 2])
+  third = volume.add(span(10, 12), if each(false, true) { [city] } else { [] }, 1)
+  first = volume.add(span(0, 5), [marae], 1)
+  second = volume.add(span(5, 10), [office], 1)
+  data = blocks_of([1, 2, 3, 4, 5, 6, 7, 8, 9, 10])
+  volume.write(0, data)
+  volume.set_rule(third, rule([office], 1))
+  volume.set_rule(first, rule([office], 1))
+  volume.set_rule(second, rule([marae], 1))
+  expect volume.settle() == [] and volume.usage() == [5, 7, 0]
+  expect volume.bytes_in(span(0, 10)) == data
+}

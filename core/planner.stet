@@ -31,8 +31,8 @@ type PieceId = u32
 type Candidates = Map<SiteId, List<PieceId>>
 
 // The pieces that are getting a copy now: those that can or can't be read, and have so many
-// holders.
-data Round { is_readable: Bool, holders: Int }
+// holders. If `must_make_way`, it's only those that are leaving a site that's wanted.
+data Round { is_readable: Bool, holders: Int, must_make_way: Bool = false }
 
 type Planner {
   sites: [Site],
@@ -41,6 +41,8 @@ type Planner {
   free: List<Size>,
   // By site, the pieces that may be leaving it.
   departures: List<List<PieceId>>,
+  // By site, whether a piece that had no approved copy at the start could have one there.
+  is_wanted: List<Bool>,
   pieces: List<Piece> = [],
   round: Round? = none,
   waiting: Candidates = Map(),
@@ -56,10 +58,13 @@ pub fn plan(sites: [Site], ranges: [Range], table: ExtentTable) -> Plan {
     ranges,
     free: sites.map(site => site.space.free),
     departures: sites.map(_ => List<PieceId>()),
+    is_wanted: List.filled(sites.size, false),
   }
 
   for at, range in ranges { planner.survey(table, RangeId(u32(at)), range) }
   for id in 0..planner.pieces.size { planner.plan_departures(u32(id)) }
+
+  planner.make_way()
 
   // When room is scarce, everyone's first copy comes before anyone's second, and data that can be
   // copied comes before room for data that can't.
@@ -78,6 +83,20 @@ pub fn plan(sites: [Site], ranges: [Range], table: ExtentTable) -> Plan {
     planner.shortfalls.map(((range, cause), blocks) => Shortfall { range, cause, blocks })
   shortfalls.sort_by(shortfall => shortfall.range)
   Plan { moves: take planner.moves, shortfalls }
+}
+
+// A piece with no approved copy keeps its old room until it has one. So the pieces whose old room
+// is wanted move first, before others take the free room that they need.
+fn Planner.make_way(edit self) {
+  for piece in @pieces {
+    if piece.content is :readable and piece.holders.is_empty() {
+      for site in @ranges[u32(piece.range)].rule.approved { @is_wanted[index_of(site)] = true }
+    }
+  }
+
+  if @is_wanted.has(true) {
+    @add_copies(Round { is_readable: true, holders: 0, must_make_way: true })
+  }
 }
 
 // Gives one more copy to as much of the round's pieces as there's room for.
@@ -189,8 +208,11 @@ fn Planner.next_waiting(edit self, site: SiteId) -> PieceId? {
 }
 
 fn Planner.is_waiting(self, piece: Piece) -> Bool {
-  @round == Round { is_readable: piece.content is :readable, holders: piece.holders.size }
+  round = @round else return false
+  round.is_readable == (piece.content is :readable)
+    and round.holders == piece.holders.size
     and @is_short(piece)
+    and (not round.must_make_way or piece.leaving.any(site => @is_wanted[index_of(site)]))
 }
 
 fn Planner.is_short(self, piece: Piece) -> Bool {

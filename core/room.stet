@@ -1,7 +1,8 @@
 // Making room at a full site, by moving data whose guardians approve of other sites too.
 //
 // Placing copies is a maximum flow problem, and a chain of such moves is an augmenting path. So
-// when the search finds no chain, no arrangement at all could hold more copies.
+// when the search finds no chain, no arrangement of the room that's left could hold more copies.
+// That leaves out the room of withdrawn copies that have yet to be replaced.
 
 part of planner
 
