@@ -121,3 +121,21 @@ test "a destroyed range can't be read, written or brought back" {
   expect volume.add(span(0, 2), [marae], 1) fails :overlaps(id)
   expect volume.range(id).withdrawal(marae) == :pending(2)
 }
+
+test "a write that reaches no site leaves every copy good" {
+  var volume = volume_with([10, 10])
+  id = volume.add(span(0, 1), [marae, office], 2)
+  for site in [marae, office] { Sites.take_down(site) }
+  expect volume.write(0, blocks_of([1])) fails :write_failed(0)
+  expect volume.locations(id)
+    == [Location { blocks: span(0, 1), fresh: [marae, office], stale: [] }]
+}
+
+test "a site that's approved again is read before one that's withdrawn" {
+  var volume = volume_with([10, 10])
+  id = volume.add(span(0, 1), [marae, office], 2)
+  volume.set_rule(id, rule([], 2))
+  volume.set_rule(id, rule([office], 2))
+  expect volume.bytes_in(span(0, 1)) == blocks_of([0])
+  expect Sites.read(site: marae) never called
+}

@@ -327,3 +327,42 @@ test "two ranges trade sites before a third takes the room that they need for it
   expect volume.settle() == [] and volume.usage() == [5, 7, 0]
   expect volume.bytes_in(span(0, 10)) == data
 }
+
+test "a surplus copy is kept if the other one's site has failed unnoticed" {
+  var volume = volume_with([10, 10])
+  id = volume.add(span(0, 2), [marae, office], 2)
+  volume.write(0, blocks_of([1, 2]))
+  volume.set_rule(id, rule([marae, office], 1))
+  expect volume.plan().moves
+    == [Move { range: id, blocks: span(0, 2), action: :erase(office), reason: :surplus }]
+
+  Sites.take_down(marae)
+  expect volume.settle() == []
+  expect volume.bytes_in(span(0, 2)) == blocks_of([1, 2])
+}
+
+test "a write that brings a copy up to date saves the plan from copying it" {
+  var volume = volume_with([10, 10])
+  id = volume.add(span(0, 2), [marae, office], 2)
+  volume.mark_lost(marae)
+  expect volume.plan().moves
+    == [Move { range: id, blocks: span(0, 2), action: :fill(marae), reason: :out_of_date }]
+
+  volume.write(0, blocks_of([1, 2]))
+  expect volume.settle() == [] and Sites.bytes_written(marae) == 4
+}
+
+test "the fullest withdrawn site is erased first" {
+  var volume = volume_with([20, 5, 5, 5])
+  id = volume.add(span(0, 5), [marae, office], 2)
+  volume.set_rule(id, rule([city, overseas], 2))
+  expect volume.plan().moves.map(move => move.action)
+    == [:fill(city), :erase(office), :fill(overseas), :erase(marae)]
+}
+
+test "a repair goes on to another site once the first is full" {
+  var volume = volume_with([10, 10], full_percent: 50)
+  id = volume.add(span(0, 8), [], 1)
+  volume.set_rule(id, rule([marae, office], 1))
+  expect volume.planned() == [(span(0, 5), :fill(marae)), (span(5, 8), :fill(office))]
+}

@@ -128,3 +128,32 @@ test "destroying a range withdraws every site, and its history says so once" {
       == earlier + [:destroyed, :withdrawn(marae), :withdrawn(office), :withdrawal_complete(office)]
   }
 }
+
+test "each call refuses a site or a range that the volume doesn't have" {
+  var volume = volume_with([10])
+  expect volume.site(office) fails :unknown_site(office)
+  expect volume.mark_down(office) fails :unknown_site(office)
+  expect volume.mark_up(office) fails :unknown_site(office)
+  expect volume.mark_lost(office) fails :unknown_site(office)
+
+  id = RangeId(0)
+  expect volume.set_rule(id, rule([marae], 1)) fails :unknown_range(id)
+  expect volume.withdraw(id, marae) fails :unknown_range(id)
+  expect volume.destroy(id) fails :unknown_range(id)
+}
+
+test "a site is full at 90% by default" {
+  var volume = Volume.new()
+  for _ in 0..2 { _ = volume.add_site("site", 100) }
+  _ = volume.add(span(0, 95), [marae, office], 1)
+  expect volume.usage() == [90, 5]
+}
+
+test "a range that follows another at a site joins its extent, though a smaller gap would fit it" {
+  var volume = volume_with([20])
+  volume.sites[0].space.allocate(span(0, 2))
+  _ = volume.add(span(0, 3), [marae], 1)
+  volume.sites[0].space.release(span(0, 2))
+  _ = volume.add(span(3, 5), [marae], 1)
+  expect volume.table.first_in(span(0, 5)).span == span(0, 5)
+}

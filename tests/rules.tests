@@ -228,12 +228,18 @@ fn World.add_site(edit self, capacity: Size) {
 // Returns false if the span overlaps a range, and so is refused.
 fn World.add_range(edit self, span: Span, rule: Rule) -> Bool {
   in_the_way = @collections.map(each => each.span.start < span.end and span.start < each.span.end)
+  open = rule.approved.map(site => @volume.site(site)).filter(site => site.is_up)
+  room = open.sum(site => min(site.capacity - site.used, span.size()))
+  used = @usage().sum()
   id = @volume.add_range("collection", "guardians", span, rule) catch problem {
     expect problem is :overlaps(other) and in_the_way[u32(other)]
     return false
   }
 
   expect id == id_of(@collections.size) and not in_the_way.has(true)
+  expect @usage().sum() - used == min(room, span.size() * rule.copies)
+  expect @volume.locations(id).all(location => location.fresh.all(site => @is_up(site)))
+
   Sites.approved.push(rule.approved)
   @collections.push(Collection { span, copies: rule.copies })
   true
