@@ -70,7 +70,7 @@ fn Volume.write_first(edit self, id: RangeId, blocks: Span, bytes: [u8]) -> (Spa
   claim if result.1 > 0 {
     every block in result.0.start..result.0.end {
       every site: SiteId {
-        if @table.replica_at(block, site) is some(replica) and replica.state is not :stale {
+        if @table.is_fresh_at(block, site) {
           any Volume.store(_, _, to, stored, _) returned :done {
             to.site == site and stored == result.0
           }

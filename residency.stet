@@ -12,16 +12,17 @@ import ./core/planner
 import ./core/site { Site, index_of }
 import ./core/space { Space }
 import ./core/span as spans { block_limit }
-import ./range as ranges { is_held }
+import ./range as ranges { is_held, placements }
 import ./sites { Outcome, SiteId, Sites }
 
-// There's one way to write to a site, one way to erase, and one way for a site's count of a range's
-// blocks to go down. So the claims on those functions cover every call of a volume.
+// There's one way each to write to a site, to read from one and to erase, and one way for the table
+// or a range to forget a copy. So the claims on those functions cover every call of a volume.
 claim never uses Sites.write except [Volume.store]
 claim never uses Sites.read except [Volume.fetch]
 claim never uses Volume.wipe except [Volume.erase]
 claim never uses Sites.erase except [Volume.wipe]
 claim never uses Volume.release except [Volume.wipe]
+claim never uses ExtentTable.remove except [Volume.release]
 claim never uses Range.record_erasure except [Volume.release]
 
 pub type Span = spans.Span
@@ -98,6 +99,7 @@ pub unique type Volume {
   claim every j in 0..@ranges.size {
     every i in 0..j { not @ranges[i].span.overlaps(@ranges[j].span) }
   }
+  // The index has just the ranges.
   claim @ranges_by_start.is_valid()
   claim every at, range in @ranges {
     not range.span.is_empty()
@@ -116,9 +118,12 @@ pub unique type Volume {
   }
   // A destroyed range approves no site, so nothing of it is ever written again.
   claim every range in @ranges { not range.is_destroyed or range.rule.approved.is_empty() }
+  // Every approved site is one of the volume's.
   claim every range in @ranges {
     every site in range.rule.approved { u32(site) < @sites.size }
   }
+  // No call makes a history forget a site that was given a block.
+  claim every method except [range_at] { @keeps_histories(old self) }
   // A rule changes only when a call asks for that.
   claim every method except [add_range, set_rule, withdraw, destroy, range_at] {
     @ranges.size == old @ranges.size and @keeps_rules(old self, changed: none)
@@ -128,6 +133,16 @@ spec fn agrees(table: ExtentTable, range: Range) -> Bool {
   every site: SiteId {
     every block in range.span.start..range.span.end {
       is_held(range.history, site, block) == (table.replica_at(block, site) is not none)
+    }
+  }
+}
+
+spec fn Volume.keeps_histories(self, earlier: Volume) -> Bool {
+  @ranges.size >= earlier.ranges.size and every at, was in earlier.ranges {
+    every site: SiteId {
+      every block in 0..block_limit {
+        placements(@ranges[at].history, site, block) >= placements(was.history, site, block)
+      }
     }
   }
 }
@@ -226,6 +241,13 @@ pub fn Volume.set_rule(edit self, id: RangeId, rule: Rule) fails Problem {
   claim if succeeds { @ranges[u32(id)].rule.is_same_as(rule) }
   claim @keeps_rules(old self, changed: id)
   claim if fails { identical(self, old self) }
+
+  // It makes no old copy count as up to date, and no good one count as old.
+  claim every block in 0..block_limit {
+    every site: SiteId {
+      @table.is_fresh_at(block, site) == (old @table).is_fresh_at(block, site)
+    }
+  }
 
   // A lack of room is never a reason to refuse.
   claim succeeds

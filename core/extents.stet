@@ -99,6 +99,10 @@ pub spec fn ExtentTable.replica_at(self, block: Int, site: SiteId) -> Replica? {
   }
 }
 
+pub spec fn ExtentTable.is_fresh_at(self, block: Int, site: SiteId) -> Bool {
+  @replica_at(block, site) is some(replica) and replica.state is not :stale
+}
+
 pub spec fn ExtentTable.has(self, blocks: Span, replica: Replica) -> Bool {
   every block in blocks.start..blocks.end { @replica_at(block, replica.site) == replica }
 }
