@@ -279,14 +279,14 @@ fn ExtentTable.set(edit self, span: Span, replicas: [Replica]) {
   @split_at(span.end)
   @split_at(span.start)
   (page_at, row_at) = @find(span.start)
+
+  // After the splits, that row is just the span.
   prove @pages[page_at].rows[row_at].start == span.start
   spec end = @pages[page_at].row_end(row_at, end_of(@page_starts, page_at))
   prove end <= span.end
-  prove end == block_limit or @starts_extent[end] by {
-    cases row_at + 1 < @pages[page_at].rows.size
-  }
+  prove end == block_limit or @starts_extent[end]
+  prove end == span.end  // It can't end sooner, since no extent starts inside the span.
 
-  prove end == span.end
   @pages[page_at].set_replicas(row_at, replicas)
   @by_block = proof_only(
     range_list(0, block_limit)

@@ -37,8 +37,4 @@ internal proof fn Range.counts_what_is_held(self, site: SiteId, blocks: Span) {
   claim @blocks_at(site) >= blocks.size()
 
   prove count_held(@history, site, blocks.start, blocks.end) == blocks.size()
-  prove count_held(@history, site, @span.start, @span.end)
-    == count_held(@history, site, @span.start, blocks.start)
-      + count_held(@history, site, blocks.start, blocks.end)
-      + count_held(@history, site, blocks.end, @span.end)
 }
