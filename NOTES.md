@@ -2,6 +2,8 @@
 
 ## Open questions about the spec
 - **How hard must the planner search when withdrawals wait on each other's room?** Rule 5 can still be broken there. Say that sites A and B are full, C has one free block, and three one-block ranges are told to move: from B to C, from C to A or B, and from A to B. If the second takes B, the third is stuck, though another order fits them all. The shortfall is reported and no data is lost. A full cure is a new planner, which chooses where everything ends up before it orders the moves.
+- **May a new range take room that another is waiting for?** It does now. `add_range` takes what's free for all of its copies, even if the next step would have used that for another range's first copy. Calling `settle` first prevents that, and doing so on every call would cost a whole plan each time.
+- **What if a lost site comes back with old data in its free room,** as after a restore from a backup? The volume takes free room to be blank, even after `mark_lost`, so a new range there could read that data, and an erased copy could be back. Such a disk has to be wiped before it's used.
 - **What if the only copy is at a site that has lost approval, and no approved site has room?** The copy stays, nothing more is written to it, and the withdrawal stays pending with a shortfall. Erasing it can't be undone, so that takes the guardians' own call to `destroy`.
 - **What if there's room for some of the copies, but not all?** The withdrawal wins. The old copy is erased once one approved copy is up to date, and the missing ones are reported.
 - **What if a withdrawn site never comes back?** Its withdrawal stays pending. Only the site's own answer to an erase counts.

@@ -189,7 +189,8 @@ pub fn Volume.mark_up(edit self, id: SiteId) fails Problem {
 }
 
 // Stops trusting what a site holds now, as when its disk has been replaced. That doesn't count as
-// erasing it, since some of the data may still be there.
+// erasing it, since some of the data may still be there. The site's free room still has to be
+// blank, so a disk that's second-hand or restored from a backup has to be wiped first.
 pub fn Volume.mark_lost(edit self, id: SiteId) fails Problem {
   @check_site(id)
   @moves = none
