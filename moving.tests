@@ -366,3 +366,15 @@ test "a repair goes on to another site once the first is full" {
   volume.set_rule(id, rule([marae, office], 1))
   expect volume.planned() == [(span(0, 5), :fill(marae)), (span(5, 8), :fill(office))]
 }
+
+test "two ranges trade sites in large moves when one site is a block short of full" {
+  var volume = volume_with([10_000, 10_000], full_percent: 90)
+  first = volume.add(span(0, 9000), [marae], 1)
+  second = volume.add(span(9000, 17_999), [office], 1)
+  volume.set_rule(first, rule([office], 1))
+  volume.set_rule(second, rule([marae], 1))
+
+  // Each site has 1000 blocks free, so nine rounds of two fills and two erases are enough.
+  plan = volume.plan()
+  expect plan.shortfalls == [] and plan.moves.size <= 2 * 9 * 4
+}
