@@ -43,6 +43,8 @@ type Planner {
   departures: List<List<PieceId>>,
   // By site, whether a piece that had no approved copy at the start could have one there.
   is_wanted: List<Bool>,
+  // By site, whether a move has stopped there because the site became full.
+  has_filled: List<Bool>,
   pieces: List<Piece> = [],
   round: Round? = none,
   waiting: Candidates = Map(),
@@ -59,6 +61,7 @@ pub fn plan(sites: [Site], ranges: [Range], table: ExtentTable) -> Plan {
     free: sites.map(site => site.space.free),
     departures: sites.map(_ => List<PieceId>()),
     is_wanted: List.filled(sites.size, false),
+    has_filled: List.filled(sites.size, false),
   }
 
   for at, range in ranges { planner.survey(table, RangeId(u32(at)), range) }
@@ -229,9 +232,12 @@ fn Planner.roomiest(self, sites: [SiteId]) -> SiteId? {
   sites.filter(site => @free[index_of(site)] > 0).max_by(site => @headroom(site))
 }
 
-// A move stops when its site becomes full, in case another site has more room by then.
+// A move stops when its site becomes full, in case another site has more room by then. That happens
+// only once for each site, or sites that trade data would pass the same few blocks of headroom back
+// and forth, and never use their spare room.
 fn Planner.room_for_one_move(self, site: SiteId) -> Size {
-  if @headroom(site) > 0 { @headroom(site) } else { @free[index_of(site)] }
+  at = index_of(site)
+  if @headroom(site) > 0 and not @has_filled[at] { @headroom(site) } else { @free[at] }
 }
 
 fn Planner.headroom(self, site: SiteId) -> Int {

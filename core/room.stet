@@ -57,6 +57,7 @@ fn Planner.follow_chain(edit self, came_from: [Origin], room_at: SiteId) {
 
   waiting = @next_waiting(site) else panic("the search began at a site that's wanted")
   count = min(count, @pieces[waiting].blocks.size())
+  if count == @headroom(room_at) { @has_filled[index_of(room_at)] = true }
   for hop in hops { @transfer(hop, count, :making_room) }
   @add_copy(waiting, site, count)
 }

@@ -3,7 +3,7 @@
 import ../sites { SiteId }
 import ./space { Space }
 
-// The last `spare` blocks of a site are used only when the other approved sites are as full.
+// Data stays in the last `spare` blocks of a site only when the other approved sites are as full.
 pub data Site { name: Text, space: Space, spare: Size, is_up: Bool = true }
 
 // Counts the blocks that the site can take before it's full. It's negative if it's past that.
