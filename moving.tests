@@ -1,3 +1,4 @@
+import sim
 import ./simulated { SimulatedSites }
 
 with Sites = SimulatedSites.new()
@@ -377,4 +378,14 @@ test "two ranges trade sites in large moves when one site is a block short of fu
   // Each site has 1000 blocks free, so nine rounds of two fills and two erases are enough.
   plan = volume.plan()
   expect plan.shortfalls == [] and plan.moves.size <= 2 * 9 * 4
+}
+
+test "a step doesn't plan the whole of a long trade before it moves anything" {
+  var volume = volume_with([10_000, 10_001])
+  first = volume.add(span(0, 10_000), [marae], 1)
+  second = volume.add(span(10_000, 20_000), [office], 1)
+  volume.set_rule(first, rule([office], 1))
+  volume.set_rule(second, rule([marae], 1))
+  expect sim.bytes_allocated(() => _ = volume.step()) <= 100_000
+  expect volume.settle() == [] and volume.usage() == [10_000, 10_000]
 }
