@@ -2,6 +2,11 @@
 
 import random
 import residency { Options, RangeId, Rule, Span, Volume }
+import sim
+import residency/simulated { SimulatedSites }
+import residency/sites { Sites }
+
+with Sites = SimulatedSites.new()
 
 // Each of the sites holds one range, and has the capacity that `capacity_for` gives for its size.
 // Then every range is given a new rule.
@@ -42,4 +47,17 @@ test "where there's plenty of room, a plan is short, however near to full its si
     (size, edit draw) => 10 * (size - 2 + draw.below(8)),
   )
   expect volume.plan().moves.size <= 20 * sites
+}
+
+test "a step takes little memory, however little room there is to move through" (seed: u64) {
+  var rng = random.new(seed)
+  var volume = reshuffled(
+    edit rng,
+    2 + rng.below(4),
+    Options { block_size: 1, step_blocks: 4, full_percent: 100 - 10 * rng.below(2) },
+    (size, edit draw) => size + draw.below(4),
+  )
+  for _ in 0..30 {
+    expect sim.bytes_allocated(() => _ = volume.step()) <= 100_000
+  }
 }
