@@ -7,7 +7,8 @@
 part of residency
 
 // Works out the moves that the volume needs, and how far it will still fall short of its rules. The
-// next steps make those moves, unless a rule or a site changes first.
+// next steps make those moves, unless a rule or a site changes first. Steps don't need this call,
+// and without it they plan only a little way ahead.
 pub fn Volume.plan(edit self) -> Plan {
   plan = planner.plan(@sites, @ranges, @table)
   @moves = plan.moves.reversed()
@@ -19,7 +20,10 @@ pub fn Volume.plan(edit self) -> Plan {
 // be made between steps.
 pub fn Volume.step(edit self) -> Move? uses Sites {
   loop {
-    if @moves is none { _ = @plan() }
+    if @moves is none {
+      @moves = planner.first_moves(@sites, @ranges, @table).reversed()
+    }
+
     move = try @moves?.last()
 
     // If a site fails, it's marked down, so the next plan does without it.
@@ -30,6 +34,9 @@ pub fn Volume.step(edit self) -> Move? uses Sites {
     if done != move.blocks {
       moves.push(Move { ..move, blocks: move.blocks.rest_from(done.end) })
     }
+
+    // Those moves may have been only the start of a plan.
+    if moves.is_empty() { @moves = none }
 
     return Move { ..move, blocks: done }
   }

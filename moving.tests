@@ -1,3 +1,4 @@
+import random
 import sim
 import ./simulated { SimulatedSites }
 
@@ -388,4 +389,26 @@ test "a step doesn't plan the whole of a long trade before it moves anything" {
   volume.set_rule(second, rule([marae], 1))
   expect sim.bytes_allocated(() => _ = volume.step()) <= 100_000
   expect volume.settle() == [] and volume.usage() == [10_000, 10_000]
+}
+
+test "the moves that a step plans are the start of the whole plan" (seed: u64) {
+  var rng = random.new(seed), volume = volume_with(List.filled_by(4, _ => 40 + rng.below(3)), 90)
+  sites = [marae, office, city, overseas]
+  for at in 0..4 {
+    _ = volume.add(span(at * 40, at * 40 + 20), [sites[at], sites[(at + 1) % 4]], 2)
+  }
+
+  for at in 0..4 {
+    volume.set_rule(RangeId(u32(at)), rule(rng.sample(sites, 1 + rng.below(3)), 1 + rng.below(2)))
+  }
+
+  var first = planner.first_moves(volume.sites, volume.ranges, volume.table)
+  whole = volume.plan().moves
+  expect first.is_empty() == whole.is_empty()
+  if first.pop() is some(last) {
+    // The whole plan may carry the last of them on for more blocks.
+    next = whole[first.size]
+    expect last == Move { ..next, blocks: next.blocks.first(last.blocks.size()) }
+    expect first == whole[..first.size]
+  }
 }

@@ -92,7 +92,8 @@ pub unique type Volume {
   ranges: List<Range> = [],
   ranges_by_start: SortedMap<Size, RangeId> = SortedMap.new(),
   table: ExtentTable = ExtentTable.new(),
-  // What's left of the plan, with the next move last. It's none if a new plan is needed.
+  // The moves that have been planned, with the next one last. It's empty if there's nothing to do,
+  // and none if a new plan is needed.
   moves: List<Move>? = none,
 }
   // No block is in two ranges.

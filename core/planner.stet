@@ -37,6 +37,9 @@ data Round { is_readable: Bool, holders: Int, must_make_way: Bool = false }
 type Planner {
   sites: [Site],
   ranges: [Range],
+  // Planning stops once more pieces than this have been split. It's none for a whole plan.
+  most_splits: Int?,
+  splits: Int = 0,
   // By site, after the moves so far.
   free: List<Size>,
   // By site, the pieces that may be leaving it.
@@ -55,31 +58,8 @@ type Planner {
 }
 
 pub fn plan(sites: [Site], ranges: [Range], table: ExtentTable) -> Plan {
-  var planner = Planner {
-    sites,
-    ranges,
-    free: sites.map(site => site.space.free),
-    departures: sites.map(_ => List<PieceId>()),
-    is_wanted: List.filled(sites.size, false),
-    has_filled: List.filled(sites.size, false),
-  }
-
-  for at, range in ranges { planner.survey(table, RangeId(u32(at)), range) }
-  for id in 0..planner.pieces.size { planner.plan_departures(u32(id)) }
-
-  planner.make_way()
-
-  // When room is scarce, everyone's first copy comes before anyone's second, and data that can be
-  // copied comes before room for data that can't.
-  most_copies = ranges.map(range => min(range.rule.copies, range.rule.approved.size)).max() else 0
-  for is_readable in [true, false] {
-    for holders in 0..most_copies { planner.add_copies(Round { is_readable, holders }) }
-  }
-
-  // A withdrawal doesn't wait for copies that there's no room for.
-  for at in 0..sites.size { _ = planner.erase_early(SiteId(u32(at))) }
-
-  for at in 0..sites.size { planner.relieve(SiteId(u32(at))) }
+  var planner = Planner.new(sites, ranges, most_splits: none)
+  planner.plan_moves(table)
 
   for piece in replace(edit planner.pieces, []) { planner.report_piece(piece) }
   var shortfalls =
@@ -87,6 +67,51 @@ pub fn plan(sites: [Site], ranges: [Range], table: ExtentTable) -> Plan {
   shortfalls.sort_by(shortfall => shortfall.range)
   Plan { moves: take planner.moves, shortfalls }
 }
+
+// Returns the start of the plan, which is empty only if the whole plan is. Data that has to pass
+// through a few free blocks needs a move for every few blocks, so this stops once it has done about
+// as much work as going through the volume took.
+pub fn first_moves(sites: [Site], ranges: [Range], table: ExtentTable) -> List<Move> {
+  var planner = Planner.new(sites, ranges, most_splits: sites.size + ranges.size + table.size())
+  planner.plan_moves(table)
+  take planner.moves
+}
+
+fn Planner.new(sites: [Site], ranges: [Range], most_splits: Int?) -> Planner {
+  Planner {
+    sites,
+    ranges,
+    most_splits,
+    free: sites.map(site => site.space.free),
+    departures: sites.map(_ => List<PieceId>()),
+    is_wanted: List.filled(sites.size, false),
+    has_filled: List.filled(sites.size, false),
+  }
+}
+
+fn Planner.plan_moves(edit self, table: ExtentTable) {
+  for at, range in @ranges { @survey(table, RangeId(u32(at)), range) }
+  for id in 0..@pieces.size { @plan_departures(u32(id)) }
+
+  @make_way()
+
+  // When room is scarce, everyone's first copy comes before anyone's second, and data that can be
+  // copied comes before room for data that can't.
+  most_copies = @ranges.map(range => min(range.rule.copies, range.rule.approved.size)).max() else 0
+  for is_readable in [true, false] {
+    for holders in 0..most_copies {
+      @add_copies(Round { is_readable, holders })
+      if @is_cut_short() { return }
+    }
+  }
+
+  // A withdrawal doesn't wait for copies that there's no room for.
+  for at in 0..@sites.size { _ = @erase_early(SiteId(u32(at))) }
+
+  for at in 0..@sites.size { @relieve(SiteId(u32(at))) }
+}
+
+fn Planner.is_cut_short(self) -> Bool { @most_splits is some(most) and @splits > most }
 
 // A piece with no approved copy keeps its old room until it has one. So the pieces whose old room
 // is wanted move first, before others take the free room that they need.
@@ -108,7 +133,7 @@ fn Planner.add_copies(edit self, round: Round) {
   @waiting.clear()
   for id in reverse 0..@pieces.size { @list_if_waiting(u32(id)) }
 
-  loop {
+  while not @is_cut_short() {
     match @search_for_room() {
       :found(site, came_from) => @follow_chain(came_from, site)
       :all_full(sites) => if not sites.any(site => @erase_early(site)) { return }
@@ -136,6 +161,7 @@ fn Planner.split(edit self, id: PieceId, count: Size) {
   blocks = @pieces[id].blocks
   if count == blocks.size() { return }
 
+  @splits += 1
   @pieces[id].blocks = blocks.first(count)
   @pieces.push(Piece { ..@pieces[id], blocks: blocks.rest_from(blocks.start + count) })
   @list_piece(u32(@pieces.size - 1))
