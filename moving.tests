@@ -412,3 +412,17 @@ test "the moves that a step plans are the start of the whole plan" (seed: u64) {
     expect first == whole[..first.size]
   }
 }
+
+test "blocks that were lost and are written again get their turn at scarce room" {
+  var volume = volume_with([2, 4, 4, 4])
+  restored = volume.add(span(0, 2), [marae], 1)
+  other = volume.add(span(2, 6), [office, overseas], 2)
+  volume.mark_lost(marae)
+  volume.set_rule(restored, rule([marae, city], 2))
+  volume.set_rule(other, rule([office, overseas, city], 3))
+  _ = volume.step()
+
+  // The city's last two blocks are for these blocks' second copy, and not for others' third.
+  volume.write(0, blocks_of([1, 2]))
+  expect volume.settle() == [Shortfall { range: other, cause: :no_room, blocks: 2 }]
+}
