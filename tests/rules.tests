@@ -563,16 +563,17 @@ fn World.check_balanced(self) {
 fn World.check_settles(edit self) {
   will_fail = @sites.any(site => @is_up(site) and Sites.disks[u32(site)].health is not :up)
   before = @standings()
-  plan = @volume.plan()
+
+  // A program gets to the end whether it asks for the plan before every step, once or never.
   if @rng.chance(0.3) {
-    // A program that asks for the plan before every step still gets to the end.
     var steps = 0
     while @volume.step() is not none {
       _ = @volume.plan()
       steps += 1
       expect steps < 2000
     }
-  } else if not will_fail {
+  } else if not will_fail and @rng.chance(0.6) {
+    plan = @volume.plan()
     expect Set.of(@volume.settle()) == Set.of(plan.shortfalls)
   }
 
