@@ -107,10 +107,12 @@ fn Volume.write_first(edit self, id: RangeId, blocks: Span, bytes: [u8]) -> (Spa
   }
 
   copies = extent.replicas.size - missed.size
+  was_unreadable = has_stale and @best_source(extent) is none
   for site in failed { @set_up(site, false) }
   if copies == 0 {
     @distrust_torn(part, torn)
   } else if has_stale or not missed.is_empty() {
+    if was_unreadable { @replan_if_short(id, copies) }
     @table.set_states(part, replica => if missed.has(replica.site) { :stale } else { :current })
   }
 

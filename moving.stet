@@ -1,14 +1,14 @@
 // Planning moves, and carrying them out a step at a time.
 //
 // Anything that could make the plan wrong, such as a new rule or a site that fails, throws it away.
-// The table is right after every step, so the next plan goes on from there. A write doesn't throw
-// it away, since it reaches every approved copy, and so can only save the plan some copying.
+// The table is right after every step, so the next plan goes on from there. A write to blocks that
+// can be read keeps it, since it reaches every approved copy, and so can only save some copying.
 
 part of residency
 
 // Works out the moves that the volume needs, and how far it will still fall short of its rules. The
-// next steps make those moves, unless a rule or a site changes first. Steps don't need this call,
-// and without it they plan only a little way ahead.
+// next steps make those moves, unless a rule or a site changes first, or blocks that couldn't be
+// read are written. Steps don't need this call, and without it they plan only a little way ahead.
 pub fn Volume.plan(edit self) -> Plan {
   plan = planner.plan(@sites, @ranges, @table)
   @moves = plan.moves.reversed()
@@ -47,6 +47,14 @@ pub fn Volume.step(edit self) -> Move? uses Sites {
 pub fn Volume.settle(edit self) -> List<Shortfall> uses Sites {
   while @step() is not none {}
   @plan().shortfalls
+}
+
+// Blocks that couldn't be read have just been written to so many sites. The plan has them last in
+// line for room, which is wrong now if they could have more copies and it has room to give out.
+fn Volume.replan_if_short(edit self, id: RangeId, copies: Size) {
+  rule = @range_at(id).rule
+  is_short = copies < min(rule.copies, rule.approved.count(site => @is_up(site)))
+  if is_short and @moves is some(moves) and not moves.is_empty() { @moves = none }
 }
 
 // Like `fill` and `erase`, this returns the start of the move that it did, or none if a site

@@ -426,3 +426,14 @@ test "blocks that were lost and are written again get their turn at scarce room"
   volume.write(0, blocks_of([1, 2]))
   expect volume.settle() == [Shortfall { range: other, cause: :no_room, blocks: 2 }]
 }
+
+test "writing lost blocks again costs no new plan if they get all the copies that they can" {
+  var volume = volume_with([2, 4, 4])
+  _ = volume.add(span(0, 2), [marae], each(1, 2))
+  other = volume.add(span(2, 6), [office], 1)
+  volume.mark_lost(marae)
+  volume.set_rule(other, rule([city], 1))
+  _ = volume.step()
+  volume.write(0, blocks_of([1, 2]))
+  expect volume.moves is not none
+}
