@@ -437,3 +437,17 @@ test "writing lost blocks again costs no new plan if they get all the copies tha
   volume.write(0, blocks_of([1, 2]))
   expect volume.moves is not none
 }
+
+test "a history doesn't say that a block was copied before it was erased, when it was after" {
+  var volume = volume_with([6, 6, 6])
+  id = volume.add(span(0, 6), [marae, office], 2)
+  volume.set_rule(id, rule([office, city], 3))
+  _ = volume.step()
+
+  // The marae misses this write, so its copy of those blocks goes before the city has one.
+  volume.write(2, blocks_of([1, 2]))
+  _ = volume.plan()
+  expect volume.step()?.action == :erase(marae) and volume.step()?.action == :fill(city)
+  expect volume.range(id).history.last_items(3)
+    == [:placed(city, span(0, 2)), :erased(marae, span(2, 4)), :placed(city, span(2, 4))]
+}
