@@ -59,6 +59,14 @@ spec fn follows(now: [Event], was: [Event], added: [Event]) -> Bool {
   }
 }
 
+// Events that aren't steps of a move are about every block.
+spec fn is_about(event: Event, block: Int) -> Bool {
+  match event {
+    :placed(_, blocks) | :erased(_, blocks) => blocks.has(block)
+    else => true
+  }
+}
+
 // While it's pending, it has the number of blocks that the site has yet to erase.
 pub type Withdrawal = pending(Size) | complete
 
@@ -257,6 +265,15 @@ fn record_step(edit history: List<Event>, event: Event) {
   claim every at, each in history {
     if each is :withdrawal_complete(_) {
       at < old history.size and each == (old history)[at] and history[..at] == (old history)[..at]
+    }
+  }
+
+  // Each block's events stay in the order that they happened.
+  claim history.size >= old history.size and every later in 0..old history.size {
+    every at in 0..later {
+      history[at] == (old history)[at] or every block in 0..block_limit {
+        not (is_about(event, block) and is_about((old history)[later], block))
+      }
     }
   }
 
