@@ -277,8 +277,12 @@ fn record_step(edit history: List<Event>, event: Event) {
     }
   }
 
-  // A transfer's steps take turns to place blocks at one site and erase them from another.
-  is_transfer = event is :placed(to, _) and history.last() is some(:erased(from, _)) and from != to
+  // A transfer's steps take turns to place blocks at one site and erase them from another. So a
+  // placement may join the event before an erasure, as long as that was of other blocks.
+  is_transfer = event is :placed(to, placed)
+    and history.last() is some(:erased(from, erased))
+    and from != to
+    and not placed.overlaps(erased)
   at = history.size - if is_transfer { 2 } else { 1 }
   if joined(history[at], event) is some(both) { history[at] = both } else { history.push(event) }
 }

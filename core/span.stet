@@ -10,7 +10,7 @@ pub fn Span.is_empty(self) -> Bool { @start == @end }
 
 pub spec fn Span.has(self, block: Int) -> Bool { @start <= block < @end }
 
-pub spec fn Span.overlaps(self, other: Span) -> Bool { @start < other.end and other.start < @end }
+pub fn Span.overlaps(self, other: Span) -> Bool { @start < other.end and other.start < @end }
 
 pub fn Span.covers(self, other: Span) -> Bool { @start <= other.start and other.end <= @end }
 
