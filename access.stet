@@ -67,6 +67,7 @@ fn Volume.may_write(self, id: RangeId, site: SiteId) -> Bool {
 // Writes the first extent in `blocks`. It returns that extent's span, and how many sites took it.
 fn Volume.write_first(edit self, id: RangeId, blocks: Span, bytes: [u8]) -> (Span, Size) {
   // Once any site has taken a write, no copy that missed it counts as up to date.
+  claim (result.1 > 0) == (Volume.store(_, _, _, _, _) returned :done)
   claim if result.1 > 0 {
     every block in result.0.start..result.0.end {
       every site: SiteId {

@@ -82,6 +82,11 @@ fn Volume.fill(edit self, id: RangeId, blocks: Span, site: SiteId, limit: Size) 
       and to.site == at
   }
 
+  // New room counts as up to date only if it starts at a block that has never had any.
+  claim before Volume.reserve(_, _, _, reserved, _, state) {
+    state is :stale or (old self).ranges[u32(id)].is_unplaced(reserved.start)
+  }
+
   if not @range_at(id).approves(site) { panic("a plan only fills approved sites") }
 
   extent = @table.first_in(blocks.first(limit))

@@ -129,6 +129,18 @@ pub unique type Volume {
   claim every method except [add_range, set_rule, withdraw, destroy, range_at] {
     @ranges.size == old @ranges.size and @keeps_rules(old self, changed: none)
   }
+  // A copy becomes up to date only by a write, by a move's `fill`, or as a new range's blank room.
+  claim every method except [
+    add_range,
+    reserve,
+    write,
+    write_first,
+    fill,
+    carry_out,
+    step,
+    settle,
+    range_at,
+  ] { @revives_nothing(old self) }
 
 spec fn agrees(table: ExtentTable, range: Range) -> Bool {
   every site: SiteId {
@@ -144,6 +156,14 @@ spec fn Volume.keeps_histories(self, earlier: Volume) -> Bool {
       every block in 0..block_limit {
         placements(@ranges[at].history, site, block) >= placements(was.history, site, block)
       }
+    }
+  }
+}
+
+spec fn Volume.revives_nothing(self, earlier: Volume) -> Bool {
+  every block in 0..block_limit {
+    every site: SiteId {
+      not @table.is_fresh_at(block, site) or earlier.table.is_fresh_at(block, site)
     }
   }
 }
