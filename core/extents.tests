@@ -50,6 +50,16 @@ test "a table that heals gives its pages back" {
   expect table.size() == 40 and table.pages.size <= 3
 }
 
+// Adding or dropping a page shifts the later ones, so each edit takes time in proportion to this.
+test "a large table doesn't have a page for every few extents" {
+  var table = ExtentTable.new(2)
+  for block in 0..10_000 by 2 {
+    table.add(Span { start: block, end: block + 1 }, replica_at(0))
+  }
+
+  expect table.size() == 10_000 and table.pages.size <= 1000
+}
+
 type Block = Int where 0 <= it <= 40
 type Few = Int where 0 <= it <= 2
 type PageRows = Int where 2 <= it <= 8
