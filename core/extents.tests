@@ -1,3 +1,5 @@
+import random
+
 const everything = Span { start: 0, end: block_limit }
 
 fn replica_at(site: Int, shift: Int = 0) -> Replica {
@@ -58,6 +60,23 @@ test "a large table doesn't have a page for every few extents" {
   }
 
   expect table.size() == 10_000 and table.pages.size <= 1000
+}
+
+test "pages grow as the square root of the extents, in whatever order they're made" {
+  rows = each(2, 3, 4)
+  var table = ExtentTable.new(rows)
+  var rng = random.new(1)
+  var blocks = List.filled_by(4000, at => 2 * at)
+  match each(0..3) {
+    0 => {}
+    1 => blocks.reverse()
+    else => rng.shuffle(edit blocks)
+  }
+
+  for made, block in blocks {
+    table.add(Span { start: block, end: block + 1 }, replica_at(0))
+    expect table.pages.size.pow(2) <= 64 * rows * 2 * (made + 1)
+  }
 }
 
 type Block = Int where 0 <= it <= 40
