@@ -310,6 +310,11 @@ fn ExtentTable.find(self, block: Size) -> (Int, Int) {
   (page_at, @pages[page_at].rows.count(row => row.start <= block) - 1)
 }
 
+// Adding or dropping a page shifts all the later ones. So in a very large table, pages get longer
+// as well as more numerous, and that shifting stays a fixed cost for each extent. With 64 rows to a
+// page, this starts at 32,768 pages.
+fn ExtentTable.most_rows(self) -> Size { max(@rows_per_page, @pages.size / 8 / @rows_per_page) }
+
 // Makes an extent start at `block`.
 fn ExtentTable.split_at(edit self, block: Size) {
   claim @by_block == old @by_block
@@ -323,7 +328,7 @@ fn ExtentTable.split_at(edit self, block: Size) {
 
   @pages[page_at].split_row(row_at, block)
   @starts_extent = proof_only(@starts_extent.with_item_at(block, true))
-  if @pages[page_at].rows.size > @rows_per_page { @split_page(page_at) }
+  if @pages[page_at].rows.size > @most_rows() { @split_page(page_at) }
 }
 
 fn ExtentTable.split_page(edit self, page_at: Int) {
@@ -359,8 +364,7 @@ fn ExtentTable.join_at(edit self, block: Size) {
   @page_starts[page_at] = @pages[page_at].rows[0].start
 
   // Without this, a table that was once scattered would keep many nearly empty pages.
-  if page_at > 0
-      and @pages[page_at - 1].rows.size + @pages[page_at].rows.size <= @rows_per_page / 2 {
+  if page_at > 0 and @pages[page_at - 1].rows.size + @pages[page_at].rows.size <= @most_rows() / 2 {
     @join_page(page_at)
   }
 }
