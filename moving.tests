@@ -451,3 +451,24 @@ test "a history doesn't say that a block was copied before it was erased, when i
   expect volume.range(id).history.last_items(3)
     == [:placed(city, span(0, 2)), :erased(marae, span(2, 4)), :placed(city, span(2, 4))]
 }
+
+// The office can't read anything past its first block.
+type BadOffice {}
+
+BadOffice is Sites {
+  fn read(self, site: SiteId, offset: Size, edit bytes: [u8]) -> Outcome {
+    if site == office and offset + bytes.size > 2 { :interrupted } else { :done }
+  }
+
+  fn write(self, _site: SiteId, _offset: Size, _bytes: [u8]) -> Outcome { :done }
+  fn erase(self, _site: SiteId, _offset: Size, _size: Size) -> Outcome { :done }
+}
+
+test "the old copy is kept if only some of the other one can be read" with Sites = BadOffice {} {
+  var volume = volume_with([5, 5])
+  id = volume.add(span(0, 2), [marae, office], 2)
+  volume.withdraw(id, marae)
+  _ = volume.settle()
+  expect volume.range(id).withdrawal(marae) == :pending(2)
+  expect volume.bytes_in(span(0, 2)) succeeds
+}
