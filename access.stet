@@ -160,8 +160,10 @@ fn Volume.fetch(edit self, from: Replica, blocks: Span, edit bytes: [u8]) -> Boo
   spec block_size = old @options.block_size
   proved require @table.has(blocks, from) and from.state is not :stale
   claim if result { Sites.read(site: from.site) returned :done }
-  claim before Sites.read(site, offset, _) {
-    site == from.site and offset == (blocks.start + from.shift) * block_size
+  claim before Sites.read(site, offset, wanted) {
+    site == from.site
+      and offset == (blocks.start + from.shift) * block_size
+      and wanted.size == (blocks.end - blocks.start) * block_size
   }
 
   size = @bytes_between(blocks.start, blocks.end)

@@ -137,8 +137,9 @@ fn Volume.erase(edit self, id: RangeId, blocks: Span, site: SiteId) -> Span? {
 fn Volume.has_survivor(edit self, id: RangeId, blocks: Span, site: SiteId) -> Bool {
   proved require not blocks.is_empty() and @table.is_one_extent(blocks)
   claim if result { last Volume.fetch(_, _, _, _) returned true }
-  claim before Volume.fetch(_, survivor, _, _) {
-    survivor.site != site
+  claim before Volume.fetch(_, survivor, fetched, _) {
+    fetched == blocks
+      and survivor.site != site
       and survivor.state is not :stale
       and (old self).table.has(blocks, survivor)
       and (old self).ranges[u32(id)].rule.approved.has(survivor.site)
