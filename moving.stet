@@ -132,8 +132,8 @@ fn Volume.erase(edit self, id: RangeId, blocks: Span, site: SiteId) -> Span? {
   if @wipe(id, replica, part) { part } else { none }
 }
 
-// Asks another approved site for the first of these blocks, since it may have failed after it was
-// last used. The blocks have to lie in one extent.
+// Reads these blocks at another approved site, since any of them may have failed after it was last
+// used. The blocks have to lie in one extent.
 fn Volume.has_survivor(edit self, id: RangeId, blocks: Span, site: SiteId) -> Bool {
   proved require not blocks.is_empty() and @table.is_one_extent(blocks)
   claim if result { last Volume.fetch(_, _, _, _) returned true }
@@ -149,8 +149,8 @@ fn Volume.has_survivor(edit self, id: RangeId, blocks: Span, site: SiteId) -> Bo
       .first_where(other => other.site != site and other.is_fresh() and @may_write(id, other.site))
     else panic("a plan never erases the last good copy")
 
-  var probe = List.filled(@options.block_size, u8(0))
-  @fetch(survivor, blocks.first(1), edit probe)
+  var probe = List.filled(@bytes_between(blocks.start, blocks.end), u8(0))
+  @fetch(survivor, blocks, edit probe)
 }
 
 // Tells a site to erase its copy of these blocks, and returns whether it did.
