@@ -1,8 +1,10 @@
 # Notes
 
 ## Open questions about the spec
-- **How hard must the planner search when withdrawals wait on each other's room?** Rule 5 can still be broken there. Say that sites A and B are full, C has one free block, and three one-block ranges are told to move: from B to C, from C to A or B, and from A to B. If the second takes B, the third is stuck, though another order fits them all. The shortfall is reported and no data is lost. A full cure is a new planner, which chooses where everything ends up before it orders the moves.
-- **May a new range take room that another is waiting for?** It does now. `add_range` takes what's free for all of its copies, even if the next step would have used that for another range's first copy. Calling `settle` first prevents that, and doing so on every call would cost a whole plan each time.
+- **Is a withdrawal complete if the site's disk was replaced before it was erased?** It's called complete now, once the site confirms an erase of the new disk, though the old disk may still have the data. The history has a `lost` event only if that copy was up to date, so not if it had missed a write or the range was destroyed. The alternative is to keep the withdrawal pending until someone vouches that the old disk was wiped.
+- **How hard must the planner search when withdrawals wait on each other's room?** Rule 5 can still be broken there. Say that sites A and B are full, C has one free block, and three one-block ranges are told to move: from B to C, from C to A or B, and from A to B. If the second takes B, the third is stuck, though another order fits them all. The same happens with ranges of any size, as long as the sites end up full. The shortfall is reported and no data is lost. A full cure is a new planner, which chooses where everything ends up before it orders the moves.
+- **May a new range take room that another is waiting for?** It does now. `add_range` takes what's free for all of its copies, even if the next step would have used that for another range's first copy. So a new range's second copy can leave another's withdrawal pending for good. Calling `settle` first prevents that, and doing so on every call would cost a whole plan each time.
+- **Should room that's held for unreachable blocks be given up for a real copy?** It isn't now. While a range's only copy is down, it's given empty room at another approved site so that it can be written. A later withdrawal or repair that needs that room reports a shortfall. Taking the room back would leave those blocks unwritable until their site returns.
 - **What if a lost site comes back with old data in its free room,** as after a restore from a backup? The volume takes free room to be blank, even after `mark_lost`, so a new range there could read that data, and an erased copy could be back. Such a disk has to be wiped before it's used.
 - **What if the only copy is at a site that has lost approval, and no approved site has room?** The copy stays, nothing more is written to it, and the withdrawal stays pending with a shortfall. Erasing it can't be undone, so that takes the guardians' own call to `destroy`.
 - **What if there's room for some of the copies, but not all?** The withdrawal wins. The old copy is erased once one approved copy is up to date, and the missing ones are reported.
@@ -29,7 +31,7 @@
 - Repair starts at the first step after a site goes down. If the site comes back, copies beyond the rule's number are erased.
 - When room is scarce, every range's first copy comes before any range's second. No range gives up an approved copy for another.
 - Among first copies, blocks that are leaving a site where another's first copy could go come first.
-- Room for lost or unreachable blocks isn't a copy, so it's given after every copy that can be made.
+- Room for lost or unreachable blocks isn't a copy, so it's given after every copy that can be made. Once they're written again, they take their turn like any others.
 - A site is full at 90% unless `full_percent` says otherwise. It then sheds data to approved sites that aren't full, but it's filled to the last block before a shortfall is reported.
 - Lost blocks fail to read until they're written again. Losing a disk doesn't count as erasing it.
-- A history gives the order of events, and no times.
+- A history gives the order of each block's events, and no times. A move's steps are joined into one event, so events about different blocks may be out of order.
