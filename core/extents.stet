@@ -283,7 +283,7 @@ fn ExtentTable.set(edit self, span: Span, replicas: [Replica]) {
   // After the splits, that row is just the span.
   prove @pages[page_at].rows[row_at].start == span.start
   spec end = @pages[page_at].row_end(row_at, end_of(@page_starts, page_at))
-  prove end <= span.end
+  prove end <= span.end  // It can't run on, since an extent starts where the span ends.
   prove end == block_limit or @starts_extent[end]
   prove end == span.end  // It can't end sooner, since no extent starts inside the span.
 
