@@ -30,6 +30,8 @@ pub type Event =
   | erased(SiteId, Span)
   // What the site held can no longer be trusted.
   | lost(SiteId)
+  // The note says who vouches that the disks that the site has lost so far were wiped or destroyed.
+  | signed_off(SiteId, Text)
 
 // Counts the times that a history says a site was given a block.
 pub spec fn placements(history: [Event], site: SiteId, block: Int) -> Int {
@@ -43,6 +45,12 @@ pub spec fn erasures(history: [Event], site: SiteId, block: Int) -> Int {
 // The history says that the site was given the block, and hasn't erased it since.
 pub spec fn is_held(history: [Event], site: SiteId, block: Int) -> Bool {
   placements(history, site, block) > erasures(history, site, block)
+}
+
+// The history has a loss at the site, and no sign-off for that site after it.
+pub spec fn lacks_sign_off(history: [Event], site: SiteId) -> Bool {
+  history.last_where(event => event is :lost(at) | :signed_off(at, _) and at == site)
+    is some(:lost(_))
 }
 
 spec fn count_held(history: [Event], site: SiteId, start: Int, end: Int) -> Int {
@@ -104,6 +112,10 @@ pub type Range {
       every block in @span.start..@span.end { not is_held(@history[..at], site, block) }
     }
   }
+  // Nor does it while a disk that was lost there hasn't been signed off.
+  claim every at, event in @history {
+    if event is :withdrawal_complete(site) { not lacks_sign_off(@history[..at], site) }
+  }
   claim every method except [set_rule, destroy, holding] { @rule == old @rule }
   claim every method except [destroy, holding] { @is_destroyed == old @is_destroyed }
   claim every method except [holding] { @span == old @span }
@@ -146,6 +158,7 @@ pub fn Range.withdrawal(self, site: SiteId) -> Withdrawal? {
     every block in @span.start..@span.end { not is_held(@history, site, block) }
   }
 
+  claim if result is some(:complete) { not lacks_sign_off(@history, site) }
   claim if @blocks_at(site) > 0 and not @rule.approved.has(site) {
     result is some(:pending(left)) and left == @blocks_at(site)
   }

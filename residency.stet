@@ -213,6 +213,14 @@ pub fn Volume.mark_up(edit self, id: SiteId) fails Problem {
 // erasing it, since some of the data may still be there. The site's free room still has to be
 // blank, so a disk that's second-hand or restored from a backup has to be wiped first.
 pub fn Volume.mark_lost(edit self, id: SiteId) fails Problem {
+  // Each range that has any room there is told, whatever the room holds, and no other is.
+  claim if succeeds {
+    every at, was in old @ranges {
+      @ranges[at].history
+        == if was.blocks_at(id) > 0 { was.history + [:lost(id)] } else { was.history }
+    }
+  }
+
   @check_site(id)
   @moves = none
   for edit range in @ranges {

@@ -115,5 +115,6 @@ fn describe_event(volume: Volume, event: Event) -> Text {
     :placed(site, blocks) => "placed {blocks} at {volume.site(site).name}"
     :erased(site, blocks) => "erased {blocks} from {volume.site(site).name}"
     :lost(site) => "lost what was at {volume.site(site).name}"
+    :signed_off(site, note) => "signed off the lost disks of {volume.site(site).name}: {note}"
   }
 }

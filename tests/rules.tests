@@ -458,6 +458,7 @@ fn World.check_history(self, range: Int) {
       :copies_set(copies) => expect replace(edit replayed.copies, copies) != copies
       :destroyed => expect not replace(edit replayed.is_destroyed, true)
       :lost(site) => replayed.losses.push(site)
+      :signed_off(_, _) => panic("nothing signs off yet")
     }
   }
 
