@@ -1,7 +1,6 @@
 # Notes
 
 ## Open questions about the spec
-- **Is a withdrawal complete if the site's disk was replaced before it was erased?** It's called complete now, once the site confirms an erase of the new disk, though the old disk may still have the data. The history has a `lost` event only if that copy was up to date, so not if it had missed a write or the range was destroyed. The alternative is to keep the withdrawal pending until someone vouches that the old disk was wiped.
 - **How hard must the planner search when withdrawals wait on each other's room?** Rule 5 can still be broken there. Say that sites A and B are full, C has one free block, and three one-block ranges are told to move: from B to C, from C to A or B, and from A to B. If the second takes B, the third is stuck, though another order fits them all. The same happens with ranges of any size, as long as the sites end up full. The shortfall is reported and no data is lost. A full cure is a new planner, which chooses where everything ends up before it orders the moves.
 - **May a new range take room that another is waiting for?** It does now. `add_range` takes what's free for all of its copies, even if the next step would have used that for another range's first copy. So a new range's second copy can leave another's withdrawal pending for good. Calling `settle` first prevents that, and doing so on every call would cost a whole plan each time.
 - **Should room that's held for unreachable blocks be given up for a real copy?** It isn't now. While a range's only copy is down, it's given empty room at another approved site so that it can be written. A later withdrawal or repair that needs that room reports a shortfall. Taking the room back would leave those blocks unwritable until their site returns.
@@ -13,7 +12,7 @@
 
 ## Rules that must always hold
 1. No byte of our collection is written to a site that we don't approve at that moment, even briefly.
-2. We're told that a withdrawal is complete only when that site has erased all that it held of ours.
+2. We're told that a withdrawal is complete only when that site has erased all that it held of ours, and every disk that it lost with room for our data has been signed off.
 3. We read back what we last wrote, or get an error. We never get old data, or another community's.
 4. No move, repair or withdrawal erases the last good copy of our data.
 5. If our approved sites lack room, we're told by how much, and our list stands. If moves can make room, they're made.
@@ -34,4 +33,7 @@
 - Room for lost or unreachable blocks isn't a copy, so it's given after every copy that can be made. Once they're written again, they take their turn like any others.
 - A site is full at 90% unless `full_percent` says otherwise. It then sheds data to approved sites that aren't full, but it's filled to the last block before a shortfall is reported.
 - Lost blocks fail to read until they're written again. Losing a disk doesn't count as erasing it.
+- A loss goes into the history of every range that has room at the site, up to date or not, destroyed or not.
+- A sign-off covers a site's earlier losses only, and may come before or after the withdrawal and the erase. Reads, writes and repairs never wait for one. Any note but an empty one is accepted.
+- A withdrawal that lacks a sign-off has a shortfall for it, even while it's still pending. That counts each block that the lost disks had room for, once.
 - A history gives the order of each block's events, and no times. A move's steps are joined into one event, so events about different blocks may be out of order.

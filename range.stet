@@ -3,6 +3,7 @@
 part proofs/range
 
 import ./core/span { Span, block_limit }
+import ./core/span_set { SpanSet }
 import ./sites { SiteId }
 
 // A volume numbers its ranges from 0, in the order they were added.
@@ -75,8 +76,12 @@ spec fn is_about(event: Event, block: Int) -> Bool {
   }
 }
 
-// While it's pending, it has the number of blocks that the site has yet to erase.
-pub type Withdrawal = pending(Size) | complete
+pub type Withdrawal =
+  // The site has yet to erase this many blocks.
+  | pending(Size)
+  // The site has erased its room, but nobody has vouched for a disk that it lost.
+  | awaiting_sign_off
+  | complete
 
 // How many of a range's blocks a site has been given, and hasn't erased.
 data Holding { site: SiteId, blocks: Size }
@@ -92,6 +97,8 @@ pub type Range {
   pub readonly history: List<Event>,
   // There's one for each site that has ever been approved.
   holdings: List<Holding> = [],
+  // By site, the blocks that its lost disks had room for, until those disks are signed off.
+  losses: Map<SiteId, SpanSet> = Map(),
   // The blocks from here on have never had room at any site, so they've never been written. That's
   // how they're told apart from blocks whose copies were all lost.
   unplaced_from: Size,
@@ -106,6 +113,7 @@ pub type Range {
   claim every site: SiteId {
     @blocks_at(site) == count_held(@history, site, @span.start, @span.end)
   }
+  claim every site: SiteId { @losses.has(site) == lacks_sign_off(@history, site) }
   // The history calls a withdrawal complete only when all that the site was given has been erased.
   claim every at, event in @history {
     if event is :withdrawal_complete(site) {
@@ -123,7 +131,10 @@ pub type Range {
   claim every method except [record_placement, record_erasure, holding] {
     follows(@history, old @history, [])
   }
-  // Only an erasure can bring a withdrawal closer to complete.
+  // Only an erasure or a sign-off can bring a withdrawal closer to complete.
+  claim every method except [record_sign_off, holding] {
+    every site: SiteId { not (old @losses).has(site) or @losses.has(site) }
+  }
   claim every method except [record_erasure, holding] {
     every site: SiteId { @blocks_at(site) >= (old self).blocks_at(site) }
   }
@@ -171,7 +182,20 @@ pub fn Range.withdrawal(self, site: SiteId) -> Withdrawal? {
     @counts_what_is_held(site, Span { start: block, end: block + 1 })
   }
 
-  if blocks == 0 { :complete } else { :pending(blocks) }
+  if blocks > 0 { return :pending(blocks) }
+  if @losses.has(site) { :awaiting_sign_off } else { :complete }
+}
+
+// Lists each withdrawn site whose lost disks lack a sign-off, and how many different blocks they
+// had room for.
+internal fn Range.missing_sign_offs(self) -> List<(SiteId, Size)> {
+  @losses.filter_map((site, blocks) => if @approves(site) { none } else { (site, blocks.size) })
+}
+
+internal fn Range.has_room_at(self, site: SiteId) -> Bool {
+  claim result == (@blocks_at(site) > 0)
+
+  @holding(site) is some(holding) and holding.blocks > 0
 }
 
 internal fn Range.placed(self) -> Span { Span { start: @span.start, end: @unplaced_from } }
@@ -257,13 +281,42 @@ internal fn Range.record_erasure(edit self, site: SiteId, blocks: Span) {
   @record_if_complete(site)
 }
 
-internal fn Range.record_loss(edit self, site: SiteId) { @record(:lost(site)) }
+// The disk that the site has lost had room for `blocks`.
+internal fn Range.record_loss(edit self, site: SiteId, blocks: [Span]) {
+  claim @history == old @history + [:lost(site)]
 
-// Adds an event that isn't a step of a move.
+  @losses.get_or_insert(site, SpanSet.new()).add_all(blocks)
+  @history.push(:lost(site))
+  proof same_counts(@history, old @history, @span)
+}
+
+// Does nothing unless the range has a loss at the site that hasn't been signed off.
+internal fn Range.record_sign_off(edit self, site: SiteId, note: Str) {
+  claim if lacks_sign_off(old @history, site) {
+    @history.size > old @history.size
+      and @history[old @history.size] is :signed_off(at, signed)
+      and at == site
+      and signed == note
+  } else {
+    @history == old @history
+  }
+
+  claim every other: SiteId {
+    lacks_sign_off(@history, other) == (other != site and lacks_sign_off(old @history, other))
+  }
+
+  if @losses.swap_remove(site) is none { return }
+  @history.push(:signed_off(site, note))
+  proof same_counts(@history, old @history, @span)
+  @record_if_complete(site)
+}
+
+// Adds an event that isn't a step of a move, a loss or a sign-off.
 fn Range.record(edit self, event: Event) {
-  proved require event is not (:placed(_, _) | :erased(_, _))
+  proved require event is not (:placed(_, _) | :erased(_, _) | :lost(_) | :signed_off(_, _))
   proved require if event is :withdrawal_complete(site) {
-    every block in @span.start..@span.end { not is_held(@history, site, block) }
+    not lacks_sign_off(@history, site)
+      and every block in @span.start..@span.end { not is_held(@history, site, block) }
   }
 
   claim @history == old @history + [event]
@@ -275,6 +328,10 @@ fn Range.record(edit self, event: Event) {
 fn record_step(edit history: List<Event>, event: Event) {
   proved require event is :placed(_, _) | :erased(_, _)
   claim follows(history, old history, [event])
+  claim every site: SiteId {
+    lacks_sign_off(history, site) == lacks_sign_off(old history, site)
+  }
+
   claim every at, each in history {
     if each is :withdrawal_complete(_) {
       at < old history.size and each == (old history)[at] and history[..at] == (old history)[..at]

@@ -12,7 +12,7 @@ import ./core/planner
 import ./core/site { Site, index_of }
 import ./core/space { Space }
 import ./core/span as spans { block_limit }
-import ./range as ranges { is_held, placements }
+import ./range as ranges { is_held, lacks_sign_off, placements }
 import ./sites { Outcome, SiteId, Sites }
 
 // There's one way each to write to a site, to read from one and to erase, and one way for the table
@@ -59,6 +59,7 @@ pub type Problem =
   | overlaps(RangeId)
   | destroyed(RangeId)
   | partial_block
+  | empty_note
   // Each of the rest names the first block that it's about.
   | unmapped(Int)
   | unreachable(Size)
@@ -76,6 +77,7 @@ Problem is Shown {
       :overlaps(range) => "those blocks overlap range {u32(range)}"
       :destroyed(range) => "range {u32(range)} has been destroyed"
       :partial_block => "the data isn't a whole number of blocks"
+      :empty_note => "a sign-off needs a note of who vouches for it"
       :unmapped(block) => "block {block} isn't in any range"
       :unreachable(block) => "every up-to-date copy of block {block} is at a site that's down"
       :lost(block) => "every up-to-date copy of block {block} has been lost"
@@ -125,6 +127,8 @@ pub unique type Volume {
   }
   // No call makes a history forget a site that was given a block.
   claim every method except [range_at] { @keeps_histories(old self) }
+  // Only `sign_off` lets a range stop waiting for a lost disk.
+  claim every method except [sign_off, range_at] { @keeps_losses(old self) }
   // A rule changes only when a call asks for that.
   claim every method except [add_range, set_rule, withdraw, destroy, range_at] {
     @ranges.size == old @ranges.size and @keeps_rules(old self, changed: none)
@@ -156,6 +160,14 @@ spec fn Volume.keeps_histories(self, earlier: Volume) -> Bool {
       every block in 0..block_limit {
         placements(@ranges[at].history, site, block) >= placements(was.history, site, block)
       }
+    }
+  }
+}
+
+spec fn Volume.keeps_losses(self, earlier: Volume) -> Bool {
+  @ranges.size >= earlier.ranges.size and every at, was in earlier.ranges {
+    every site: SiteId {
+      not lacks_sign_off(was.history, site) or lacks_sign_off(@ranges[at].history, site)
     }
   }
 }
@@ -210,8 +222,9 @@ pub fn Volume.mark_up(edit self, id: SiteId) fails Problem {
 }
 
 // Stops trusting what a site holds now, as when its disk has been replaced. That doesn't count as
-// erasing it, since some of the data may still be there. The site's free room still has to be
-// blank, so a disk that's second-hand or restored from a backup has to be wiped first.
+// erasing it, so a range that has room there can't complete a withdrawal from the site until
+// `sign_off`. The site's free room still has to be blank, so a disk that's second-hand or restored
+// from a backup has to be wiped first.
 pub fn Volume.mark_lost(edit self, id: SiteId) fails Problem {
   // Each range that has any room there is told, whatever the room holds, and no other is.
   claim if succeeds {
@@ -223,12 +236,43 @@ pub fn Volume.mark_lost(edit self, id: SiteId) fails Problem {
 
   @check_site(id)
   @moves = none
-  for edit range in @ranges {
-    if @table.within(range.span).any(extent => extent.is_fresh_at(id)) {
+  for at, edit range in @ranges {
+    invariant every i, was in old @ranges {
+      if i >= at {
+        identical(@ranges[i], was)
+      } else {
+        @ranges[i].history
+          == if was.blocks_at(id) > 0 { was.history + [:lost(id)] } else { was.history }
+      }
+    }
+
+    if range.has_room_at(id) {
+      held =
+        @table.within(range.span).filter_map(extent => extent.replica_at(id).map(_ => extent.span))
       @table.set_state(range.span, id, :stale)
-      range.record_loss(id)
+      range.record_loss(id, held)
     }
   }
+}
+
+// Records that the disks that a site has lost so far were wiped or destroyed. The note says who
+// vouches for that, and goes into the history of each range that has such a loss. It erases
+// nothing, so the site may be down.
+pub fn Volume.sign_off(edit self, id: SiteId, note: Str) fails Problem {
+  claim succeeds == (u32(id) < old @sites.size and not note.is_empty())
+  claim if fails { identical(self, old self) }
+  claim if succeeds {
+    every at, was in old @ranges {
+      every site: SiteId {
+        lacks_sign_off(@ranges[at].history, site)
+          == (site != id and lacks_sign_off(was.history, site))
+      }
+    }
+  }
+
+  @check_site(id)
+  if note.is_empty() { fail :empty_note }
+  for edit range in @ranges { range.record_sign_off(id, note) }
 }
 
 // Puts `span` in the care of its guardians, and gives its copies the room that's free at the sites

@@ -135,6 +135,7 @@ test "each call refuses a site or a range that the volume doesn't have" {
   expect volume.mark_down(office) fails :unknown_site(office)
   expect volume.mark_up(office) fails :unknown_site(office)
   expect volume.mark_lost(office) fails :unknown_site(office)
+  expect volume.sign_off(office, "Shredded") fails :unknown_site(office)
 
   id = RangeId(0)
   expect volume.set_rule(id, rule([marae], 1)) fails :unknown_range(id)

@@ -28,6 +28,9 @@ pub type Cause =
   | lost
   // A withdrawn site still has blocks, because it's down or no approved copy is up.
   | unerased(SiteId)
+  // A withdrawn site has lost disks that nobody has signed off. The shortfall counts each block
+  // that any of them had room for, once.
+  | no_sign_off(SiteId)
 
 // A way in which a range's rule still won't be met once all the moves are made.
 pub data Shortfall { range: RangeId, cause: Cause, blocks: i128 }

@@ -62,6 +62,12 @@ pub fn plan(sites: [Site], ranges: [Range], table: ExtentTable) -> Plan {
   planner.plan_moves(table)
 
   for piece in replace(edit planner.pieces, []) { planner.report_piece(piece) }
+  for at, range in ranges {
+    for (site, blocks) in range.missing_sign_offs() {
+      planner.shortfalls[(RangeId(u32(at)), :no_sign_off(site))] = blocks
+    }
+  }
+
   var shortfalls =
     planner.shortfalls.map(((range, cause), blocks) => Shortfall { range, cause, blocks })
   shortfalls.sort_by(shortfall => shortfall.range)

@@ -75,6 +75,7 @@ fn work(edit volume: Volume, edit sites: SimulatedSites) {
 fn inspect(volume: Volume, sites: SimulatedSites, id: RangeId, site: SiteId) {
   state = match volume.range(id).withdrawal(site) else panic("the site was withdrawn") {
     :pending(_) => "pending"
+    :awaiting_sign_off => "awaiting sign-off"
     :complete => "complete"
   }
 
@@ -100,6 +101,7 @@ fn describe_shortfall(volume: Volume, shortfall: Shortfall) -> Text {
     :unreachable => "can't be reached"
     :lost => "are lost"
     :unerased(site) => "are still at {volume.site(site).name}"
+    :no_sign_off(site) => "may be on a disk that {volume.site(site).name} lost"
   }
 
   "{volume.range(shortfall.range).name}: {shortfall.blocks} blocks {trouble}"

@@ -2,7 +2,9 @@
 // time. It judges by the bytes on its own disks, each of which says what range it belongs to.
 
 import random
-import residency { Cause, Location, Options, Problem, RangeId, Rule, Shortfall, Span, Volume }
+import residency {
+  Cause, Event, Location, Options, Problem, RangeId, Rule, Shortfall, Span, Volume,
+}
 import residency/sites { Outcome, SiteId, Sites }
 
 const most_sites = 5
@@ -112,8 +114,8 @@ Watcher is Sites {
 
 with Sites = Watcher {}
 
-// `losses` has each site that was lost while it had some of the range up to date.
-data Collection { span: Span, copies: Int, is_destroyed: Bool = false, losses: List<SiteId> = [] }
+// `losses` has the events for each disk that was lost with room for the range, and each sign-off.
+data Collection { span: Span, copies: Int, is_destroyed: Bool = false, losses: List<Event> = [] }
 
 // The most blocks that a range, a site and one call have.
 data Scale { range: Int, site: Int, call: Int }
@@ -131,10 +133,14 @@ data World {
   contents: List<List<u8>>,
   // The blocks whose last copy was on a disk that was lost.
   lost: Set<Int> = Set(),
+  // By range and site, the blocks that lost disks had room for, until they're signed off.
+  unsigned: Map<(Int, SiteId), Set<Int>> = Map(),
   version: Int = 0,
 }
 
 fn id_of(range: Int) -> RangeId { RangeId(u32(range)) }
+
+fn blocks_in(span: Span) -> List<Int> { List.filled_by(span.size(), at => span.start + at) }
 
 fn World.new(seed: i128, scale: Scale) -> World {
   var rng = random.new(seed)
@@ -376,12 +382,11 @@ fn World.check_every_copy(edit self) {
 // Any part of the site's data is blanked or corrupted, and the rest is still there to be erased.
 fn World.lose_disk(edit self, site: SiteId) {
   for range in 0..@collections.size {
-    locations = @volume.locations(id_of(range))
-    if locations.any(location => location.fresh.has(site)) { @collections[range].losses.push(site) }
-    for location in locations {
-      if location.fresh == [site] {
-        @lost.extend(List.filled_by(location.blocks.size(), at => location.blocks.start + at))
-      }
+    held = @volume.locations(id_of(range)).filter(each => (each.fresh + each.stale).has(site))
+    if not held.is_empty() { @collections[range].losses.push(:lost(site)) }
+    for location in held {
+      @unsigned.get_or_insert((range, site), Set()).extend(blocks_in(location.blocks))
+      if location.fresh == [site] { @lost.extend(blocks_in(location.blocks)) }
     }
   }
 
@@ -395,6 +400,17 @@ fn World.lose_disk(edit self, site: SiteId) {
 
   Sites.disks[u32(site)].bytes = bytes
   @volume.mark_lost(site)
+}
+
+fn World.sign_off(edit self, site: SiteId) {
+  note = "certificate {@rng.below(1000)}"
+  for range in 0..@collections.size {
+    if @unsigned.swap_remove((range, site)) is not none {
+      @collections[range].losses.push(:signed_off(site, note))
+    }
+  }
+
+  @volume.sign_off(site, note)
 }
 
 fn World.mark_down(edit self, site: SiteId) {
@@ -420,7 +436,11 @@ fn World.check_disks(self) {
     owners = Sites.disks[u32(site)].bytes.filter_map(owner_of)
     for at in 0..@collections.size {
       range = @volume.range(id_of(at))
-      if range.withdrawal(site) == :complete { expect not owners.has(at) }
+      if range.withdrawal(site) is some(:complete | :awaiting_sign_off) {
+        expect not owners.has(at)
+        expect (range.withdrawal(site) == :awaiting_sign_off) == @unsigned.has((at, site))
+      }
+
       if Sites.visits.has((at, site)) {
         expect range.history.any(event => event is :placed(where_to, _) and where_to == site)
         expect range.approves(site) or range.withdrawal(site) is not none
@@ -457,8 +477,7 @@ fn World.check_history(self, range: Int) {
       }
       :copies_set(copies) => expect replace(edit replayed.copies, copies) != copies
       :destroyed => expect not replace(edit replayed.is_destroyed, true)
-      :lost(site) => replayed.losses.push(site)
-      :signed_off(_, _) => panic("nothing signs off yet")
+      :lost(_) | :signed_off(_, _) => replayed.losses.push(event)
     }
   }
 
@@ -466,7 +485,9 @@ fn World.check_history(self, range: Int) {
   for site in @sites {
     withdrawal = @volume.range(id_of(range)).withdrawal(site)
     if pending.has(site) {
-      expect withdrawal == :pending(held.count(((holder, _)) => holder == site))
+      left = held.count(((holder, _)) => holder == site)
+      expect left > 0 or @unsigned.has((range, site))
+      expect withdrawal == if left > 0 { :pending(left) } else { :awaiting_sign_off }
     } else {
       expect withdrawal == if complete.has(site) { :complete } else { none }
     }
@@ -625,6 +646,10 @@ fn World.check_settled(self, range: Int, shortfalls: [Shortfall]) {
     lacks[:lost] = @lost.count(block => @range_of(block) == range)
   }
 
+  for (owner, site), blocks in @unsigned {
+    if owner == range and not approved.has(site) { lacks[:no_sign_off(site)] = blocks.size }
+  }
+
   lacks.retain((_, blocks) => blocks != 0)
   expect Map.of(shortfalls, each => (each.cause, Int(each.blocks))) == lacks
   expect shortfalls.size == lacks.size
@@ -663,7 +688,7 @@ fn World.check_step(edit self) {
 
 fn World.act(edit self) {
   site = @any_site()
-  match @rng.below(100) {
+  match @rng.below(102) {
     0..=5 => if @collections.size < most_ranges { @add_any_range() }
     6..=7 => if @sites.size < most_sites { @add_site(@rng.below(@scale.site)) }
     8..=19 => @change_rule(@rng.below(@collections.size))
@@ -673,9 +698,10 @@ fn World.act(edit self) {
     52..=55 => weaken(site, :failing_to_change)
     56..=57 => weaken(site, :failing_to_read)
     58 => @mark_down(site)
-    59 => @lose_disk(site)
-    60..=76 => @bring_up(site)
-    77..=81 => @check_settles()
+    59..=60 => @lose_disk(site)
+    61 => @sign_off(site)
+    62..=78 => @bring_up(site)
+    79..=83 => @check_settles()
     else => @check_step()
   }
 }

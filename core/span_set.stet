@@ -1,0 +1,26 @@
+// A set of blocks, which takes memory for each run of them and not for each block.
+
+import ./span { Span }
+
+pub type SpanSet {
+  pub readonly size: Size = 0,
+  // The lowest is last. None is empty, and no two touch.
+  runs: List<Span> = [],
+}
+
+pub fn SpanSet.new() -> SpanSet { SpanSet {} }
+
+// The spans may be in any order, and may overlap each other or the set.
+pub fn SpanSet.add_all(edit self, spans: [Span]) {
+  var all = replace(edit @runs, []) + spans.filter(span => not span.is_empty())
+  all.sort_by(span => -span.end)
+  for span in all {
+    if edit @runs.last() is some(run) and span.end >= run.start {
+      run.start = min(run.start, span.start)
+    } else {
+      @runs.push(span)
+    }
+  }
+
+  @size = @runs.sum(run => run.size())
+}

@@ -1,0 +1,11 @@
+type Block = Int where 0 <= it <= 20
+
+test "each block counts once, however the spans overlap" (batches: List<List<(Block, Block)>>) {
+  var set = SpanSet.new(), is_in = [false; 20]
+  for batch in batches {
+    spans = batch.map(((a, b)) => Span { start: min(a, b), end: max(a, b) })
+    set.add_all(spans)
+    for span in spans { is_in[span.start..span.end].fill(true) }
+    expect set.size == is_in.count(each => each)
+  }
+}
