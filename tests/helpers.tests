@@ -28,6 +28,12 @@ pub fn add_written(edit volume: Volume, blocks: Span, approved: [SiteId], copies
   id
 }
 
+pub fn bytes_in(edit volume: Volume, blocks: Span) -> List<u8> {
+  var bytes = List.filled(blocks.size(), u8(255))
+  volume.read(blocks.start, edit bytes)
+  bytes
+}
+
 pub fn settled(edit volume: Volume) -> List<(RangeId, Cause, i128)> {
   volume.settle().map(each => (each.range, each.cause, each.blocks))
 }

@@ -1,6 +1,8 @@
 import residency/simulated { SimulatedSites }
 import residency/sites { SiteId, Sites }
-import ./helpers { add_written, city, marae, office, rule, settled, span, three_sites }
+import ./helpers {
+  add, add_written, bytes_in, city, marae, office, rule, settled, span, three_sites,
+}
 
 with Sites = SimulatedSites.new()
 
@@ -79,4 +81,23 @@ test "a sign-off is recorded only for ranges that had room on that site's lost d
   expect [affected, elsewhere, later].map(
     id => volume.range(id).history.has(:signed_off(marae, note))
   ) == [true, false, false]
+}
+
+test "a new range reads zeros from a disk that was restored from a backup" {
+  var volume = three_sites(), backup = List.filled(100, u8(0))
+  first = add_written(edit volume, span(0, 100), [marae], 1)
+  expect Sites.read(marae, 0, edit backup) == :done
+  volume.set_rule(first, rule([office], 1))
+  expect settled(edit volume) == [] and volume.range(first).withdrawal(marae) == :complete
+
+  expect Sites.write(marae, 0, backup) == :done
+  volume.mark_lost(marae)
+  _ = add(edit volume, span(100, 200), [marae], 1)
+  expect bytes_in(edit volume, span(100, 200)).all(byte => byte == 0)
+  expect settled(edit volume) == [] and Sites.count_held(marae, 7) == 0
+  expect bytes_in(edit volume, span(100, 200)).all(byte => byte == 0)
+
+  expect volume.write(100, List.filled(100, u8(8))) == 1
+  expect volume.range(first).withdrawal(marae) == :complete
+  expect not volume.range(first).history.has(:lost(marae))
 }
