@@ -16,16 +16,19 @@ const block_limit = 1 << 56
 // No range is ever given this byte.
 const junk: u8 = 255
 
+// Nor this one, which stands for data that was erased, and has come back from a backup.
+const restored: u8 = 254
+
 // Bytes that are written together differ, so that one in the wrong place is noticed.
 fn byte_for(range: Int, version: Int) -> u8 { u8(1 + range + most_ranges * (version % 47)) }
 
 fn owner_of(byte: u8) -> Int? {
-  if byte == 0 { none } else { (Int(byte) - 1) % most_ranges }
+  if byte == 0 or byte == restored { none } else { (Int(byte) - 1) % most_ranges }
 }
 
 type Health = up | down | failing_to_read | failing_to_change
 
-data Disk { bytes: List<u8>, health: Health = :up }
+data Disk { bytes: List<u8>, was_written: List<Bool>, health: Health = :up }
 
 // `approved` is by range. `visits` and `trespasses` have each range and site that a write has
 // brought together.
@@ -103,6 +106,7 @@ Watcher is Sites {
     }
 
     @written += bytes.size
+    @disks[u32(site)].was_written[offset..][..bytes.size].fill(true)
     @change(site, offset, bytes)
   }
 
@@ -228,7 +232,8 @@ fn World.places(self, blocks: Span) -> List<Place> {
 
 fn World.add_site(edit self, capacity: Size) {
   @sites.push(@volume.add_site("site", capacity))
-  Sites.disks.push(Disk { bytes: List.filled(capacity * block_size, u8(0)) })
+  size = capacity * block_size
+  Sites.disks.push(Disk { bytes: List.filled(size, u8(0)), was_written: List.filled(size, false) })
 }
 
 // Returns false if the span overlaps a range, and so is refused.
@@ -380,6 +385,7 @@ fn World.check_every_copy(edit self) {
 }
 
 // Any part of the site's data is blanked or corrupted, and the rest is still there to be erased.
+// Any part of what it has erased comes back.
 fn World.lose_disk(edit self, site: SiteId) {
   for range in 0..@collections.size {
     held = @volume.locations(id_of(range)).filter(each => (each.fresh + each.stale).has(site))
@@ -395,6 +401,12 @@ fn World.lose_disk(edit self, site: SiteId) {
   for at, is_reached in reached_bytes(edit @rng, bytes.size) {
     if is_reached and owner_of(bytes[at]) is some(range) {
       bytes[at] = if is_blanked { 0 } else { byte_for(range, @rng.below(100)) }
+    }
+  }
+
+  for at, is_reached in reached_bytes(edit @rng, bytes.size) {
+    if is_reached and bytes[at] == 0 and Sites.disks[u32(site)].was_written[at] {
+      bytes[at] = restored
     }
   }
 
@@ -582,6 +594,16 @@ fn World.check_balanced(self) {
   }
 }
 
+// Once steps are done, what came back from a backup is left only in room that's held and not read.
+fn World.check_free_room_is_blank(self) {
+  locations = List.filled_by(@collections.size, id_of).flat_map(id => @volume.locations(id))
+  for site in @sites.filter(each => @is_up(each)) {
+    unread = locations.filter(each => each.stale.has(site)).sum(each => each.blocks.size())
+    is_restored = Sites.disks[u32(site)].bytes.chunks(block_size).map(block => block.has(restored))
+    expect is_restored.count(each => each) <= unread
+  }
+}
+
 fn World.check_settles(edit self) {
   will_fail = @sites.any(site => @is_up(site) and Sites.disks[u32(site)].health is not :up)
   before = @standings()
@@ -611,6 +633,7 @@ fn World.check_settles(edit self) {
   expect missing == @fewest_missing(demands, shortfalls)
   if not will_fail { @check_fair(before, shortfalls) }
   @check_balanced()
+  @check_free_room_is_blank()
   for range in 0..@collections.size {
     @check_settled(range, shortfalls.filter(each => each.range == id_of(range)))
   }
@@ -718,6 +741,10 @@ fn World.run(edit self, acts: Int) {
   for block in @window.start..@window.end { @check_read(Span { start: block, end: block + 1 }) }
   @check_every_copy()
   for range in 0..@collections.size { @check_history(range) }
+
+  for range in 0..@collections.size { @volume.destroy(id_of(range)) }
+  _ = @volume.settle()
+  expect Sites.disks.all(disk => disk.bytes.all(byte => byte == 0))
 }
 
 test "every rule holds through failures, moves and changes of mind" (seed: u64) {
