@@ -60,14 +60,16 @@ fn Volume.replan_if_short(edit self, id: RangeId, copies: Size) {
 // Like `fill` and `erase`, this returns the start of the move that it did, or none if a site
 // failed.
 fn Volume.carry_out(edit self, move: Move) -> Span? {
-  match move.action {
-    :fill(site) => @fill(move.range, move.blocks, site, move.blocks.size())
-    :erase(site) => @erase(move.range, move.blocks, site)
-    :transfer(from, to) => {
+  match (move.action, move.range) {
+    (:fill(site), some(id)) => @fill(id, move.blocks, site, move.blocks.size())
+    (:erase(site), some(id)) => @erase(id, move.blocks, site)
+    (:transfer(from, to), some(id)) => {
       // If the erase were left for later, a new plan could take the new copy for a surplus one.
-      filled = try @fill(move.range, move.blocks, to, @options.step_blocks)
-      @erase(move.range, filled, from)
+      filled = try @fill(id, move.blocks, to, @options.step_blocks)
+      @erase(id, filled, from)
     }
+    (:scrub(site), _) => @scrub(site, move.blocks)
+    (_, none) => panic("only a scrub has no range")
   }
 }
 
@@ -97,7 +99,7 @@ fn Volume.fill(edit self, id: RangeId, blocks: Span, site: SiteId, limit: Size) 
   source = @best_source(extent) else {
     if has_room { return whole }
 
-    // Free room is blank, which is right only for blocks that have never been written.
+    // New room is blank, which is right only for blocks that have never been written.
     state: State = if @range_at(id).is_unplaced(whole.start) { :current } else { :stale }
     return @reserve(id, site, blocks, whole.size(), state)
   }
@@ -192,4 +194,38 @@ fn Volume.release(edit self, id: RangeId, erased: Replica, blocks: Span) {
   room = Span { start: blocks.start + erased.shift, end: blocks.end + erased.shift }
   @sites[index_of(erased.site)].space.release(room)
   @ranges[u32(id)].record_erasure(erased.site, blocks)
+}
+
+// Erases the start of `room`, which is in the site's own blocks, so that it can be handed out.
+fn Volume.scrub(edit self, site: SiteId, room: Span) -> Span? {
+  spec block_size = old @options.block_size
+
+  // Only suspect room is erased, and it counts as blank only once its site has said that it is.
+  claim before Sites.erase(at, offset, size) {
+    at == site
+      and (old self).sites[u32(site)].space.suspect.first() is some(run)
+      and run.start * block_size <= offset
+      and offset + size <= run.end * block_size
+  }
+
+  claim before Space.trust(_, trusted) {
+    last Sites.erase(at, offset, size) returned :done
+      and at == site
+      and offset == trusted.start * block_size
+      and size == (trusted.end - trusted.start) * block_size
+  }
+
+  part = room.first(@options.step_blocks)
+  if not (@sites[index_of(site)].space.suspect.first() is some(run) and run.covers(part)) {
+    panic("a plan only scrubs suspect room")
+  }
+
+  if Sites.erase(site, @bytes_between(0, part.start), @bytes_between(part.start, part.end))
+      is not :done {
+    @set_up(site, false)
+    return none
+  }
+
+  @sites[index_of(site)].space.trust(part)
+  part
 }

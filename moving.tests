@@ -472,3 +472,52 @@ test "the old copy is kept if only some of the other one can be read" with Sites
   expect volume.range(id).withdrawal(marae) == :pending(2)
   expect volume.bytes_in(span(0, 2)) succeeds
 }
+
+// The marae has lost a disk on which blocks 0..2 and 4..9 were once used, and 2..4 still are.
+fn with_suspect_room() -> Volume {
+  var volume = volume_with([12, 10])
+  first = volume.add(span(0, 2), [marae], 1)
+  _ = volume.add(span(2, 4), [marae], 1)
+  last = volume.add(span(4, 9), [marae], 1)
+  for id in [first, last] { volume.destroy(id) }
+  _ = volume.settle()
+  volume.mark_lost(marae)
+  volume
+}
+
+test "steps scrub just the free room that a lost disk has ever used, once for each loss" {
+  var volume = with_suspect_room()
+  for _ in 0..2 {
+    var scrubbed = List<Span>()
+    while volume.step() is some(move) {
+      expect move.range is none and move.action == :scrub(marae) and move.reason == :disk_lost
+      scrubbed.push(move.blocks)
+    }
+
+    expect scrubbed == [span(0, 2), span(4, 6), span(6, 8), span(8, 9)]
+    expect volume.usage() == [2, 0]
+    volume.mark_lost(marae)
+  }
+}
+
+test "a new range gets a lost disk's unused room at once, and the rest as it's scrubbed" {
+  var volume = with_suspect_room()
+  _ = volume.add(span(10, 16), [marae], 1)
+  expect volume.usage() == [5, 0]
+  expect volume.write(13, blocks_of([1])) fails :no_approved_room(13)
+  expect volume.planned() == [
+    (span(0, 2), :scrub(marae)),
+    (span(4, 5), :scrub(marae)),
+    (span(13, 16), :fill(marae)),
+    (span(5, 9), :scrub(marae)),
+  ]
+}
+
+test "a scrub that's interrupted is done again when the site is back" {
+  var volume = with_suspect_room()
+  Sites.interrupt_next(marae)
+  expect volume.step() is none and not volume.site(marae).is_up
+  Sites.bring_up(marae)
+  volume.mark_up(marae)
+  expect volume.step()?.blocks == span(0, 2)
+}

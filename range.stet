@@ -194,6 +194,13 @@ internal fn Range.missing_sign_offs(self) -> List<(SiteId, Size)> {
 
 internal fn Range.has_room_at(self, site: SiteId) -> Bool {
   claim result == (@blocks_at(site) > 0)
+  claim every block in @span.start..@span.end { result or not is_held(@history, site, block) }
+
+  prove every block in @span.start..@span.end {
+    @blocks_at(site) > 0 or not is_held(@history, site, block)
+  } by {
+    @counts_what_is_held(site, Span { start: block, end: block + 1 })
+  }
 
   @holding(site) is some(holding) and holding.blocks > 0
 }

@@ -15,12 +15,14 @@ import ./core/span as spans { block_limit }
 import ./range as ranges { is_held, lacks_sign_off, placements }
 import ./sites { Outcome, SiteId, Sites }
 
-// There's one way each to write to a site, to read from one and to erase, and one way for the table
-// or a range to forget a copy. So the claims on those functions cover every call of a volume.
+// There's one way each to write to a site, to read from one, to erase a copy and to erase free
+// room, and one way for the table or a range to forget a copy. So the claims on those functions
+// cover every call of a volume.
 claim never uses Sites.write except [Volume.store]
 claim never uses Sites.read except [Volume.fetch]
 claim never uses Volume.wipe except [Volume.erase]
-claim never uses Sites.erase except [Volume.wipe]
+claim never uses Sites.erase except [Volume.wipe, Volume.scrub]
+claim never uses Space.trust except [Volume.scrub]
 claim never uses Volume.release except [Volume.wipe]
 claim never uses ExtentTable.remove except [Volume.release]
 claim never uses Range.record_erasure except [Volume.release]
@@ -206,7 +208,7 @@ pub fn Volume.site(self, id: SiteId) -> SiteStatus fails Problem {
   @check_site(id)
   site = @sites[index_of(id)]
   capacity = site.space.capacity
-  SiteStatus { name: site.name, capacity, used: capacity - site.space.free, is_up: site.is_up }
+  SiteStatus { name: site.name, capacity, used: capacity - site.space.free(), is_up: site.is_up }
 }
 
 // Stops using a site until `mark_up`. A site that fails a call is marked down without being asked.
@@ -223,8 +225,8 @@ pub fn Volume.mark_up(edit self, id: SiteId) fails Problem {
 
 // Stops trusting what a site holds now, as when its disk has been replaced. That doesn't count as
 // erasing it, so a range that has room there can't complete a withdrawal from the site until
-// `sign_off`. The site's free room still has to be blank, so a disk that's second-hand or restored
-// from a backup has to be wiped first.
+// `sign_off`. In case the disk was restored from a backup, steps erase all of its free room that
+// the volume has ever used, and none of that is handed out until they have.
 pub fn Volume.mark_lost(edit self, id: SiteId) fails Problem {
   // Each range that has any room there is told, whatever the room holds, and no other is.
   claim if succeeds {
@@ -234,8 +236,14 @@ pub fn Volume.mark_lost(edit self, id: SiteId) fails Problem {
     }
   }
 
+  // No copy there counts as up to date any more, so none is read until it has been written again.
+  claim if succeeds {
+    every block in 0..block_limit { not @table.is_fresh_at(block, id) }
+  }
+
   @check_site(id)
   @moves = none
+  @sites[index_of(id)].space.distrust()
   for at, edit range in @ranges {
     invariant every i, was in old @ranges {
       if i >= at {
@@ -243,6 +251,12 @@ pub fn Volume.mark_lost(edit self, id: SiteId) fails Problem {
       } else {
         @ranges[i].history
           == if was.blocks_at(id) > 0 { was.history + [:lost(id)] } else { was.history }
+      }
+    }
+
+    invariant every i in 0..at {
+      every block in @ranges[i].span.start..@ranges[i].span.end {
+        not @table.is_fresh_at(block, id)
       }
     }
 
@@ -275,8 +289,8 @@ pub fn Volume.sign_off(edit self, id: SiteId, note: Str) fails Problem {
   for edit range in @ranges { range.record_sign_off(id, note) }
 }
 
-// Puts `span` in the care of its guardians, and gives its copies the room that's free at the sites
-// they approve. Its blocks read as zeros until they're written.
+// Puts `span` in the care of its guardians, and gives its copies the blank room that's free at the
+// sites they approve. Its blocks read as zeros until they're written.
 pub fn Volume.add_range(edit self, name: Str, guardians: Str, span: Span, rule: Rule) -> RangeId
     fails Problem {
   claim if succeeds {
@@ -300,7 +314,7 @@ pub fn Volume.add_range(edit self, name: Str, guardians: Str, span: Span, rule: 
   for chosen in placement.place(@sites, span, @range_at(id).rule) {
     var rest = chosen.blocks
     while not rest.is_empty() {
-      // Free room is always blank, so it's already a good copy of a range that's new.
+      // Blank room is already a good copy of a range that's new.
       placed = @reserve(id, chosen.site, rest, rest.size(), :current)
       rest = rest.rest_from(placed.end)
     }
@@ -410,7 +424,7 @@ fn Volume.set_up(edit self, site: SiteId, is_up: Bool) {
 }
 
 // Gives a site the first of `blocks`, up to `limit` of them, and returns those that it got. The
-// site has to have some room, and none of the blocks yet.
+// site has to have some blank room, and none of the blocks yet.
 fn Volume.reserve(
   edit self,
   id: RangeId,

@@ -18,7 +18,7 @@ fn Volume.add(edit self, blocks: Span, approved: [SiteId], copies: Copies) -> Ra
   @add_range("collection", "guardians", blocks, rule(approved, copies))
 }
 
-fn Volume.usage(self) -> List<Int> { @sites.map(site => site.space.capacity - site.space.free) }
+fn Volume.usage(self) -> List<Int> { @sites.map(site => site.space.capacity - site.space.free()) }
 
 // Returns blocks that are each filled with one of these values.
 fn blocks_of(values: [u8]) -> List<u8> { values.flat_map(value => [value, value]) }

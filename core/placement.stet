@@ -1,4 +1,4 @@
-// Chooses the sites for a new range, from the room that's free now.
+// Chooses the sites for a new range, from the room that's free and blank now.
 
 import ../range { Rule }
 import ../sites { SiteId }
@@ -37,7 +37,12 @@ fn shares(sites: [Site], range_size: Size, rule: Rule) -> List<Share> {
   for may_use_spare in [false, true] {
     for edit share in chosen {
       site = sites[index_of(share.site)]
-      room = if may_use_spare { site.space.free } else { max(site.headroom(), 0) }
+      room = if may_use_spare {
+        site.space.blank
+      } else {
+        site.headroom().clamp(0, site.space.blank)
+      }
+
       more = min(wanted, min(room, range_size) - share.blocks)
       share.blocks += Int(more)
       wanted -= more

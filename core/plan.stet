@@ -11,10 +11,20 @@ pub type Action =
   | erase(SiteId)
   // Fills the second site, and erases the same blocks from the first in the same step.
   | transfer(SiteId, SiteId)
+  // Erases free room at a site whose disk was lost, in case old data has come back there.
+  | scrub(SiteId)
 
-pub type Reason = too_few_copies | out_of_date | withdrawn | surplus | making_room | site_full
+pub type Reason =
+  | too_few_copies
+  | out_of_date
+  | withdrawn
+  | surplus
+  | making_room
+  | site_full
+  | disk_lost
 
-pub data Move { range: RangeId, blocks: Span, action: Action, reason: Reason }
+// A scrub has no range, and its blocks are the site's own and not the volume's.
+pub data Move { range: RangeId?, blocks: Span, action: Action, reason: Reason }
 
 pub type Cause =
   // Copies are missing because the approved sites are full. The shortfall counts each copy of a

@@ -10,6 +10,7 @@ import ./extents { Extent, ExtentTable }
 import ./plan { Cause, Move, Plan, Reason, Shortfall }
 import ./site { Site, index_of }
 import ./span { Span }
+import ./span_set { SpanSet }
 
 type Content = readable | unreachable | lost
 
@@ -42,6 +43,8 @@ type Planner {
   splits: Int = 0,
   // By site, after the moves so far.
   free: List<Size>,
+  // By site, the part of that room that has yet to be scrubbed.
+  suspect: List<SpanSet>,
   // By site, the pieces that may be leaving it.
   departures: List<List<PieceId>>,
   // By site, whether a piece that had no approved copy at the start could have one there.
@@ -88,7 +91,8 @@ fn Planner.new(sites: [Site], ranges: [Range], most_splits: Int?) -> Planner {
     sites,
     ranges,
     most_splits,
-    free: sites.map(site => site.space.free),
+    free: sites.map(site => site.space.free()),
+    suspect: sites.map(site => site.space.suspect),
     departures: sites.map(_ => List<PieceId>()),
     is_wanted: List.filled(sites.size, false),
     has_filled: List.filled(sites.size, false),
@@ -115,6 +119,11 @@ fn Planner.plan_moves(edit self, table: ExtentTable) {
   for at in 0..@sites.size { _ = @erase_early(SiteId(u32(at))) }
 
   for at in 0..@sites.size { @relieve(SiteId(u32(at))) }
+
+  // No copy waits for the scrubbing of room that it doesn't need.
+  for at, site in @sites {
+    if site.is_up { @scrub(SiteId(u32(at)), leaving: 0) }
+  }
 }
 
 fn Planner.is_cut_short(self) -> Bool { @most_splits is some(most) and @splits > most }
@@ -150,7 +159,7 @@ fn Planner.add_copies(edit self, round: Round) {
 fn Planner.add_copy(edit self, id: PieceId, site: SiteId, count: Size) {
   @split(id, count)
   @pieces[id].holders.push(site)
-  @free[index_of(site)] -= count
+  @take_room(site, count)
   piece = @pieces[id]
   @add_move(Move {
     range: piece.range,
@@ -160,6 +169,20 @@ fn Planner.add_copy(edit self, id: PieceId, site: SiteId, count: Size) {
   })
 
   @list_piece(id)
+}
+
+fn Planner.take_room(edit self, site: SiteId, count: Size) {
+  @free[index_of(site)] -= count
+  @scrub(site, leaving: @free[index_of(site)])
+}
+
+// Scrubs a site until at most `leaving` of its blocks are suspect.
+fn Planner.scrub(edit self, site: SiteId, leaving: Size) {
+  at = index_of(site)
+  while @suspect[at].size > leaving {
+    blocks = @suspect[at].take_first(@suspect[at].size - leaving)
+    @add_move(Move { range: none, blocks, action: :scrub(site), reason: :disk_lost })
+  }
 }
 
 // Cuts a piece down to its first `count` blocks, and makes a new piece of any others.

@@ -64,11 +64,11 @@ fn Planner.follow_chain(edit self, came_from: [Origin], room_at: SiteId) {
 
 fn Planner.transfer(edit self, hop: Hop, count: Size, reason: Reason) {
   @split(hop.piece, count)
+  @take_room(hop.to, count)
   edit piece = @pieces[hop.piece]
   piece.holders.retain(site => site != hop.from)
   piece.holders.push(hop.to)
   @free[index_of(hop.from)] += count
-  @free[index_of(hop.to)] -= count
   @add_move(Move {
     range: piece.range,
     blocks: piece.blocks,

@@ -7,6 +7,6 @@ import ./space { Space }
 pub data Site { name: Text, space: Space, spare: Size, is_up: Bool = true }
 
 // Counts the blocks that the site can take before it's full. It's negative if it's past that.
-pub fn Site.headroom(self) -> Int { @space.free - @spare }
+pub fn Site.headroom(self) -> Int { @space.free() - @spare }
 
 pub fn index_of(site: SiteId) -> Int { u32(site) }

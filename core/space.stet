@@ -2,24 +2,33 @@
 
 import sorted { SortedMap }
 import ./span { Span }
+import ./span_set { SpanSet }
 
-// Each run of free blocks is in both maps, and no two runs touch.
+// A free block is either blank or suspect, and only blank ones are handed out. Each run of those is
+// in both maps, and no two runs touch.
 pub type Space {
   pub readonly capacity: Size,
-  pub readonly free: Size,
+  pub readonly blank: Size,
+  // Free blocks that may have old data in them, as the site's disk was lost after they were erased.
+  pub readonly suspect: SpanSet = SpanSet.new(),
+  // The blocks that have ever been used are just those before this, since runs are used from their
+  // start.
+  unused_from: Size = 0,
   by_start: SortedMap<Size, Span>,
   by_size: SortedMap<(Size, Size), Span>,
 }
 
 pub fn Space.new(capacity: Size) -> Space {
-  var space = Space { capacity, free: 0, by_start: SortedMap.new(), by_size: SortedMap.new() }
+  var space = Space { capacity, blank: 0, by_start: SortedMap.new(), by_size: SortedMap.new() }
   if capacity > 0 { space.add_run(Span { start: 0, end: capacity }) }
   space
 }
 
-// Returns the free run that's best for `wanted` blocks, which may be shorter than that. To keep the
-// extent table small, it prefers one that starts at `continuing`, then the smallest that's long
-// enough, and then the longest. It returns none if the site is full.
+pub fn Space.free(self) -> Size { @blank + @suspect.size }
+
+// Returns the blank run that's best for `wanted` blocks, which may be shorter than that. To keep
+// the extent table small, it prefers one that starts at `continuing`, then the smallest that's long
+// enough, and then the longest. It returns none if no block is blank.
 pub fn Space.best_run(self, wanted: Size, continuing: Size?) -> Span? {
   if continuing is some(start) and @by_start.get(start) is some(run) { return run }
   for entry in @by_size.iter().at_least((wanted, 0)) { return entry.value }
@@ -31,9 +40,28 @@ pub fn Space.allocate(edit self, blocks: Span) {
   run = @by_start.get(blocks.start) else panic("blocks are allocated from the start of a free run")
   @remove_run(run)
   if blocks != run { @add_run(run.rest_from(blocks.end)) }
+  @unused_from = max(@unused_from, blocks.end)
 }
 
-// Marks used blocks as free.
+// Makes every free block that has ever been used suspect.
+pub fn Space.distrust(edit self) {
+  var used = List<Span>()
+  for run in @by_start.values() {
+    if run.start >= @unused_from { break }
+    used.push(run.first(@unused_from - run.start))
+  }
+
+  for blocks in used { @allocate(blocks) }
+  @suspect.add_all(used)
+}
+
+// Marks the first suspect blocks as blank, now that they've been erased.
+pub fn Space.trust(edit self, blocks: Span) {
+  if @suspect.take_first(blocks.size()) != blocks { panic("suspect blocks are erased in order") }
+  @release(blocks)
+}
+
+// Marks used blocks as blank.
 pub fn Space.release(edit self, blocks: Span) {
   require not blocks.is_empty(), blocks.end <= @capacity
 
@@ -62,11 +90,11 @@ fn Space.last_run_before(self, block: Size) -> Span? {
 fn Space.add_run(edit self, run: Span) {
   _ = @by_start.put(run.start, run)
   _ = @by_size.put((run.size(), run.start), run)
-  @free += run.size()
+  @blank += run.size()
 }
 
 fn Space.remove_run(edit self, run: Span) {
   _ = @by_start.remove(run.start)
   _ = @by_size.remove((run.size(), run.start))
-  @free -= run.size()
+  @blank -= run.size()
 }

@@ -36,7 +36,7 @@ test "no block is handed out twice, and released blocks join up again" (steps: L
       }
     }
 
-    expect space.free == is_used.count(used => not used)
+    expect space.free() == is_used.count(used => not used)
   }
 
   for blocks in held { space.release(blocks) }

@@ -24,3 +24,15 @@ pub fn SpanSet.add_all(edit self, spans: [Span]) {
 
   @size = @runs.sum(run => run.size())
 }
+
+// Returns the lowest run.
+pub fn SpanSet.first(self) -> Span? { @runs.last() }
+
+// Removes the start of the lowest run, up to `limit` blocks, and returns it.
+pub fn SpanSet.take_first(edit self, limit: Size) -> Span {
+  run = @runs.pop() else panic("blocks are only taken from a set that has some")
+  taken = run.first(limit)
+  if taken != run { @runs.push(run.rest_from(taken.end)) }
+  @size -= taken.size()
+  taken
+}

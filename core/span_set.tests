@@ -8,4 +8,13 @@ test "each block counts once, however the spans overlap" (batches: List<List<(Bl
     for span in spans { is_in[span.start..span.end].fill(true) }
     expect set.size == is_in.count(each => each)
   }
+
+  while set.size > 0 {
+    taken = set.take_first(3)
+    expect is_in.find(true) == taken.start and not is_in[taken.start..taken.end].has(false)
+    is_in[taken.start..taken.end].fill(false)
+    expect taken.size() == 3 or is_in.get(taken.end) != true
+  }
+
+  expect not is_in.has(true) and set.first() is none
 }

@@ -89,9 +89,11 @@ fn describe_move(volume: Volume, move: Move) -> Text {
     :fill(site) => "copied to {volume.site(site).name}"
     :erase(site) => "erased from {volume.site(site).name}"
     :transfer(from, to) => "moved from {volume.site(from).name} to {volume.site(to).name}"
+    :scrub(site) => "scrubbed at {volume.site(site).name}"
   }
 
-  "{volume.range(move.range).name} {move.blocks} {action} ({move.reason.name.replace("_", " ")})"
+  name = if move.range is some(id) { volume.range(id).name } else { "Free room" }
+  "{name} {move.blocks} {action} ({move.reason.name.replace("_", " ")})"
 }
 
 fn describe_shortfall(volume: Volume, shortfall: Shortfall) -> Text {

@@ -239,8 +239,12 @@ fn World.add_site(edit self, capacity: Size) {
 // Returns false if the span overlaps a range, and so is refused.
 fn World.add_range(edit self, span: Span, rule: Rule) -> Bool {
   in_the_way = @collections.map(each => each.span.start < span.end and span.start < each.span.end)
-  open = rule.approved.map(site => @volume.site(site)).filter(site => site.is_up)
-  room = open.sum(site => min(site.capacity - site.used, span.size()))
+  moves = @volume.plan().moves
+  room = rule.approved.filter(site => @is_up(site)).sum(site => {
+    suspect = moves.filter(move => move.action == :scrub(site)).sum(move => move.blocks.size())
+    min(@volume.site(site).capacity - @volume.site(site).used - suspect, span.size())
+  })
+
   used = @usage().sum()
   id = @volume.add_range("collection", "guardians", span, rule) catch problem {
     expect problem is :overlaps(other) and in_the_way[u32(other)]
@@ -697,6 +701,7 @@ fn World.check_step(edit self) {
   expect Sites.written - written <= limit and Sites.erased - erased <= limit
   match step?.action {
     none => {}
+    some(:scrub(_)) => expect Sites.erased - erased == size * block_size
     // The site may have had the room already.
     some(:fill(to)) => if @usage() != usage { usage[u32(to)] += size }
     some(:erase(from)) => usage[u32(from)] -= size
