@@ -3,7 +3,7 @@
 
 import random
 import residency {
-  Cause, Event, Location, Options, Problem, RangeId, Rule, Shortfall, Span, Volume,
+  Cause, Event, Location, Move, Options, Problem, RangeId, Rule, Shortfall, Span, Volume,
 }
 import residency/sites { Outcome, SiteId, Sites }
 
@@ -124,6 +124,10 @@ data Collection { span: Span, copies: Int, is_destroyed: Bool = false, losses: L
 // The most blocks that a range, a site and one call have.
 data Scale { range: Int, site: Int, call: Int }
 
+// Room is empty if it was given to blocks that couldn't be read, and has been sent nothing since.
+// When a site fails partway through a call, there's no telling from outside which room that was.
+type Emptiness = empty | unknown
+
 data World {
   rng: random.Rng,
   scale: Scale,
@@ -139,6 +143,8 @@ data World {
   lost: Set<Int> = Set(),
   // By range and site, the blocks that lost disks had room for, until they're signed off.
   unsigned: Map<(Int, SiteId), Set<Int>> = Map(),
+  // By site and block. Room that isn't here is known not to be empty.
+  emptiness: Map<(SiteId, Int), Emptiness> = Map(),
   version: Int = 0,
 }
 
@@ -313,12 +319,20 @@ fn World.write(edit self, blocks: Span) {
     return
   }
 
+  down = Sites.known_down.size
   var written_to = blocks.end
   copies = @volume.write(blocks.start, bytes) catch problem {
     :write_failed(block) = problem else panic("a write that has room was refused: {problem}")
     expect @why_unwritable(@blocks_near(block, 1)) == :no_approved_room(block)
     written_to = block
     0
+  }
+
+  if Sites.known_down.size > down { @lose_track_of_empty_room() }
+  for at, place in @places(blocks) {
+    if place is :held(_, now) {
+      for site in now.fresh { _ = @emptiness.swap_remove((site, blocks.start + at)) }
+    }
   }
 
   // Just the sites that took a block have it up to date.
@@ -355,6 +369,10 @@ fn World.why_unreadable(self, blocks: Span) -> Problem? {
 
 fn World.is_unreachable(self, location: Location) -> Bool {
   not location.fresh.is_empty() and not location.fresh.any(site => @is_up(site))
+}
+
+fn World.is_readable(self, block: Int, location: Location) -> Bool {
+  not @lost.has(block) and not @is_unreachable(location)
 }
 
 // Rules 3 and 4.
@@ -546,19 +564,22 @@ fn World.fewest_missing(self, demands: Demands, shortfalls: [Shortfall]) -> i128
   worst
 }
 
-// How well one block is held. `copies` leaves out any beyond its rule's number.
-data Standing { range: Int, copies: Int, is_readable: Bool }
+// How well one block is held. `copies` counts any room, but none beyond its rule's number. `kept`
+// leaves out the room that has to be given up if a copy needs it.
+data Standing { range: Int, copies: Int, kept: Int, is_readable: Bool }
 
 // There's one for each block of each range that isn't destroyed.
 fn World.standings(self) -> List<Standing> {
   var standings = List<Standing>()
   for at, place in @places(@window) {
     :held(range, location) = place else continue
-    standings.push(Standing {
-      range,
-      copies: min(@holders(range, location).size, @collections[range].copies),
-      is_readable: not @lost.has(@window.start + at) and not @is_unreachable(location),
-    })
+    block = @window.start + at
+    holders = @holders(range, location)
+    copies = min(holders.size, @collections[range].copies)
+    is_readable = @is_readable(block, location)
+    filled = holders.count(site => @emptiness.get((site, block)) != :empty)
+    kept = if is_readable { copies } else { min(copies, filled) }
+    standings.push(Standing { range, copies, kept, is_readable })
   }
 
   standings
@@ -566,15 +587,28 @@ fn World.standings(self) -> List<Standing> {
 
 // Scarce room goes to first copies, then to second and third ones, and then in the same order to
 // blocks that can't be read. So if all the later turns' copies were left out, there would still be
-// no way to find room for more of the earlier ones. No block gives up a copy for another.
+// no way to find room for more of the earlier ones. No block gives up a copy for another. Empty
+// room stands in the way of no copy, and no more of it is given up than the copies that are made.
 fn World.check_fair(self, before: [Standing], shortfalls: [Shortfall]) {
   after = @standings()
-  for at, was in before { expect after[at].copies >= was.copies }
+  var given_up = 0, made = 0
+  for at, was in before {
+    gain = after[at].copies - was.copies
+    if was.is_readable {
+      expect gain >= 0
+      made += gain
+    } else {
+      given_up += max(-gain, 0)
+    }
+  }
+
+  expect given_up <= made
   for turn in 1..=2 * most_copies {
     var demands = Demands(), missing = 0
     for at, was in before {
       due = if was.is_readable { turn } else { turn - most_copies }
-      wanted = due.clamp(was.copies, @collections[was.range].copies)
+      had = if due <= 0 { after[at].kept } else { min(was.copies, after[at].copies) }
+      wanted = due.clamp(had, @collections[was.range].copies)
       demands.increment((was.range, wanted))
       missing += max(wanted - after[at].copies, 0)
     }
@@ -615,18 +649,21 @@ fn World.check_settles(edit self) {
   // A program gets to the end whether it asks for the plan before every step, once or never.
   if @rng.chance(0.3) {
     var steps = 0
-    while @volume.step() is not none {
+    while @step() is not none {
       _ = @volume.plan()
       steps += 1
       expect steps < 2000
     }
   } else if not will_fail and @rng.chance(0.6) {
     plan = @volume.plan()
+    while @step() is not none {}
     expect Set.of(@volume.settle()) == Set.of(plan.shortfalls)
+  } else {
+    while @step() is not none {}
   }
 
-  shortfalls = @volume.settle()
   expect @volume.plan().moves == []
+  shortfalls = @volume.settle()
   missing =
     shortfalls.filter(each => each.cause is :no_room | :too_few_sites).sum(each => each.blocks)
   var demands = Demands()
@@ -635,7 +672,7 @@ fn World.check_settles(edit self) {
   }
 
   expect missing == @fewest_missing(demands, shortfalls)
-  if not will_fail { @check_fair(before, shortfalls) }
+  @check_fair(if will_fail { @standings() } else { before }, shortfalls)
   @check_balanced()
   @check_free_room_is_blank()
   for range in 0..@collections.size {
@@ -689,11 +726,51 @@ fn World.check_settled(self, range: Int, shortfalls: [Shortfall]) {
 
 fn World.usage(self) -> List<Int> { @sites.map(site => @volume.site(site).used) }
 
+// Takes a step, and keeps track of empty room. No other room that a rule calls for may be given up.
+fn World.step(edit self) -> Move? {
+  down = Sites.known_down.size
+  step = @volume.step()
+  if Sites.known_down.size > down {
+    @lose_track_of_empty_room()
+    return step
+  }
+
+  move = try step
+  if move.action is :scrub(_) { return move }
+  for at, place in @places(move.blocks) {
+    :held(range, now) = place else continue
+    block = move.blocks.start + at
+    if move.action is :fill(to) | :transfer(_, to) {
+      _ = @emptiness.swap_remove((to, block))
+      if not now.fresh.has(to) { @emptiness[(to, block)] = :empty }
+    }
+
+    if move.action is :erase(from)
+        and Sites.approved[range].has(from)
+        and @holders(range, now).size < @collections[range].copies {
+      expect @emptiness.has((from, block)) and not @is_readable(block, now)
+    }
+  }
+
+  move
+}
+
+fn World.lose_track_of_empty_room(edit self) {
+  @emptiness.clear()
+  for range in 0..@collections.size {
+    for location in @volume.locations(id_of(range)) {
+      for site in location.stale {
+        for block in blocks_in(location.blocks) { @emptiness[(site, block)] = :unknown }
+      }
+    }
+  }
+}
+
 // Unless a site fails in it, a step does just what it says, and no more than a step's work.
 fn World.check_step(edit self) {
   (written, erased, down) = (Sites.written, Sites.erased, Sites.known_down.size)
   var usage = @usage()
-  step = @volume.step()
+  step = @step()
   if Sites.known_down.size > down { return }
 
   size = step?.blocks.size() else 0
