@@ -3,7 +3,6 @@
 ## Open questions about the spec
 - **How hard must the planner search when withdrawals wait on each other's room?** Rule 5 can still be broken there. Say that sites A and B are full, C has one free block, and three one-block ranges are told to move: from B to C, from C to A or B, and from A to B. If the second takes B, the third is stuck, though another order fits them all. The same happens with ranges of any size, as long as the sites end up full. The shortfall is reported and no data is lost. A full cure is a new planner, which chooses where everything ends up before it orders the moves.
 - **May a new range take room that another is waiting for?** It does now. `add_range` takes what's free for all of its copies, even if the next step would have used that for another range's first copy. So a new range's second copy can leave another's withdrawal pending for good. Calling `settle` first prevents that, and doing so on every call would cost a whole plan each time.
-- **Should room that's held for unreachable blocks be given up for a real copy?** It isn't now. While a range's only copy is down, it's given empty room at another approved site so that it can be written. A later withdrawal or repair that needs that room reports a shortfall. Taking the room back would leave those blocks unwritable until their site returns.
 - **What if the only copy is at a site that has lost approval, and no approved site has room?** The copy stays, nothing more is written to it, and the withdrawal stays pending with a shortfall. Erasing it can't be undone, so that takes the guardians' own call to `destroy`.
 - **What if there's room for some of the copies, but not all?** The withdrawal wins. The old copy is erased once one approved copy is up to date, and the missing ones are reported.
 - **What if a withdrawn site never comes back?** Its withdrawal stays pending. Only the site's own answer to an erase counts.
@@ -16,6 +15,7 @@
 4. No move, repair or withdrawal erases the last good copy of our data.
 5. If our approved sites lack room, we're told by how much, and our list stands. If moves can make room, they're made.
 6. Our history names every site that has held any of our data.
+7. Empty room that's held for unreadable blocks never keeps our copies from being made.
 
 ## Other rules
 - A place in the guardians' list is one site, and two copies of a block are never at the same site.
@@ -30,6 +30,9 @@
 - When room is scarce, every range's first copy comes before any range's second. No range gives up an approved copy for another.
 - Among first copies, blocks that are leaving a site where another's first copy could go come first.
 - Room for lost or unreachable blocks isn't a copy, so it's given after every copy that can be made. Once they're written again, they take their turn like any others.
+- That room is empty until something reaches it, even in part. A write that its site answers with `down` reaches nothing. Room is empty too if it was taken for a copy whose source then failed to answer.
+- While its blocks can't be read, empty room is erased and given up for any copy that has no other room, though that leaves them unwritable. It isn't given up for other unreadable blocks, or to relieve a full site.
+- Other room of unreadable blocks is never given up, but it can be moved to another approved site to make way. Nothing can be copied there, so the new room is empty.
 - A site is full at 90% unless `full_percent` says otherwise. It then sheds data to approved sites that aren't full, but it's filled to the last block before a shortfall is reported.
 - Lost blocks fail to read until they're written again. Losing a disk doesn't count as erasing it.
 - After `mark_lost`, steps scrub (erase) all of the site's free room that the volume has ever used, and none of it is given out until then. A copy waits only for the room that it needs, and the rest is scrubbed after every other move. Room that's waiting counts as free.

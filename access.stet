@@ -114,7 +114,10 @@ fn Volume.write_first(edit self, id: RangeId, blocks: Span, bytes: [u8]) -> (Spa
     @distrust_torn(part, torn)
   } else if has_stale or not missed.is_empty() {
     if was_unreadable { @replan_if_short(id, copies) }
-    @table.set_states(part, replica => if missed.has(replica.site) { :stale } else { :current })
+    @table.set_states(part, replica => {
+      if torn.has(replica.site) { return :stale }
+      if missed.has(replica.site) { replica.outdated() } else { :current }
+    })
   }
 
   (part, copies)
@@ -124,7 +127,8 @@ fn Volume.write_first(edit self, id: RangeId, blocks: Span, bytes: [u8]) -> (Spa
 // are none, one torn copy is kept, since that's all there is, and every later read has to agree.
 fn Volume.distrust_torn(edit self, blocks: Span, torn: [SiteId]) {
   for site in torn {
-    if @table.first_in(blocks).replicas.count(replica => replica.is_fresh()) > 1 {
+    extent = @table.first_in(blocks)
+    if not extent.is_fresh_at(site) or extent.replicas.count(replica => replica.is_fresh()) > 1 {
       @table.set_state(blocks, site, :stale)
     }
   }
@@ -158,7 +162,7 @@ fn Volume.store(self, id: RangeId, to: Replica, blocks: Span, bytes: [u8]) -> Ou
 // false.
 fn Volume.fetch(edit self, from: Replica, blocks: Span, edit bytes: [u8]) -> Bool {
   spec block_size = old @options.block_size
-  proved require @table.has(blocks, from) and from.state is not :stale
+  proved require @table.has(blocks, from) and from.is_fresh()
   claim if result { Sites.read(site: from.site) returned :done }
   claim before Sites.read(site, offset, wanted) {
     site == from.site
@@ -174,7 +178,7 @@ fn Volume.fetch(edit self, from: Replica, blocks: Span, edit bytes: [u8]) -> Boo
 
 // A withdrawn site is read only if no approved one can be.
 fn Volume.best_source(self, extent: Extent) -> Replica? {
-  claim if result is some(source) { source.state is not :stale and extent.replicas.has(source) }
+  claim if result is some(source) { source.is_fresh() and extent.replicas.has(source) }
 
   @reachable(extent, :current) else @reachable(extent, :withdrawn)
 }

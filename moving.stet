@@ -10,8 +10,9 @@ part of residency
 // next steps make those moves, unless a rule or a site changes first, or blocks that couldn't be
 // read are written. Steps don't need this call, and without it they plan only a little way ahead.
 pub fn Volume.plan(edit self) -> Plan {
-  plan = planner.plan(@sites, @ranges, @table)
+  (plan, may_reclaim) = planner.plan(@sites, @ranges, @table)
   @moves = plan.moves.reversed()
+  @may_reclaim = may_reclaim
   plan
 }
 
@@ -21,7 +22,9 @@ pub fn Volume.plan(edit self) -> Plan {
 pub fn Volume.step(edit self) -> Move? uses Sites {
   loop {
     if @moves is none {
-      @moves = planner.first_moves(@sites, @ranges, @table).reversed()
+      (first_moves, may_reclaim) = planner.first_moves(@sites, @ranges, @table)
+      @moves = first_moves.reversed()
+      @may_reclaim = may_reclaim
     }
 
     move = try @moves?.last()
@@ -50,18 +53,20 @@ pub fn Volume.settle(edit self) -> List<Shortfall> uses Sites {
 }
 
 // Blocks that couldn't be read have just been written to so many sites. The plan has them last in
-// line for room, which is wrong now if they could have more copies and it has room to give out.
+// line for room, which is wrong now if they could have more copies and it has room to give out, or
+// to take back.
 fn Volume.replan_if_short(edit self, id: RangeId, copies: Size) {
   rule = @range_at(id).rule
   is_short = copies < min(rule.copies, rule.approved.count(site => @is_up(site)))
-  if is_short and @moves is some(moves) and not moves.is_empty() { @moves = none }
+  if is_short and (@may_reclaim or @moves?.last() is not none) { @moves = none }
 }
 
-// Like `fill` and `erase`, this returns the start of the move that it did, or none if a site
-// failed.
+// Like `fill` and `erase`, this returns the start of the move that it did, or none if a new plan is
+// needed, as when a site has failed.
 fn Volume.carry_out(edit self, move: Move) -> Span? {
   match (move.action, move.range) {
     (:fill(site), some(id)) => @fill(id, move.blocks, site, move.blocks.size())
+    (:erase(site), some(id)) if move.reason is :empty_room => @give_up(id, move.blocks, site)
     (:erase(site), some(id)) => @erase(id, move.blocks, site)
     (:transfer(from, to), some(id)) => {
       // If the erase were left for later, a new plan could take the new copy for a surplus one.
@@ -76,17 +81,19 @@ fn Volume.carry_out(edit self, move: Move) -> Span? {
 // Fills at most `limit` blocks, and copies at most `step_blocks`.
 fn Volume.fill(edit self, id: RangeId, blocks: Span, site: SiteId, limit: Size) -> Span? {
   // A copy is marked up to date only once those blocks have been fetched, and its site has them.
-  claim before ExtentTable.set_state(_, marked, at, _) {
-    last Volume.fetch(_, _, fetched, _) returned true
-      and last Volume.store(_, _, to, stored, _) returned :done
-      and fetched == marked
-      and stored == marked
-      and to.site == at
+  claim before ExtentTable.set_state(_, marked, at, state) {
+    if state is :current | :withdrawn {
+      last Volume.fetch(_, _, fetched, _) returned true
+        and last Volume.store(_, _, to, stored, _) returned :done
+        and fetched == marked
+        and stored == marked
+        and to.site == at
+    }
   }
 
   // New room counts as up to date only if it starts at a block that has never had any.
   claim before Volume.reserve(_, _, _, reserved, _, state) {
-    state is :stale or (old self).ranges[u32(id)].is_unplaced(reserved.start)
+    state is :stale | :empty or (old self).ranges[u32(id)].is_unplaced(reserved.start)
   }
 
   if not @range_at(id).approves(site) { panic("a plan only fills approved sites") }
@@ -100,7 +107,7 @@ fn Volume.fill(edit self, id: RangeId, blocks: Span, site: SiteId, limit: Size) 
     if has_room { return whole }
 
     // New room is blank, which is right only for blocks that have never been written.
-    state: State = if @range_at(id).is_unplaced(whole.start) { :current } else { :stale }
+    state: State = if @range_at(id).is_unplaced(whole.start) { :current } else { :empty }
     return @reserve(id, site, blocks, whole.size(), state)
   }
 
@@ -110,8 +117,15 @@ fn Volume.fill(edit self, id: RangeId, blocks: Span, site: SiteId, limit: Size) 
   target = @table.first_in(part).replica_at(site) else panic("the site has room for these blocks")
 
   var bytes = List.filled(@bytes_between(part.start, part.end), u8(0))
-  if not @fetch(source, part, edit bytes) { return none }
-  if @store(id, target, part, bytes) is not :done {
+  if not @fetch(source, part, edit bytes) {
+    // The blocks couldn't be read after all.
+    if not has_room { @table.set_state(part, site, :empty) }
+    return none
+  }
+
+  outcome = @store(id, target, part, bytes)
+  if outcome is not :done {
+    if outcome is :interrupted { @table.set_state(part, site, :stale) }
     @set_up(site, false)
     return none
   }
@@ -120,10 +134,25 @@ fn Volume.fill(edit self, id: RangeId, blocks: Span, site: SiteId, limit: Size) 
   part
 }
 
+// Erases room that's empty. A write may have put it to use since the plan was made.
+fn Volume.give_up(edit self, id: RangeId, blocks: Span, site: SiteId) -> Span? {
+  claim before Volume.erase(_, _, erased, at) {
+    every block in erased.start..erased.end { (old @table).replica_at(block, at)?.state == :empty }
+  }
+
+  extent = @table.first_in(blocks.first(@options.step_blocks))
+  if extent.replica_at(site)?.state != :empty or @best_source(extent) is not none {
+    @moves = none
+    return none
+  }
+
+  @erase(id, extent.span, site)
+}
+
 fn Volume.erase(edit self, id: RangeId, blocks: Span, site: SiteId) -> Span? {
   // A good copy is erased only after another has answered for the same blocks.
   claim before Volume.wipe(_, _, doomed, wiped) {
-    doomed.state is :stale
+    not doomed.is_fresh()
       or Volume.has_survivor(id: id, blocks: wiped, site: doomed.site) returned true
   }
 
@@ -142,7 +171,7 @@ fn Volume.has_survivor(edit self, id: RangeId, blocks: Span, site: SiteId) -> Bo
   claim before Volume.fetch(_, survivor, fetched, _) {
     fetched == blocks
       and survivor.site != site
-      and survivor.state is not :stale
+      and survivor.is_fresh()
       and (old self).table.has(blocks, survivor)
       and (old self).ranges[u32(id)].rule.approved.has(survivor.site)
   }
@@ -174,7 +203,7 @@ fn Volume.wipe(edit self, id: RangeId, replica: Replica, blocks: Span) -> Bool {
   outcome =
     Sites.erase(replica.site, @offset_at(replica, blocks), @bytes_between(blocks.start, blocks.end))
   if outcome is not :done {
-    if outcome is :interrupted { @table.set_state(blocks, replica.site, :stale) }
+    if outcome is :interrupted { @table.set_state(blocks, replica.site, replica.outdated()) }
     @set_up(replica.site, false)
     return false
   }

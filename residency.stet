@@ -99,6 +99,9 @@ pub unique type Volume {
   // The moves that have been planned, with the next one last. It's empty if there's nothing to do,
   // and none if a new plan is needed.
   moves: List<Move>? = none,
+  // Whether the last plan left unreadable blocks short of room that empty room would be given up
+  // for, if they were written again.
+  may_reclaim: Bool = false,
 }
   // No block is in two ranges.
   claim every j in 0..@ranges.size {
@@ -263,7 +266,12 @@ pub fn Volume.mark_lost(edit self, id: SiteId) fails Problem {
     if range.has_room_at(id) {
       held =
         @table.within(range.span).filter_map(extent => extent.replica_at(id).map(_ => extent.span))
-      @table.set_state(range.span, id, :stale)
+      @table.set_states(range.span, replica => if replica.site == id {
+        replica.outdated()
+      } else {
+        replica.state
+      })
+
       range.record_loss(id, held)
     }
   }
@@ -349,7 +357,7 @@ pub fn Volume.set_rule(edit self, id: RangeId, rule: Rule) fails Problem {
   @moves = none
   @range_at(id).set_rule(rule)
   @table.set_states(@range_at(id).span, replica => {
-    if not replica.is_fresh() { return :stale }
+    if not replica.is_fresh() { return replica.state }
     if rule.approved.has(replica.site) { :current } else { :withdrawn }
   })
 }

@@ -15,12 +15,19 @@ pub type State =
   | withdrawn
   // It takes up room and may hold some of the range's bytes, but mustn't be read.
   | stale
+  // It's room that was given to blocks which couldn't be read, and nothing has reached it since.
+  | empty
 
 // One site's copy of an extent. Block b of the volume is block b + shift of the site, so a replica
 // is the same for every part of its extent.
 pub data Replica { shift: Int, site: SiteId, state: State }
 
-pub fn Replica.is_fresh(self) -> Bool { @state is not :stale }
+pub fn Replica.is_fresh(self) -> Bool { @state is :current | :withdrawn }
+
+// Returns the state that it has once it's no longer up to date.
+pub fn Replica.outdated(self) -> State {
+  if @state is :empty { :empty } else { :stale }
+}
 
 // The replicas are in order of site, with at most one for each.
 pub data Extent { span: Span, replicas: [Replica] }
@@ -100,7 +107,7 @@ pub spec fn ExtentTable.replica_at(self, block: Int, site: SiteId) -> Replica? {
 }
 
 pub spec fn ExtentTable.is_fresh_at(self, block: Int, site: SiteId) -> Bool {
-  @replica_at(block, site) is some(replica) and replica.state is not :stale
+  @replica_at(block, site) is some(replica) and replica.is_fresh()
 }
 
 pub spec fn ExtentTable.has(self, blocks: Span, replica: Replica) -> Bool {

@@ -20,6 +20,8 @@ pub type Reason =
   | withdrawn
   | surplus
   | making_room
+  // The room was held for blocks that can't be read, has nothing in it, and is needed for a copy.
+  | empty_room
   | site_full
   | disk_lost
 

@@ -2,7 +2,7 @@
 //
 // The planner only proposes. It touches no site, and each move is checked again as it's made.
 
-part survey, room
+part survey, room, empty_room
 
 import ../range { Range, RangeId }
 import ../sites { SiteId }
@@ -21,8 +21,15 @@ type Piece {
   content: Content,
   // The approved sites that are up and hold it.
   holders: List<SiteId> = [],
+  // If it can't be read, the holders whose room is empty.
+  empty: List<SiteId> = [],
   // The withdrawn sites that are up and have it up to date.
   leaving: List<SiteId> = [],
+}
+
+fn Piece.vacate(edit self, site: SiteId) {
+  @holders.retain(other => other != site)
+  @empty.retain(other => other != site)
 }
 
 type PieceId = u32
@@ -53,14 +60,19 @@ type Planner {
   has_filled: List<Bool>,
   pieces: List<Piece> = [],
   round: Round? = none,
+  // Whether blocks that can be written but not read are short of room that a copy could take back.
+  may_reclaim: Bool = false,
   waiting: Candidates = Map(),
   // By site, the pieces that could move from it. It's left empty until some piece has to.
   movable: List<Candidates> = [],
+  // For each site and way, a stack of the pieces that may be able to make room there.
+  yielding: Map<(SiteId, Way), List<PieceId>> = Map(),
   moves: List<Move> = [],
   shortfalls: Map<(RangeId, Cause), i128> = Map(),
 }
 
-pub fn plan(sites: [Site], ranges: [Range], table: ExtentTable) -> Plan {
+// Like `first_moves`, this also returns the planner's `may_reclaim`.
+pub fn plan(sites: [Site], ranges: [Range], table: ExtentTable) -> (Plan, Bool) {
   var planner = Planner.new(sites, ranges, most_splits: none)
   planner.plan_moves(table)
 
@@ -74,16 +86,16 @@ pub fn plan(sites: [Site], ranges: [Range], table: ExtentTable) -> Plan {
   var shortfalls =
     planner.shortfalls.map(((range, cause), blocks) => Shortfall { range, cause, blocks })
   shortfalls.sort_by(shortfall => shortfall.range)
-  Plan { moves: take planner.moves, shortfalls }
+  (Plan { moves: take planner.moves, shortfalls }, planner.may_reclaim)
 }
 
 // Returns the start of the plan, which is empty only if the whole plan is. Data that has to pass
 // through a few free blocks needs a move for every few blocks, so this stops once it has done about
 // as much work as going through the volume took.
-pub fn first_moves(sites: [Site], ranges: [Range], table: ExtentTable) -> List<Move> {
+pub fn first_moves(sites: [Site], ranges: [Range], table: ExtentTable) -> (List<Move>, Bool) {
   var planner = Planner.new(sites, ranges, most_splits: sites.size + ranges.size + table.size())
   planner.plan_moves(table)
-  take planner.moves
+  (take planner.moves, planner.may_reclaim)
 }
 
 fn Planner.new(sites: [Site], ranges: [Range], most_splits: Int?) -> Planner {
@@ -101,7 +113,10 @@ fn Planner.new(sites: [Site], ranges: [Range], most_splits: Int?) -> Planner {
 
 fn Planner.plan_moves(edit self, table: ExtentTable) {
   for at, range in @ranges { @survey(table, RangeId(u32(at)), range) }
-  for id in 0..@pieces.size { @plan_departures(u32(id)) }
+  for id in 0..@pieces.size {
+    @list_if_yielding(u32(id))
+    @plan_departures(u32(id))
+  }
 
   @make_way()
 
@@ -142,24 +157,32 @@ fn Planner.make_way(edit self) {
   }
 }
 
-// Gives one more copy to as much of the round's pieces as there's room for.
+// Gives one more copy to as much of the round's pieces as there's room for. Empty room is given up
+// only once there's no other, and only for data that can be copied.
 fn Planner.add_copies(edit self, round: Round) {
   @round = round
   @waiting.clear()
   for id in reverse 0..@pieces.size { @list_if_waiting(u32(id)) }
 
+  var way: Way? = none
   while not @is_cut_short() {
-    match @search_for_room() {
-      :found(site, came_from) => @follow_chain(came_from, site)
-      :all_full(sites) => if not sites.any(site => @erase_early(site)) { return }
+    match @search_for_room(way) {
+      :found(site, came_from) => @follow_chain(came_from, site, way)
+      :all_full(sites) => if not sites.any(site => @erase_early(site)) {
+        way = Way.all.first_where(each => @first_yielding(sites, each) is not none)
+        if way is none { return }
+        if not round.is_readable {
+          if round.holders > 0 { @may_reclaim = true }
+          return
+        }
+      }
     }
   }
 }
 
 fn Planner.add_copy(edit self, id: PieceId, site: SiteId, count: Size) {
   @split(id, count)
-  @pieces[id].holders.push(site)
-  @take_room(site, count)
+  @take_room(id, site)
   piece = @pieces[id]
   @add_move(Move {
     range: piece.range,
@@ -171,8 +194,11 @@ fn Planner.add_copy(edit self, id: PieceId, site: SiteId, count: Size) {
   @list_piece(id)
 }
 
-fn Planner.take_room(edit self, site: SiteId, count: Size) {
-  @free[index_of(site)] -= count
+fn Planner.take_room(edit self, id: PieceId, site: SiteId) {
+  edit piece = @pieces[id]
+  piece.holders.push(site)
+  if piece.content is not :readable { piece.empty.push(site) }
+  @free[index_of(site)] -= piece.blocks.size()
   @scrub(site, leaving: @free[index_of(site)])
 }
 
@@ -200,6 +226,7 @@ fn Planner.split(edit self, id: PieceId, count: Size) {
 fn Planner.list_piece(edit self, id: PieceId) {
   @list_if_waiting(id)
   @list_if_movable(id)
+  @list_if_yielding(id)
   @plan_departures(id)
 }
 

@@ -10,16 +10,16 @@ part of planner
 type Origin = not_reached | wanted | sent_by(SiteId)
 
 type Search =
-  // A site with room, and the origin of every site.
+  // A site that has room or can be given some, and the origin of every site.
   | found(SiteId, List<Origin>)
   // The sites that were reached, nearest first.
   | all_full(List<SiteId>)
 
 data Hop { piece: PieceId, from: SiteId, to: SiteId }
 
-// Searches outward from the sites that waiting pieces want, for the nearest one with a free block.
-// Since the chain is a shortest one, no piece is in it twice.
-fn Planner.search_for_room(edit self) -> Search {
+// Searches outward from the sites that waiting pieces want, for the nearest one with a free block,
+// or where a piece can yield in `way`. Since the chain is a shortest one, no piece is in it twice.
+fn Planner.search_for_room(edit self, way: Way?) -> Search {
   var reached = @waiting.keys().filter(site => @next_waiting(site) is not none)
   var came_from = List.filled(@sites.size, Origin.not_reached)
   for site in reached { came_from[index_of(site)] = :wanted }
@@ -29,6 +29,10 @@ fn Planner.search_for_room(edit self) -> Search {
   var expanded = 0, full = 0
   while expanded < reached.size {
     if @roomiest(reached[full..]) is some(site) { return :found(site, came_from) }
+    if way is some(how) and @first_yielding(reached[full..], how) is some(site) {
+      return :found(site, came_from)
+    }
+
     full = reached.size
 
     from = reached[expanded]
@@ -46,8 +50,20 @@ fn Planner.search_for_room(edit self) -> Search {
 
 // Moves as much as it can along the chain that ends at `room_at`, starting there, and gives the
 // room that this leaves to a waiting piece.
-fn Planner.follow_chain(edit self, came_from: [Origin], room_at: SiteId) {
-  var hops = List<Hop>(), site = room_at, count = @room_for_one_move(room_at)
+fn Planner.follow_chain(edit self, came_from: [Origin], room_at: SiteId, way: Way?) {
+  yielding = if @free[index_of(room_at)] == 0 and way is some(how) {
+    @next_yielding(room_at, how)
+  } else {
+    none
+  }
+
+  var count = if yielding is some(id) {
+    @pieces[id].blocks.size()
+  } else {
+    @room_for_one_move(room_at)
+  }
+
+  var hops = List<Hop>(), site = room_at
   while came_from[index_of(site)] is :sent_by(from) {
     piece = @next_movable(from, site) else panic("the search came this way")
     hops.push(Hop { piece, from, to: site })
@@ -57,6 +73,7 @@ fn Planner.follow_chain(edit self, came_from: [Origin], room_at: SiteId) {
 
   waiting = @next_waiting(site) else panic("the search began at a site that's wanted")
   count = min(count, @pieces[waiting].blocks.size())
+  if yielding is some(id) { @yield_room(id, room_at, count) }
   if count == @headroom(room_at) { @has_filled[index_of(room_at)] = true }
   for hop in hops { @transfer(hop, count, :making_room) }
   @add_copy(waiting, site, count)
@@ -64,10 +81,9 @@ fn Planner.follow_chain(edit self, came_from: [Origin], room_at: SiteId) {
 
 fn Planner.transfer(edit self, hop: Hop, count: Size, reason: Reason) {
   @split(hop.piece, count)
-  @take_room(hop.to, count)
+  @take_room(hop.piece, hop.to)
   edit piece = @pieces[hop.piece]
-  piece.holders.retain(site => site != hop.from)
-  piece.holders.push(hop.to)
+  piece.vacate(hop.from)
   @free[index_of(hop.from)] += count
   @add_move(Move {
     range: piece.range,

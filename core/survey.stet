@@ -53,6 +53,10 @@ fn Planner.survey_extent(
     piece.holders.sort()
   }
 
+  if piece.content is not :readable {
+    piece.empty = piece.holders.filter(site => extent.replica_at(site)?.state == :empty)
+  }
+
   for site in piece.holders {
     if piece.content is :readable and not extent.is_fresh_at(site) {
       @add_move(Move { range: id, blocks: piece.blocks, action: :fill(site), reason: :out_of_date })
@@ -79,6 +83,7 @@ fn Piece.continues(self, last: Piece) -> Bool {
     and @blocks.start == last.blocks.end
     and @content == last.content
     and @holders == last.holders
+    and @empty == last.empty
     and @leaving == last.leaving
 }
 

@@ -1,7 +1,9 @@
 import residency { Location, RangeId, Volume }
 import residency/simulated { SimulatedSites }
-import residency/sites { Sites }
-import ./helpers { add_written, bytes_in, city, marae, office, rule, settled, span, three_sites }
+import residency/sites { SiteId, Sites }
+import ./helpers {
+  add, add_written, bytes_in, city, marae, office, rule, settled, span, three_sites,
+}
 
 with Sites = SimulatedSites.new()
 
@@ -38,4 +40,108 @@ test "room that has been written since isn't given up" {
     == Location { blocks: span(0, 10), fresh: [office], stale: [marae] }
   expect bytes_in(edit volume, span(0, 10)).all(byte => byte == 8)
   expect Sites.count_held(office, 7) == 90 and volume.range(second).withdrawal(city) == :pending(10)
+}
+
+test "room that's written after the plan chose to give it up is kept" {
+  var (volume, _, second) = with_empty_room(10)
+  volume.set_rule(second, rule([office], 1))
+  expect volume.step()?.reason == :empty_room
+  volume.write(15, List.filled(10, u8(8)))
+  _ = volume.settle()
+  expect bytes_in(edit volume, span(15, 25)).all(byte => byte == 8)
+  expect volume.range(second).withdrawal(city) == :pending(10)
+}
+
+test "only as much empty room is given up as a copy needs" {
+  var (volume, first, _) = with_empty_room(256)
+  _ = add(edit volume, span(200, 230), [office], 1)
+  expect volume.plan().moves.map(move => (move.action, move.blocks.size()))
+    == [(:erase(office), 30), (:fill(office), 30)]
+  expect settled(edit volume) == [(first, :no_room, 30), (first, :unreachable, 100)]
+}
+
+test "room is no longer empty after a torn write, but is after one that its site never got" {
+  var (volume, _, second) = with_empty_room(256)
+  is_torn = each(false, true)
+  if is_torn { Sites.interrupt_next(office) } else { Sites.take_down(office) }
+  expect volume.write(0, List.filled(10, u8(8))) fails :write_failed(0)
+  Sites.bring_up(office)
+  volume.mark_up(office)
+  volume.set_rule(second, rule([office], 1))
+  _ = volume.settle()
+  expect volume.range(second).withdrawal(city) == if is_torn { :pending(10) } else { :complete }
+}
+
+test "room is no longer empty after a torn copy" {
+  var (volume, first, second) = with_empty_room(10)
+  volume.mark_up(marae)
+  volume.set_rule(first, rule([office], 1))
+  Sites.interrupt_next(office)
+  _ = volume.settle()
+  Sites.bring_up(office)
+  volume.mark_up(office)
+  volume.mark_down(marae)
+  volume.set_rule(second, rule([office], 1))
+  _ = volume.settle()
+  expect volume.range(second).withdrawal(city) == :pending(10)
+}
+
+test "empty room stays empty through a new rule, a lost disk and a torn erase" {
+  var (volume, first, second) = with_empty_room(256)
+  volume.set_rule(first, rule([office], 1))
+  volume.mark_lost(office)
+  volume.set_rule(second, rule([office], 1))
+  Sites.interrupt_next(office)
+  _ = volume.settle()
+  Sites.bring_up(office)
+  volume.mark_up(office)
+  _ = volume.settle()
+  expect volume.range(second).withdrawal(city) == :complete
+}
+
+test "room is empty if it was taken for a copy whose source turned out to be down" {
+  var volume = three_sites()
+  first = add_written(edit volume, span(0, 100), [marae], 1)
+  second = add_written(edit volume, span(100, 200), [city], 1)
+  Sites.take_down(marae)
+  volume.set_rule(first, rule([office], 1))
+  _ = volume.settle()
+  volume.set_rule(second, rule([office], 1))
+  _ = volume.settle()
+  expect volume.range(second).withdrawal(city) == :complete
+}
+
+test "room that held a copy isn't given up, though its disk was lost" {
+  var volume = three_sites()
+  _ = add_written(edit volume, span(0, 100), [office], 1)
+  second = add_written(edit volume, span(100, 200), [city], 1)
+  volume.mark_lost(office)
+  volume.set_rule(second, rule([office], 1))
+  expect volume.plan().moves == []
+}
+
+test "lost blocks that are written again take empty room for their second copy" {
+  var (volume, _, second) = with_empty_room(256)
+  volume.mark_lost(city)
+  volume.set_rule(second, rule([office, city], 2))
+  expect volume.step() is none
+  volume.write(100, List.filled(10, u8(8)))
+  _ = volume.settle()
+  expect Sites.count_held(office, 8) == 10
+}
+
+test "empty room doesn't keep other room from moving out of a copy's way" {
+  var volume = three_sites()
+  first = add_written(edit volume, span(0, 100), [marae], 1)
+  second = add_written(edit volume, span(100, 200), [city], 1)
+  volume.mark_lost(marae)
+  volume.set_rule(first, rule([marae, office], 2))
+  _ = volume.settle()
+
+  // The marae's room isn't empty, so it's left where it is if the office's will do.
+  approved: List<SiteId> = if each(false, true) { [marae] } else { [marae, office] }
+  volume.set_rule(second, rule(approved, 1))
+  expect settled(edit volume) == [(first, :no_room, 100), (first, :lost, 100)]
+  expect volume.locations(first).map(each => each.stale)
+    == [[if approved.has(office) { marae } else { office }]]
 }
