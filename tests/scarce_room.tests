@@ -145,3 +145,14 @@ test "empty room doesn't keep other room from moving out of a copy's way" {
   expect volume.locations(first).map(each => each.stale)
     == [[if approved.has(office) { marae } else { office }]]
 }
+
+test "a new range's second copy leaves room for another range's first" {
+  var volume = three_sites()
+  first = add_written(edit volume, span(0, 100), [marae], 1)
+  volume.set_rule(first, rule([office], 1))
+  second = add(edit volume, span(100, 200), [office, city], 2)
+  expect settled(edit volume) == [(second, :no_room, 100)]
+  expect volume.range(first).withdrawal(marae) == :complete
+  expect [first, second].map(id => volume.locations(id).map(each => each.fresh))
+    == [[[office]], [[city]]]
+}
