@@ -268,7 +268,10 @@ fn World.add_range(edit self, span: Span, rule: Rule) -> Bool {
 
 fn World.add_any_range(edit self) {
   for _ in 0..5 {
-    if @add_range(@any_span(), @any_rule()) { return }
+    if @add_range(@any_span(), @any_rule()) {
+      if not @will_fail() and @rng.chance(0.5) { @check_first_copies_come_first() }
+      return
+    }
   }
 }
 
@@ -603,18 +606,37 @@ fn World.check_fair(self, before: [Standing], shortfalls: [Shortfall]) {
   }
 
   expect given_up <= made
-  for turn in 1..=2 * most_copies {
-    var demands = Demands(), missing = 0
-    for at, was in before {
-      due = if was.is_readable { turn } else { turn - most_copies }
-      had = if due <= 0 { after[at].kept } else { min(was.copies, after[at].copies) }
-      wanted = due.clamp(had, @collections[was.range].copies)
-      demands.increment((was.range, wanted))
-      missing += max(wanted - after[at].copies, 0)
-    }
+  for turn in 1..=2 * most_copies { @check_turn(turn, before, after, shortfalls) }
+}
 
-    expect missing == @fewest_missing(demands, shortfalls)
+fn World.check_turn(
+  self,
+  turn: Int,
+  before: [Standing],
+  after: [Standing],
+  shortfalls: [Shortfall],
+) {
+  var demands = Demands(), missing = 0
+  for at, was in before {
+    due = if was.is_readable { turn } else { turn - most_copies }
+    had = if due <= 0 { after[at].kept } else { min(was.copies, after[at].copies) }
+    wanted = due.clamp(had, @collections[was.range].copies)
+    demands.increment((was.range, wanted))
+    missing += max(wanted - after[at].copies, 0)
   }
+
+  expect missing == @fewest_missing(demands, shortfalls)
+}
+
+// The newest range has just been added. As many first copies get made as if it had only one.
+fn World.check_first_copies_come_first(edit self) {
+  var before = @standings()
+  for edit was in before {
+    if was.range == @collections.size - 1 { was.copies = min(was.copies, 1) }
+  }
+
+  @check_settles()
+  @check_turn(1, before, @standings(), @volume.plan().shortfalls)
 }
 
 // A site stays past full only if none of its data may go to a site that isn't full.
@@ -642,8 +664,13 @@ fn World.check_free_room_is_blank(self) {
   }
 }
 
+// The volume has yet to find out about some site's fault.
+fn World.will_fail(self) -> Bool {
+  @sites.any(site => @is_up(site) and Sites.disks[u32(site)].health is not :up)
+}
+
 fn World.check_settles(edit self) {
-  will_fail = @sites.any(site => @is_up(site) and Sites.disks[u32(site)].health is not :up)
+  will_fail = @will_fail()
   before = @standings()
 
   // A program gets to the end whether it asks for the plan before every step, once or never.
