@@ -2,7 +2,6 @@
 
 ## Open questions about the spec
 - **How hard must the planner search when withdrawals wait on each other's room?** Rule 5 can still be broken there. Say that sites A and B are full, C has one free block, and three one-block ranges are told to move: from B to C, from C to A or B, and from A to B. If the second takes B, the third is stuck, though another order fits them all. The same happens with ranges of any size, as long as the sites end up full. The shortfall is reported and no data is lost. A full cure is a new planner, which chooses where everything ends up before it orders the moves.
-- **May a new range take room that another is waiting for?** It does now. `add_range` takes what's free for all of its copies, even if the next step would have used that for another range's first copy. So a new range's second copy can leave another's withdrawal pending for good. Calling `settle` first prevents that, and doing so on every call would cost a whole plan each time.
 - **What if the only copy is at a site that has lost approval, and no approved site has room?** The copy stays, nothing more is written to it, and the withdrawal stays pending with a shortfall. Erasing it can't be undone, so that takes the guardians' own call to `destroy`.
 - **What if there's room for some of the copies, but not all?** The withdrawal wins. The old copy is erased once one approved copy is up to date, and the missing ones are reported.
 - **What if a withdrawn site never comes back?** Its withdrawal stays pending. Only the site's own answer to an erase counts.
@@ -20,7 +19,8 @@
 ## Other rules
 - A place in the guardians' list is one site, and two copies of a block are never at the same site.
 - A rule is never refused for lack of room, even if it approves fewer sites than it asks for copies, or none.
-- A range takes its room when it's added, whether or not it's written. Blocks that have never had room read as zeros, and can't be written yet.
+- A range takes the blank room that's free when it's added, whether or not it's written. Blocks that have never had room read as zeros, and can't be written yet.
+- While any range is waiting for room for a first approved copy, a new range gets only its own first copy at once, and steps make the rest. A range is waiting if it approves any site, and has blocks that have never had room, or that are at a withdrawn site and have no room at an approved one that's up.
 - Ranges can't overlap, and a destroyed range's block numbers aren't used again.
 - A write needs one approved copy to succeed. So blocks whose copies are all withdrawn or down can't be written until steps have given them approved room.
 - Until it's erased, a withdrawn copy is read if no approved one can be.

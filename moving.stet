@@ -25,6 +25,10 @@ pub fn Volume.step(edit self) -> Move? uses Sites {
       (first_moves, may_reclaim) = planner.first_moves(@sites, @ranges, @table)
       @moves = first_moves.reversed()
       @may_reclaim = may_reclaim
+
+      // This drops the ranges that steps have moved, so that `add_range` isn't left to look at
+      // them.
+      _ = @is_any_range_waiting()
     }
 
     move = try @moves?.last()
@@ -146,7 +150,9 @@ fn Volume.give_up(edit self, id: RangeId, blocks: Span, site: SiteId) -> Span? {
     return none
   }
 
-  @erase(id, extent.span, site)
+  part = extent.span
+  @watchlist.watch(id)
+  @erase(id, part, site)
 }
 
 fn Volume.erase(edit self, id: RangeId, blocks: Span, site: SiteId) -> Span? {

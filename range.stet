@@ -186,6 +186,10 @@ pub fn Range.withdrawal(self, site: SiteId) -> Withdrawal? {
   if @losses.has(site) { :awaiting_sign_off } else { :complete }
 }
 
+internal fn Range.has_pending_withdrawal(self) -> Bool {
+  @holdings.any(holding => holding.blocks > 0 and not @approves(holding.site))
+}
+
 // Lists each withdrawn site whose lost disks lack a sign-off, and how many different blocks they
 // had room for.
 internal fn Range.missing_sign_offs(self) -> List<(SiteId, Size)> {

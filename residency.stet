@@ -12,6 +12,7 @@ import ./core/planner
 import ./core/site { Site, index_of }
 import ./core/space { Space }
 import ./core/span as spans { block_limit }
+import ./core/watchlist { Watchlist }
 import ./range as ranges { is_held, lacks_sign_off, placements }
 import ./sites { Outcome, SiteId, Sites }
 
@@ -102,6 +103,7 @@ pub unique type Volume {
   // Whether the last plan left unreadable blocks short of room that empty room would be given up
   // for, if they were written again.
   may_reclaim: Bool = false,
+  watchlist: Watchlist = Watchlist.new(),
 }
   // No block is in two ranges.
   claim every j in 0..@ranges.size {
@@ -298,7 +300,8 @@ pub fn Volume.sign_off(edit self, id: SiteId, note: Str) fails Problem {
 }
 
 // Puts `span` in the care of its guardians, and gives its copies the blank room that's free at the
-// sites they approve. Its blocks read as zeros until they're written.
+// sites they approve. Its blocks read as zeros until they're written. If another range is waiting
+// for room for a first approved copy, this one gets only its own first, and steps make the rest.
 pub fn Volume.add_range(edit self, name: Str, guardians: Str, span: Span, rule: Rule) -> RangeId
     fails Problem {
   claim if succeeds {
@@ -315,11 +318,12 @@ pub fn Volume.add_range(edit self, name: Str, guardians: Str, span: Span, rule: 
   for site in rule.approved { @check_site(site) }
   if @range_overlapping(span) is some(other) { fail :overlaps(other) }
 
+  copies = if @is_any_range_waiting() { 1 } else { rule.copies }
   @moves = none
   id = RangeId(u32(@ranges.size))
   @ranges.push(Range.new(name, guardians, span, rule))
   _ = @ranges_by_start.put(span.start, id)
-  for chosen in placement.place(@sites, span, @range_at(id).rule) {
+  for chosen in placement.place(@sites, span, @range_at(id).rule.approved, copies) {
     var rest = chosen.blocks
     while not rest.is_empty() {
       // Blank room is already a good copy of a range that's new.
@@ -328,6 +332,7 @@ pub fn Volume.add_range(edit self, name: Str, guardians: Str, span: Span, rule: 
     }
   }
 
+  if not @range_at(id).unplaced().is_empty() { @watchlist.watch(id) }
   id
 }
 
@@ -355,6 +360,7 @@ pub fn Volume.set_rule(edit self, id: RangeId, rule: Rule) fails Problem {
   for site in rule.approved { @check_site(site) }
 
   @moves = none
+  @watchlist.watch(id)
   @range_at(id).set_rule(rule)
   @table.set_states(@range_at(id).span, replica => {
     if not replica.is_fresh() { return replica.state }
@@ -429,6 +435,11 @@ fn Volume.set_up(edit self, site: SiteId, is_up: Bool) {
   if @is_up(site) == is_up { return }
   @sites[index_of(site)].is_up = is_up
   @moves = none
+  if not is_up { @watchlist.note_site_failure() }
+}
+
+fn Volume.is_any_range_waiting(edit self) -> Bool {
+  @watchlist.is_any_waiting(@sites, @ranges, @table)
 }
 
 // Gives a site the first of `blocks`, up to `limit` of them, and returns those that it got. The

@@ -242,6 +242,23 @@ fn World.add_site(edit self, capacity: Size) {
   Sites.disks.push(Disk { bytes: List.filled(size, u8(0)), was_written: List.filled(size, false) })
 }
 
+// Some blocks have no room at an approved site that's up, and either have never had any or are at a
+// withdrawn site.
+fn World.is_any_range_waiting(self) -> Bool {
+  for at, place in @places(@window) {
+    :held(range, location) = place else continue
+    approved = Sites.approved[range]
+    is_unplaced = location.fresh.is_empty() and not @lost.has(@window.start + at)
+    if not approved.is_empty()
+        and @holders(range, location).is_empty()
+        and (is_unplaced or location.fresh.any(site => not approved.has(site))) {
+      return true
+    }
+  }
+
+  false
+}
+
 // Returns false if the span overlaps a range, and so is refused.
 fn World.add_range(edit self, span: Span, rule: Rule) -> Bool {
   in_the_way = @collections.map(each => each.span.start < span.end and span.start < each.span.end)
@@ -251,6 +268,7 @@ fn World.add_range(edit self, span: Span, rule: Rule) -> Bool {
     min(@volume.site(site).capacity - @volume.site(site).used - suspect, span.size())
   })
 
+  copies = if @is_any_range_waiting() { 1 } else { rule.copies }
   used = @usage().sum()
   id = @volume.add_range("collection", "guardians", span, rule) catch problem {
     expect problem is :overlaps(other) and in_the_way[u32(other)]
@@ -258,7 +276,7 @@ fn World.add_range(edit self, span: Span, rule: Rule) -> Bool {
   }
 
   expect id == id_of(@collections.size) and not in_the_way.has(true)
-  expect @usage().sum() - used == min(room, span.size() * rule.copies)
+  expect @usage().sum() - used == min(room, span.size() * copies)
   expect @volume.locations(id).all(location => location.fresh.all(site => @is_up(site)))
 
   Sites.approved.push(rule.approved)

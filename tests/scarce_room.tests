@@ -156,3 +156,34 @@ test "a new range's second copy leaves room for another range's first" {
   expect [first, second].map(id => volume.locations(id).map(each => each.fresh))
     == [[[office]], [[city]]]
 }
+
+// Adds a range of one block that asks for two copies, and counts those that it gets without a step.
+fn copies_at_once(edit volume: Volume, block: Size) -> Int {
+  id = add(edit volume, span(block, block + 1), [marae, city], 2)
+  volume.locations(id)[0].fresh.size
+}
+
+test "a new range gets all of its copies at once unless another lacks a first that's up" {
+  var volume = three_sites()
+  first = add_written(edit volume, span(0, 10), [marae, office], 2)
+  volume.withdraw(first, marae)
+  expect copies_at_once(edit volume, 10) == 2
+  volume.mark_down(office)
+  expect copies_at_once(edit volume, 11) == 1
+  volume.mark_up(office)
+  expect copies_at_once(edit volume, 12) == 2
+
+  volume.set_rule(first, rule([city], 1))
+  expect copies_at_once(edit volume, 13) == 1
+  expect settled(edit volume) == [] and copies_at_once(edit volume, 14) == 2
+}
+
+test "a range that gives up its empty room is waiting for a first copy again" {
+  var (volume, first, second) = with_empty_room(256)
+  volume.set_rule(first, rule([office], 1))
+  volume.set_rule(second, rule([office], 1))
+  _ = volume.settle()
+  overseas = volume.add_site("overseas", 100)
+  id = add(edit volume, span(200, 201), [city, overseas], 2)
+  expect volume.locations(id)[0].fresh.size == 1
+}
