@@ -1,7 +1,6 @@
 # Notes
 
 ## Open questions about the spec
-- **How hard must the planner search when withdrawals wait on each other's room?** Rule 5 can still be broken there. Say that sites A and B are full, C has one free block, and three one-block ranges are told to move: from B to C, from C to A or B, and from A to B. If the second takes B, the third is stuck, though another order fits them all. The same happens with ranges of any size, as long as the sites end up full. The shortfall is reported and no data is lost. A full cure is a new planner, which chooses where everything ends up before it orders the moves.
 - **What if the only copy is at a site that has lost approval, and no approved site has room?** The copy stays, nothing more is written to it, and the withdrawal stays pending with a shortfall. Erasing it can't be undone, so that takes the guardians' own call to `destroy`.
 - **What if there's room for some of the copies, but not all?** The withdrawal wins. The old copy is erased once one approved copy is up to date, and the missing ones are reported.
 - **What if a withdrawn site never comes back?** Its withdrawal stays pending. Only the site's own answer to an erase counts.
@@ -12,7 +11,7 @@
 2. We're told that a withdrawal is complete only when that site has erased all that it held of ours, and every disk that it lost with room for our data has been signed off.
 3. We read back what we last wrote, or get an error. We never get old data, or another community's, even from a lost disk once the volume has been told of it.
 4. No move, repair or withdrawal erases the last good copy of our data.
-5. If our approved sites lack room, we're told by how much, and our list stands. If moves can make room, they're made.
+5. If our approved sites lack room, we're told by how much, and our list stands. If moves can make room, they're made, with one exception: withdrawals that wait on each other's room may stick. The shortfall is then reported, and nothing is lost.
 6. Our history names every site that has held any of our data.
 7. Empty room that's held for unreadable blocks never keeps our copies from being made.
 

@@ -1,4 +1,4 @@
-import residency { Location, RangeId, Volume }
+import residency { Location, Options, RangeId, Volume }
 import residency/simulated { SimulatedSites }
 import residency/sites { SiteId, Sites }
 import ./helpers {
@@ -186,4 +186,41 @@ test "a range that gives up its empty room is waiting for a first copy again" {
   overseas = volume.add_site("overseas", 100)
   id = add(edit volume, span(200, 201), [city, overseas], 2)
   expect volume.locations(id)[0].fresh.size == 1
+}
+
+test "withdrawals that are stuck on each other's room move again once one is lent a third site" {
+  var volume = three_sites()
+  first = add_written(edit volume, span(0, 100), [marae], 1)
+  second = add_written(edit volume, span(100, 200), [office], 1)
+  volume.set_rule(first, rule([office], 1))
+  volume.set_rule(second, rule([marae], 1))
+  expect settled(edit volume) == [
+    (first, :no_room, 100),
+    (first, :unerased(marae), 100),
+    (second, :no_room, 100),
+    (second, :unerased(office), 100),
+  ]
+
+  volume.set_rule(first, rule([office, city], 1))
+  expect settled(edit volume) == []
+  volume.withdraw(first, city)
+  expect settled(edit volume) == [] and volume.site(city).used == 0
+  expect bytes_in(edit volume, span(0, 200)).all(byte => byte == 7)
+}
+
+test "lending a site also frees a withdrawal that another order of moves would have completed" {
+  var volume = Volume.new(Options { block_size: 1, full_percent: 100 })
+  for capacity in [1, 1, 2] { _ = volume.add_site("site", capacity) }
+  first = add_written(edit volume, span(0, 1), [office], 1)
+  second = add_written(edit volume, span(1, 2), [city], 1)
+  third = add_written(edit volume, span(2, 3), [marae], 1)
+  volume.set_rule(first, rule([city], 1))
+  volume.set_rule(second, rule([marae, office], 1))
+  volume.set_rule(third, rule([office], 1))
+  expect settled(edit volume) == [(third, :no_room, 1), (third, :unerased(marae), 1)]
+
+  volume.set_rule(third, rule([office, city], 1))
+  expect settled(edit volume) == []
+  volume.withdraw(third, city)
+  expect settled(edit volume) == [] and bytes_in(edit volume, span(0, 3)) == [7, 7, 7]
 }
