@@ -26,8 +26,7 @@ pub fn Volume.step(edit self) -> Move? uses Sites {
       @moves = first_moves.reversed()
       @may_reclaim = may_reclaim
 
-      // This drops the ranges that steps have moved, so that `add_range` isn't left to look at
-      // them.
+      // This clears the watchlist of ranges that have moved, so that `add_range` needn't.
       _ = @is_any_range_waiting()
     }
 
@@ -150,9 +149,7 @@ fn Volume.give_up(edit self, id: RangeId, blocks: Span, site: SiteId) -> Span? {
     return none
   }
 
-  part = extent.span
-  @watchlist.watch(id)
-  @erase(id, part, site)
+  @erase(id, extent.span, site)
 }
 
 fn Volume.erase(edit self, id: RangeId, blocks: Span, site: SiteId) -> Span? {
@@ -229,6 +226,7 @@ fn Volume.release(edit self, id: RangeId, erased: Replica, blocks: Span) {
   room = Span { start: blocks.start + erased.shift, end: blocks.end + erased.shift }
   @sites[index_of(erased.site)].space.release(room)
   @ranges[u32(id)].record_erasure(erased.site, blocks)
+  @watchlist.note_erasure(id, erased.site)
 }
 
 // Erases the start of `room`, which is in the site's own blocks, so that it can be handed out.

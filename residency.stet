@@ -435,7 +435,7 @@ fn Volume.set_up(edit self, site: SiteId, is_up: Bool) {
   if @is_up(site) == is_up { return }
   @sites[index_of(site)].is_up = is_up
   @moves = none
-  if not is_up { @watchlist.note_site_failure() }
+  if not is_up { @watchlist.note_failure(site) }
 }
 
 fn Volume.is_any_range_waiting(edit self) -> Bool {

@@ -6,23 +6,31 @@
 // approved room isn't looked at again until something could have taken that away.
 
 import ../range { Range, RangeId }
-import ./extents { Extent, ExtentTable }
+import ../sites { SiteId }
+import ./extents { ExtentTable }
 import ./site { Site, index_of }
 
 pub type Watchlist {
   // For each range that may be waiting, how many of its blocks are known not to be.
   unchecked: Map<RangeId, Size> = Map(),
-  // The ranges that aren't waiting, but have a pending withdrawal, and so may be if a site fails.
-  covered: Set<RangeId> = Set(),
-  has_site_failed: Bool = false,
+  // By site, the ranges with blocks that were found not to be waiting because of their room there.
+  relying: Map<SiteId, Set<RangeId>> = Map(),
 }
 
 pub fn Watchlist.new() -> Watchlist { Watchlist {} }
 
-// The range is new and short of room, has a new rule, or has given up some of its room.
+// Call this when a range is added without room, or has a new rule.
 pub fn Watchlist.watch(edit self, id: RangeId) { @unchecked[id] = 0 }
 
-pub fn Watchlist.note_site_failure(edit self) { @has_site_failed = true }
+pub fn Watchlist.note_failure(edit self, site: SiteId) {
+  ranges = @relying.swap_remove(site) else return
+  for id in ranges { @watch(id) }
+}
+
+pub fn Watchlist.note_erasure(edit self, id: RangeId, site: SiteId) {
+  edit ranges = @relying.get(site) else return
+  if ranges.swap_remove(id) { @watch(id) }
+}
 
 pub fn Watchlist.is_any_waiting(
   edit self,
@@ -30,39 +38,40 @@ pub fn Watchlist.is_any_waiting(
   ranges: [Range],
   table: ExtentTable,
 ) -> Bool {
-  if replace(edit @has_site_failed, false) {
-    for id in @unchecked.keys() + replace(edit @covered, Set()).keys() { @watch(id) }
-  }
-
   while not @unchecked.is_empty() {
     id = @unchecked.key_at(0)
-    range = ranges[u32(id)]
-
-    // A range that approves no site has no use for any room.
-    if not range.rule.approved.is_empty() {
-      if not range.unplaced().is_empty() { return true }
-      if range.has_pending_withdrawal() {
-        for extent in table.within(range.span.rest_from(range.span.start + @unchecked[id])) {
-          if is_waiting(extent, range, sites) {
-            @unchecked[id] = extent.span.start - range.span.start
-            return true
-          }
-        }
-
-        @covered.add(id)
-      }
-    }
-
-    _ = @unchecked.swap_remove(id)
+    if @is_waiting(id, ranges[u32(id)], sites, table) { return true }
+    @unchecked.swap_remove(id)
   }
 
   false
 }
 
-// As in a plan, room at a site that's down doesn't count.
-fn is_waiting(extent: Extent, range: Range, sites: [Site]) -> Bool {
-  extent.replicas.any(replica => replica.state is :withdrawn)
-    and not extent.replicas.any(
-      replica => range.approves(replica.site) and sites[index_of(replica.site)].is_up
-    )
+fn Watchlist.is_waiting(
+  edit self,
+  id: RangeId,
+  range: Range,
+  sites: [Site],
+  table: ExtentTable,
+) -> Bool {
+  // A range that approves no site has no use for any room.
+  if range.rule.approved.is_empty() { return false }
+  if not range.unplaced().is_empty() { return true }
+  if not range.has_pending_withdrawal() { return false }
+
+  for extent in table.within(range.span.rest_from(range.span.start + @unchecked[id])) {
+    if not extent.replicas.any(replica => replica.state is :withdrawn) { continue }
+
+    // As in a plan, room at a site that's down doesn't count.
+    holder = extent.replicas.first_where(
+      each => range.approves(each.site) and sites[index_of(each.site)].is_up
+    ) else {
+      @unchecked[id] = extent.span.start - range.span.start
+      return true
+    }
+
+    @relying.get_or_insert(holder.site, Set()).add(id)
+  }
+
+  false
 }

@@ -178,6 +178,24 @@ test "a new range gets all of its copies at once unless another lacks a first th
   expect settled(edit volume) == [] and copies_at_once(edit volume, 14) == 2
 }
 
+test "a range is waiting again if its only approved copy moves to a site that then fails" {
+  var volume = three_sites()
+  overseas = volume.add_site("overseas", 100)
+  first = add_written(edit volume, span(0, 10), [city, overseas], 2)
+  volume.mark_down(overseas)
+  volume.set_rule(first, rule([city, office], 1))
+  crowding = add(edit volume, span(100, 200), [city], 1)
+  _ = volume.settle()
+  volume.destroy(crowding)
+  _ = volume.settle()
+  expect volume.locations(first)[0].fresh == [office, overseas]
+  expect copies_at_once(edit volume, 10) == 2
+
+  volume.mark_up(overseas)
+  volume.mark_down(office)
+  expect copies_at_once(edit volume, 11) == 1
+}
+
 test "a range that gives up its empty room is waiting for a first copy again" {
   var (volume, first, second) = with_empty_room(256)
   volume.set_rule(first, rule([office], 1))
