@@ -162,7 +162,7 @@ fn Volume.store(self, id: RangeId, to: Replica, blocks: Span, bytes: [u8]) -> Ou
 // false.
 fn Volume.fetch(edit self, from: Replica, blocks: Span, edit bytes: [u8]) -> Bool {
   spec block_size = old @options.block_size
-  proved require @table.has(blocks, from) and from.is_fresh()
+  proved require @table.has(blocks, from) and from.state is :current | :withdrawn
   claim if result { Sites.read(site: from.site) returned :done }
   claim before Sites.read(site, offset, wanted) {
     site == from.site
@@ -178,7 +178,9 @@ fn Volume.fetch(edit self, from: Replica, blocks: Span, edit bytes: [u8]) -> Boo
 
 // A withdrawn site is read only if no approved one can be.
 fn Volume.best_source(self, extent: Extent) -> Replica? {
-  claim if result is some(source) { source.is_fresh() and extent.replicas.has(source) }
+  claim if result is some(source) {
+    source.state is :current | :withdrawn and extent.replicas.has(source)
+  }
 
   @reachable(extent, :current) else @reachable(extent, :withdrawn)
 }

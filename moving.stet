@@ -155,7 +155,7 @@ fn Volume.give_up(edit self, id: RangeId, blocks: Span, site: SiteId) -> Span? {
 fn Volume.erase(edit self, id: RangeId, blocks: Span, site: SiteId) -> Span? {
   // A good copy is erased only after another has answered for the same blocks.
   claim before Volume.wipe(_, _, doomed, wiped) {
-    not doomed.is_fresh()
+    doomed.state is :stale | :empty
       or Volume.has_survivor(id: id, blocks: wiped, site: doomed.site) returned true
   }
 
@@ -174,7 +174,7 @@ fn Volume.has_survivor(edit self, id: RangeId, blocks: Span, site: SiteId) -> Bo
   claim before Volume.fetch(_, survivor, fetched, _) {
     fetched == blocks
       and survivor.site != site
-      and survivor.is_fresh()
+      and survivor.state is :current | :withdrawn
       and (old self).table.has(blocks, survivor)
       and (old self).ranges[u32(id)].rule.approved.has(survivor.site)
   }

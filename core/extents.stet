@@ -107,7 +107,7 @@ pub spec fn ExtentTable.replica_at(self, block: Int, site: SiteId) -> Replica? {
 }
 
 pub spec fn ExtentTable.is_fresh_at(self, block: Int, site: SiteId) -> Bool {
-  @replica_at(block, site) is some(replica) and replica.is_fresh()
+  @replica_at(block, site) is some(replica) and replica.state is :current | :withdrawn
 }
 
 pub spec fn ExtentTable.has(self, blocks: Span, replica: Replica) -> Bool {
