@@ -176,13 +176,7 @@ pub fn Range.withdrawal(self, site: SiteId) -> Withdrawal? {
 
   if @approves(site) { return none }
   blocks = (try @holding(site)).blocks
-  prove every block in @span.start..@span.end {
-    blocks > 0 or not is_held(@history, site, block)
-  } by {
-    @counts_what_is_held(site, Span { start: block, end: block + 1 })
-  }
-
-  if blocks > 0 { return :pending(blocks) }
+  if @has_room_at(site) { return :pending(blocks) }
   if @losses.has(site) { :awaiting_sign_off } else { :complete }
 }
 
