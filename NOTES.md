@@ -1,6 +1,8 @@
 # Notes
 
 ## Open questions about the spec
+- **May distrusted room be moved, when that turns it into empty room?** It may, as it always could. Room whose blocks are lost or unreachable can move to another approved site to make way for a copy, even into the place of its own empty room. What it held is erased, and the new room is empty, so it can then be given up. Pinning it would keep those bytes for salvage, but would stop copies that can be made now.
+- **Should room be kept for a withdrawal whose only copy is at a site that's down?** It isn't. That room is empty, so by rule 7 even another range's second copy takes it. The withdrawal may then have no room when its site comes back, which is reported.
 - **What if the only copy is at a site that has lost approval, and no approved site has room?** The copy stays, nothing more is written to it, and the withdrawal stays pending with a shortfall. Erasing it can't be undone, so that takes the guardians' own call to `destroy`.
 - **What if there's room for some of the copies, but not all?** The withdrawal wins. The old copy is erased once one approved copy is up to date, and the missing ones are reported.
 - **What if a withdrawn site never comes back?** Its withdrawal stays pending. Only the site's own answer to an erase counts.
