@@ -34,6 +34,23 @@ pub type Event =
   // The note says who vouches that the disks that the site has lost so far were wiped or destroyed.
   | signed_off(SiteId, Text)
 
+// Other packages can't print a variant by its parts if one of them is text.
+Event is Shown {
+  fn text(self) -> LogLine {
+    match self {
+      :approved(site) => "approved({site})"
+      :withdrawn(site) => "withdrawn({site})"
+      :withdrawal_complete(site) => "withdrawal_complete({site})"
+      :copies_set(copies) => "copies_set({copies})"
+      :destroyed => "destroyed"
+      :placed(site, blocks) => "placed({site}, {blocks})"
+      :erased(site, blocks) => "erased({site}, {blocks})"
+      :lost(site) => "lost({site})"
+      :signed_off(site, note) => "signed_off({site}, {note})"
+    }
+  }
+}
+
 // Counts the times that a history says a site was given a block.
 pub spec fn placements(history: [Event], site: SiteId, block: Int) -> Int {
   history.count(event => event is :placed(to, blocks) and to == site and blocks.has(block))
