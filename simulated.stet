@@ -1,8 +1,9 @@
-// Sites that live in memory, and fail when they're told to.
+// Sites and a store that live in memory, and fail when they're told to.
 
 pub module
 
 import ./sites { Outcome, SiteId, Sites }
+import ./store { Store }
 
 const page_size = 4096
 
@@ -67,7 +68,7 @@ pub SimulatedSites is Sites {
 
   fn write(edit self, site: SiteId, offset: Size, bytes: [u8]) -> Outcome {
     edit disk = @disk(site)
-    (outcome, size) = disk.attempt(bytes.size)
+    (outcome, size) = attempt(edit disk.health, bytes.size)
     each_page(offset, size, part => {
       edit page = disk.pages.get_or_insert_by(part.page, () => List.filled(page_size, u8(0)))
       page[part.at..][..part.size].copy_from(bytes[part.done..][..part.size])
@@ -79,7 +80,7 @@ pub SimulatedSites is Sites {
 
   fn erase(edit self, site: SiteId, offset: Size, size: Size) -> Outcome {
     edit disk = @disk(site)
-    (outcome, erased) = disk.attempt(size)
+    (outcome, erased) = attempt(edit disk.health, size)
     each_page(offset, erased, part => {
       if part.size == page_size {
         _ = disk.pages.swap_remove(part.page)
@@ -93,12 +94,12 @@ pub SimulatedSites is Sites {
 }
 
 // Returns how a change of `size` bytes ends, and how many of them it reaches.
-fn Disk.attempt(edit self, size: Size) -> (Outcome, Size) {
-  match @health {
+fn attempt(edit health: Health, size: Size) -> (Outcome, Size) {
+  match health {
     :up => (:done, size)
     :down => (:down, 0)
     :failing => {
-      @health = :down
+      health = :down
       (:interrupted, size / 2)
     }
   }
@@ -114,5 +115,39 @@ fn each_page(offset: Size, size: Size, visit: fn(PagePart)) {
     part_size = min(page_size - at, size - done)
     visit(PagePart { page: (offset + done) / page_size, at, size: part_size, done })
     done += part_size
+  }
+}
+
+// Its `bytes` are all that it holds, and can be inspected and altered.
+pub type SimulatedStore { pub bytes: List<u8>, health: Health = :up }
+
+pub fn SimulatedStore.new() -> SimulatedStore { SimulatedStore { bytes: [] } }
+
+// The store stops answering, and keeps its bytes.
+pub fn SimulatedStore.take_down(edit self) { @health = :down }
+
+pub fn SimulatedStore.bring_up(edit self) { @health = :up }
+
+// The store goes down halfway through its next save.
+pub fn SimulatedStore.interrupt_next(edit self) { @health = :failing }
+
+pub SimulatedStore is Store {
+  fn load(edit self) -> Store.load {
+    if @health is :down { :failed } else { :loaded(@bytes) }
+  }
+
+  fn save(edit self, offset: Size, bytes: [u8]) -> Store.save {
+    if offset > @bytes.size { return :failed }
+
+    (outcome, size) = attempt(edit @health, bytes.size)
+    @bytes.grow_to(offset + size, 0)
+    @bytes[offset..][..size].copy_from(bytes[..size])
+    if outcome is :done { :done } else { :failed }
+  }
+
+  fn truncate(edit self, size: Size) -> Store.truncate {
+    if @health is :down { return :failed }
+    @bytes.truncate(size)
+    :done
   }
 }

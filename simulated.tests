@@ -37,3 +37,23 @@ test "an interrupted write is half done, and leaves the site down" {
   sites.bring_up(site)
   expect sites.bytes_at(0, 4) == [1, 2, 0, 0]
 }
+
+test "a store's bytes can be added to, saved over and cut short" {
+  var store = SimulatedStore.new()
+  expect store.save(0, [1, 2, 3]) == :done and store.save(2, [4, 5]) == :done
+  expect store.save(0, [6]) == :done and store.save(5, [7]) == :failed
+  expect store.load() == :loaded([6, 2, 4, 5])
+  expect store.truncate(1) == :done and store.bytes == [6]
+}
+
+test "a torn save leaves its first half, and the store down" {
+  var store = SimulatedStore.new()
+  store.bytes = [1, 2, 3]
+  store.interrupt_next()
+  expect store.save(0, [4, 5, 6, 7]) == :failed
+  expect store.load() == :failed and store.save(0, [8]) == :failed and store.truncate(0) == :failed
+  store.bring_up()
+  expect store.load() == :loaded([4, 5, 3])
+  store.take_down()
+  expect store.load() == :failed
+}
