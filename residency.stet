@@ -63,6 +63,10 @@ pub type Problem =
   | destroyed(RangeId)
   | partial_block
   | empty_note
+  | store_failed
+  | empty_store
+  | store_in_use
+  | bad_record
   // Each of the rest names the first block that it's about.
   | unmapped(Int)
   | unreachable(Size)
@@ -81,6 +85,10 @@ Problem is Shown {
       :destroyed(range) => "range {u32(range)} has been destroyed"
       :partial_block => "the data isn't a whole number of blocks"
       :empty_note => "a sign-off needs a note of who vouches for it"
+      :store_failed => "the store has failed, and has to be opened again"
+      :empty_store => "the store holds no volume"
+      :store_in_use => "the store isn't empty"
+      :bad_record => "the store's record is damaged, or isn't a volume's"
       :unmapped(block) => "block {block} isn't in any range"
       :unreachable(block) => "every up-to-date copy of block {block} is at a site that's down"
       :lost(block) => "every up-to-date copy of block {block} has been lost"
