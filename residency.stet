@@ -2,19 +2,24 @@
 
 pub module
 
-part access, moving
+part access, moving, restart
 
+import bytes as encoding
 import sorted { SortedMap }
 import ./core/extents { Extent, ExtentTable, Replica, State }
+import ./core/journal as journals { Journal }
+import ./core/keeper as keepers
 import ./core/placement
 import ./core/plan as plans
 import ./core/planner
+import ./core/record { Change, Entry, Snapshot }
 import ./core/site { Site, index_of }
 import ./core/space { Space }
 import ./core/span as spans { block_limit }
 import ./core/watchlist { Watchlist }
 import ./range as ranges { is_held, lacks_sign_off, placements }
 import ./sites { Outcome, SiteId, Sites }
+import ./store { Store }
 
 // There's one way each to write to a site, to read from one, to erase a copy and to erase free
 // room, and one way for the table or a range to forget a copy. So the claims on those functions
@@ -99,7 +104,9 @@ Problem is Shown {
 }
 
 // It's unique because two copies of a volume would each give away the same room at the sites.
-pub unique type Volume {
+// A plain `Volume` is forgotten when the program stops, and a `StoredVolume` isn't.
+pub unique type Volume<K: Keeper = NoStore> {
+  keeper: K,
   pub readonly options: Options,
   sites: List<Site> = [],
   ranges: List<Range> = [],
@@ -145,13 +152,14 @@ pub unique type Volume {
   // Only `sign_off` lets a range stop waiting for a lost disk.
   claim every method except [sign_off, range_at] { @keeps_losses(old self) }
   // A rule changes only when a call asks for that.
-  claim every method except [add_range, set_rule, withdraw, destroy, range_at] {
+  claim every method except [add_range, add_unplaced_range, set_rule, withdraw, destroy, range_at] {
     @ranges.size == old @ranges.size and @keeps_rules(old self, changed: none)
   }
   // A copy becomes up to date only by a write, by a move's `fill`, or as a new range's blank room.
   claim every method except [
     add_range,
     reserve,
+    occupy,
     write,
     write_first,
     fill,
@@ -169,7 +177,7 @@ spec fn agrees(table: ExtentTable, range: Range) -> Bool {
   }
 }
 
-spec fn Volume.keeps_histories(self, earlier: Volume) -> Bool {
+spec fn Volume.keeps_histories(self, earlier: Volume<K>) -> Bool {
   @ranges.size >= earlier.ranges.size and every at, was in earlier.ranges {
     every site: SiteId {
       every block in 0..block_limit {
@@ -179,7 +187,7 @@ spec fn Volume.keeps_histories(self, earlier: Volume) -> Bool {
   }
 }
 
-spec fn Volume.keeps_losses(self, earlier: Volume) -> Bool {
+spec fn Volume.keeps_losses(self, earlier: Volume<K>) -> Bool {
   @ranges.size >= earlier.ranges.size and every at, was in earlier.ranges {
     every site: SiteId {
       not lacks_sign_off(was.history, site) or lacks_sign_off(@ranges[at].history, site)
@@ -187,7 +195,7 @@ spec fn Volume.keeps_losses(self, earlier: Volume) -> Bool {
   }
 }
 
-spec fn Volume.revives_nothing(self, earlier: Volume) -> Bool {
+spec fn Volume.revives_nothing(self, earlier: Volume<K>) -> Bool {
   every block in 0..block_limit {
     every site: SiteId {
       not @table.is_fresh_at(block, site) or earlier.table.is_fresh_at(block, site)
@@ -196,19 +204,23 @@ spec fn Volume.revives_nothing(self, earlier: Volume) -> Bool {
 }
 
 // Each range that `earlier` had, other than `changed`, is still there with the same rule.
-spec fn Volume.keeps_rules(self, earlier: Volume, changed: RangeId?) -> Bool {
+spec fn Volume.keeps_rules(self, earlier: Volume<K>, changed: RangeId?) -> Bool {
   @ranges.size >= earlier.ranges.size and every at, was in earlier.ranges {
     (changed is some(id) and at == u32(id))
       or (@ranges[at].rule == was.rule and @ranges[at].is_destroyed == was.is_destroyed)
   }
 }
 
-pub fn Volume.new(options: Options = Options {}) -> Volume { Volume { options } }
+pub fn Volume.new(options: Options = Options {}) -> Volume<K> fails K.Failure {
+  Volume { keeper: K.start(options), options }
+}
 
 // Adds a blank site with room for `capacity` blocks. It gets no data until a rule approves it.
-pub fn Volume.add_site(edit self, name: Str, capacity: Size) -> SiteId fails Problem {
+pub fn Volume.add_site(edit self, name: Str, capacity: Size) -> SiteId fails Problem | K.Failure {
+  @keeper.check()
   if capacity > block_limit / @options.block_size { fail :site_too_large }
 
+  @commit_ahead(:site_added(name, capacity))
   spare = capacity - capacity * @options.full_percent / 100
   @sites.push(Site { name, space: Space.new(capacity), spare })
   SiteId(u32(@sites.size - 1))
@@ -225,22 +237,26 @@ pub fn Volume.site(self, id: SiteId) -> SiteStatus fails Problem {
 }
 
 // Stops using a site until `mark_up`. A site that fails a call is marked down without being asked.
-pub fn Volume.mark_down(edit self, id: SiteId) fails Problem {
+pub fn Volume.mark_down(edit self, id: SiteId) fails Problem | K.Failure {
+  @keeper.check()
   @check_site(id)
   @set_up(id, false)
+  @commit()
 }
 
 // Starts using a site again, which must still have its data. If it doesn't, call `mark_lost` first.
-pub fn Volume.mark_up(edit self, id: SiteId) fails Problem {
+pub fn Volume.mark_up(edit self, id: SiteId) fails Problem | K.Failure {
+  @keeper.check()
   @check_site(id)
   @set_up(id, true)
+  @commit()
 }
 
 // Stops trusting what a site holds now, as when its disk has been replaced. That doesn't count as
 // erasing it, so a range that has room there can't complete a withdrawal from the site until
 // `sign_off`. In case the disk was restored from a backup, steps erase all of its free room that
 // the volume has ever used, and none of that is handed out until they have.
-pub fn Volume.mark_lost(edit self, id: SiteId) fails Problem {
+pub fn Volume.mark_lost(edit self, id: SiteId) fails Problem | K.Failure {
   // Each range that has any room there is told, whatever the room holds, and no other is.
   claim if succeeds {
     every at, was in old @ranges {
@@ -254,7 +270,9 @@ pub fn Volume.mark_lost(edit self, id: SiteId) fails Problem {
     every block in 0..block_limit { not @table.is_fresh_at(block, id) }
   }
 
+  @keeper.check()
   @check_site(id)
+  @commit_ahead(:lost(id))
   @moves = none
   @sites[index_of(id)].space.distrust()
   for at, edit range in @ranges {
@@ -290,7 +308,7 @@ pub fn Volume.mark_lost(edit self, id: SiteId) fails Problem {
 // Records that the disks that a site has lost so far were wiped or destroyed. The note says who
 // vouches for that, and goes into the history of each range that has such a loss. It erases
 // nothing, so the site may be down.
-pub fn Volume.sign_off(edit self, id: SiteId, note: Str) fails Problem {
+pub fn Volume.sign_off(edit self, id: SiteId, note: Str) fails Problem | K.Failure {
   claim succeeds == (u32(id) < old @sites.size and not note.is_empty())
   claim if fails { identical(self, old self) }
   claim if succeeds {
@@ -302,8 +320,10 @@ pub fn Volume.sign_off(edit self, id: SiteId, note: Str) fails Problem {
     }
   }
 
+  @keeper.check()
   @check_site(id)
   if note.is_empty() { fail :empty_note }
+  @commit_ahead(:signed_off(id, note))
   for edit range in @ranges { range.record_sign_off(id, note) }
 }
 
@@ -311,7 +331,7 @@ pub fn Volume.sign_off(edit self, id: SiteId, note: Str) fails Problem {
 // sites they approve. Its blocks read as zeros until they're written. If another range is waiting
 // for room for a first approved copy, this one gets only its own first, and steps make the rest.
 pub fn Volume.add_range(edit self, name: Str, guardians: Str, span: Span, rule: Rule) -> RangeId
-    fails Problem {
+    fails Problem | K.Failure {
   claim if succeeds {
     u32(result) == old @ranges.size
       and @ranges.size == old @ranges.size + 1
@@ -322,15 +342,9 @@ pub fn Volume.add_range(edit self, name: Str, guardians: Str, span: Span, rule: 
   claim @keeps_rules(old self, changed: none)
   claim if fails { identical(self, old self) }
 
-  if span.is_empty() { fail :empty_range }
-  for site in rule.approved { @check_site(site) }
-  if @range_overlapping(span) is some(other) { fail :overlaps(other) }
-
+  @keeper.check()
+  id = @add_unplaced_range(name, guardians, span, rule)
   copies = if @is_any_range_waiting() { 1 } else { rule.copies }
-  @moves = none
-  id = RangeId(u32(@ranges.size))
-  @ranges.push(Range.new(name, guardians, span, rule))
-  _ = @ranges_by_start.put(span.start, id)
   for chosen in placement.place(@sites, span, @range_at(id).rule.approved, copies) {
     var rest = chosen.blocks
     while not rest.is_empty() {
@@ -341,12 +355,32 @@ pub fn Volume.add_range(edit self, name: Str, guardians: Str, span: Span, rule: 
   }
 
   if not @range_at(id).unplaced().is_empty() { @watchlist.watch(id) }
+  @commit()
+  id
+}
+
+fn Volume.add_unplaced_range(
+  edit self,
+  name: Str,
+  guardians: Str,
+  span: Span,
+  rule: Rule,
+) -> RangeId fails Problem {
+  if span.is_empty() { fail :empty_range }
+  for site in rule.approved { @check_site(site) }
+  if @range_overlapping(span) is some(other) { fail :overlaps(other) }
+
+  @moves = none
+  id = RangeId(u32(@ranges.size))
+  @ranges.push(Range.new(name, guardians, span, rule))
+  _ = @ranges_by_start.put(span.start, id)
+  @keeper.note(:range_added(name, guardians, span, rule))
   id
 }
 
 // Replaces a range's rule. It binds every write from now on, whether or not there's room to meet
 // it.
-pub fn Volume.set_rule(edit self, id: RangeId, rule: Rule) fails Problem {
+pub fn Volume.set_rule(edit self, id: RangeId, rule: Rule) fails Problem | K.Failure {
   claim if succeeds { @ranges[u32(id)].rule.is_same_as(rule) }
   claim @keeps_rules(old self, changed: id)
   claim if fails { identical(self, old self) }
@@ -364,9 +398,11 @@ pub fn Volume.set_rule(edit self, id: RangeId, rule: Rule) fails Problem {
       and not (old @ranges)[u32(id)].is_destroyed
       and every site in rule.approved { u32(site) < old @sites.size })
 
+  @keeper.check()
   if @range(id).is_destroyed { fail :destroyed(id) }
   for site in rule.approved { @check_site(site) }
 
+  @commit_ahead(:rule_set(id, rule))
   @moves = none
   @watchlist.watch(id)
   @range_at(id).set_rule(rule)
@@ -377,7 +413,7 @@ pub fn Volume.set_rule(edit self, id: RangeId, rule: Rule) fails Problem {
 }
 
 // Takes one site off a range's list, if it's on it. `Range.withdrawal` says when that's complete.
-pub fn Volume.withdraw(edit self, id: RangeId, site: SiteId) fails Problem {
+pub fn Volume.withdraw(edit self, id: RangeId, site: SiteId) fails Problem | K.Failure {
   claim if succeeds { not @ranges[u32(id)].rule.approved.has(site) }
   claim if succeeds {
     was = (old @ranges)[u32(id)].rule
@@ -391,6 +427,7 @@ pub fn Volume.withdraw(edit self, id: RangeId, site: SiteId) fails Problem {
   claim if fails { identical(self, old self) }
   claim succeeds == (u32(id) < old @ranges.size and u32(site) < old @sites.size)
 
+  @keeper.check()
   @check_site(site)
   rule = @range(id).rule
   if rule.approved.has(site) {
@@ -400,7 +437,7 @@ pub fn Volume.withdraw(edit self, id: RangeId, site: SiteId) fails Problem {
 
 // Withdraws a range from every site, and lets even its last copy be erased. This can't be undone.
 // The range keeps its history, and its blocks, so that an old address can't reach others' data.
-pub fn Volume.destroy(edit self, id: RangeId) fails Problem {
+pub fn Volume.destroy(edit self, id: RangeId) fails Problem | K.Failure {
   claim if succeeds {
     @ranges[u32(id)].is_destroyed and @ranges[u32(id)].rule.approved.is_empty()
   }
@@ -408,8 +445,10 @@ pub fn Volume.destroy(edit self, id: RangeId) fails Problem {
   claim @keeps_rules(old self, changed: id)
   claim succeeds == (u32(id) < old @ranges.size)
 
+  @keeper.check()
   if @range(id).is_destroyed { return }
 
+  @commit_ahead(:destroyed(id))
   @moves = none
   @range_at(id).destroy()
   @table.set_states(@range_at(id).span, _ => :stale)
@@ -442,6 +481,7 @@ fn Volume.is_up(self, site: SiteId) -> Bool { @sites[index_of(site)].is_up }
 fn Volume.set_up(edit self, site: SiteId, is_up: Bool) {
   if @is_up(site) == is_up { return }
   @sites[index_of(site)].is_up = is_up
+  @keeper.note(:site_marked(site, is_up))
   @moves = none
   if not is_up { @watchlist.note_failure(site) }
 }
@@ -467,16 +507,24 @@ fn Volume.reserve(
   }
 
   continuing = @continuation(site, blocks.start)
-  edit space = @sites[index_of(site)].space
+  space = @sites[index_of(site)].space
   run = space.best_run(blocks.size(), continuing) else panic("a site is only chosen if it has room")
   placed = blocks.first(min(limit, run.size()))
-  space.allocate(run.first(placed.size()))
+  @occupy(id, placed, Replica { shift: run.start - placed.start, site, state })
+  placed
+}
 
-  @table.add(placed, Replica { shift: run.start - placed.start, site, state })
+// The replica's room has to be the start of a blank run.
+fn Volume.occupy(edit self, id: RangeId, blocks: Span, replica: Replica) {
+  require u32(id) < @ranges.size, @ranges[u32(id)].span.covers(blocks)
+
+  room = replica.room_for(blocks) else panic("a blank run is within its site")
+  @sites[index_of(replica.site)].space.allocate(room)
+  @table.add(blocks, replica)
 
   // allow(slow-guard): the loop is only over one range's approved sites.
-  @ranges[u32(id)].record_placement(site, placed)
-  placed
+  @ranges[u32(id)].record_placement(replica.site, blocks)
+  @keeper.note(:placed(id, blocks, replica))
 }
 
 // Returns where `block` would have to go at a site to lie right after the block before it.

@@ -29,6 +29,12 @@ pub fn Replica.outdated(self) -> State {
   if @state is :empty { :empty } else { :stale }
 }
 
+// Returns the site's own blocks that hold `blocks`, or none if no site could have those.
+pub fn Replica.room_for(self, blocks: Span) -> Span? {
+  if not -blocks.start <= @shift <= block_limit - blocks.end { return none }
+  Span { start: blocks.start + @shift, end: blocks.end + @shift }
+}
+
 // The replicas are in order of site, with at most one for each.
 pub data Extent { span: Span, replicas: [Replica] }
 

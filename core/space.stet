@@ -35,6 +35,10 @@ pub fn Space.best_run(self, wanted: Size, continuing: Size?) -> Span? {
   @by_size.last()?.value
 }
 
+pub fn Space.can_allocate(self, blocks: Span) -> Bool {
+  @by_start.get(blocks.start) is some(run) and run.covers(blocks)
+}
+
 // Marks blocks as used. They have to be the start of a run that `best_run` returned.
 pub fn Space.allocate(edit self, blocks: Span) {
   run = @by_start.get(blocks.start) else panic("blocks are allocated from the start of a free run")

@@ -1,8 +1,10 @@
+import bytes { Bytes }
+
 // One past the last block that a volume or a site can have.
 pub const block_limit = 1 << 56
 
 // The blocks from `start` up to, but not including, `end`.
-pub data Span { start: Size, end: Size } where start <= end
+pub data Span is Bytes { start: Size, end: Size } where start <= end
 
 pub fn Span.size(self) -> Size { @end - @start }
 

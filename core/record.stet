@@ -1,0 +1,26 @@
+// What a volume keeps in its store. The journal's first entry is a Snapshot, and each of the others
+// is an Entry. Nothing here comes from the bytes in a block, not even a checksum.
+
+import bytes { Bytes }
+import ../range { RangeId, Rule }
+import ../residency { Options }
+import ../sites { SiteId }
+import ./extents { Replica }
+import ./span { Span }
+
+pub data Snapshot is Bytes { options: Options }
+
+pub data Entry is Bytes { changes: List<Change> }
+
+// A change to where blocks are names their room, so that opening doesn't depend on how it's chosen.
+pub type Change =
+  | site_added(Text, Size)
+  // Whether it's up.
+  | site_marked(SiteId, Bool)
+  | lost(SiteId)
+  | signed_off(SiteId, Text)
+  // Its name, and then its guardians. It has no room yet.
+  | range_added(Text, Text, Span, Rule)
+  | rule_set(RangeId, Rule)
+  | destroyed(RangeId)
+  | placed(RangeId, Span, Replica)

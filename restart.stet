@@ -1,0 +1,88 @@
+// Keeping a volume's record in a store, and opening it again.
+//
+// A record may have been written by anyone, even if its checksums are right. So each part of it is
+// checked before it's used, and goes through the same code that a call does.
+
+part of residency
+
+// A volume that keeps its record in the `Store`. `StoredVolume.new` refuses a store that isn't
+// empty. Once a call has returned, all that it did is on record.
+pub type StoredVolume = Volume<InStore>
+
+// For code that takes either kind of volume, as in `fn report<K: Keeper>(volume: Volume<K>)`.
+pub trait Keeper = keepers.Keeper
+
+pub data NoStore {}
+
+pub type InStore {
+  internal journal: Journal,
+  internal unsaved: List<Change> = [],
+  // The record may then be behind the volume, or end in a torn save.
+  internal has_failed: Bool = false,
+}
+
+// Gives back the volume that the store has on record. Call it as `StoredVolume.open()`.
+pub fn Volume.open() -> StoredVolume fails Problem uses Store {
+  (journal, volume) = Journal.open(rebuild)
+  Volume {
+    keeper: InStore { journal },
+    options: volume.options,
+    sites: take volume.sites,
+    ranges: take volume.ranges,
+    ranges_by_start: take volume.ranges_by_start,
+    table: take volume.table,
+    watchlist: take volume.watchlist,
+  }
+}
+
+// Puts all that the volume has done so far on record.
+fn Volume.commit(edit self) fails K.Failure { @keeper.save() }
+
+// Puts a change on record before it's made, so that if the store fails, nobody is shown a decision
+// that a restart would forget.
+fn Volume.commit_ahead(edit self, take change: Change) fails K.Failure {
+  @keeper.note(change)
+  @keeper.save()
+}
+
+fn rebuild(entries: [[u8]]) -> Volume fails Problem {
+  snapshot = encoding.try_decode<Snapshot>(entries[0]) else fail :bad_record
+  var volume = Volume.new(snapshot.options)
+  for encoded in entries[1..] {
+    entry = encoding.try_decode<Entry>(encoded) else fail :bad_record
+    for change in entry.changes {
+      replay(edit volume, change) catch _ { fail :bad_record }
+    }
+  }
+
+  volume
+}
+
+fn replay(edit volume: Volume, change: Change) fails Problem {
+  match change {
+    :site_added(name, capacity) => _ = volume.add_site(name, capacity)
+    :site_marked(site, is_up) => if is_up { volume.mark_up(site) } else { volume.mark_down(site) }
+    :lost(site) => volume.mark_lost(site)
+    :signed_off(site, note) => volume.sign_off(site, note)
+    :range_added(name, guardians, span, rule) =>
+      volume.watchlist.watch(volume.add_unplaced_range(name, guardians, span, rule))
+    :rule_set(id, rule) => volume.set_rule(id, rule)
+    :destroyed(id) => volume.destroy(id)
+    :placed(id, blocks, replica) => {
+      check_placement(volume.table, volume.range(id), replica.site, blocks)
+      room = replica.room_for(blocks) else fail :bad_record
+      if not volume.sites[index_of(replica.site)].space.can_allocate(room) { fail :bad_record }
+      volume.occupy(id, blocks, replica)
+    }
+  }
+}
+
+fn check_placement(table: ExtentTable, range: Range, site: SiteId, blocks: Span) fails Problem {
+  if blocks.is_empty()
+      or not range.approves(site)
+      or not range.span.covers(blocks)
+      or blocks.start > range.placed().end
+      or table.within(blocks).any(extent => extent.replica_at(site) is not none) {
+    fail :bad_record
+  }
+}

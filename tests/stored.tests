@@ -1,0 +1,59 @@
+// Helpers for tests of a volume that has a store.
+
+import residency {
+  Event, Keeper, Location, Options, RangeId, Rule, SiteStatus, Span, StoredVolume, Volume,
+  Withdrawal,
+}
+import residency/sites { SiteId }
+
+// The same sites as `three_sites`, with a step of 10 blocks.
+pub fn three_stored_sites() -> StoredVolume {
+  var volume = StoredVolume.new(Options { block_size: 1, step_blocks: 10, full_percent: 100 })
+  for name in ["marae", "office", "city"] { _ = volume.add_site(name, 100) }
+  volume
+}
+
+// All that a volume says about itself.
+pub data Outline { options: Options, sites: List<SiteStatus>, ranges: List<RangeOutline> }
+
+pub data RangeOutline {
+  name: Text,
+  guardians: Text,
+  span: Span,
+  rule: Rule,
+  is_destroyed: Bool,
+  history: List<Event>,
+  withdrawals: List<Withdrawal?>,
+  locations: List<Location>,
+}
+
+pub fn outline<K: Keeper>(volume: Volume<K>) -> Outline {
+  var sites = List<SiteStatus>(), ranges = List<RangeOutline>()
+  loop {
+    sites.push(volume.site(SiteId(u32(sites.size))) catch _ { break })
+  }
+
+  loop {
+    id = RangeId(u32(ranges.size))
+    range = volume.range(id) catch _ { break }
+    ranges.push(RangeOutline {
+      name: range.name,
+      guardians: range.guardians,
+      span: range.span,
+      rule: range.rule,
+      is_destroyed: range.is_destroyed,
+      history: range.history,
+      withdrawals: List.filled_by(sites.size, at => range.withdrawal(SiteId(u32(at)))),
+      locations: volume.locations(id),
+    })
+  }
+
+  Outline { options: volume.options, sites, ranges }
+}
+
+// Drops the volume, and opens the store, which has to give the same one back.
+pub fn restart(edit volume: StoredVolume) {
+  before = outline(volume)
+  volume = StoredVolume.open()
+  expect outline(volume) == before
+}
