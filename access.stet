@@ -3,7 +3,9 @@
 part of residency
 
 // Fills `bytes` with whole blocks, from `first_block` on. If a site fails, it tries the next copy.
-pub fn Volume.read(edit self, first_block: Int, edit bytes: [u8]) fails Problem uses Sites {
+pub fn Volume.read(edit self, first_block: Int, edit bytes: [u8]) fails Problem | K.Failure
+    uses Sites {
+  @keeper.check()
   blocks = @blocks_for(first_block, bytes.size)
   var rest = blocks
   while not rest.is_empty() {
@@ -11,7 +13,10 @@ pub fn Volume.read(edit self, first_block: Int, edit bytes: [u8]) fails Problem 
     var part = extent.span
     edit unread = bytes[@bytes_between(blocks.start, part.start)..]
     if @best_source(extent) is some(source) {
-      if not @fetch(source, part, edit unread) { continue }
+      if not @fetch(source, part, edit unread) {
+        @commit()
+        continue
+      }
     } else {
       (id, in_range) = @first_range_in(part)
       if not @range_at(id).is_unplaced(part.start) { fail why_unreadable(extent) }
@@ -28,9 +33,11 @@ pub fn Volume.read(edit self, first_block: Int, edit bytes: [u8]) fails Problem 
 // no blocks.
 //
 // If it fails with `write_failed`, the blocks before the one that's named were written, and each
-// byte from there on is either old or new. Any other failure changes nothing.
-pub fn Volume.write(edit self, first_block: Int, bytes: [u8]) -> ignorable Size fails Problem
-    uses Sites {
+// byte from there on is either old or new. After `store_failed`, any of its bytes may be either.
+// Any other failure changes nothing.
+pub fn Volume.write(edit self, first_block: Int, bytes: [u8]) -> ignorable Size
+    fails Problem | K.Failure uses Sites {
+  @keeper.check()
   blocks = @blocks_for(first_block, bytes.size)
   @check_writable(blocks)
 
@@ -38,11 +45,16 @@ pub fn Volume.write(edit self, first_block: Int, bytes: [u8]) -> ignorable Size 
   while not rest.is_empty() {
     (id, in_range) = @first_range_in(rest)
     (part, copies) = @write_first(id, in_range, bytes[@bytes_between(blocks.start, rest.start)..])
-    if copies == 0 { fail :write_failed(part.start) }
+    if copies == 0 {
+      @commit()
+      fail :write_failed(part.start)
+    }
+
     fewest = min(copies, fewest else copies)
     rest = rest.rest_from(part.end)
   }
 
+  @commit()
   fewest else 0
 }
 
@@ -118,6 +130,8 @@ fn Volume.write_first(edit self, id: RangeId, blocks: Span, bytes: [u8]) -> (Spa
       if torn.has(replica.site) { return :stale }
       if missed.has(replica.site) { replica.outdated() } else { :current }
     })
+
+    @note_states(part)
   }
 
   (part, copies)
@@ -129,7 +143,7 @@ fn Volume.distrust_torn(edit self, blocks: Span, torn: [SiteId]) {
   for site in torn {
     extent = @table.first_in(blocks)
     if not extent.is_fresh_at(site) or extent.replicas.count(replica => replica.is_fresh()) > 1 {
-      @table.set_state(blocks, site, :stale)
+      @set_state(blocks, site, :stale)
     }
   }
 }

@@ -19,7 +19,8 @@ pub fn Volume.plan(edit self) -> Plan {
 // Carries out part of the next move, which copies or erases at most `step_blocks` blocks, and
 // returns that part. It returns none if there's nothing more that can be done. Any other call can
 // be made between steps.
-pub fn Volume.step(edit self) -> Move? uses Sites {
+pub fn Volume.step(edit self) -> Move? fails K.Failure uses Sites {
+  @keeper.check()
   loop {
     if @moves is none {
       (first_moves, may_reclaim) = planner.first_moves(@sites, @ranges, @table)
@@ -32,8 +33,11 @@ pub fn Volume.step(edit self) -> Move? uses Sites {
 
     move = try @moves?.last()
 
+    carried_out = @carry_out(move)
+    @commit()
+
     // If a site fails, it's marked down, so the next plan does without it.
-    done = @carry_out(move) else continue
+    done = carried_out else continue
 
     edit moves = @moves else panic("a step that succeeds keeps the plan")
     _ = moves.pop()
@@ -50,7 +54,7 @@ pub fn Volume.step(edit self) -> Move? uses Sites {
 
 // Takes steps until there's nothing more that can be done. If it returns no shortfalls, every rule
 // is met and every withdrawal is complete, as far as the volume knows which sites are up.
-pub fn Volume.settle(edit self) -> List<Shortfall> uses Sites {
+pub fn Volume.settle(edit self) -> List<Shortfall> fails K.Failure uses Sites {
   while @step() is not none {}
   @plan().shortfalls
 }
@@ -122,18 +126,18 @@ fn Volume.fill(edit self, id: RangeId, blocks: Span, site: SiteId, limit: Size) 
   var bytes = List.filled(@bytes_between(part.start, part.end), u8(0))
   if not @fetch(source, part, edit bytes) {
     // The blocks couldn't be read after all.
-    if not has_room { @table.set_state(part, site, :empty) }
+    if not has_room { @set_state(part, site, :empty) }
     return none
   }
 
   outcome = @store(id, target, part, bytes)
   if outcome is not :done {
-    if outcome is :interrupted { @table.set_state(part, site, :stale) }
+    if outcome is :interrupted { @set_state(part, site, :stale) }
     @set_up(site, false)
     return none
   }
 
-  @table.set_state(part, site, :current)
+  @set_state(part, site, :current)
   part
 }
 
@@ -206,7 +210,7 @@ fn Volume.wipe(edit self, id: RangeId, replica: Replica, blocks: Span) -> Bool {
   outcome =
     Sites.erase(replica.site, @offset_at(replica, blocks), @bytes_between(blocks.start, blocks.end))
   if outcome is not :done {
-    if outcome is :interrupted { @table.set_state(blocks, replica.site, replica.outdated()) }
+    if outcome is :interrupted { @set_state(blocks, replica.site, replica.outdated()) }
     @set_up(replica.site, false)
     return false
   }
@@ -227,6 +231,7 @@ fn Volume.release(edit self, id: RangeId, erased: Replica, blocks: Span) {
   @sites[index_of(erased.site)].space.release(room)
   @ranges[u32(id)].record_erasure(erased.site, blocks)
   @watchlist.note_erasure(id, erased.site)
+  @keeper.note(:erased(id, blocks, erased.site))
 }
 
 // Erases the start of `room`, which is in the site's own blocks, so that it can be handed out.
@@ -260,5 +265,6 @@ fn Volume.scrub(edit self, site: SiteId, room: Span) -> Span? {
   }
 
   @sites[index_of(site)].space.trust(part)
+  @keeper.note(:scrubbed(site, part))
   part
 }

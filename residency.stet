@@ -23,15 +23,16 @@ import ./store { Store }
 
 // There's one way each to write to a site, to read from one, to erase a copy and to erase free
 // room, and one way for the table or a range to forget a copy. So the claims on those functions
-// cover every call of a volume.
+// cover every call of a volume. Opening only replays what those functions have put on record.
 claim never uses Sites.write except [Volume.store]
 claim never uses Sites.read except [Volume.fetch]
 claim never uses Volume.wipe except [Volume.erase]
 claim never uses Sites.erase except [Volume.wipe, Volume.scrub]
-claim never uses Space.trust except [Volume.scrub]
-claim never uses Volume.release except [Volume.wipe]
+claim never uses Space.trust except [Volume.scrub, replay]
+claim never uses Volume.release except [Volume.wipe, replay]
 claim never uses ExtentTable.remove except [Volume.release]
 claim never uses Range.record_erasure except [Volume.release]
+claim never uses replay except [Volume.open]
 
 pub type Span = spans.Span
 pub type Range = ranges.Range
@@ -160,6 +161,7 @@ pub unique type Volume<K: Keeper = NoStore> {
     add_range,
     reserve,
     occupy,
+    set_state,
     write,
     write_first,
     fill,
@@ -484,6 +486,11 @@ fn Volume.set_up(edit self, site: SiteId, is_up: Bool) {
   @keeper.note(:site_marked(site, is_up))
   @moves = none
   if not is_up { @watchlist.note_failure(site) }
+}
+
+fn Volume.set_state(edit self, blocks: Span, site: SiteId, state: State) {
+  @table.set_state(blocks, site, state)
+  @keeper.note(:state_set(blocks, site, state))
 }
 
 fn Volume.is_any_range_waiting(edit self) -> Bool {

@@ -45,6 +45,16 @@ fn Volume.commit_ahead(edit self, take change: Change) fails K.Failure {
   @keeper.save()
 }
 
+// Call this when the states of the copies of these blocks have changed.
+fn Volume.note_states(edit self, blocks: Span) {
+  if not K.has_store { return }
+  for extent in @table.within(blocks) {
+    for replica in extent.replicas {
+      @keeper.note(:state_set(extent.span, replica.site, replica.state))
+    }
+  }
+}
+
 fn rebuild(entries: [[u8]]) -> Volume fails Problem {
   snapshot = encoding.try_decode<Snapshot>(entries[0]) else fail :bad_record
   var volume = Volume.new(snapshot.options)
@@ -74,6 +84,17 @@ fn replay(edit volume: Volume, change: Change) fails Problem {
       if not volume.sites[index_of(replica.site)].space.can_allocate(room) { fail :bad_record }
       volume.occupy(id, blocks, replica)
     }
+    :state_set(blocks, site, state) => volume.table.set_state(blocks, site, state)
+    :erased(id, blocks, site) => {
+      replica = held_copy(volume.table, volume.range(id), site, blocks)
+      volume.release(id, replica, blocks)
+    }
+    :scrubbed(site, room) => {
+      volume.check_site(site)
+      edit space = volume.sites[index_of(site)].space
+      if not space.can_trust(room) { fail :bad_record }
+      space.trust(room)
+    }
   }
 }
 
@@ -85,4 +106,14 @@ fn check_placement(table: ExtentTable, range: Range, site: SiteId, blocks: Span)
       or table.within(blocks).any(extent => extent.replica_at(site) is not none) {
     fail :bad_record
   }
+}
+
+// Returns the site's copy of these blocks, which have to be the range's, and lie side by side
+// there.
+fn held_copy(table: ExtentTable, range: Range, site: SiteId, blocks: Span) -> Replica
+    fails Problem {
+  if blocks.is_empty() or not range.span.covers(blocks) { fail :bad_record }
+  extent = table.first_in(blocks)
+  if extent.span != blocks { fail :bad_record }
+  extent.replica_at(site) else fail :bad_record
 }

@@ -11,6 +11,7 @@ import ./record { Change, Entry, Snapshot }
 
 pub trait Keeper: Owned {
   type Failure
+  const has_store: Bool
   start(options: Options) -> Self fails Self.Failure
 
   // Fails if the store ever has.
@@ -24,6 +25,7 @@ pub trait Keeper: Owned {
 }
 
 NoStore is Keeper {
+  has_store = false
   fn start(_options: Options) -> NoStore { NoStore {} }
   fn check(self) {}
   fn note(edit self, take _change: Change) {}
@@ -31,6 +33,8 @@ NoStore is Keeper {
 }
 
 InStore is Keeper {
+  has_store = true
+
   fn start(options: Options) -> InStore fails Problem {
     InStore { journal: Journal.create(bytes.encode(Snapshot { options })) }
   }

@@ -5,7 +5,7 @@ import bytes { Bytes }
 import ../range { RangeId, Rule }
 import ../residency { Options }
 import ../sites { SiteId }
-import ./extents { Replica }
+import ./extents { Replica, State }
 import ./span { Span }
 
 pub data Snapshot is Bytes { options: Options }
@@ -24,3 +24,7 @@ pub type Change =
   | rule_set(RangeId, Rule)
   | destroyed(RangeId)
   | placed(RangeId, Span, Replica)
+  | state_set(Span, SiteId, State)
+  | erased(RangeId, Span, SiteId)
+  // The blocks are the site's own.
+  | scrubbed(SiteId, Span)

@@ -59,6 +59,10 @@ pub fn Space.distrust(edit self) {
   @suspect.add_all(used)
 }
 
+pub fn Space.can_trust(self, blocks: Span) -> Bool {
+  not blocks.is_empty() and @suspect.first()?.first(blocks.size()) == blocks
+}
+
 // Marks the first suspect blocks as blank, now that they've been erased.
 pub fn Space.trust(edit self, blocks: Span) {
   if @suspect.take_first(blocks.size()) != blocks { panic("suspect blocks are erased in order") }

@@ -3,7 +3,7 @@ import residency/simulated { SimulatedSites, SimulatedStore }
 import residency/sites { SiteId, Sites }
 import residency/store { Store }
 import ./helpers { add, add_written, bytes_in, city, marae, office, rule, settled, span }
-import ./stored { outline, restart, three_stored_sites }
+import ./stored { expect_no_changed_byte_to_matter, outline, restart, three_stored_sites }
 
 with Sites = SimulatedSites.new(), Store = SimulatedStore.new()
 
@@ -118,4 +118,145 @@ test "a volume without a store never calls one" {
   volume.destroy(first)
   expect settled(edit volume) == []
   expect Store.load never called and Store.save never called
+}
+
+fn sevens(count: Size) -> List<u8> { List.filled(count, u8(7)) }
+
+test "a loss and its sign-off outlast restarts" {
+  var volume = three_stored_sites()
+  id = add_written(edit volume, span(0, 100), [marae, office], 2)
+  Sites.replace_disk(marae)
+  volume.mark_lost(marae)
+  volume.set_rule(id, rule([office], 1))
+  _ = volume.settle()
+  volume.mark_down(city)
+
+  calls = site_calls()
+  restart(edit volume)
+  expect site_calls() == calls and not volume.site(city).is_up
+  expect bytes_in(edit volume, span(0, 100)) == sevens(100)
+  expect volume.range(id).withdrawal(marae) == :awaiting_sign_off
+  expect settled(edit volume) == [(id, :no_sign_off(marae), 100)]
+
+  note = "Kua whakakorehia, tiwhikete 12 (Ōtaki)"
+  volume.sign_off(marae, note)
+  restart(edit volume)
+  expect volume.range(id).withdrawal(marae) == :complete
+  expect volume.range(id).history.has(:signed_off(marae, note))
+  expect "{volume.range(id).history}".contains(note)
+}
+
+fn site_calls() -> Int {
+  Sites.read.calls.size + Sites.write.calls.size + Sites.erase.calls.size
+}
+
+test "steps go on from where they were" {
+  var volume = three_stored_sites()
+  id = add_written(edit volume, span(0, 100), [marae], 1)
+  volume.set_rule(id, rule([office], 1))
+  for _ in 0..3 { _ = volume.step() }
+
+  restart(edit volume)
+  expect volume.site(office).used == 30 and Sites.count_held(office, 7) == 30
+  expect volume.range(id).withdrawal(marae) == :pending(100)
+  expect settled(edit volume) == [] and Sites.bytes_written(office) == 100
+  expect volume.range(id).withdrawal(marae) == :complete
+}
+
+test "a copy that missed a write is still out of date after a restart" {
+  var volume = three_stored_sites()
+  _ = add_written(edit volume, span(0, 100), [marae, office], 2)
+  Sites.take_down(marae)
+  expect volume.write(0, List.filled(100, u8(8))) == 1
+
+  restart(edit volume)
+  Sites.bring_up(marae)
+  volume.mark_up(marae)
+  volume.mark_down(office)
+  expect bytes_in(edit volume, span(0, 100)) fails :unreachable(0)
+}
+
+test "what a failed read or write found out is on record" {
+  var volume = three_stored_sites()
+  _ = add_written(edit volume, span(0, 100), [marae, office], 2)
+  if each(true, false) {
+    for site in [marae, office] { Sites.take_down(site) }
+    expect bytes_in(edit volume, span(0, 100)) fails :unreachable(0)
+  } else {
+    for site in [marae, office] { Sites.interrupt_next(site) }
+    expect volume.write(0, List.filled(100, u8(8))) fails :write_failed(0)
+  }
+
+  restart(edit volume)
+  expect not volume.site(marae).is_up and not volume.site(office).is_up
+}
+
+test "a restored disk's free room is still scrubbed after a restart, and only once" {
+  var volume = three_stored_sites()
+  id = add_written(edit volume, span(0, 100), [marae], 1)
+  volume.set_rule(id, rule([office], 1))
+  _ = volume.settle()
+  _ = Sites.write(marae, 0, sevens(100))
+  volume.mark_lost(marae)
+
+  restart(edit volume)
+  _ = add(edit volume, span(100, 200), [marae], 1)
+  expect bytes_in(edit volume, span(100, 200)) == List.filled(100, u8(0))
+
+  erases = Sites.erase.calls.size
+  for _ in 0..each(0, 4) { _ = volume.step() }
+  restart(edit volume)
+  expect settled(edit volume) == [] and Sites.erase.calls.size == erases + 10
+  expect bytes_in(edit volume, span(100, 200)) == List.filled(100, u8(0))
+  expect Sites.count_held(marae, 7) == 0
+}
+
+test "empty room is still given up after a restart" {
+  var volume = three_stored_sites()
+  unreachable = add_written(edit volume, span(0, 100), [marae], 1)
+  volume.set_rule(unreachable, rule([marae, office], 1))
+  moving = add_written(edit volume, span(100, 200), [city], 1)
+  volume.mark_down(marae)
+  _ = volume.settle()
+  expect volume.site(office).used == 100
+
+  restart(edit volume)
+  volume.set_rule(moving, rule([office], 1))
+  _ = volume.settle()
+  expect volume.range(moving).withdrawal(city) == :complete
+}
+
+test "a store that fails stops the volume until it's opened again" {
+  var volume = three_stored_sites()
+  id = add_written(edit volume, span(0, 100), [marae], 1)
+  Store.take_down()
+  expect volume.withdraw(id, marae) fails :store_failed
+
+  Store.bring_up()
+  calls = site_calls()
+  expect bytes_in(edit volume, span(0, 100)) fails :store_failed
+  expect volume.write(0, [8]) fails :store_failed
+  expect volume.step() fails :store_failed
+  expect volume.settle() fails :store_failed
+  expect site_calls() == calls
+
+  restart(edit volume)
+  expect volume.range(id).approves(marae) and bytes_in(edit volume, span(0, 100)) == sevens(100)
+  expect_no_changed_byte_to_matter()
+  expect StoredVolume.new() fails :store_in_use
+}
+
+test "the record is the same whatever the blocks hold" {
+  var records = List<List<u8>>()
+  for byte in [u8(0), 7, 255] {
+    Store.bytes.clear()
+    var volume = three_stored_sites()
+    id = add(edit volume, span(0, 100), [marae, office], 2)
+    volume.write(0, List.filled(100, byte))
+    volume.set_rule(id, rule([city], 1))
+    _ = volume.settle()
+    records.push(Store.bytes)
+  }
+
+  expect records[0] == records[1] and records[1] == records[2]
 }

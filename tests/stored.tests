@@ -4,7 +4,9 @@ import residency {
   Event, Keeper, Location, Options, RangeId, Rule, SiteStatus, Span, StoredVolume, Volume,
   Withdrawal,
 }
+import residency/simulated { SimulatedStore }
 import residency/sites { SiteId }
+import residency/store { Store }
 
 // The same sites as `three_sites`, with a step of 10 blocks.
 pub fn three_stored_sites() -> StoredVolume {
@@ -56,4 +58,23 @@ pub fn restart(edit volume: StoredVolume) {
   before = outline(volume)
   volume = StoredVolume.open()
   expect outline(volume) == before
+}
+
+// Changes each byte of the store in turn. Opening has to give the same volume, or change nothing.
+pub fn expect_no_changed_byte_to_matter() {
+  :loaded(held) = Store.load() else panic("the store is up")
+  var store = SimulatedStore.new()
+  store.bytes = held
+  expected = with Store = edit store { outline(StoredVolume.open()) }
+  for at in 0..held.size {
+    store.bytes = held
+    store.bytes[at] ^= u8(1 + at * 37 % 255)
+    changed = store.bytes
+    opened = with Store = edit store { outline(StoredVolume.open()) } catch problem {
+      expect problem == :bad_record and store.bytes == changed
+      continue
+    }
+
+    expect opened == expected
+  }
 }
