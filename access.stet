@@ -79,8 +79,11 @@ fn Volume.may_write(self, id: RangeId, site: SiteId) -> Bool {
 // Writes the first extent in `blocks`. It returns that extent's span, and how many sites took it.
 fn Volume.write_first(edit self, id: RangeId, blocks: Span, bytes: [u8]) -> (Span, Size) {
   // Once any site has taken a write, no copy that missed it counts as up to date.
-  claim (result.1 > 0) == (Volume.store(_, _, _, _, _) returned :done)
-  claim if result.1 > 0 {
+  claim if succeeds {
+    (result.1 > 0) == (Volume.store(_, _, _, _, _) returned :done)
+  }
+
+  claim if succeeds and result.1 > 0 {
     every block in result.0.start..result.0.end {
       every site: SiteId {
         if @table.is_fresh_at(block, site) {
@@ -111,6 +114,12 @@ fn Volume.write_first(edit self, id: RangeId, blocks: Span, bytes: [u8]) -> (Spa
       continue
     }
 
+    if K.has_store {
+      reached =
+        extent.replicas[..=at].filter(each => torn.has(each.site) or not missed.has(each.site))
+      @keeper.save(@write_precautions(extent, reached, failed))
+    }
+
     outcome = @store(id, replica, part, bytes)
     if outcome is not :done {
       failed.push(replica.site)
@@ -135,6 +144,29 @@ fn Volume.write_first(edit self, id: RangeId, blocks: Span, bytes: [u8]) -> (Spa
   }
 
   (part, copies)
+}
+
+// If the program stops during a write, the copies may differ. Any one that was up to date has only
+// old and new bytes, so the best of those is kept, and steps repair the rest from it. Room that the
+// write may have reached is no longer empty.
+fn Volume.write_precautions(
+  self,
+  extent: Extent,
+  reached: [Replica],
+  failed: [SiteId],
+) -> List<Change> {
+  kept = extent.replicas
+    .filter(replica => replica.is_fresh())
+    .min_by(
+      replica => (failed.has(replica.site) or not @is_up(replica.site), replica.state is :withdrawn)
+    )
+  extent.replicas
+    .filter(replica => if replica.is_fresh() {
+      replica != kept
+    } else {
+      replica.state is :empty and reached.has(replica)
+    })
+    .map(replica => Change.state_set(extent.span, replica.site, :stale))
 }
 
 // After a write that no site finished, the copies that it never reached are still good. If there

@@ -130,6 +130,7 @@ fn Volume.fill(edit self, id: RangeId, blocks: Span, site: SiteId, limit: Size) 
     return none
   }
 
+  @commit_before_touching(target, part, is_in_doubt: target.state is :empty)
   outcome = @store(id, target, part, bytes)
   if outcome is not :done {
     if outcome is :interrupted { @set_state(part, site, :stale) }
@@ -207,6 +208,7 @@ fn Volume.wipe(edit self, id: RangeId, replica: Replica, blocks: Span) -> Bool {
       and size == (released.end - released.start) * block_size
   }
 
+  @commit_before_touching(replica, blocks, is_in_doubt: replica.is_fresh())
   outcome =
     Sites.erase(replica.site, @offset_at(replica, blocks), @bytes_between(blocks.start, blocks.end))
   if outcome is not :done {

@@ -17,15 +17,21 @@ pub data NoStore {}
 pub type InStore {
   internal journal: Journal,
   internal unsaved: List<Change> = [],
+  // As it is on record.
+  internal if_stopped: List<Change> = [],
   // The record may then be behind the volume, or end in a torn save.
   internal has_failed: Bool = false,
 }
 
 // Gives back the volume that the store has on record. Call it as `StoredVolume.open()`.
 pub fn Volume.open() -> StoredVolume fails Problem uses Store {
-  (journal, volume) = Journal.open(rebuild)
+  (journal, (volume, precautions)) = Journal.open(rebuild)
+
+  // The entry that has these won't be the last for long, so another has to make them for good.
+  var keeper = InStore { journal, unsaved: precautions }
+  keeper.save([])
   Volume {
-    keeper: InStore { journal },
+    keeper,
     options: volume.options,
     sites: take volume.sites,
     ranges: take volume.ranges,
@@ -36,13 +42,21 @@ pub fn Volume.open() -> StoredVolume fails Problem uses Store {
 }
 
 // Puts all that the volume has done so far on record.
-fn Volume.commit(edit self) fails K.Failure { @keeper.save() }
+fn Volume.commit(edit self) fails K.Failure { @keeper.save([]) }
 
 // Puts a change on record before it's made, so that if the store fails, nobody is shown a decision
 // that a restart would forget.
 fn Volume.commit_ahead(edit self, take change: Change) fails K.Failure {
   @keeper.note(change)
-  @keeper.save()
+  @keeper.save([])
+}
+
+// Commits before a site is told to fill or erase a copy. If that puts the copy's state in doubt,
+// and the program stops before the next commit, the copy will be stale.
+fn Volume.commit_before_touching(edit self, replica: Replica, blocks: Span, is_in_doubt: Bool)
+    fails K.Failure {
+  if not K.has_store { return }
+  @keeper.save(if is_in_doubt { [:state_set(blocks, replica.site, :stale)] } else { [] })
 }
 
 // Call this when the states of the copies of these blocks have changed.
@@ -55,17 +69,24 @@ fn Volume.note_states(edit self, blocks: Span) {
   }
 }
 
-fn rebuild(entries: [[u8]]) -> Volume fails Problem {
+// Returns the volume, and the changes that it has only because the program stopped when it did.
+fn rebuild(entries: [[u8]]) -> (Volume, List<Change>) fails Problem {
   snapshot = encoding.try_decode<Snapshot>(entries[0]) else fail :bad_record
-  var volume = Volume.new(snapshot.options)
+  var volume = Volume.new(snapshot.options), if_stopped = List<Change>()
   for encoded in entries[1..] {
     entry = encoding.try_decode<Entry>(encoded) else fail :bad_record
     for change in entry.changes {
       replay(edit volume, change) catch _ { fail :bad_record }
     }
+
+    if_stopped = take entry.if_stopped
   }
 
-  volume
+  for change in if_stopped {
+    replay(edit volume, change) catch _ { fail :bad_record }
+  }
+
+  (volume, if_stopped)
 }
 
 fn replay(edit volume: Volume, change: Change) fails Problem {

@@ -20,8 +20,9 @@ pub trait Keeper: Owned {
   // The change will be part of the next save.
   note(edit self, take change: Change)
 
-  // Puts the changes that have been noted on record, all or none.
-  save(edit self) fails Self.Failure
+  // Puts the changes that have been noted on record, all or none. If the program stops before the
+  // next save, opening makes the changes in `if_stopped` too.
+  save(edit self, take if_stopped: List<Change>) fails Self.Failure
 }
 
 NoStore is Keeper {
@@ -29,7 +30,7 @@ NoStore is Keeper {
   fn start(_options: Options) -> NoStore { NoStore {} }
   fn check(self) {}
   fn note(edit self, take _change: Change) {}
-  fn save(edit self) {}
+  fn save(edit self, take _if_stopped: List<Change>) {}
 }
 
 InStore is Keeper {
@@ -45,14 +46,16 @@ InStore is Keeper {
 
   fn note(edit self, take change: Change) { @unsaved.push(change) }
 
-  fn save(edit self) fails Problem {
+  fn save(edit self, take if_stopped: List<Change>) fails Problem {
     @check()
-    if @unsaved.is_empty() { return }
+    if @unsaved.is_empty() and if_stopped == @if_stopped { return }
 
-    entry = Entry { changes: replace(edit @unsaved, []) }
+    entry = Entry { changes: replace(edit @unsaved, []), if_stopped }
     @journal.append(bytes.encode(entry)) catch _ {
       @has_failed = true
       fail :store_failed
     }
+
+    @if_stopped = take entry.if_stopped
   }
 }

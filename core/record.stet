@@ -10,7 +10,9 @@ import ./span { Span }
 
 pub data Snapshot is Bytes { options: Options }
 
-pub data Entry is Bytes { changes: List<Change> }
+// The changes in `if_stopped` count only if this is the last entry. They stop trusting the copies
+// that a write or an erase at a site was about to put in doubt.
+pub data Entry is Bytes { changes: List<Change>, if_stopped: List<Change> }
 
 // A change to where blocks are names their room, so that opening doesn't depend on how it's chosen.
 pub type Change =

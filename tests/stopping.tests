@@ -1,0 +1,270 @@
+// Stops the program at every call that it makes to a site or the store, and opens the store again.
+
+import residency { RangeId, StoredVolume }
+import residency/simulated { SimulatedSites }
+import residency/sites { Outcome, SiteId, Sites }
+import residency/store { Store }
+import ./helpers { add_written, bytes_in, city, marae, office, rule, settled, span }
+import ./stored { outline, restart, three_stored_sites }
+
+// The program stops in the call after the next `calls`, which does so many halves of its work.
+data Stop { calls: Int, halves: Int }
+
+shared type Machine {
+  sites: SimulatedSites = SimulatedSites.new(),
+  record: List<u8> = [],
+  stop: Stop? = none,
+  has_stopped: Bool = false,
+}
+
+// Returns how much of a call's work is done.
+fn Machine.share_of(edit self, size: Size) -> Size {
+  if @has_stopped { return 0 }
+  edit stop = @stop else return size
+  stop.calls -= 1
+  @has_stopped = stop.calls < 0
+  if @has_stopped { size * stop.halves / 2 } else { size }
+}
+
+Machine is Sites {
+  fn read(edit self, site: SiteId, offset: Size, edit bytes: [u8]) -> Outcome {
+    share = @share_of(bytes.size)
+    with Sites = edit @sites { Sites.read(site, offset, edit bytes[..share]) }
+  }
+
+  fn write(edit self, site: SiteId, offset: Size, bytes: [u8]) -> Outcome {
+    share = @share_of(bytes.size)
+    with Sites = edit @sites { Sites.write(site, offset, bytes[..share]) }
+  }
+
+  fn erase(edit self, site: SiteId, offset: Size, size: Size) -> Outcome {
+    share = @share_of(size)
+    with Sites = edit @sites { Sites.erase(site, offset, share) }
+  }
+}
+
+// Failing from the stop on is what ends the volume's call.
+Machine is Store {
+  fn load(edit self) -> Store.load {
+    _ = @share_of(0)
+    if @has_stopped { :failed } else { :loaded(@record) }
+  }
+
+  fn save(edit self, offset: Size, bytes: [u8]) -> Store.save {
+    share = @share_of(bytes.size)
+    if share > 0 {
+      @record.grow_to(offset + share, 0)
+      @record[offset..][..share].copy_from(bytes[..share])
+    }
+
+    if @has_stopped { :failed } else { :done }
+  }
+
+  fn truncate(edit self, size: Size) -> Store.truncate {
+    share = @share_of(@record.size - size)
+    @record.truncate(@record.size - share)
+    if @has_stopped { :failed } else { :done }
+  }
+}
+
+with Sites, Store = Machine {}
+
+// Returns whether the program stopped before the work was over.
+fn stops_in<E>(stop: Stop, work: fn() fails E) -> Bool {
+  Sites.stop = stop
+  work() catch _ { expect Sites.has_stopped }
+  Sites.stop = none
+  replace(edit Sites.has_stopped, false)
+}
+
+// From a fresh start each time, stops at every point of `work`, opens the store and runs `check`.
+fn stop_everywhere<E>(
+  start: fn() -> StoredVolume fails E,
+  work: fn(edit StoredVolume) fails E,
+  check: fn(edit StoredVolume) fails E,
+) {
+  var calls = 0
+  loop {
+    for halves in 0..=2 {
+      Sites.sites = SimulatedSites.new()
+      Sites.record = []
+      var volume = start()
+      if not stops_in(Stop { calls, halves }, () => work(edit volume)) {
+        expect calls > 0
+        return
+      }
+
+      volume = reopened()
+      check(edit volume)
+      restart(edit volume)
+    }
+
+    calls += 1
+  }
+}
+
+// Opens the store, which gives the same volume even if that's stopped at any point and begun again.
+fn reopened() -> StoredVolume {
+  held = Sites.record
+  expected = outline(StoredVolume.open())
+  for calls in 0..4 {
+    for halves in 0..=2 {
+      Sites.record = held
+      _ = stops_in(Stop { calls, halves }, () => _ = StoredVolume.open())
+      expect outline(StoredVolume.open()) == expected
+    }
+  }
+
+  StoredVolume.open()
+}
+
+const first = RangeId(0)
+const second = RangeId(1)
+const whole = span(0, 100)
+const sevens = List.filled(100, u8(7))
+
+fn written_at(sites: [SiteId]) -> StoredVolume {
+  var volume = three_stored_sites()
+  _ = add_written(edit volume, whole, sites, sites.size)
+  volume
+}
+
+fn with_rule(take volume: StoredVolume, sites: [SiteId], copies: Int) -> StoredVolume {
+  volume.set_rule(first, rule(sites, copies))
+  volume
+}
+
+fn read_without(edit volume: StoredVolume, site: SiteId) -> List<u8> {
+  volume.mark_down(site)
+  bytes = bytes_in(edit volume, whole)
+  volume.mark_up(site)
+  bytes
+}
+
+test "a move that's stopped loses nothing, and leaves nothing behind" {
+  set_time_limit(120s)
+  stop_everywhere(
+    () => with_rule(written_at([marae]), [office], 1),
+    volume => _ = volume.settle(),
+    volume => {
+      expect bytes_in(edit volume, whole) == sevens
+      placed = volume.range(first).history.sum(event => match event {
+        :placed(site, blocks) if site == office => blocks.size()
+        else => 0
+      })
+
+      expect Sites.sites.count_held(office, 7) <= placed
+
+      volume.set_rule(first, rule([city], 1))
+      expect settled(edit volume) == []
+      for site in [marae, office] {
+        expect volume.range(first).withdrawal(site) == :complete
+        expect Sites.sites.count_held(site, 7) == 0
+      }
+
+      expect Sites.sites.count_held(city, 7) == 100 and bytes_in(edit volume, whole) == sevens
+    },
+  )
+}
+
+test "a copy that may be partly made or partly erased is never read, and only one step is lost" {
+  set_time_limit(120s)
+  stop_everywhere(
+    () => with_rule(written_at([marae]), [office], 1),
+    volume => _ = volume.settle(),
+    volume => {
+      for site in [marae, office] {
+        volume.mark_down(site)
+        for start in 0..100 by 10 {
+          bytes = bytes_in(edit volume, span(start, start + 10)) catch problem {
+            expect problem == :unreachable(start)
+            continue
+          }
+
+          expect bytes == sevens[..10]
+        }
+
+        volume.mark_up(site)
+      }
+
+      expect settled(edit volume) == [] and Sites.sites.bytes_written(office) <= 110
+    },
+  )
+}
+
+test "after a write that's stopped, each byte is old or new, and the copies agree" {
+  stop_everywhere(
+    () => written_at([marae, office]),
+    volume => _ = volume.write(0, List.filled(10, u8(8))),
+    volume => {
+      bytes = bytes_in(edit volume, whole)
+      expect bytes[..10].all(byte => byte is 7 | 8) and bytes[10..] == sevens[10..]
+      expect volume.locations(first).all(each => each.blocks.end <= 10 or each.fresh.size == 2)
+
+      expect settled(edit volume) == []
+      for site in [marae, office] { expect read_without(edit volume, site) == bytes }
+    },
+  )
+}
+
+test "a write that's stopped keeps a copy at a site that hasn't failed it" {
+  stop_everywhere(
+    () => {
+      volume = written_at([marae, office])
+      Sites.sites.take_down(marae)
+      volume
+    },
+    volume => _ = volume.write(0, List.filled(100, u8(8))),
+    volume => if Sites.sites.count_held(office, 8) > 0 {
+      expect bytes_in(edit volume, whole).count(byte => byte == 8)
+        == Sites.sites.count_held(office, 8)
+    },
+  )
+}
+
+// The first range can't be reached, and has empty room at the office, which the second could use.
+fn with_empty_room() -> StoredVolume {
+  var volume = with_rule(written_at([marae]), [marae, office], 1)
+  _ = add_written(edit volume, span(100, 200), [city], 1)
+  volume.mark_down(marae)
+  _ = volume.settle()
+  volume
+}
+
+test "room that a stopped write or fill may have reached isn't given up, and the rest is" {
+  is_write = each(true, false)
+  stop_everywhere(
+    () => {
+      var volume = with_empty_room()
+      if not is_write {
+        volume.set_rule(first, rule([marae, office], 2))
+        volume.mark_up(marae)
+      }
+
+      volume
+    },
+    volume => if is_write { _ = volume.write(0, sevens[..10]) } else { _ = volume.step() },
+    volume => {
+      sent = Sites.sites.bytes_written(office)
+      volume.mark_down(marae)
+      volume.set_rule(second, rule([office], 1))
+      _ = volume.settle()
+      withdrawal = volume.range(second).withdrawal(city)
+      expect withdrawal == :pending(10) or (sent == 0 and withdrawal == :complete)
+    },
+  )
+}
+
+test "a scrub that's stopped is made again" {
+  stop_everywhere(
+    () => {
+      var volume = with_rule(written_at([marae]), [office], 1)
+      _ = volume.settle()
+      _ = Sites.write(marae, 0, sevens)
+      volume.mark_lost(marae)
+      volume
+    },
+    volume => _ = volume.settle(),
+    volume => expect settled(edit volume) == [] and Sites.sites.count_held(marae, 7) == 0,
+  )
+}
