@@ -4,6 +4,10 @@
 // size, a checksum of all the entries so far, and a checksum of those two. A torn save leaves a
 // frame that the store ends in the middle of. A changed byte can't pass for that, since a size is
 // believed only once its header has been checked.
+//
+// A rewrite replaces all the entries with one that stands for them. It saves a spare copy of that
+// at the end, then saves it over the start, and then cuts off the rest. So the start is damaged
+// only while the spare is whole, and wherever it stops, both say the same.
 
 import crc { crc32 }
 import ../residency { Problem }
@@ -13,8 +17,21 @@ import ../store { Store }
 const signature: [u8] = [0x89, 'r', 'e', 's', 'i', 'd', 'e', '1']
 const header_size = 16
 
-// Where the next frame goes, and the checksum of the entries before it.
-pub type Journal { end: Size, checksum: u32 }
+// The header of a frame that no store could hold, so whatever follows it is taken for a torn save.
+// No entry has these bytes in it, as neither text nor a number has such a run of 255s.
+const marker: List<u8> = header(u64.max_value(), u32.max_value())
+
+// A journal may grow this much, besides doubling, before it's rewritten.
+const slack = 4096
+
+// The next frame goes at `end`, and `checksum` is that of the entries before it.
+pub type Journal { end: Size, checksum: u32, limit: Int }
+
+// Returns the journal that has just this entry.
+fn Journal.of(first: [u8]) -> Journal {
+  end = signature.size + header_size + first.size
+  Journal { end, checksum: crc32(0, first), limit: 2 * end + slack }
+}
 
 // Starts a journal in a store that's empty, or where an earlier start was cut short.
 pub fn Journal.create(first: [u8]) -> Journal fails Problem {
@@ -23,21 +40,26 @@ pub fn Journal.create(first: [u8]) -> Journal fails Problem {
     if problem is not :empty_store { fail :store_in_use }
     if not held.is_empty() { truncate(0) }
 
-    checksum = crc32(0, first)
-    bytes = concat([signature, frame(first, checksum)])
-    save(0, bytes)
-    return Journal { end: bytes.size, checksum }
+    journal = Journal.of(first)
+    save(0, concat([signature, frame(first, journal.checksum)]))
+    return journal
   }
 
   fail :store_in_use
 }
 
-// Gives the entries to `read`, which may refuse them. If it doesn't, a torn save is dropped.
+// Gives the entries to `read`, which may refuse them. If it doesn't, a torn save is dropped, or a
+// rewrite is finished.
 pub fn Journal.open<T: Owned>(read: fn([[u8]]) -> T fails Problem) -> (Journal, T) fails Problem {
   held = load()
-  Contents { entries, journal } = parse(held)
+  Contents { entries, journal, is_spare } = parse(held)
   value = read(entries)
-  if journal.end < held.size { truncate(journal.end) }
+  if is_spare {
+    journal.move_to_start(entries[0])
+  } else if journal.end < held.size {
+    truncate(journal.end)
+  }
+
   (journal, value)
 }
 
@@ -49,35 +71,77 @@ pub fn Journal.append(edit self, entry: [u8]) fails Problem {
   @checksum = checksum
 }
 
-// There's at least one entry.
-data Contents { entries: List<[u8]>, journal: Journal }
+// Waiting until it has doubled keeps the cost of rewrites in proportion to what's appended.
+pub fn Journal.is_overgrown(self) -> Bool { @end > @limit }
+
+// Replaces all the entries with `first`, which has to mean the same, unless that saves no room.
+pub fn Journal.rewrite(edit self, first: [u8]) fails Problem {
+  rewritten = Journal.of(first)
+  if rewritten.end + marker.size > @end {
+    @limit = rewritten.limit
+    return
+  }
+
+  save(@end, concat([marker, frame(first, rewritten.checksum)]))
+  rewritten.move_to_start(first)
+  self = rewritten
+}
+
+fn Journal.move_to_start(self, first: [u8]) fails Problem {
+  save(signature.size, concat([frame(first, @checksum), marker]))
+  truncate(@end)
+}
+
+// There's at least one entry. If it's a rewrite's spare copy, the journal is as it will be once
+// that's at the start.
+data Contents { entries: List<[u8]>, journal: Journal, is_spare: Bool = false }
 
 fn parse(held: [u8]) -> Contents fails Problem {
   if signature.starts_with(held) { fail :empty_store }
   if not held.starts_with(signature) { fail :bad_record }
 
-  var entries = List<[u8]>(), journal = Journal { end: signature.size, checksum: 0 }
+  var entries = List<[u8]>(), end = signature.size, earlier: u32 = 0
   loop {
-    match first_frame(held[journal.end..], journal.checksum) {
+    match first_frame(held[end..], earlier) {
       :whole(entry, checksum) => {
         entries.push(entry)
-        journal = Journal { end: journal.end + header_size + entry.size, checksum }
+        end += header_size + entry.size
+        earlier = checksum
       }
       :cut_short => break
-      :damaged => fail :bad_record
+      :damaged => {
+        spare = spare_in(held) else fail :bad_record
+        return Contents { entries: [spare], journal: Journal.of(spare), is_spare: true }
+      }
     }
   }
 
   if entries.is_empty() { fail :empty_store }
-  Contents { entries, journal }
+  Contents { entries, journal: Journal { ..Journal.of(entries[0]), end, checksum: earlier } }
+}
+
+fn spare_in(held: [u8]) -> [u8]? {
+  at = try held.find_bytes(marker)
+  rest = held[at + marker.size..]
+  :whole(spare, _) = first_frame(rest, 0) else return none
+
+  // It ends the store, and moving it to the start mustn't reach it.
+  if rest.size == header_size + spare.size and Journal.of(spare).end + marker.size <= at {
+    spare
+  } else {
+    none
+  }
 }
 
 fn frame(entry: [u8], checksum: u32) -> List<u8> {
+  concat([header(u64(entry.size), checksum), entry])
+}
+
+fn header(size: u64, checksum: u32) -> List<u8> {
   var bytes = List<u8>()
-  bytes.put_le64(u64(entry.size))
+  bytes.put_le64(size)
   bytes.put_le32(checksum)
   bytes.put_le32(crc32(0, bytes))
-  bytes.extend(entry)
   bytes
 }
 

@@ -71,3 +71,72 @@ test "only the store's own word counts as saved" {
   Store.save.answer_next(each(:failed, :timed_out, :canceled, :malformed))
   expect journal.append("rua") fails :store_failed
 }
+
+// Returns what the store holds after each byte of the saves and the cut that a rewrite makes.
+fn stages_of_rewrite(first: Str) -> List<List<u8>> {
+  var journal = copy reopened().0, held = Store.bytes, stages = [Store.bytes].list()
+  earlier = Store.save.calls.size
+  journal.rewrite(first)
+  for call in Store.save.calls[earlier..] {
+    for at, byte in call.args.bytes {
+      held.grow_to(call.args.offset + at + 1, 0)
+      held[call.args.offset + at] = byte
+      stages.push(held)
+    }
+  }
+
+  while held.size > Store.bytes.size {
+    _ = held.pop()
+    stages.push(held)
+  }
+
+  expect held == Store.bytes
+  stages
+}
+
+test "wherever a rewrite stops, the store has the old entries or the new one, and goes on working" {
+  // Some are as long as the old first entry, so that the old second one comes right after them.
+  first: Text = each("tahi", "rima", "", "tekau mā tahi")
+  _ = write_all(three)
+  stages = stages_of_rewrite(first)
+  expect reopened().1 == [first] and Store.bytes.size < stages[0].size
+
+  for stage in stages {
+    Store.bytes = stage
+    (opened, entries) = reopened()
+    expect entries == three or entries == [first]
+
+    var journal = copy opened
+    journal.append("whā")
+    expect reopened().1 == entries + ["whā"]
+  }
+}
+
+test "nor does a changed byte then give any other entries" {
+  set_time_limit(120s)
+  first: Text = each("tahi", "rima")
+  _ = write_all(three)
+  for stage in stages_of_rewrite(first) {
+    for at in 0..stage.size {
+      Store.bytes = stage
+      Store.bytes[at] ^= u8(1 + at * 37 % 255)
+      (_, entries) = reopened() catch problem {
+        expect problem == :bad_record
+        continue
+      }
+
+      expect entries == three or entries == [first]
+    }
+  }
+}
+
+test "a rewrite that would save no room isn't made, or tried again until the journal has doubled" {
+  var journal = Journal.create("")
+  while not journal.is_overgrown() { journal.append("tahi") }
+  held = Store.bytes
+  journal.rewrite("x".repeat(held.size - each(0, 39)))
+  expect Store.bytes == held
+
+  while not journal.is_overgrown() { journal.append("tahi") }
+  expect Store.bytes.size > 2 * held.size
+}
