@@ -2,6 +2,7 @@
 
 part proofs/range
 
+import bytes { Bytes }
 import ./core/span { Span, block_limit }
 import ./core/span_set { SpanSet }
 import ./sites { SiteId }
@@ -33,6 +34,8 @@ pub type Event =
   | lost(SiteId)
   // The note says who vouches that the disks that the site has lost so far were wiped or destroyed.
   | signed_off(SiteId, Text)
+
+Event is Bytes
 
 // Other packages can't print a variant by its parts if one of them is text.
 Event is Shown {

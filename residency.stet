@@ -2,7 +2,7 @@
 
 pub module
 
-part access, moving, restart
+part access, moving, restart, snapshot
 
 import bytes as encoding
 import sorted { SortedMap }
@@ -12,7 +12,7 @@ import ./core/keeper as keepers
 import ./core/placement
 import ./core/plan as plans
 import ./core/planner
-import ./core/record { Change, Entry, Snapshot }
+import ./core/record { Change, Entry, SavedExtent, SavedRange, SavedSite, Snapshot }
 import ./core/site { Site, index_of }
 import ./core/space { Space }
 import ./core/span as spans { block_limit }
@@ -30,9 +30,10 @@ claim never uses Volume.wipe except [Volume.erase]
 claim never uses Sites.erase except [Volume.wipe, Volume.scrub]
 claim never uses Space.trust except [Volume.scrub, replay]
 claim never uses Volume.release except [Volume.wipe, replay]
-claim never uses ExtentTable.remove except [Volume.release]
-claim never uses Range.record_erasure except [Volume.release]
+claim never uses ExtentTable.remove except [Volume.release, restore]
+claim never uses Range.record_erasure except [Volume.release, restore]
 claim never uses replay except [Volume.open]
+claim never uses restore except [Volume.open]
 
 pub type Span = spans.Span
 pub type Range = ranges.Range
@@ -294,8 +295,7 @@ pub fn Volume.mark_lost(edit self, id: SiteId) fails Problem | K.Failure {
     }
 
     if range.has_room_at(id) {
-      held =
-        @table.within(range.span).filter_map(extent => extent.replica_at(id).map(_ => extent.span))
+      held = @table.blocks_at(id, range.span)
       @table.set_states(range.span, replica => if replica.site == id {
         replica.outdated()
       } else {

@@ -42,11 +42,17 @@ pub fn Volume.open() -> StoredVolume fails Problem uses Store {
 }
 
 // Puts all that the volume has done so far on record.
-fn Volume.commit(edit self) fails K.Failure { @keeper.save([]) }
+fn Volume.commit(edit self) fails K.Failure {
+  @keeper.save([])
+  if @keeper.is_overgrown() { @keeper.rewrite(@snapshot()) }
+}
 
 // Puts a change on record before it's made, so that if the store fails, nobody is shown a decision
 // that a restart would forget.
 fn Volume.commit_ahead(edit self, take change: Change) fails K.Failure {
+  // A snapshot can't be taken while the record is ahead of the volume, so one that's due comes
+  // first.
+  @commit()
   @keeper.note(change)
   @keeper.save([])
 }
@@ -72,7 +78,8 @@ fn Volume.note_states(edit self, blocks: Span) {
 // Returns the volume, and the changes that it has only because the program stopped when it did.
 fn rebuild(entries: [[u8]]) -> (Volume, List<Change>) fails Problem {
   snapshot = encoding.try_decode<Snapshot>(entries[0]) else fail :bad_record
-  var volume = Volume.new(snapshot.options), if_stopped = List<Change>()
+  var volume = restore(snapshot) catch _ { fail :bad_record }
+  var if_stopped = List<Change>()
   for encoded in entries[1..] {
     entry = encoding.try_decode<Entry>(encoded) else fail :bad_record
     for change in entry.changes {
@@ -129,12 +136,18 @@ fn check_placement(table: ExtentTable, range: Range, site: SiteId, blocks: Span)
   }
 }
 
-// Returns the site's copy of these blocks, which have to be the range's, and lie side by side
-// there.
+// Returns the site's copy of these blocks, which have to be the range's, and all have the same one.
 fn held_copy(table: ExtentTable, range: Range, site: SiteId, blocks: Span) -> Replica
     fails Problem {
   if blocks.is_empty() or not range.span.covers(blocks) { fail :bad_record }
-  extent = table.first_in(blocks)
-  if extent.span != blocks { fail :bad_record }
-  extent.replica_at(site) else fail :bad_record
+
+  replica = table.first_in(blocks).replica_at(site) else fail :bad_record
+  var rest = blocks
+  while not rest.is_empty() {
+    extent = table.first_in(rest)
+    if extent.replica_at(site) != replica { fail :bad_record }
+    rest = rest.rest_from(extent.span.end)
+  }
+
+  replica
 }

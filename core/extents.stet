@@ -160,6 +160,11 @@ pub fn ExtentTable.first_in(self, span: Span) -> Extent {
 // Goes through the extents in order, cut to fit `span`.
 pub fn ExtentTable.within(self, span: Span) -> Extents { Extents { table: self, rest: span } }
 
+// Returns the parts of `span` that the site has room for.
+pub fn ExtentTable.blocks_at(self, site: SiteId, span: Span) -> List<Span> {
+  @within(span).filter_map(extent => extent.replica_at(site).map(_ => extent.span))
+}
+
 pub type Extents { table: read ExtentTable, rest: Span }
 
 pub Extents is Iterator {

@@ -23,6 +23,11 @@ pub trait Keeper: Owned {
   // Puts the changes that have been noted on record, all or none. If the program stops before the
   // next save, opening makes the changes in `if_stopped` too.
   save(edit self, take if_stopped: List<Change>) fails Self.Failure
+
+  is_overgrown(self) -> Bool
+
+  // Makes this the whole record. It has to be of the volume that's on record already.
+  rewrite(edit self, snapshot: Snapshot) fails Self.Failure
 }
 
 NoStore is Keeper {
@@ -31,13 +36,15 @@ NoStore is Keeper {
   fn check(self) {}
   fn note(edit self, take _change: Change) {}
   fn save(edit self, take _if_stopped: List<Change>) {}
+  fn is_overgrown(self) -> Bool { false }
+  fn rewrite(edit self, _snapshot: Snapshot) {}
 }
 
 InStore is Keeper {
   has_store = true
 
   fn start(options: Options) -> InStore fails Problem {
-    InStore { journal: Journal.create(bytes.encode(Snapshot { options })) }
+    InStore { journal: Journal.create(bytes.encode(Snapshot { options, sites: [], ranges: [] })) }
   }
 
   fn check(self) fails Problem {
@@ -57,5 +64,14 @@ InStore is Keeper {
     }
 
     @if_stopped = take entry.if_stopped
+  }
+
+  fn is_overgrown(self) -> Bool { @journal.is_overgrown() }
+
+  fn rewrite(edit self, snapshot: Snapshot) fails Problem {
+    @journal.rewrite(bytes.encode(snapshot)) catch _ {
+      @has_failed = true
+      fail :store_failed
+    }
   }
 }

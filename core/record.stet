@@ -2,13 +2,32 @@
 // is an Entry. Nothing here comes from the bytes in a block, not even a checksum.
 
 import bytes { Bytes }
-import ../range { RangeId, Rule }
+import ../range { Event, RangeId, Rule }
 import ../residency { Options }
 import ../sites { SiteId }
 import ./extents { Replica, State }
 import ./span { Span }
 
-pub data Snapshot is Bytes { options: Options }
+pub data Snapshot is Bytes { options: Options, sites: List<SavedSite>, ranges: List<SavedRange> }
+
+pub data SavedSite {
+  name: Text,
+  capacity: Size,
+  is_up: Bool,
+  unused_from: Size,
+  suspect: List<Span>,
+}
+
+pub data SavedRange {
+  name: Text,
+  guardians: Text,
+  span: Span,
+  rule: Rule,
+  history: List<Event>,
+  extents: List<SavedExtent>,
+}
+
+pub data SavedExtent { span: Span, replicas: List<Replica> }
 
 // The changes in `if_stopped` count only if this is the last entry. They stop trusting the copies
 // that a write or an erase at a site was about to put in doubt.

@@ -13,7 +13,7 @@ pub type Space {
   pub readonly suspect: SpanSet = SpanSet.new(),
   // The blocks that have ever been used are just those before this, since runs are used from their
   // start.
-  unused_from: Size = 0,
+  pub readonly unused_from: Size = 0,
   by_start: SortedMap<Size, Span>,
   by_size: SortedMap<(Size, Size), Span>,
 }
@@ -21,6 +21,21 @@ pub type Space {
 pub fn Space.new(capacity: Size) -> Space {
   var space = Space { capacity, blank: 0, by_start: SortedMap.new(), by_size: SortedMap.new() }
   if capacity > 0 { space.add_run(Span { start: 0, end: capacity }) }
+  space
+}
+
+// Every block that's neither used nor suspect is blank. It returns none if no site could be so.
+pub fn Space.restore(capacity: Size, unused_from: Size, used: [Span], suspect: [Span]) -> Space? {
+  var space = Space { ..Space.new(0), capacity, unused_from }, next: Size = 0
+  for blocks in (used + suspect).sorted_by(each => each.start) {
+    if blocks.is_empty() or blocks.start < next { return none }
+    if next < blocks.start { space.add_run(Span { start: next, end: blocks.start }) }
+    next = blocks.end
+  }
+
+  if not next <= unused_from <= capacity { return none }
+  if next < capacity { space.add_run(Span { start: next, end: capacity }) }
+  space.suspect.add_all(suspect)
   space
 }
 

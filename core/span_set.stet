@@ -5,7 +5,7 @@ import ./span { Span }
 pub type SpanSet {
   pub readonly size: Size = 0,
   // The lowest is last. None is empty, and no two touch.
-  runs: List<Span> = [],
+  pub readonly runs: List<Span> = [],
 }
 
 pub fn SpanSet.new() -> SpanSet { SpanSet {} }

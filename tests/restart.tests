@@ -260,3 +260,56 @@ test "the record is the same whatever the blocks hold" {
 
   expect records[0] == records[1] and records[1] == records[2]
 }
+
+// Makes calls that change nothing in the end, until the record has been rewritten.
+fn churn_until_rewritten(edit volume: StoredVolume, site: SiteId) {
+  cuts = Store.truncate.calls.size
+  while Store.truncate.calls.size == cuts {
+    volume.mark_down(site)
+    volume.mark_up(site)
+  }
+}
+
+test "a rewritten record has every kind of event, room and loss" {
+  var volume = three_stored_sites()
+  idle = volume.add_site("idle", 0)
+  moved = add_written(edit volume, span(0, 60), [office, marae], 2)
+  destroyed = add_written(edit volume, span(60, 80), [marae, office, city], 1)
+  volume.set_rule(destroyed, rule([city, marae, office], 1))
+  volume.destroy(destroyed)
+  volume.mark_lost(office)
+  volume.sign_off(office, "Shredded")
+  volume.set_rule(moved, rule([city, office], 2))
+  _ = volume.settle()
+  volume.mark_lost(marae)
+  volume.mark_lost(office)
+  _ = add(edit volume, span(100, 400), [marae], 1)
+  volume.withdraw(moved, office)
+  for _ in 0..3 { _ = volume.step() }
+  volume.mark_down(city)
+
+  plan = volume.plan()
+  churn_until_rewritten(edit volume, idle)
+  restart(edit volume)
+  expect volume.plan() == plan
+  expect_no_changed_byte_to_matter()
+}
+
+test "the record's size doesn't follow the number of calls" {
+  var volume = three_stored_sites()
+  _ = add_written(edit volume, span(0, 100), [marae, office], 2)
+  kind = each(0..4)
+  for at in 0..1000 {
+    match kind {
+      0 => _ = volume.write(at % 100, [8])
+      1 => volume.sign_off(marae, "Nothing was lost")
+      2 => volume.set_rule(first, rule([marae, office], 2))
+      else => {
+        restart(edit volume)
+        volume.mark_lost(city)
+      }
+    }
+
+    expect Store.bytes.size < 6000
+  }
+}

@@ -268,3 +268,27 @@ test "a scrub that's stopped is made again" {
     volume => expect settled(edit volume) == [] and Sites.sites.count_held(marae, 7) == 0,
   )
 }
+
+test "a rewrite of the record that's stopped loses no call" {
+  set_time_limit(120s)
+
+  // Two of these notes make the record long enough for the next change to rewrite it.
+  note = "x".repeat(2000)
+  stop_everywhere(
+    () => {
+      var volume = written_at([marae, office])
+      for _ in 0..2 { volume.sign_off(city, note) }
+      volume
+    },
+    volume => {
+      volume.withdraw(first, marae)
+      expect Sites.has_stopped or Sites.record.size < note.size
+    },
+    volume => {
+      expect bytes_in(edit volume, whole) == sevens
+      volume.withdraw(first, marae)
+      expect settled(edit volume) == [(first, :too_few_sites, 100)]
+      expect Sites.sites.count_held(marae, 7) == 0
+    },
+  )
+}
