@@ -19,16 +19,18 @@ pub type InStore {
   internal unsaved: List<Change> = [],
   // As it is on record.
   internal if_stopped: List<Change> = [],
+  // How many extents the table had at the last snapshot.
+  internal snapshot_extents: Int = 1,
   // The record may then be behind the volume, or end in a torn save.
   internal has_failed: Bool = false,
 }
 
 // Gives back the volume that the store has on record. Call it as `StoredVolume.open()`.
 pub fn Volume.open() -> StoredVolume fails Problem uses Store {
-  (journal, (volume, precautions)) = Journal.open(rebuild)
+  (journal, Rebuilt { volume, precautions, snapshot_extents }) = Journal.open(rebuild)
 
   // The entry that has these won't be the last for long, so another has to make them for good.
-  var keeper = InStore { journal, unsaved: precautions }
+  var keeper = InStore { journal, unsaved: precautions, snapshot_extents }
   keeper.save([])
   Volume {
     keeper,
@@ -44,7 +46,7 @@ pub fn Volume.open() -> StoredVolume fails Problem uses Store {
 // Puts all that the volume has done so far on record.
 fn Volume.commit(edit self) fails K.Failure {
   @keeper.save([])
-  if @keeper.is_overgrown() { @keeper.rewrite(@snapshot()) }
+  if @keeper.is_overgrown(@table.size()) { @keeper.rewrite(@snapshot(), @table.size()) }
 }
 
 // Puts a change on record before it's made, so that if the store fails, nobody is shown a decision
@@ -75,10 +77,13 @@ fn Volume.note_states(edit self, blocks: Span) {
   }
 }
 
-// Returns the volume, and the changes that it has only because the program stopped when it did.
-fn rebuild(entries: [[u8]]) -> (Volume, List<Change>) fails Problem {
+// The volume has the `precautions` only because the program stopped when it did.
+type Rebuilt { volume: Volume, precautions: List<Change>, snapshot_extents: Int }
+
+fn rebuild(entries: [[u8]]) -> Rebuilt fails Problem {
   snapshot = encoding.try_decode<Snapshot>(entries[0]) else fail :bad_record
   var volume = restore(snapshot) catch _ { fail :bad_record }
+  snapshot_extents = volume.table.size()
   var if_stopped = List<Change>()
   for encoded in entries[1..] {
     entry = encoding.try_decode<Entry>(encoded) else fail :bad_record
@@ -93,7 +98,7 @@ fn rebuild(entries: [[u8]]) -> (Volume, List<Change>) fails Problem {
     replay(edit volume, change) catch _ { fail :bad_record }
   }
 
-  (volume, if_stopped)
+  Rebuilt { volume, precautions: if_stopped, snapshot_extents }
 }
 
 fn replay(edit volume: Volume, change: Change) fails Problem {

@@ -65,6 +65,7 @@ pub type ExtentTable {
   page_starts: List<Size>,
   pages: List<Page>,
   rows_per_page: Size,
+  rows: Int = 1,
   // What the pages stand for, with an item for each block. Only proofs have these.
   by_block: ProofOnly<List<List<Replica>>>,
   starts_extent: ProofOnly<List<Bool>>,
@@ -141,7 +142,7 @@ pub fn ExtentTable.new(rows_per_page: Size = 64) -> ExtentTable {
 }
 
 // Counts the extents, including the gaps between those that are held.
-pub fn ExtentTable.size(self) -> Int { @pages.sum(page => page.rows.size) }
+pub fn ExtentTable.size(self) -> Int { @rows }
 
 // Returns the longest start of `span` that lies in one extent.
 pub fn ExtentTable.first_in(self, span: Span) -> Extent {
@@ -345,6 +346,7 @@ fn ExtentTable.split_at(edit self, block: Size) {
   if @pages[page_at].rows[row_at].start == block { return }
 
   @pages[page_at].split_row(row_at, block)
+  @rows += 1
   @starts_extent = proof_only(@starts_extent.with_item_at(block, true))
   if @pages[page_at].rows.size > @most_rows() { @split_page(page_at) }
 }
@@ -372,6 +374,7 @@ fn ExtentTable.join_at(edit self, block: Size) {
   if @pages[page_at].replicas_of(row_at) != @pages[page_before].replicas_of(row_before) { return }
 
   @starts_extent = proof_only(@starts_extent.with_item_at(block, false))
+  @rows -= 1
   if @pages[page_at].rows.size == 1 {
     _ = @page_starts.remove(page_at)
     _ = @pages.remove(page_at)

@@ -71,8 +71,9 @@ pub fn Journal.append(edit self, entry: [u8]) fails Problem {
   @checksum = checksum
 }
 
-// Waiting until it has doubled keeps the cost of rewrites in proportion to what's appended.
-pub fn Journal.is_overgrown(self) -> Bool { @end > @limit }
+// Waiting until it has doubled keeps the cost of rewrites in proportion to what's appended. The
+// caller may know that about `obsolete` bytes of the first entry are no longer needed.
+pub fn Journal.is_overgrown(self, obsolete: Int = 0) -> Bool { @end > @limit - 2 * obsolete }
 
 // Replaces all the entries with `first`, which has to mean the same, unless that saves no room.
 pub fn Journal.rewrite(edit self, first: [u8]) fails Problem {

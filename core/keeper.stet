@@ -9,6 +9,9 @@ import ../residency { InStore, NoStore, Options, Problem }
 import ./journal { Journal }
 import ./record { Change, Entry, Snapshot }
 
+// About what an extent with a few copies takes in a snapshot.
+const extent_bytes = 128
+
 pub trait Keeper: Owned {
   type Failure
   const has_store: Bool
@@ -24,10 +27,11 @@ pub trait Keeper: Owned {
   // next save, opening makes the changes in `if_stopped` too.
   save(edit self, take if_stopped: List<Change>) fails Self.Failure
 
-  is_overgrown(self) -> Bool
+  // Whether it's time to rewrite the record, now that the table has so many extents.
+  is_overgrown(self, extents: Int) -> Bool
 
   // Makes this the whole record. It has to be of the volume that's on record already.
-  rewrite(edit self, snapshot: Snapshot) fails Self.Failure
+  rewrite(edit self, snapshot: Snapshot, extents: Int) fails Self.Failure
 }
 
 NoStore is Keeper {
@@ -36,8 +40,8 @@ NoStore is Keeper {
   fn check(self) {}
   fn note(edit self, take _change: Change) {}
   fn save(edit self, take _if_stopped: List<Change>) {}
-  fn is_overgrown(self) -> Bool { false }
-  fn rewrite(edit self, _snapshot: Snapshot) {}
+  fn is_overgrown(self, _extents: Int) -> Bool { false }
+  fn rewrite(edit self, _snapshot: Snapshot, _extents: Int) {}
 }
 
 InStore is Keeper {
@@ -66,9 +70,12 @@ InStore is Keeper {
     @if_stopped = take entry.if_stopped
   }
 
-  fn is_overgrown(self) -> Bool { @journal.is_overgrown() }
+  fn is_overgrown(self, extents: Int) -> Bool {
+    @journal.is_overgrown(obsolete: max(@snapshot_extents - extents, 0) * extent_bytes)
+  }
 
-  fn rewrite(edit self, snapshot: Snapshot) fails Problem {
+  fn rewrite(edit self, snapshot: Snapshot, extents: Int) fails Problem {
+    @snapshot_extents = extents
     @journal.rewrite(bytes.encode(snapshot)) catch _ {
       @has_failed = true
       fail :store_failed

@@ -313,3 +313,21 @@ test "the record's size doesn't follow the number of calls" {
     expect Store.bytes.size < 6000
   }
 }
+
+test "the record shrinks again once scattered extents have been joined" {
+  var volume = StoredVolume.new(Options { block_size: 1 })
+  _ = add(
+    edit volume,
+    span(0, 2000),
+    [volume.add_site("marae", 4000), volume.add_site("office", 4000)],
+    2,
+  )
+  volume.mark_down(marae)
+  for block in 0..2000 by 2 { volume.write(block, [8]) }
+  expect Store.bytes.size > 30_000
+
+  if each(true, false) { restart(edit volume) }
+  volume.mark_up(marae)
+  if each(true, false) { _ = volume.settle() } else { volume.write(0, sevens(2000)) }
+  expect Store.bytes.size < 6000
+}
