@@ -1,11 +1,15 @@
 // Checks each rule in NOTES.md after every call in long random runs, with sites that fail at any
-// time. It judges by the bytes on its own disks, each of which says what range it belongs to.
+// time. It judges by the bytes on its own disks, each of which says what range it belongs to. In
+// the runs that have a store, the program stops at any time too.
 
 import random
 import residency {
-  Cause, Event, Location, Move, Options, Problem, RangeId, Rule, Shortfall, Span, Volume,
+  Cause, Event, InStore, Keeper, Location, Move, NoStore, Options, Problem, RangeId, Rule,
+  Shortfall, Span, StoredVolume, Volume,
 }
 import residency/sites { Outcome, SiteId, Sites }
+import residency/store { Store }
+import ./stored { outline, restart }
 
 const most_sites = 5
 const most_ranges = 5
@@ -43,6 +47,17 @@ shared type Watcher {
   // The bytes that sites have been asked to write or erase.
   written: Int = 0,
   erased: Int = 0,
+  record: List<u8> = [],
+  // The program stops in the call to a site or the store that comes after this many more.
+  calls_left: Int? = none,
+}
+
+type Life = running | stopping | stopped
+
+fn Watcher.count_call(edit self) -> Life {
+  left = @calls_left else return :running
+  @calls_left = left - 1
+  if left > 0 { :running } else if left == 0 { :stopping } else { :stopped }
 }
 
 // Chooses which of `size` bytes a fault reaches. That may be any of them, including all or none.
@@ -58,7 +73,18 @@ fn reached_bytes(edit rng: random.Rng, size: Size) -> List<Bool> {
 }
 
 fn Watcher.change(edit self, site: SiteId, offset: Size, bytes: [u8]) -> Outcome {
+  life = @count_call()
   edit disk = @disks[u32(site)]
+  if life is not :running {
+    for at, is_reached in reached_bytes(edit @rng, bytes.size) {
+      if is_reached and life is :stopping and disk.health is not :down {
+        disk.bytes[offset + at] = bytes[at]
+      }
+    }
+
+    return :done
+  }
+
   match disk.health {
     :up | :failing_to_read => {
       disk.bytes[offset..][..bytes.size].copy_from(bytes)
@@ -116,7 +142,39 @@ Watcher is Sites {
   }
 }
 
-with Sites = Watcher {}
+// Once the program has stopped the store fails, which is what ends the volume's call.
+Watcher is Store {
+  fn load(edit self) -> Store.load {
+    if @count_call() is :running { :loaded(@record) } else { :failed }
+  }
+
+  fn save(edit self, offset: Size, bytes: [u8]) -> Store.save {
+    (done, is_running) = @work_on_store(bytes.size)
+    if done > 0 {
+      @record.grow_to(offset + done, 0)
+      @record[offset..][..done].copy_from(bytes[..done])
+    }
+
+    if is_running { :done } else { :failed }
+  }
+
+  fn truncate(edit self, size: Size) -> Store.truncate {
+    (done, is_running) = @work_on_store(max(@record.size - size, 0))
+    @record.truncate(@record.size - done)
+    if is_running { :done } else { :failed }
+  }
+}
+
+// Returns how many of a call's bytes are reached, and whether the program is still running.
+fn Watcher.work_on_store(edit self, size: Size) -> (Size, Bool) {
+  match @count_call() {
+    :running => (size, true)
+    :stopping => ([0, @rng.below(size + 1), size][@rng.below(3)], false)
+    :stopped => (0, false)
+  }
+}
+
+with Sites, Store = Watcher {}
 
 // `losses` has the events for each disk that was lost with room for the range, and each sign-off.
 data Collection { span: Span, copies: Int, is_destroyed: Bool = false, losses: List<Event> = [] }
@@ -128,10 +186,10 @@ data Scale { range: Int, site: Int, call: Int }
 // When a site fails partway through a call, there's no telling from outside which room that was.
 type Emptiness = empty | unknown
 
-data World {
+data World<K: Keeper = NoStore> {
   rng: random.Rng,
   scale: Scale,
-  volume: Volume,
+  volume: Volume<K>,
   // The blocks that ranges are taken from.
   window: Span,
   sites: List<SiteId> = [],
@@ -152,7 +210,7 @@ fn id_of(range: Int) -> RangeId { RangeId(u32(range)) }
 
 fn blocks_in(span: Span) -> List<Int> { List.filled_by(span.size(), at => span.start + at) }
 
-fn World.new(seed: i128, scale: Scale) -> World {
+fn World.new(seed: i128, scale: Scale) -> World<K> {
   var rng = random.new(seed)
   Sites.rng = random.stream(seed, 1)
   options = Options {
@@ -166,7 +224,7 @@ fn World.new(seed: i128, scale: Scale) -> World {
   World {
     rng,
     scale,
-    volume: Volume.new(options),
+    volume: Volume<K>.new(options),
     window: Span { start, end: start + size },
     contents: List.filled(size * block_size, [0]),
   }
@@ -301,7 +359,7 @@ fn World.change_rule(edit self, range: Int) {
     @volume.destroy(id_of(range))
   } else if @rng.chance(0.5) {
     site = @any_site()
-    Sites.approved[range].retain(other => other != site)
+    Sites.approved[range] = Sites.approved[range].filter(other => other != site)
     @volume.withdraw(id_of(range), site)
   } else {
     rule = @any_rule()
@@ -324,18 +382,22 @@ fn World.why_unwritable(self, blocks: Span) -> Problem? {
   none
 }
 
-fn World.write(edit self, blocks: Span) {
-  first = @first_byte(blocks)
+fn World.bytes_to_write(edit self, blocks: Span) -> List<u8> {
   bytes = List.filled_by(
     blocks.size() * block_size,
     at => @range_of(blocks.start + at / block_size).map(range => byte_for(range, @version + at))
       else junk,
   )
   @version += bytes.size
+  bytes
+}
 
+fn World.write(edit self, blocks: Span) {
+  first = @first_byte(blocks)
+  bytes = @bytes_to_write(blocks)
   if @why_unwritable(blocks) is some(expected) {
     written = Sites.written
-    expect @volume.write(blocks.start, bytes) fails problem and problem == expected
+    expect @volume.write(blocks.start, bytes) fails Problem(problem) and problem == expected
     expect Sites.written == written
     return
   }
@@ -399,7 +461,7 @@ fn World.is_readable(self, block: Int, location: Location) -> Bool {
 // Rules 3 and 4.
 fn World.check_read(edit self, blocks: Span) {
   var bytes = List.filled(blocks.size() * block_size, junk)
-  @volume.read(blocks.start, edit bytes) catch problem {
+  @volume.read(blocks.start, edit bytes) catch Problem(problem) {
     expect problem == @why_unreadable(blocks)
     return
   }
@@ -896,4 +958,84 @@ test "every rule holds in a table of several pages" (seed: u64) {
   expect world.volume.extent_count() > 2 * 64
   if world.rng.chance(0.5) { world.bring_up(absent) }
   world.run(200)
+}
+
+// Does `work`, but the program stops at one of its calls, or else just after it. It may stop again
+// while the store is being opened.
+fn stop_in<E>(edit world: World<InStore>, work: fn(edit StoredVolume) fails E) {
+  was_down = world.sites.filter(site => not world.is_up(site))
+  Sites.calls_left = world.rng.below([4, 12, 40][world.rng.below(3)])
+  work(edit world.volume) catch _ {}
+  Sites.calls_left = world.rng.below(4)
+  _ = StoredVolume.open() catch problem { expect problem == :store_failed }
+  Sites.calls_left = none
+  world.volume = StoredVolume.open()
+
+  // It may have forgotten that a site failed in that work, and nothing else.
+  is_down = world.sites.filter(site => not world.is_up(site))
+  expect Sites.known_down.has_all(Set.of(is_down)) and was_down.all(site => is_down.has(site))
+  Sites.known_down = Set.of(is_down)
+  world.lose_track_of_empty_room()
+}
+
+fn stop_in_write(edit world: World<InStore>) {
+  blocks = world.any_blocks()
+  if world.why_unwritable(blocks) is not none { return }
+
+  bytes = world.bytes_to_write(blocks)
+  before = world.places(world.window)
+  stop_in(edit world, volume => _ = volume.write(blocks.start, bytes))
+  for at, place in world.places(world.window) {
+    :held(_, now) = place else continue
+    :held(_, was) = before[at] else panic("a write adds no range")
+    block = world.window.start + at
+    if not blocks.start <= block < blocks.end {
+      expect now.fresh == was.fresh and now.stale == was.stale
+      continue
+    }
+
+    is_revived = not now.fresh.is_empty() and world.lost.swap_remove(block)
+    for byte in 0..block_size {
+      edit allowed = world.contents[at * block_size + byte]
+      if is_revived { allowed.clear() }
+      allowed.push(bytes[(block - blocks.start) * block_size + byte])
+    }
+  }
+}
+
+// No block has fewer copies up to date than its rule calls for, unless it had fewer before.
+fn stop_in_steps(edit world: World<InStore>) {
+  before = world.places(world.window)
+  stop_in(edit world, volume => _ = volume.settle())
+  for at, place in world.places(world.window) {
+    :held(range, now) = place else continue
+    :held(_, was) = before[at] else panic("a step adds no range")
+    usable = was.fresh.count(site => Sites.approved[range].has(site))
+    expect now.fresh.size >= min(usable, world.collections[range].copies)
+  }
+}
+
+// Rule 8.
+test "every rule holds through restarts, wherever the program stops" (seed: u64) {
+  set_time_limit(120s)
+  var world = World<InStore>.new(seed, Scale { range: 10, site: 20, call: 4 })
+  for _ in 0..=world.rng.below(most_sites) { world.add_site(world.rng.below(world.scale.site)) }
+  world.add_any_range()
+  for _ in 0..300 {
+    match world.rng.below(16) {
+      0 => stop_in_write(edit world)
+      1 => stop_in_steps(edit world)
+      2 => {
+        plan = world.volume.plan()
+        restart(edit world.volume)
+        expect world.volume.plan() == plan
+      }
+      else => world.act()
+    }
+
+    world.check_disks()
+  }
+
+  world.run(0)
+  expect outline(StoredVolume.open()) == outline(world.volume)
 }
