@@ -33,3 +33,40 @@ expected='[copies_set(1), approved(0), placed(0, 0..5), lost(0), '\
 'withdrawal_complete(0)]'
 printed=$(stet run src/main.stet)
 [ "$printed" = "$expected" ] || { echo "the history printed as $printed"; exit 1; }
+
+# The same again with a store in a real file, where a second run has to find what the first did.
+sed 's|import residency/|import local/residency/|' "$package/demo/file_store.stet" > src/file_store.stet
+sed -i.bak '/may run nothing/a\
+  may edit volume.record' package.stet
+cat > src/main.stet <<'STET'
+import local/residency { RangeId, Rule, Span, StoredVolume }
+import local/residency/simulated { SimulatedSites }
+import local/residency/sites { Sites }
+import local/residency/store { Store }
+import ./file_store { FileStore }
+
+fn first_run() {
+  var volume = StoredVolume.new()
+  site = volume.add_site("Marae", 10)
+  rule = Rule { approved: [site], copies: 1 }
+  id = volume.add_range("Waiata", "Council", Span { start: 0, end: 5 }, rule)
+  volume.mark_lost(site)
+
+  // These are enough for the record to be rewritten.
+  for _ in 0..100 { volume.sign_off(site, "Tiwhikete 12 (Ōtaki)") }
+  volume.destroy(id)
+}
+
+fn main() {
+  with Store = FileStore { path: "volume.record" }, Sites = SimulatedSites.new() {
+    var volume = StoredVolume.open() catch :empty_store { return first_run() }
+    _ = volume.settle()
+    Console.print("{volume.range(RangeId(0)).history}")
+  }
+}
+STET
+
+stet run src/main.stet
+[ "$(wc -c < volume.record)" -lt 4096 ] || { echo "the record wasn't rewritten"; exit 1; }
+printed=$(stet run src/main.stet)
+[ "$printed" = "$expected" ] || { echo "after a restart, the history was $printed"; exit 1; }
