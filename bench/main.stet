@@ -1,9 +1,10 @@
 // Times a volume at size. Only the first trial keeps data, so the others time just the mapping.
 
 import random
-import residency { Options, RangeId, Rule, Span, Volume }
-import residency/simulated { SimulatedSites }
+import residency { Keeper, Options, RangeId, Rule, Span, StoredVolume, Volume }
+import residency/simulated { SimulatedSites, SimulatedStore }
 import residency/sites { Outcome, SiteId, Sites }
+import residency/store { Store }
 
 type NoStorage {}
 
@@ -21,7 +22,7 @@ fn timed<E>(label: Str, work: fn() fails E) fails E {
   Console.print("  {label}: {(Clock.monotonic() - start).ms()} ms")
 }
 
-fn settle_fully(edit volume: Volume) {
+fn settle_fully<K: Keeper>(edit volume: Volume<K>) {
   if not volume.settle().is_empty() { panic("there's room for everything") }
 }
 
@@ -133,11 +134,40 @@ fn trading_places() {
   timed("move everything", () => settle_fully(edit volume))
 }
 
+fn with_store(writes: Int) {
+  Console.print("With a simulated store, one range scattered by {writes.with_commas()} writes")
+  blocks = 4 * writes
+  var volume = StoredVolume.new(), rng = random.new(3)
+  bytes = List.filled(4096, u8(1))
+  sites = List.filled_by(2, at => volume.add_site("site {at}", 2 * blocks))
+  rule = Rule { approved: sites, copies: 2 }
+  _ = volume.add_range("all", "guardians", Span { start: 0, end: blocks }, rule)
+
+  volume.mark_down(sites[0])
+  timed("scatter it", () => for _ in 0..writes { volume.write(rng.below(blocks), bytes) })
+  timed(
+    "a million changes to a site, beside {volume.extent_count()} extents",
+    () => for _ in 0..million / 2 {
+      volume.mark_up(sites[0])
+      volume.mark_down(sites[0])
+    },
+  )
+
+  :loaded(record) = Store.load() else panic("the store is up")
+  timed("open {record.size.with_commas()} bytes", () => volume = StoredVolume.open())
+  volume.mark_up(sites[0])
+  timed("repair", () => settle_fully(edit volume))
+  timed("a million writes", () => for _ in 0..million { volume.write(rng.below(blocks), bytes) })
+}
+
 fn main() {
   with Sites = SimulatedSites.new() { with_data() }
   with Sites = NoStorage {} {
     scattered()
     crowded()
     trading_places()
+    for writes in [100, million] {
+      with Store = SimulatedStore.new() { with_store(writes) }
+    }
   }
 }
