@@ -185,6 +185,7 @@ fn Volume.store(self, id: RangeId, to: Replica, blocks: Span, bytes: [u8]) -> Ou
   require u32(id) < @ranges.size, @ranges[u32(id)].span.covers(blocks)
   proved require @ranges[u32(id)].rule.approved.has(to.site)
   proved require @table.has(blocks, to)
+  proved require @keeper.is_saved()
   claim before Sites.write(site, _, _) { @ranges[u32(id)].rule.approved.has(site) }
 
   // Before a byte is sent, the site's count and the range's history both have its block.

@@ -171,6 +171,20 @@ pub unique type Volume<K: Keeper = NoStore> {
     settle,
     range_at,
   ] { @revives_nothing(old self) }
+  // No call succeeds until all the changes that it noted are on record.
+  claim every pub method {
+    if succeeds and (old @keeper).is_saved() { @keeper.is_saved() }
+  }
+  // Once the store has failed, so does every call but those that only look, and no site is called.
+  claim every pub method except [plan, range, site, locations, extent_count] {
+    if not (old @keeper).is_working() {
+      fails
+        and identical(self, old self)
+        and Sites.read never called
+        and Sites.write never called
+        and Sites.erase never called
+    }
+  }
 
 spec fn agrees(table: ExtentTable, range: Range) -> Bool {
   every site: SiteId {
@@ -178,6 +192,12 @@ spec fn agrees(table: ExtentTable, range: Range) -> Bool {
       is_held(range.history, site, block) == (table.replica_at(block, site) is not none)
     }
   }
+}
+
+// Nothing has changed, except that the store may have failed.
+spec fn Volume.is_unchanged_from(self, earlier: Volume<K>) -> Bool {
+  identical(self, Volume { ..earlier, keeper: @keeper })
+    and (not @keeper.is_working() or identical(@keeper, earlier.keeper))
 }
 
 spec fn Volume.keeps_histories(self, earlier: Volume<K>) -> Bool {
@@ -279,6 +299,7 @@ pub fn Volume.mark_lost(edit self, id: SiteId) fails Problem | K.Failure {
   @moves = none
   @sites[index_of(id)].space.distrust()
   for at, edit range in @ranges {
+    invariant @keeper.is_saved()
     invariant every i, was in old @ranges {
       if i >= at {
         identical(@ranges[i], was)
@@ -311,8 +332,8 @@ pub fn Volume.mark_lost(edit self, id: SiteId) fails Problem | K.Failure {
 // vouches for that, and goes into the history of each range that has such a loss. It erases
 // nothing, so the site may be down.
 pub fn Volume.sign_off(edit self, id: SiteId, note: Str) fails Problem | K.Failure {
-  claim succeeds == (u32(id) < old @sites.size and not note.is_empty())
-  claim if fails { identical(self, old self) }
+  claim succeeds == (u32(id) < old @sites.size and not note.is_empty() and @keeper.is_working())
+  claim if fails { @is_unchanged_from(old self) }
   claim if succeeds {
     every at, was in old @ranges {
       every site: SiteId {
@@ -342,7 +363,7 @@ pub fn Volume.add_range(edit self, name: Str, guardians: Str, span: Span, rule: 
   }
 
   claim @keeps_rules(old self, changed: none)
-  claim if fails { identical(self, old self) }
+  claim if fails and @keeper.is_working() { identical(self, old self) }
 
   @keeper.check()
   id = @add_unplaced_range(name, guardians, span, rule)
@@ -385,7 +406,7 @@ fn Volume.add_unplaced_range(
 pub fn Volume.set_rule(edit self, id: RangeId, rule: Rule) fails Problem | K.Failure {
   claim if succeeds { @ranges[u32(id)].rule.is_same_as(rule) }
   claim @keeps_rules(old self, changed: id)
-  claim if fails { identical(self, old self) }
+  claim if fails { @is_unchanged_from(old self) }
 
   // It makes no old copy count as up to date, and no good one count as old.
   claim every block in 0..block_limit {
@@ -398,7 +419,8 @@ pub fn Volume.set_rule(edit self, id: RangeId, rule: Rule) fails Problem | K.Fai
   claim succeeds
     == (u32(id) < old @ranges.size
       and not (old @ranges)[u32(id)].is_destroyed
-      and every site in rule.approved { u32(site) < old @sites.size })
+      and every site in rule.approved { u32(site) < old @sites.size }
+      and @keeper.is_working())
 
   @keeper.check()
   if @range(id).is_destroyed { fail :destroyed(id) }
@@ -426,8 +448,9 @@ pub fn Volume.withdraw(edit self, id: RangeId, site: SiteId) fails Problem | K.F
   }
 
   claim @keeps_rules(old self, changed: id)
-  claim if fails { identical(self, old self) }
-  claim succeeds == (u32(id) < old @ranges.size and u32(site) < old @sites.size)
+  claim if fails { @is_unchanged_from(old self) }
+  claim succeeds
+    == (u32(id) < old @ranges.size and u32(site) < old @sites.size and @keeper.is_working())
 
   @keeper.check()
   @check_site(site)
@@ -445,7 +468,7 @@ pub fn Volume.destroy(edit self, id: RangeId) fails Problem | K.Failure {
   }
 
   claim @keeps_rules(old self, changed: id)
-  claim succeeds == (u32(id) < old @ranges.size)
+  claim succeeds == (u32(id) < old @ranges.size and @keeper.is_working())
 
   @keeper.check()
   if @range(id).is_destroyed { return }
@@ -511,6 +534,12 @@ fn Volume.reserve(
   claim result.start == blocks.start and result.size() <= limit
   claim every block in result.start..result.end {
     @table.replica_at(block, site) == @table.replica_at(result.start, site)
+  }
+
+  claim every block in 0..block_limit {
+    every other: SiteId {
+      other == site or @table.replica_at(block, other) == (old @table).replica_at(block, other)
+    }
   }
 
   continuing = @continuation(site, blocks.start)

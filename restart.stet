@@ -27,6 +27,13 @@ pub type InStore {
 
 // Gives back the volume that the store has on record. Call it as `StoredVolume.open()`.
 pub fn Volume.open() -> StoredVolume fails Problem uses Store {
+  claim if succeeds { result.keeper.is_saved() }
+
+  // A refusal changes nothing.
+  claim if fails :empty_store | :bad_record {
+    Store.save never called and Store.truncate never called
+  }
+
   (journal, Rebuilt { volume, precautions, snapshot_extents }) = Journal.open(rebuild)
 
   // The entry that has these won't be the last for long, so another has to make them for good.
@@ -119,7 +126,8 @@ fn replay(edit volume: Volume, change: Change) fails Problem {
     }
     :state_set(blocks, site, state) => volume.table.set_state(blocks, site, state)
     :erased(id, blocks, site) => {
-      replica = held_copy(volume.table, volume.range(id), site, blocks)
+      volume.check_range(id)
+      replica = held_copy(volume.table, volume.ranges[u32(id)], site, blocks)
       volume.release(id, replica, blocks)
     }
     :scrubbed(site, room) => {
@@ -144,11 +152,18 @@ fn check_placement(table: ExtentTable, range: Range, site: SiteId, blocks: Span)
 // Returns the site's copy of these blocks, which have to be the range's, and all have the same one.
 fn held_copy(table: ExtentTable, range: Range, site: SiteId, blocks: Span) -> Replica
     fails Problem {
+  claim if succeeds {
+    range.span.covers(blocks) and result.site == site and table.has(blocks, result)
+  }
+
   if blocks.is_empty() or not range.span.covers(blocks) { fail :bad_record }
 
   replica = table.first_in(blocks).replica_at(site) else fail :bad_record
   var rest = blocks
   while not rest.is_empty() {
+    invariant blocks.start <= rest.start and rest.end == blocks.end
+    invariant table.has(blocks.first(rest.start - blocks.start), replica)
+
     extent = table.first_in(rest)
     if extent.replica_at(site) != replica { fail :bad_record }
     rest = rest.rest_from(extent.span.end)

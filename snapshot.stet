@@ -141,14 +141,14 @@ fn relive_placement(edit volume: Volume, id: RangeId, site: SiteId, blocks: Span
 }
 
 fn relive_erasure(edit volume: Volume, id: RangeId, site: SiteId, blocks: Span) fails Problem {
-  _ = held_copy(volume.table, volume.range(id), site, blocks)
+  _ = held_copy(volume.table, volume.ranges[u32(id)], site, blocks)
   volume.table.remove(blocks, site)
   volume.ranges[u32(id)].record_erasure(site, blocks)
 }
 
 // Puts a copy in the place of its stand-in.
 fn restore_copy(edit volume: Volume, id: RangeId, blocks: Span, replica: Replica) fails Problem {
-  _ = held_copy(volume.table, volume.range(id), replica.site, blocks)
+  _ = held_copy(volume.table, volume.ranges[u32(id)], replica.site, blocks)
   volume.table.remove(blocks, replica.site)
   volume.table.add(blocks, replica)
 }

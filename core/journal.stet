@@ -35,6 +35,8 @@ fn Journal.of(first: [u8]) -> Journal {
 
 // Starts a journal in a store that's empty, or where an earlier start was cut short.
 pub fn Journal.create(first: [u8]) -> Journal fails Problem {
+  claim if fails :store_in_use { Store.save never called and Store.truncate never called }
+
   held = load()
   _ = parse(held) catch problem {
     if problem is not :empty_store { fail :store_in_use }
@@ -157,6 +159,28 @@ fn first_frame(bytes: [u8], earlier: u32) -> Frame {
   entry = bytes[header_size..][..Int(size)]
   checksum = crc32(earlier, entry)
   if bytes.load_le32(8) == checksum { :whole(entry, checksum) } else { :damaged }
+}
+
+// Changing any one byte of a whole frame makes it damaged. It can't pass for another, or for a torn
+// one.
+pub proof fn shows_change(bytes: [u8], earlier: u32, at: Int, byte: u8) {
+  require first_frame(bytes, earlier) is :whole(entry, _) and 0 <= at < header_size + entry.size
+  require byte != bytes[at]
+  claim first_frame(bytes.with_item_at(at, byte), earlier) is :damaged
+
+  changed = bytes.with_item_at(at, byte)
+  size = Int(bytes.load_le64(0))
+  if at < 12 {
+    prove changed[..12] == bytes[..12].with_item_at(at, byte)
+    crc.crc32_shows_change(0, bytes[..12], at, byte)
+  } else {
+    prove changed[..12] == bytes[..12]
+    if at >= header_size {
+      entry = bytes[header_size..][..size]
+      prove changed[header_size..][..size] == entry.with_item_at(at - header_size, byte)
+      crc.crc32_shows_change(earlier, entry, at - header_size, byte)
+    }
+  }
 }
 
 fn load() -> List<u8> fails Problem {

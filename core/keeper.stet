@@ -6,6 +6,7 @@
 
 import bytes
 import ../residency { InStore, NoStore, Options, Problem }
+import ../store { Store }
 import ./journal { Journal }
 import ./record { Change, Entry, Snapshot }
 
@@ -15,6 +16,13 @@ const extent_bytes = 128
 pub trait Keeper: Owned {
   type Failure
   const has_store: Bool
+
+  // The store has never failed.
+  spec is_working(self) -> Bool
+
+  // Nor is any change that has been noted still to be saved.
+  spec is_saved(self) -> Bool
+
   start(options: Options) -> Self fails Self.Failure
 
   // Fails if the store ever has.
@@ -36,6 +44,8 @@ pub trait Keeper: Owned {
 
 NoStore is Keeper {
   has_store = false
+  spec fn is_working(self) -> Bool { true }
+  spec fn is_saved(self) -> Bool { true }
   fn start(_options: Options) -> NoStore { NoStore {} }
   fn check(self) {}
   fn note(edit self, take _change: Change) {}
@@ -46,6 +56,8 @@ NoStore is Keeper {
 
 InStore is Keeper {
   has_store = true
+  spec fn is_working(self) -> Bool { not @has_failed }
+  spec fn is_saved(self) -> Bool { not @has_failed and @unsaved.is_empty() }
 
   fn start(options: Options) -> InStore fails Problem {
     InStore { journal: Journal.create(bytes.encode(Snapshot { options, sites: [], ranges: [] })) }
@@ -58,6 +70,9 @@ InStore is Keeper {
   fn note(edit self, take change: Change) { @unsaved.push(change) }
 
   fn save(edit self, take if_stopped: List<Change>) fails Problem {
+    // Changes stop counting as unsaved only when the store says that it has their entry.
+    claim if succeeds and not (old @unsaved).is_empty() { Store.save returned :done }
+
     @check()
     if @unsaved.is_empty() and if_stopped == @if_stopped { return }
 
