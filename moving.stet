@@ -121,7 +121,6 @@ fn Volume.fill(edit self, id: RangeId, blocks: Span, site: SiteId, limit: Size) 
   // The room is taken before anything is sent, so even a torn copy is on record to be erased.
   var part = whole.first(@options.step_blocks)
   if not has_room { part = @reserve(id, site, blocks, part.size(), :stale) }
-  prove @table.has(part, source)
   target = @table.first_in(part).replica_at(site) else panic("the site has room for these blocks")
 
   var bytes = List.filled(@bytes_between(part.start, part.end), u8(0))

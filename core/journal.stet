@@ -168,18 +168,11 @@ pub proof fn shows_change(bytes: [u8], earlier: u32, at: Int, byte: u8) {
   require byte != bytes[at]
   claim first_frame(bytes.with_item_at(at, byte), earlier) is :damaged
 
-  changed = bytes.with_item_at(at, byte)
-  size = Int(bytes.load_le64(0))
   if at < 12 {
-    prove changed[..12] == bytes[..12].with_item_at(at, byte)
     crc.crc32_shows_change(0, bytes[..12], at, byte)
-  } else {
-    prove changed[..12] == bytes[..12]
-    if at >= header_size {
-      entry = bytes[header_size..][..size]
-      prove changed[header_size..][..size] == entry.with_item_at(at - header_size, byte)
-      crc.crc32_shows_change(earlier, entry, at - header_size, byte)
-    }
+  } else if at >= header_size {
+    entry = bytes[header_size..][..Int(bytes.load_le64(0))]
+    crc.crc32_shows_change(earlier, entry, at - header_size, byte)
   }
 }
 
