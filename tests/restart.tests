@@ -1,3 +1,4 @@
+import codec
 import residency { Options, RangeId, StoredVolume, Volume }
 import residency/simulated { SimulatedSites, SimulatedStore }
 import residency/sites { SiteId, Sites }
@@ -330,4 +331,23 @@ test "the record shrinks again once scattered extents have been joined" {
   volume.mark_up(marae)
   if each(true, false) { _ = volume.settle() } else { volume.write(0, sevens(2000)) }
   expect Store.bytes.size < 6000
+}
+
+// A snapshot and four later entries. If this fails, so would the records that guardians have.
+test "a record from the first version that kept one still opens" {
+  lines = [
+    "iXJlc2lkZTGPAAAAAAAAAA98ZSMMWePWgxRojYO9vaEG3zBdW4BbwKv9vK7LRldhaWF0YUdDb3VuY2lsoQKETsCr",
+    "oQPHSkbH39nAv2IAAIIkH/RhFACCJB/0YRQAgiRwdKABQQBjwe4yAcF0oADCeWQAgiQf9GEUAIN6BVHN7+0BGGQK",
+    "ogWQI98wujyRpdKzFEVtYXJhZWAYZAEARm9mZmljZWAYZAETAAAAAAAAAJC2R8glCUdWgvu/Y+xgYcIvrQCCJHB0",
+    "oAFBAR4AAAAAAAAAV8Rvc+Sm6XWC+79j7GBhw3lkAIIkH/RhCgCDx0pGx9/ZwDrJAAEVAAAAAAAAADR9ixsaQBye",
+    "gvu/Y+xgYcMZfIIkH/RhCgABwL9iCwAAAAAAAADGv5yJBJTz3oL7v2PsYGHBD5EB",
+  ]
+
+  Store.bytes = codec.from_base64(lines.join("")) else panic("it's base64")
+  var volume = StoredVolume.open()
+  expect volume.range(first).name == "Waiata" and volume.range(first).rule == rule([office], 1)
+  expect volume.locations(first).map(each => (each.blocks, each.fresh, each.stale))
+    == [(span(0, 10), [marae], [office]), (span(10, 20), [marae], [])]
+  expect volume.range(first).history.last() == :lost(office)
+  expect settled(edit volume) == [] and volume.range(first).withdrawal(marae) == :complete
 }
