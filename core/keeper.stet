@@ -54,6 +54,11 @@ NoStore is Keeper {
   fn rewrite(edit self, _snapshot: Snapshot, _extents: Int) {}
 }
 
+spec fn has_store_refused() -> Bool {
+  (any Store.save(_, _) returned answer { answer is not :done })
+    or (any Store.truncate(_) returned answer { answer is not :done })
+}
+
 InStore is Keeper {
   has_store = true
   spec fn is_working(self) -> Bool { not @has_failed }
@@ -72,6 +77,7 @@ InStore is Keeper {
   fn save(edit self, take if_stopped: List<Change>) fails Problem {
     // Changes stop counting as unsaved only when the store says that it has their entry.
     claim if succeeds and not (old @unsaved).is_empty() { Store.save returned :done }
+    claim @has_failed == (old @has_failed or has_store_refused())
 
     @check()
     if @unsaved.is_empty() and if_stopped == @if_stopped { return }
@@ -90,6 +96,8 @@ InStore is Keeper {
   }
 
   fn rewrite(edit self, snapshot: Snapshot, extents: Int) fails Problem {
+    claim @has_failed == (old @has_failed or has_store_refused())
+
     @snapshot_extents = extents
     @journal.rewrite(bytes.encode(snapshot)) catch _ {
       @has_failed = true
