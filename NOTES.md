@@ -50,5 +50,6 @@
 - A write that's cut short leaves each byte old or new. The blocks that it was sending keep one up-to-date copy, which is one that could be read if there is any, and steps repair the others.
 - A step that's cut short may be made again. Room that it may have sent anything to is in the history, and a copy that it may have partly made or erased isn't up to date.
 - A call that fails for any reason but the store's has still returned, so what it did is on record, such as finding a site down.
-- Once the store has failed, every read, write, step and change fails with `store_failed`, even one that would have done nothing or been refused. `range`, `site`, `locations` and `plan` still answer, and may show what the failed call did, but never a new rule, loss or sign-off that isn't on record.
+- Once the store has failed, every read, write, step and change fails with `store_failed`, even one that would have done nothing or been refused. `range`, `site`, `locations` and `plan` still answer, and may show what the failed call did, but never a change of rule, a loss or a sign-off that isn't on record.
+- A store that's down goes unnoticed until a call has something to record, so most reads, and writes to a single up-to-date copy, work until then.
 - Damaged and foreign records are refused with the same problem. Opening finishes or drops a save that was torn, so it may write to the store, unless it refuses.

@@ -13,7 +13,8 @@ pub type Outcome =
   | interrupted
 
 // Offsets and sizes are in bytes. A byte that has never been written, or has been erased, reads as
-// zero. Once a call has returned, whatever its outcome, it changes nothing more.
+// zero. Once a call has returned, whatever its outcome, it changes nothing more. If the volume has
+// a store, work that's `done` has to outlast a power cut.
 pub port Sites {
   read(site: SiteId, offset: Size, edit bytes: [u8]) -> Outcome
   write(site: SiteId, offset: Size, bytes: [u8]) -> Outcome
