@@ -33,6 +33,7 @@ fn make_every_call<K: Keeper>(
   volume.mark_up(site)
   volume.mark_lost(site)
   volume.sign_off(site, "note")
+  volume.take_back_loss(site, "note")
   _ = (volume.plan(), volume.step(), volume.settle())
   _ = (volume.range(range), volume.locations(range), volume.site(site), volume.extent_count())
 }

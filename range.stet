@@ -34,6 +34,8 @@ pub type Event =
   | lost(SiteId)
   // The note says who vouches that the disks that the site has lost so far were wiped or destroyed.
   | signed_off(SiteId, Text)
+  // The site's last loss was a mistake. The note says who vouches that its disk was never changed.
+  | loss_taken_back(SiteId, Text)
 
 Event is Bytes
 
@@ -50,6 +52,7 @@ Event is Shown {
       :erased(site, blocks) => "erased({site}, {blocks})"
       :lost(site) => "lost({site})"
       :signed_off(site, note) => "signed_off({site}, {note})"
+      :loss_taken_back(site, note) => "loss_taken_back({site}, {note})"
     }
   }
 }
@@ -68,10 +71,20 @@ pub spec fn is_held(history: [Event], site: SiteId, block: Int) -> Bool {
   placements(history, site, block) > erasures(history, site, block)
 }
 
-// The history has a loss at the site, and no sign-off for that site after it.
+// Counts the losses at the site since its last sign-off, less those that were taken back.
+pub spec fn unsigned_losses(history: [Event], site: SiteId) -> Int {
+  last = history.last() else return 0
+  before = unsigned_losses(history[..history.size - 1], site)
+  match last {
+    :lost(at) if at == site => before + 1
+    :loss_taken_back(at, _) if at == site => before - 1
+    :signed_off(at, _) if at == site => 0
+    else => before
+  }
+}
+
 pub spec fn lacks_sign_off(history: [Event], site: SiteId) -> Bool {
-  history.last_where(event => event is :lost(at) | :signed_off(at, _) and at == site)
-    is some(:lost(_))
+  unsigned_losses(history, site) > 0
 }
 
 spec fn count_held(history: [Event], site: SiteId, start: Int, end: Int) -> Int {
@@ -106,6 +119,9 @@ pub type Withdrawal =
 // How many of a range's blocks a site has been given, and hasn't erased.
 data Holding { site: SiteId, blocks: Size }
 
+// A site's losses that need a sign-off, and the blocks that those disks had room for.
+data Losses { count: Int where it >= 1, blocks: SpanSet, blocks_before_last: SpanSet }
+
 pub type Range {
   pub readonly name: Text,
   pub readonly guardians: Text,
@@ -117,8 +133,7 @@ pub type Range {
   pub readonly history: List<Event>,
   // There's one for each site that has ever been approved.
   holdings: List<Holding> = [],
-  // By site, the blocks that its lost disks had room for, until those disks are signed off.
-  losses: Map<SiteId, SpanSet> = Map(),
+  losses: Map<SiteId, Losses> = Map(),
   // The blocks from here on have never had room at any site, so they've never been written. That's
   // how they're told apart from blocks whose copies were all lost.
   unplaced_from: Size,
@@ -133,7 +148,9 @@ pub type Range {
   claim every site: SiteId {
     @blocks_at(site) == count_held(@history, site, @span.start, @span.end)
   }
-  claim every site: SiteId { @losses.has(site) == lacks_sign_off(@history, site) }
+  claim every site: SiteId {
+    (@losses.get(site)?.count else 0) == unsigned_losses(@history, site)
+  }
   // The history calls a withdrawal complete only when all that the site was given has been erased.
   claim every at, event in @history {
     if event is :withdrawal_complete(site) {
@@ -151,9 +168,11 @@ pub type Range {
   claim every method except [record_placement, record_erasure, holding] {
     follows(@history, old @history, [])
   }
-  // Only an erasure or a sign-off can bring a withdrawal closer to complete.
-  claim every method except [record_sign_off, holding] {
-    every site: SiteId { not (old @losses).has(site) or @losses.has(site) }
+  // Only an erasure, a sign-off or taking a loss back can bring a withdrawal closer to complete.
+  claim every method except [record_sign_off, take_back_loss, holding] {
+    every site: SiteId {
+      unsigned_losses(@history, site) >= unsigned_losses(old @history, site)
+    }
   }
   claim every method except [record_erasure, holding] {
     every site: SiteId { @blocks_at(site) >= (old self).blocks_at(site) }
@@ -207,7 +226,7 @@ internal fn Range.has_pending_withdrawal(self) -> Bool {
 // Lists each withdrawn site whose lost disks lack a sign-off, and how many different blocks they
 // had room for.
 internal fn Range.missing_sign_offs(self) -> List<(SiteId, Size)> {
-  @losses.filter_map((site, blocks) => if @approves(site) { none } else { (site, blocks.size) })
+  @losses.filter_map((site, lost) => if @approves(site) { none } else { (site, lost.blocks.size) })
 }
 
 internal fn Range.has_room_at(self, site: SiteId) -> Bool {
@@ -310,7 +329,11 @@ internal fn Range.record_erasure(edit self, site: SiteId, blocks: Span) {
 internal fn Range.record_loss(edit self, site: SiteId, blocks: [Span]) {
   claim @history == old @history + [:lost(site)]
 
-  @losses.get_or_insert(site, SpanSet.new()).add_all(blocks)
+  before = @losses.get(site)?.blocks else SpanSet.new()
+  count = (@losses.get(site)?.count else 0) + 1
+  var losses = Losses { count, blocks: before, blocks_before_last: before }
+  losses.blocks.add_all(blocks)
+  @losses[site] = losses
   @history.push(:lost(site))
   proof same_counts(@history, old @history, @span)
 }
@@ -336,9 +359,25 @@ internal fn Range.record_sign_off(edit self, site: SiteId, note: Str) {
   @record_if_complete(site)
 }
 
-// Adds an event that isn't a step of a move, a loss or a sign-off.
+// Takes back the range's last loss at the site, which mustn't have been taken back already. It does
+// nothing if that has been signed off.
+internal fn Range.take_back_loss(edit self, site: SiteId, note: Str) {
+  var losses = @losses.swap_remove(site) else return
+  if losses.count > 1 {
+    losses.count -= 1
+    losses.blocks = losses.blocks_before_last
+    @losses[site] = losses
+  }
+
+  @history.push(:loss_taken_back(site, note))
+  proof same_counts(@history, old @history, @span)
+  @record_if_complete(site)
+}
+
+// Adds an event that isn't a step of a move, and isn't about a loss.
 fn Range.record(edit self, event: Event) {
-  proved require event is not (:placed(_, _) | :erased(_, _) | :lost(_) | :signed_off(_, _))
+  proved require event is not (:placed(_, _) | :erased(_, _))
+  proved require event is not (:lost(_) | :signed_off(_, _) | :loss_taken_back(_, _))
   proved require if event is :withdrawal_complete(site) {
     not lacks_sign_off(@history, site)
       and every block in @span.start..@span.end { not is_held(@history, site, block) }
@@ -354,7 +393,7 @@ fn record_step(edit history: List<Event>, event: Event) {
   proved require event is :placed(_, _) | :erased(_, _)
   claim follows(history, old history, [event])
   claim every site: SiteId {
-    lacks_sign_off(history, site) == lacks_sign_off(old history, site)
+    unsigned_losses(history, site) == unsigned_losses(old history, site)
   }
 
   claim every at, each in history {

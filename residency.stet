@@ -2,7 +2,7 @@
 
 pub module
 
-part access, moving, restart, snapshot
+part access, moving, restart, snapshot, taking_back
 
 import bytes as encoding
 import sorted { SortedMap }
@@ -12,12 +12,12 @@ import ./core/keeper as keepers
 import ./core/placement
 import ./core/plan as plans
 import ./core/planner
-import ./core/record { Change, Entry, SavedExtent, SavedRange, SavedSite, Snapshot }
+import ./core/record { Change, Entry, SavedExtent, SavedLoss, SavedRange, SavedSite, Snapshot }
 import ./core/site { Site, index_of }
 import ./core/space { Space }
 import ./core/span as spans { block_limit }
 import ./core/watchlist { Watchlist }
-import ./range as ranges { is_held, lacks_sign_off, placements }
+import ./range as ranges { is_held, lacks_sign_off, placements, unsigned_losses }
 import ./sites { Outcome, SiteId, Sites }
 import ./store { Store }
 
@@ -70,6 +70,7 @@ pub type Problem =
   | destroyed(RangeId)
   | partial_block
   | empty_note
+  | no_loss_to_take_back(SiteId)
   | store_failed
   | empty_store
   | store_in_use
@@ -92,6 +93,7 @@ Problem is Shown {
       :destroyed(range) => "range {u32(range)} has been destroyed"
       :partial_block => "the data isn't a whole number of blocks"
       :empty_note => "a sign-off needs a note of who vouches for it"
+      :no_loss_to_take_back(site) => "site {u32(site)} has no loss that can be taken back"
       :store_failed => "the store has failed, and has to be opened again"
       :empty_store => "the store holds no volume"
       :store_in_use => "the store isn't empty"
@@ -114,6 +116,8 @@ pub unique type Volume<K: Keeper = NoStore> {
   ranges: List<Range> = [],
   ranges_by_start: SortedMap<Size, RangeId> = SortedMap.new(),
   table: ExtentTable = ExtentTable.new(),
+  // For each site whose latest loss can still be taken back, the ranges that have that loss.
+  latest_losses: Map<SiteId, Set<RangeId>> = Map(),
   // The moves that have been planned, with the next one last. It's empty if there's nothing to do,
   // and none if a new plan is needed.
   moves: List<Move>? = none,
@@ -151,8 +155,8 @@ pub unique type Volume<K: Keeper = NoStore> {
   }
   // No call makes a history forget a site that was given a block.
   claim every method except [range_at] { @keeps_histories(old self) }
-  // Only `sign_off` lets a range stop waiting for a lost disk.
-  claim every method except [sign_off, range_at] { @keeps_losses(old self) }
+  // Only `sign_off` and `take_back_loss` let a range stop waiting for a lost disk.
+  claim every method except [sign_off, take_back_loss, range_at] { @keeps_losses(old self) }
   // A rule changes only when a call asks for that.
   claim every method except [add_range, add_unplaced_range, set_rule, withdraw, destroy, range_at] {
     @ranges.size == old @ranges.size and @keeps_rules(old self, changed: none)
@@ -213,7 +217,7 @@ spec fn Volume.keeps_histories(self, earlier: Volume<K>) -> Bool {
 spec fn Volume.keeps_losses(self, earlier: Volume<K>) -> Bool {
   @ranges.size >= earlier.ranges.size and every at, was in earlier.ranges {
     every site: SiteId {
-      not lacks_sign_off(was.history, site) or lacks_sign_off(@ranges[at].history, site)
+      unsigned_losses(@ranges[at].history, site) >= unsigned_losses(was.history, site)
     }
   }
 }
@@ -295,9 +299,11 @@ pub fn Volume.mark_lost(edit self, id: SiteId) fails Problem | K.Failure {
 
   @keeper.check()
   @check_site(id)
-  @commit_ahead(:lost(id))
+  @commit_ahead(:lost_revocably(id))
   @moves = none
   @sites[index_of(id)].space.distrust()
+  @close_latest_loss(id)
+  var told = Set<RangeId>()
   for at, edit range in @ranges {
     invariant @keeper.is_saved()
     invariant every i, was in old @ranges {
@@ -324,8 +330,11 @@ pub fn Volume.mark_lost(edit self, id: SiteId) fails Problem | K.Failure {
       })
 
       range.record_loss(id, held)
+      told.add(RangeId(u32(at)))
     }
   }
+
+  @latest_losses[id] = told
 }
 
 // Records that the disks that a site has lost so far were wiped or destroyed. The note says who
@@ -347,6 +356,7 @@ pub fn Volume.sign_off(edit self, id: SiteId, note: Str) fails Problem | K.Failu
   @check_site(id)
   if note.is_empty() { fail :empty_note }
   @commit_ahead(:signed_off(id, note))
+  @close_latest_loss(id)
   for edit range in @ranges { range.record_sign_off(id, note) }
 }
 

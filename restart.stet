@@ -46,6 +46,7 @@ pub fn Volume.open() -> StoredVolume fails Problem uses Store {
     ranges: take volume.ranges,
     ranges_by_start: take volume.ranges_by_start,
     table: take volume.table,
+    latest_losses: take volume.latest_losses,
     watchlist: take volume.watchlist,
   }
 }
@@ -112,7 +113,12 @@ fn replay(edit volume: Volume, change: Change) fails Problem {
   match change {
     :site_added(name, capacity) => _ = volume.add_site(name, capacity)
     :site_marked(site, is_up) => if is_up { volume.mark_up(site) } else { volume.mark_down(site) }
-    :lost(site) => volume.mark_lost(site)
+    :lost(site) => {
+      volume.mark_lost(site)
+      volume.close_latest_loss(site)
+    }
+    :lost_revocably(site) => volume.mark_lost(site)
+    :loss_taken_back(site, note) => volume.take_back_loss(site, note)
     :signed_off(site, note) => volume.sign_off(site, note)
     :range_added(name, guardians, span, rule) =>
       volume.watchlist.watch(volume.add_unplaced_range(name, guardians, span, rule))

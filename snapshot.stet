@@ -14,6 +14,7 @@ fn Volume.snapshot(self) -> Snapshot {
       suspect: site.space.suspect.runs,
     }),
     ranges: @ranges.map(range => saved_range(range, @table)),
+    latest_losses: @latest_losses.map((site, told) => SavedLoss { site, ranges: told.keys() }),
   }
 }
 
@@ -52,6 +53,12 @@ fn restore(snapshot: Snapshot) -> Volume fails Problem {
   for at, site in snapshot.sites {
     volume.sites[at].space =
       Space.restore(site.capacity, site.unused_from, used[at], site.suspect) else fail :bad_record
+  }
+
+  for loss in snapshot.latest_losses {
+    volume.check_site(loss.site)
+    for id in loss.ranges { volume.check_range(id) }
+    volume.latest_losses[loss.site] = Set.of(loss.ranges)
   }
 
   volume
@@ -105,6 +112,7 @@ fn relive(edit volume: Volume, id: RangeId, events: [Event]) fails Problem {
       volume.range_at(id).record_loss(site, held)
     }
     :signed_off(site, note) => volume.range_at(id).record_sign_off(site, note)
+    :loss_taken_back(site, note) => volume.range_at(id).take_back_loss(site, note)
     // This only ever comes with another event.
     :withdrawal_complete(_) => fail :bad_record
   }

@@ -8,7 +8,13 @@ import ../sites { SiteId }
 import ./extents { Replica, State }
 import ./span { Span }
 
-pub data Snapshot is Bytes { options: Options, sites: List<SavedSite>, ranges: List<SavedRange> }
+pub data Snapshot is Bytes {
+  options: Options,
+  sites: List<SavedSite>,
+  ranges: List<SavedRange>,
+  // The losses that can still be taken back.
+  latest_losses: List<SavedLoss> = [],
+}
 
 pub data SavedSite {
   name: Text,
@@ -29,6 +35,8 @@ pub data SavedRange {
 
 pub data SavedExtent { span: Span, replicas: List<Replica> }
 
+pub data SavedLoss { site: SiteId, ranges: List<RangeId> }
+
 // The changes in `if_stopped` count only if this is the last entry. They stop trusting the copies
 // that a write or an erase at a site was about to put in doubt.
 pub data Entry is Bytes { changes: List<Change>, if_stopped: List<Change> }
@@ -38,7 +46,10 @@ pub type Change =
   | site_added(Text, Size)
   // Whether it's up.
   | site_marked(SiteId, Bool)
+  // Only older records have this. They don't say enough for the loss to be taken back.
   | lost(SiteId)
+  | lost_revocably(SiteId)
+  | loss_taken_back(SiteId, Text)
   | signed_off(SiteId, Text)
   // Its name, and then its guardians. It has no room yet.
   | range_added(Text, Text, Span, Rule)

@@ -120,5 +120,6 @@ fn describe_event(volume: Volume, event: Event) -> Text {
     :erased(site, blocks) => "erased {blocks} from {volume.site(site).name}"
     :lost(site) => "lost what was at {volume.site(site).name}"
     :signed_off(site, note) => "signed off the lost disks of {volume.site(site).name}: {note}"
+    :loss_taken_back(site, note) => "took back the loss at {volume.site(site).name}: {note}"
   }
 }

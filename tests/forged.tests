@@ -123,7 +123,11 @@ test "nor does any entry at all" (entry: Entry) {
   _ = try_entries(true_entries() + [bytes.encode(entry)])
 }
 
-test "nor any snapshot" (snapshot: Snapshot) {
+test "nor any snapshot" (drawn: Snapshot) {
+  // Losses that are drawn seldom fit the rest, so it's tried without them too.
+  var snapshot = drawn
+  if each(false, true) { snapshot.latest_losses = [] }
+
   // Blocks of any size have to open, but the simulated sites would take hours to erase vast ones.
   _ = Journal.create(bytes.encode(snapshot))
   _ = StoredVolume.open() catch :bad_record { return }

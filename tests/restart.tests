@@ -4,7 +4,9 @@ import residency/simulated { SimulatedSites, SimulatedStore }
 import residency/sites { SiteId, Sites }
 import residency/store { Store }
 import ./helpers { add, add_written, bytes_in, city, marae, office, rule, settled, span }
-import ./stored { expect_no_changed_byte_to_matter, outline, restart, three_stored_sites }
+import ./stored {
+  churn_until_rewritten, expect_no_changed_byte_to_matter, outline, restart, three_stored_sites,
+}
 
 with Sites = SimulatedSites.new(), Store = SimulatedStore.new()
 
@@ -18,14 +20,15 @@ fn decide(edit volume: StoredVolume, decision: Int) {
     2 => volume.destroy(first)
     3 => volume.mark_lost(office)
     4 => volume.sign_off(marae, "Shredded")
-    5 => _ = volume.add_site("Whare taonga", 50)
-    6 => _ = volume.add_range("Mōteatea", "Te rūnanga", span(200, 350), rule([city, office], 2))
-    7 => volume.mark_down(office)
+    5 => volume.take_back_loss(marae, "Wrong site")
+    6 => _ = volume.add_site("Whare taonga", 50)
+    7 => _ = volume.add_range("Mōteatea", "Te rūnanga", span(200, 350), rule([city, office], 2))
+    8 => volume.mark_down(office)
     else => volume.mark_up(city)
   }
 }
 
-const decisions = 9
+const decisions = 10
 
 fn volume_to_decide_on() -> StoredVolume {
   var volume = three_stored_sites()
@@ -49,7 +52,7 @@ test "a decision whose save is torn didn't happen, and can be made again" {
   before = outline(volume)
   Store.interrupt_next()
   expect decide(edit volume, decision) fails :store_failed
-  if decision < 6 { expect outline(volume) == before }
+  if decision < 7 { expect outline(volume) == before }
 
   Store.bring_up()
   volume = StoredVolume.open()
@@ -260,15 +263,6 @@ test "the record is the same whatever the blocks hold" {
   }
 
   expect records[0] == records[1] and records[1] == records[2]
-}
-
-// Makes calls that change nothing in the end, until the record has been rewritten.
-fn churn_until_rewritten(edit volume: StoredVolume, site: SiteId) {
-  cuts = Store.truncate.calls.size
-  while Store.truncate.calls.size == cuts {
-    volume.mark_down(site)
-    volume.mark_up(site)
-  }
 }
 
 test "a rewritten record has every kind of event, room and loss" {

@@ -594,7 +594,7 @@ fn World.check_history(self, range: Int) {
       }
       :copies_set(copies) => expect replace(edit replayed.copies, copies) != copies
       :destroyed => expect not replace(edit replayed.is_destroyed, true)
-      :lost(_) | :signed_off(_, _) => replayed.losses.push(event)
+      :lost(_) | :signed_off(_, _) | :loss_taken_back(_, _) => replayed.losses.push(event)
     }
   }
 

@@ -60,6 +60,15 @@ pub fn restart(edit volume: StoredVolume) {
   expect outline(volume) == before
 }
 
+// Makes calls that change nothing in the end, until the record has been rewritten.
+pub fn churn_until_rewritten(edit volume: StoredVolume, site: SiteId) {
+  cuts = Store.truncate.calls.size
+  while Store.truncate.calls.size == cuts {
+    volume.mark_down(site)
+    volume.mark_up(site)
+  }
+}
+
 // Changes each byte of the store in turn. Opening has to give the same volume, or change nothing.
 pub fn expect_no_changed_byte_to_matter() {
   :loaded(held) = Store.load() else panic("the store is up")
