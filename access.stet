@@ -135,6 +135,7 @@ fn Volume.write_first(edit self, id: RangeId, blocks: Span, bytes: [u8]) -> (Spa
     @distrust_torn(part, torn)
   } else if has_stale or not missed.is_empty() {
     if was_unreadable { @replan_if_short(id, copies) }
+    @set_aside.clear(part)
     @table.set_states(part, replica => {
       if torn.has(replica.site) { return :stale }
       if missed.has(replica.site) { replica.outdated() } else { :current }
@@ -160,13 +161,18 @@ fn Volume.write_precautions(
     .min_by(
       replica => (failed.has(replica.site) or not @is_up(replica.site), replica.state is :withdrawn)
     )
-  extent.replicas
+  var changes = extent.replicas
     .filter(replica => if replica.is_fresh() {
       replica != kept
     } else {
       replica.state is :empty and reached.has(replica)
     })
     .map(replica => Change.state_set(extent.span, replica.site, :stale))
+  for (blocks, site) in @set_aside.within(extent.span) {
+    changes.push(:state_set(blocks, site, :stale))
+  }
+
+  changes
 }
 
 // After a write that no site finished, the copies that it never reached are still good. If there
@@ -178,6 +184,9 @@ fn Volume.distrust_torn(edit self, blocks: Span, torn: [SiteId]) {
       @set_state(blocks, site, :stale)
     }
   }
+
+  if torn.is_empty() { return }
+  for (part, site) in @set_aside.within(blocks) { @set_state(part, site, :stale) }
 }
 
 // Sends the start of `bytes` to a site, as these blocks of a range.

@@ -208,7 +208,8 @@ fn Volume.wipe(edit self, id: RangeId, replica: Replica, blocks: Span) -> Bool {
       and size == (released.end - released.start) * block_size
   }
 
-  @commit_before_touching(replica, blocks, is_in_doubt: replica.is_fresh())
+  is_in_doubt = replica.is_fresh() or @set_aside.has_any(blocks, replica.site)
+  @commit_before_touching(replica, blocks, is_in_doubt)
   outcome =
     Sites.erase(replica.site, @offset_at(replica, blocks), @bytes_between(blocks.start, blocks.end))
   if outcome is not :done {
@@ -228,6 +229,7 @@ fn Volume.release(edit self, id: RangeId, erased: Replica, blocks: Span) {
   claim Range.record_erasure.calls.size <= 1
   claim before Range.record_erasure(_, site, counted) { site == erased.site and counted == blocks }
 
+  @set_aside.remove(blocks, erased.site)
   @table.remove(blocks, erased.site)
   room = Span { start: blocks.start + erased.shift, end: blocks.end + erased.shift }
   @sites[index_of(erased.site)].space.release(room)

@@ -13,6 +13,7 @@ import ./core/placement
 import ./core/plan as plans
 import ./core/planner
 import ./core/record { Change, Entry, SavedExtent, SavedLoss, SavedRange, SavedSite, Snapshot }
+import ./core/set_aside { SetAside, all_blocks }
 import ./core/site { Site, index_of }
 import ./core/space { Space }
 import ./core/span as spans { block_limit }
@@ -30,7 +31,8 @@ claim never uses Volume.wipe except [Volume.erase]
 claim never uses Sites.erase except [Volume.wipe, Volume.scrub]
 claim never uses Space.trust except [Volume.scrub, replay]
 claim never uses Volume.release except [Volume.wipe, replay]
-claim never uses ExtentTable.remove except [Volume.release, restore]
+claim never uses ExtentTable.remove except [Volume.release, restore, SetAside.remove]
+claim never uses ExtentTable.clear except [SetAside.clear]
 claim never uses Range.record_erasure except [Volume.release, restore]
 claim never uses replay except [Volume.open]
 claim never uses restore except [Volume.open]
@@ -118,6 +120,7 @@ pub unique type Volume<K: Keeper = NoStore> {
   table: ExtentTable = ExtentTable.new(),
   // For each site whose latest loss can still be taken back, the ranges that have that loss.
   latest_losses: Map<SiteId, Set<RangeId>> = Map(),
+  set_aside: SetAside = SetAside.new(),
   // The moves that have been planned, with the next one last. It's empty if there's nothing to do,
   // and none if a new plan is needed.
   moves: List<Move>? = none,
@@ -161,7 +164,8 @@ pub unique type Volume<K: Keeper = NoStore> {
   claim every method except [add_range, add_unplaced_range, set_rule, withdraw, destroy, range_at] {
     @ranges.size == old @ranges.size and @keeps_rules(old self, changed: none)
   }
-  // A copy becomes up to date only by a write, by a move's `fill`, or as a new range's blank room.
+  // A copy becomes up to date only by a write, by a move's `fill`, as a new range's blank room, or
+  // when its loss is taken back.
   claim every method except [
     add_range,
     reserve,
@@ -173,6 +177,7 @@ pub unique type Volume<K: Keeper = NoStore> {
     carry_out,
     step,
     settle,
+    take_back_loss,
     range_at,
   ] { @revives_nothing(old self) }
   // No call succeeds until all the changes that it noted are on record.
@@ -323,6 +328,7 @@ pub fn Volume.mark_lost(edit self, id: SiteId) fails Problem | K.Failure {
 
     if range.has_room_at(id) {
       held = @table.blocks_at(id, range.span)
+      @set_aside.add_fresh(@table, range.span, id)
       @table.set_states(range.span, replica => if replica.site == id {
         replica.outdated()
       } else {
@@ -486,6 +492,7 @@ pub fn Volume.destroy(edit self, id: RangeId) fails Problem | K.Failure {
   @commit_ahead(:destroyed(id))
   @moves = none
   @range_at(id).destroy()
+  @set_aside.clear(@range_at(id).span)
   @table.set_states(@range_at(id).span, _ => :stale)
 }
 
@@ -521,7 +528,9 @@ fn Volume.set_up(edit self, site: SiteId, is_up: Bool) {
   if not is_up { @watchlist.note_failure(site) }
 }
 
+// Whatever the state, the copy can no longer be brought back by taking a loss back.
 fn Volume.set_state(edit self, blocks: Span, site: SiteId, state: State) {
+  @set_aside.remove(blocks, site)
   @table.set_state(blocks, site, state)
   @keeper.note(:state_set(blocks, site, state))
 }

@@ -19,7 +19,7 @@ pub type InStore {
   internal unsaved: List<Change> = [],
   // As it is on record.
   internal if_stopped: List<Change> = [],
-  // How many extents the table had at the last snapshot.
+  // How many extents the volume had at the last snapshot.
   internal snapshot_extents: Int = 1,
   // The record may then be behind the volume, or end in a torn save.
   internal has_failed: Bool = false,
@@ -47,6 +47,7 @@ pub fn Volume.open() -> StoredVolume fails Problem uses Store {
     ranges_by_start: take volume.ranges_by_start,
     table: take volume.table,
     latest_losses: take volume.latest_losses,
+    set_aside: take volume.set_aside,
     watchlist: take volume.watchlist,
   }
 }
@@ -54,8 +55,11 @@ pub fn Volume.open() -> StoredVolume fails Problem uses Store {
 // Puts all that the volume has done so far on record.
 fn Volume.commit(edit self) fails K.Failure {
   @keeper.save([])
-  if @keeper.is_overgrown(@table.size()) { @keeper.rewrite(@snapshot(), @table.size()) }
+  extents = @saved_extents()
+  if @keeper.is_overgrown(extents) { @keeper.rewrite(@snapshot(), extents) }
 }
+
+fn Volume.saved_extents(self) -> Int { @table.size() + @set_aside.size() }
 
 // Puts a change on record before it's made, so that if the store fails, nobody is shown a decision
 // that a restart would forget.
@@ -91,7 +95,7 @@ type Rebuilt { volume: Volume, precautions: List<Change>, snapshot_extents: Int 
 fn rebuild(entries: [[u8]]) -> Rebuilt fails Problem {
   snapshot = encoding.try_decode<Snapshot>(entries[0]) else fail :bad_record
   var volume = restore(snapshot) catch _ { fail :bad_record }
-  snapshot_extents = volume.table.size()
+  snapshot_extents = volume.saved_extents()
   var if_stopped = List<Change>()
   for encoded in entries[1..] {
     entry = encoding.try_decode<Entry>(encoded) else fail :bad_record
@@ -130,7 +134,7 @@ fn replay(edit volume: Volume, change: Change) fails Problem {
       if not volume.sites[index_of(replica.site)].space.can_allocate(room) { fail :bad_record }
       volume.occupy(id, blocks, replica)
     }
-    :state_set(blocks, site, state) => volume.table.set_state(blocks, site, state)
+    :state_set(blocks, site, state) => volume.set_state(blocks, site, state)
     :erased(id, blocks, site) => {
       volume.check_range(id)
       replica = held_copy(volume.table, volume.ranges[u32(id)], site, blocks)

@@ -15,6 +15,7 @@ fn Volume.snapshot(self) -> Snapshot {
     }),
     ranges: @ranges.map(range => saved_range(range, @table)),
     latest_losses: @latest_losses.map((site, told) => SavedLoss { site, ranges: told.keys() }),
+    set_aside: @set_aside.within(all_blocks),
   }
 }
 
@@ -61,7 +62,22 @@ fn restore(snapshot: Snapshot) -> Volume fails Problem {
     volume.latest_losses[loss.site] = Set.of(loss.ranges)
   }
 
+  for (blocks, site) in snapshot.set_aside { restore_set_aside(edit volume, blocks, site) }
   volume
+}
+
+fn restore_set_aside(edit volume: Volume, blocks: Span, site: SiteId) fails Problem {
+  if not volume.latest_losses.has(site) or volume.set_aside.has_any(blocks, site) {
+    fail :bad_record
+  }
+
+  var rest = blocks
+  while not rest.is_empty() {
+    extent = volume.table.first_in(rest)
+    if extent.replica_at(site)?.state != :stale { fail :bad_record }
+    volume.set_aside.add(extent.span, site)
+    rest = rest.rest_from(extent.span.end)
+  }
 }
 
 // Adds the range, and lives its history over again. That says which sites have each block, but not

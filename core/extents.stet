@@ -264,6 +264,17 @@ pub fn ExtentTable.remove(edit self, span: Span, site: SiteId) {
   }
 }
 
+// Forgets every site's copy of these blocks.
+pub fn ExtentTable.clear(edit self, span: Span) {
+  var rest = span
+  while not rest.is_empty() {
+    extent = @first_in(rest)
+    part = extent.span
+    if not extent.replicas.is_empty() { @set(part, []) }
+    rest = rest.rest_from(part.end)
+  }
+}
+
 // Gives each replica of these blocks the state that `state_of` returns for it.
 pub fn ExtentTable.set_states(edit self, span: Span, state_of: fn(Replica) -> State) {
   claim @has_states(old self, span, state_of)

@@ -82,7 +82,7 @@ test "pages grow as the square root of the extents, in whatever order they're ma
 type Block = Int where 0 <= it <= 40
 type Few = Int where 0 <= it <= 2
 type PageRows = Int where 2 <= it <= 8
-type Change = toggle(Few) | set_state(State)
+type Change = toggle(Few) | set_state(State) | clear
 data Step { from: Block, to: Block, site: Few, change: Change }
 
 test "it agrees with a list that has an entry for each block" (steps: List<Step>, rows: PageRows) {
@@ -106,6 +106,10 @@ test "it agrees with a list that has an entry for each block" (steps: List<Step>
             if replica.site == site { replica.state = state }
           }
         }
+      }
+      :clear => {
+        table.clear(span)
+        for edit replicas in model[span.start..span.end] { replicas.clear() }
       }
     }
 

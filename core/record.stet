@@ -14,6 +14,8 @@ pub data Snapshot is Bytes {
   ranges: List<SavedRange>,
   // The losses that can still be taken back.
   latest_losses: List<SavedLoss> = [],
+  // The copies that taking them back would bring back.
+  set_aside: List<(Span, SiteId)> = [],
 }
 
 pub data SavedSite {
@@ -56,6 +58,7 @@ pub type Change =
   | rule_set(RangeId, Rule)
   | destroyed(RangeId)
   | placed(RangeId, Span, Replica)
+  // The copy is no longer set aside, even if its state stays the same.
   | state_set(Span, SiteId, State)
   | erased(RangeId, Span, SiteId)
   // The blocks are the site's own.

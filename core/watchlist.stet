@@ -19,7 +19,7 @@ pub type Watchlist {
 
 pub fn Watchlist.new() -> Watchlist { Watchlist {} }
 
-// Call this when a range is added without room, or has a new rule.
+// Call this when a range is added without room, has a new rule, or gets lost copies back.
 pub fn Watchlist.watch(edit self, id: RangeId) { @unchecked[id] = 0 }
 
 pub fn Watchlist.note_failure(edit self, site: SiteId) {

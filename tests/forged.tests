@@ -126,7 +126,9 @@ test "nor does any entry at all" (entry: Entry) {
 test "nor any snapshot" (drawn: Snapshot) {
   // Losses that are drawn seldom fit the rest, so it's tried without them too.
   var snapshot = drawn
-  if each(false, true) { snapshot.latest_losses = [] }
+  if each(false, true) {
+    snapshot = Snapshot { ..drawn, latest_losses: [], set_aside: [] }
+  }
 
   // Blocks of any size have to open, but the simulated sites would take hours to erase vast ones.
   _ = Journal.create(bytes.encode(snapshot))

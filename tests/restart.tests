@@ -321,6 +321,11 @@ test "the record shrinks again once scattered extents have been joined" {
   for block in 0..2000 by 2 { volume.write(block, [8]) }
   expect Store.bytes.size > 30_000
 
+  if each(true, false) {
+    volume.mark_lost(marae)
+    churn_until_rewritten(edit volume, office)
+  }
+
   if each(true, false) { restart(edit volume) }
   volume.mark_up(marae)
   if each(true, false) { _ = volume.settle() } else { volume.write(0, sevens(2000)) }

@@ -269,6 +269,59 @@ test "a scrub that's stopped is made again" {
   )
 }
 
+const checked = "Wrong site, disk checked (Ōtaki)"
+
+fn with_loss(take volume: StoredVolume, site: SiteId) -> StoredVolume {
+  volume.mark_lost(site)
+  volume
+}
+
+test "a loss is taken back wholly or not at all" {
+  stop_everywhere(
+    () => with_loss(written_at([marae]), marae),
+    volume => volume.take_back_loss(marae, checked),
+    volume => {
+      if not volume.range(first).history.has(:loss_taken_back(marae, checked)) {
+        expect bytes_in(edit volume, whole) fails :lost(0)
+        volume.take_back_loss(marae, checked)
+      }
+
+      expect bytes_in(edit volume, whole) == sevens
+    },
+  )
+}
+
+test "a lost copy that a stopped write may have missed isn't brought back" {
+  stop_everywhere(
+    () => {
+      var volume = with_loss(written_at([marae, office]), marae)
+      volume.mark_down(marae)
+      volume
+    },
+    volume => _ = volume.write(0, List.filled(10, u8(8))),
+    volume => {
+      bytes = bytes_in(edit volume, whole)
+      volume.mark_up(marae)
+      volume.take_back_loss(marae, checked)
+      expect settled(edit volume) == [] and Sites.sites.bytes_written(marae) <= 110
+      for site in [marae, office] { expect read_without(edit volume, site) == bytes }
+    },
+  )
+}
+
+test "nor is one that a stopped step may have partly erased" {
+  stop_everywhere(
+    () => with_loss(with_rule(written_at([marae]), [office], 1), marae),
+    volume => _ = volume.step(),
+    volume => {
+      volume.take_back_loss(marae, checked)
+      expect bytes_in(edit volume, span(10, 100)) == sevens[10..]
+      bytes = bytes_in(edit volume, whole) catch :lost(0) { return }
+      expect bytes == sevens
+    },
+  )
+}
+
 test "a rewrite of the record that's stopped loses no call" {
   set_time_limit(120s)
 

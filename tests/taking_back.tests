@@ -1,9 +1,11 @@
 import codec
-import residency { RangeId, StoredVolume }
+import residency { Keeper, Plan, Problem, RangeId, StoredVolume, Volume }
 import residency/simulated { SimulatedSites, SimulatedStore }
 import residency/sites { SiteId, Sites }
 import residency/store { Store }
-import ./helpers { add_written, bytes_in, city, marae, office, rule, settled, span }
+import ./helpers {
+  add, add_written, bytes_in, city, marae, office, rule, settled, span, three_sites,
+}
 import ./stored { churn_until_rewritten, outline, restart, three_stored_sites }
 
 with Sites = SimulatedSites.new(), Store = SimulatedStore.new()
@@ -11,6 +13,8 @@ with Sites = SimulatedSites.new(), Store = SimulatedStore.new()
 const note = "Wrong site, disk checked (Ōtaki)"
 const first = RangeId(0)
 const whole = span(0, 100)
+const sevens = List.filled(100, u8(7))
+const eights = List.filled(10, u8(8))
 
 fn written_at(sites: [SiteId]) -> StoredVolume {
   var volume = three_stored_sites()
@@ -26,6 +30,167 @@ fn maybe_restart(edit volume: StoredVolume) {
   }
 
   if way > 0 { restart(edit volume) }
+}
+
+fn site_calls() -> Int {
+  Sites.read.calls.size + Sites.write.calls.size + Sites.erase.calls.size
+}
+
+fn is_lost<K: Keeper>(edit volume: Volume<K>, block: Size) -> Bool {
+  _ = bytes_in(edit volume, span(block, 100)) catch Problem(problem) {
+    return problem == :lost(block)
+  }
+
+  false
+}
+
+fn expect_only_copy_to_come_back<K: Keeper>(take volume: Volume<K>) {
+  _ = add_written(edit volume, whole, [marae], 1)
+  volume.mark_lost(marae)
+  expect is_lost(edit volume, 0)
+
+  calls = site_calls()
+  volume.take_back_loss(marae, note)
+  expect site_calls() == calls
+  expect bytes_in(edit volume, whole) == sevens
+  expect volume.plan() == Plan { moves: [], shortfalls: [] }
+  history = volume.range(first).history
+  expect history.last_items(2) == [:lost(marae), :loss_taken_back(marae, note)]
+  expect "{history}".contains(note)
+}
+
+test "an only copy can be read again, with or without a store" {
+  if each(true, false) {
+    expect_only_copy_to_come_back(three_stored_sites())
+  } else {
+    expect_only_copy_to_come_back(three_sites(step_blocks: 10))
+  }
+}
+
+test "steps don't copy to the site what it already has" {
+  var volume = written_at([marae, office])
+  volume.mark_lost(marae)
+  for _ in 0..3 { _ = volume.step() }
+  maybe_restart(edit volume)
+  volume.take_back_loss(marae, note)
+  maybe_restart(edit volume)
+
+  calls = site_calls()
+  expect settled(edit volume) == [] and site_calls() == calls
+  volume.mark_down(office)
+  expect bytes_in(edit volume, whole) == sevens
+}
+
+test "a site that's down stays down" {
+  var volume = written_at([marae])
+  volume.mark_down(marae)
+  volume.mark_lost(marae)
+  volume.take_back_loss(marae, note)
+  expect not volume.site(marae).is_up and bytes_in(edit volume, whole) fails :unreachable(0)
+  volume.mark_up(marae)
+  expect bytes_in(edit volume, whole) == sevens
+}
+
+test "a withdrawn copy that's brought back is moved" {
+  var volume = written_at([marae])
+  volume.set_rule(first, rule([office], 1))
+  volume.mark_lost(marae)
+  volume.take_back_loss(marae, note)
+  expect settled(edit volume) == [] and volume.range(first).withdrawal(marae) == :complete
+  expect [marae, office, city].map(site => Sites.count_held(site, 7)) == [0, 100, 0]
+  expect bytes_in(edit volume, whole) == sevens
+}
+
+test "its range is waiting for a first approved copy again" {
+  var volume = written_at([marae])
+  volume.mark_lost(marae)
+  volume.set_rule(first, rule([office], 1))
+  _ = add(edit volume, span(100, 101), [city], 1)
+  volume.take_back_loss(marae, note)
+  newest = add(edit volume, span(200, 210), [office, city], 2)
+  expect volume.locations(newest).map(each => each.fresh.size) == [1]
+}
+
+test "what steps have erased stays erased, even in part" {
+  var volume = written_at([marae])
+  volume.set_rule(first, rule([office], 1))
+  volume.mark_lost(marae)
+  _ = volume.step()
+  Sites.interrupt_next(marae)
+  _ = volume.step()
+  Sites.bring_up(marae)
+  volume.mark_up(marae)
+
+  maybe_restart(edit volume)
+  volume.take_back_loss(marae, note)
+  expect settled(edit volume) == [(first, :lost, 20)]
+  for start in [0, 10] {
+    expect bytes_in(edit volume, span(start, 100)) fails :lost(start)
+  }
+
+  expect bytes_in(edit volume, span(20, 100)) == sevens[20..]
+}
+
+test "a copy that has missed a write isn't brought back, even if it's the last" {
+  var volume = written_at([marae, office])
+  is_lost_first = each(true, false)
+  volume.mark_down(marae)
+  if is_lost_first { volume.mark_lost(marae) }
+  volume.write(0, eights)
+  if not is_lost_first { volume.mark_lost(marae) }
+  volume.mark_up(marae)
+  volume.mark_lost(office)
+
+  maybe_restart(edit volume)
+  volume.take_back_loss(marae, note)
+  expect bytes_in(edit volume, whole) fails :lost(0)
+  expect bytes_in(edit volume, span(10, 100)) == sevens[10..]
+  volume.take_back_loss(office, note)
+  expect bytes_in(edit volume, whole) == eights + sevens[10..]
+}
+
+test "what an earlier loss made unreadable stays so" {
+  var volume = written_at([marae])
+  volume.mark_lost(marae)
+  volume.write(0, eights)
+  if each(true, false) { volume.sign_off(marae, "Shredded") }
+  volume.mark_lost(marae)
+
+  maybe_restart(edit volume)
+  volume.take_back_loss(marae, note)
+  expect bytes_in(edit volume, span(0, 10)) == eights
+  expect bytes_in(edit volume, whole) fails :lost(10)
+}
+
+test "a destroyed range gets no copy back" {
+  var volume = written_at([marae])
+  volume.mark_lost(marae)
+  volume.destroy(first)
+  maybe_restart(edit volume)
+  volume.take_back_loss(marae, note)
+  expect settled(edit volume) == [] and volume.range(first).withdrawal(marae) == :complete
+  expect Sites.count_held(marae, 7) == 0
+}
+
+test "free room that's waiting is still scrubbed" {
+  var volume = written_at([marae])
+  volume.set_rule(first, rule([office], 1))
+  _ = volume.settle()
+  volume.mark_lost(marae)
+  volume.take_back_loss(marae, note)
+  maybe_restart(edit volume)
+  expect volume.plan().moves.map(move => (move.action, move.blocks)) == [(:scrub(marae), whole)]
+}
+
+test "a loss joins the extents that differed only at that site, and taking it back parts them" {
+  var volume = written_at([marae, office])
+  volume.mark_down(marae)
+  volume.write(45, eights)
+  before = volume.locations(first)
+  volume.mark_lost(marae)
+  expect volume.locations(first).size == 1
+  volume.take_back_loss(marae, note)
+  expect volume.locations(first) == before
 }
 
 test "a withdrawal that waited only for that loss is complete" {

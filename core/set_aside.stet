@@ -1,0 +1,69 @@
+// The copies that would be up to date, if their site's latest loss hadn't been marked.
+//
+// The extent table has them as stale. They aren't a state of their own there, since that would keep
+// extents apart which are otherwise joined, and so change what's planned.
+
+import ../sites { SiteId }
+import ./extents { ExtentTable, Replica, State }
+import ./span { Span, block_limit }
+
+// Only the sites of its replicas mean anything.
+pub type SetAside { copies: ExtentTable }
+
+pub const all_blocks = Span { start: 0, end: block_limit }
+
+pub fn SetAside.new() -> SetAside { SetAside { copies: ExtentTable.new() } }
+
+// Counts the extents that it takes. With no copies, that's 0.
+pub fn SetAside.size(self) -> Int { @copies.size() - 1 }
+
+pub fn SetAside.within(self, blocks: Span) -> List<(Span, SiteId)> {
+  var found = List<(Span, SiteId)>()
+  for extent in @copies.within(blocks) {
+    for replica in extent.replicas { found.push((extent.span, replica.site)) }
+  }
+
+  found
+}
+
+pub fn SetAside.has_any(self, blocks: Span, site: SiteId) -> Bool {
+  @copies.within(blocks).any(extent => extent.replica_at(site) is not none)
+}
+
+// It mustn't have any of these yet.
+pub fn SetAside.add(edit self, blocks: Span, site: SiteId) {
+  @copies.add(blocks, Replica { shift: 0, site, state: :stale })
+}
+
+// Adds whichever of these blocks the table has up to date at the site.
+pub fn SetAside.add_fresh(edit self, table: ExtentTable, blocks: Span, site: SiteId) {
+  var rest = blocks
+  while not rest.is_empty() {
+    extent = table.first_in(rest)
+    if extent.is_fresh_at(site) { @add(extent.span, site) }
+    rest = rest.rest_from(extent.span.end)
+  }
+}
+
+pub fn SetAside.remove(edit self, blocks: Span, site: SiteId) { @copies.remove(blocks, site) }
+
+// Removes every site's copy of these blocks.
+pub fn SetAside.clear(edit self, blocks: Span) { @copies.clear(blocks) }
+
+// Gives this state to the site's copies of these blocks, if they're set aside, and forgets them.
+pub fn SetAside.bring_back(
+  edit self,
+  edit table: ExtentTable,
+  blocks: Span,
+  site: SiteId,
+  state: State,
+) {
+  var rest = blocks
+  while not rest.is_empty() {
+    extent = @copies.first_in(rest)
+    if extent.replica_at(site) is not none { table.set_state(extent.span, site, state) }
+    rest = rest.rest_from(extent.span.end)
+  }
+
+  @remove(blocks, site)
+}
