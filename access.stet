@@ -149,7 +149,7 @@ fn Volume.write_first(edit self, id: RangeId, blocks: Span, bytes: [u8]) -> (Spa
 
 // If the program stops during a write, the copies may differ. Any one that was up to date has only
 // old and new bytes, so the best of those is kept, and steps repair the rest from it. Room that the
-// write may have reached is no longer empty.
+// write may have reached is no longer empty, and a copy that may differ is no longer set aside.
 fn Volume.write_precautions(
   self,
   extent: Extent,
@@ -168,10 +168,9 @@ fn Volume.write_precautions(
       replica.state is :empty and reached.has(replica)
     })
     .map(replica => Change.state_set(extent.span, replica.site, :stale))
-  for (blocks, site) in @set_aside.within(extent.span) {
-    changes.push(:state_set(blocks, site, :stale))
-  }
-
+  spoiled =
+    @set_aside.spoiled(extent.span, kept?.site, site => reached.any(each => each.site == site))
+  for (blocks, site) in spoiled { changes.push(:state_set(blocks, site, :stale)) }
   changes
 }
 
@@ -180,13 +179,16 @@ fn Volume.write_precautions(
 fn Volume.distrust_torn(edit self, blocks: Span, torn: [SiteId]) {
   for site in torn {
     extent = @table.first_in(blocks)
+    if extent.replica_at(site)?.state == :stale { continue }
     if not extent.is_fresh_at(site) or extent.replicas.count(replica => replica.is_fresh()) > 1 {
       @set_state(blocks, site, :stale)
     }
   }
 
-  if torn.is_empty() { return }
-  for (part, site) in @set_aside.within(blocks) { @set_state(part, site, :stale) }
+  kept = @table.first_in(blocks).replicas.first_where(replica => replica.is_fresh())?.site
+  for (part, site) in @set_aside.spoiled(blocks, kept, site => torn.has(site)) {
+    @set_state(part, site, :stale)
+  }
 }
 
 // Sends the start of `bytes` to a site, as these blocks of a range.

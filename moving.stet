@@ -133,7 +133,8 @@ fn Volume.fill(edit self, id: RangeId, blocks: Span, site: SiteId, limit: Size) 
   @commit_before_touching(target, part, is_in_doubt: target.state is :empty)
   outcome = @store(id, target, part, bytes)
   if outcome is not :done {
-    if outcome is :interrupted { @set_state(part, site, :stale) }
+    // A copy that's set aside stays so, since it was sent just the bytes that it already had.
+    if outcome is :interrupted and target.state is :empty { @set_state(part, site, :stale) }
     @set_up(site, false)
     return none
   }

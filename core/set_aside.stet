@@ -30,6 +30,29 @@ pub fn SetAside.has_any(self, blocks: Span, site: SiteId) -> Bool {
   @copies.within(blocks).any(extent => extent.replica_at(site) is not none)
 }
 
+// After a write that's torn or stopped, the copies that it reached may differ from each other, and
+// from the rest. This lists those that may differ from the up-to-date one at `kept`. If there's no
+// such copy, it spares those that weren't reached, or else the first.
+pub fn SetAside.spoiled(
+  self,
+  blocks: Span,
+  kept: SiteId?,
+  was_reached: fn(SiteId) -> Bool,
+) -> List<(Span, SiteId)> {
+  var spoiled = List<(Span, SiteId)>()
+  for extent in @copies.within(blocks) {
+    best =
+      kept else extent.replicas.min_by(replica => was_reached(replica.site))?.site else continue
+    for replica in extent.replicas {
+      if replica.site != best and (was_reached(best) or was_reached(replica.site)) {
+        spoiled.push((extent.span, replica.site))
+      }
+    }
+  }
+
+  spoiled
+}
+
 // It mustn't have any of these yet.
 pub fn SetAside.add(edit self, blocks: Span, site: SiteId) {
   @copies.add(blocks, Replica { shift: 0, site, state: :stale })

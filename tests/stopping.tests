@@ -322,6 +322,27 @@ test "nor is one that a stopped step may have partly erased" {
   )
 }
 
+test "a write to lost blocks that's stopped leaves a copy to bring back, and no two that differ" {
+  sites = each([marae][..], [marae, office][..])
+  stop_everywhere(
+    () => {
+      var volume = written_at(sites)
+      for site in sites { volume.mark_lost(site) }
+      volume
+    },
+    volume => _ = volume.write(0, List.filled(10, u8(8))),
+    volume => {
+      for site in sites { volume.take_back_loss(site, checked) }
+      bytes = bytes_in(edit volume, whole)
+      expect bytes[..10].all(byte => byte is 7 | 8) and bytes[10..] == sevens[10..]
+      expect settled(edit volume) == []
+      for site in sites {
+        expect Sites.sites.count_held(site, 8) == bytes.count(byte => byte == 8)
+      }
+    },
+  )
+}
+
 test "a rewrite of the record that's stopped loses no call" {
   set_time_limit(120s)
 

@@ -149,6 +149,58 @@ test "a copy that has missed a write isn't brought back, even if it's the last" 
   expect bytes_in(edit volume, whole) == eights + sevens[10..]
 }
 
+test "an only copy comes back from a torn write with each byte old or new" {
+  var volume = written_at([marae])
+  volume.mark_lost(marae)
+  Sites.interrupt_next(marae)
+  expect volume.write(0, eights) fails :write_failed(0)
+  Sites.bring_up(marae)
+  volume.mark_up(marae)
+
+  maybe_restart(edit volume)
+  volume.take_back_loss(marae, note)
+  expect bytes_in(edit volume, whole) == eights[..5] + sevens[5..]
+}
+
+test "after a torn write, a copy comes back only if it agrees with the one that's read" {
+  var volume = written_at([marae, office])
+  volume.mark_lost(marae)
+  if each(true, false) { volume.mark_lost(office) }
+  is_torn = [each(true, false), each(true, false)]
+  for at, site in [marae, office] {
+    if is_torn[at] { Sites.interrupt_next(site) } else { Sites.take_down(site) }
+  }
+
+  expect volume.write(0, eights) fails :write_failed(0)
+  for site in [marae, office] {
+    Sites.bring_up(site)
+    volume.mark_up(site)
+  }
+
+  maybe_restart(edit volume)
+  volume.take_back_loss(marae, note)
+  volume.take_back_loss(office, note) catch :no_loss_to_take_back(_) {}
+  expect volume.locations(first)[0].fresh.size == if is_torn.has(true) { 1 } else { 2 }
+  bytes = bytes_in(edit volume, whole)
+  expect settled(edit volume) == []
+  volume.mark_down(each(marae, office))
+  expect bytes_in(edit volume, whole) == bytes
+}
+
+test "a torn repair doesn't spoil the copy that it was repairing" {
+  var volume = written_at([marae, office])
+  volume.mark_lost(marae)
+  Sites.interrupt_next(marae)
+  _ = volume.step()
+  Sites.bring_up(marae)
+  volume.mark_up(marae)
+  volume.mark_lost(office)
+
+  maybe_restart(edit volume)
+  volume.take_back_loss(marae, note)
+  expect bytes_in(edit volume, whole) == sevens
+}
+
 test "what an earlier loss made unreadable stays so" {
   var volume = written_at([marae])
   volume.mark_lost(marae)
