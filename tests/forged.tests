@@ -26,10 +26,13 @@ fn true_entries() -> List<List<u8>> {
     _ = volume.settle()
     for site in [marae, office] { volume.mark_lost(site) }
     volume.sign_off(office, "Shredded")
+    volume.mark_lost(city)
+    volume.take_back_loss(city, "Wrong site")
     for _ in 0..3 { _ = volume.step() }
     volume.mark_down(city)
     volume.write(start + 5, [8])
     volume.mark_up(city)
+    volume.mark_lost(office)
     while Store.truncate never called { volume.sign_off(city, "Nothing was lost") }
   }
 
@@ -57,6 +60,10 @@ fn try_entries(entries: [List<u8>]) -> Bool {
 fn put_to_work(edit volume: StoredVolume) {
   opened = outline(volume)
   sites = List.filled_by(opened.sites.size, at => SiteId(u32(at)))
+  for site in sites {
+    volume.take_back_loss(site, "Wrong site") catch :no_loss_to_take_back(_) {}
+  }
+
   for at, range in opened.ranges {
     _ = bytes_in(edit volume, span(range.span.start, range.span.start + 1)) catch _ { [] }
     _ = volume.write(range.span.start, [9]) catch _ { 0 }
@@ -76,6 +83,7 @@ test "no change to a byte of an entry causes a panic" {
   set_time_limit(120s)
   entries = true_entries()
   expect try_entries(entries)
+  expect bytes.try_decode<Snapshot>(entries[0])?.set_aside.is_empty() == false
   for at, entry in entries {
     for place, byte in entry {
       for changed in [byte +% 1, byte -% 1, 0] {
@@ -105,13 +113,15 @@ test "nor do parts that are missing, repeated or out of order" (seed: u64) {
   for _ in 0..10 {
     var snapshot = bytes.try_decode<Snapshot>(entries[0]) else panic("it's a true record")
     var later = copy entries[1..]
-    match rng.below(7) {
+    match rng.below(9) {
       0 => disturb(edit snapshot.sites, edit rng)
       1 => disturb(edit snapshot.ranges, edit rng)
       2 => disturb(edit snapshot.sites[rng.below(3)].suspect, edit rng)
       3 => disturb(edit snapshot.ranges[rng.below(2)].history, edit rng)
       4 => disturb(edit snapshot.ranges[0].extents, edit rng)
       5 => disturb(edit snapshot.ranges[0].extents[0].replicas, edit rng)
+      6 => disturb(edit snapshot.latest_losses, edit rng)
+      7 => disturb(edit snapshot.set_aside, edit rng)
       else => disturb(edit later, edit rng)
     }
 

@@ -47,6 +47,8 @@ shared type Watcher {
   // The bytes that sites have been asked to write or erase.
   written: Int = 0,
   erased: Int = 0,
+  // The sites where an erase may have been torn or stopped, since their latest loss.
+  half_erased: Set<SiteId> = Set(),
   record: List<u8> = [],
   // The program stops in the call to a site or the store that comes after this many more.
   calls_left: Int? = none,
@@ -138,7 +140,9 @@ Watcher is Sites {
 
   fn erase(edit self, site: SiteId, offset: Size, size: Size) -> Outcome {
     @erased += size
-    @change(site, offset, List.filled(size, u8(0)))
+    outcome = @change(site, offset, List.filled(size, u8(0)))
+    if outcome is :interrupted { @half_erased.add(site) }
+    outcome
   }
 }
 
@@ -176,7 +180,8 @@ fn Watcher.work_on_store(edit self, size: Size) -> (Size, Bool) {
 
 with Sites, Store = Watcher {}
 
-// `losses` has the events for each disk that was lost with room for the range, and each sign-off.
+// `losses` has the events for each disk that was lost with room for the range, each sign-off, and
+// each loss that was taken back.
 data Collection { span: Span, copies: Int, is_destroyed: Bool = false, losses: List<Event> = [] }
 
 // The most blocks that a range, a site and one call have.
@@ -185,6 +190,15 @@ data Scale { range: Int, site: Int, call: Int }
 // Room is empty if it was given to blocks that couldn't be read, and has been sent nothing since.
 // When a site fails partway through a call, there's no telling from outside which room that was.
 type Emptiness = empty | unknown
+
+// A site's latest loss, until it's signed off or taken back.
+data Loss {
+  is_mistake: Bool,
+  // For each range that has it, the blocks that earlier losses had room for.
+  earlier: Map<Int, Set<Int>> = Map(),
+  // The blocks that were up to date at the site, and that no write has been tried on since.
+  untouched: Set<Int> = Set(),
+}
 
 data World<K: Keeper = NoStore> {
   rng: random.Rng,
@@ -201,6 +215,7 @@ data World<K: Keeper = NoStore> {
   lost: Set<Int> = Set(),
   // By range and site, the blocks that lost disks had room for, until they're signed off.
   unsigned: Map<(Int, SiteId), Set<Int>> = Map(),
+  latest_losses: Map<SiteId, Loss> = Map(),
   // By site and block. Room that isn't here is known not to be empty.
   emptiness: Map<(SiteId, Int), Emptiness> = Map(),
   version: Int = 0,
@@ -383,6 +398,10 @@ fn World.why_unwritable(self, blocks: Span) -> Problem? {
 }
 
 fn World.bytes_to_write(edit self, blocks: Span) -> List<u8> {
+  for _, edit loss in @latest_losses {
+    loss.untouched.retain(block => not blocks.start <= block < blocks.end)
+  }
+
   bytes = List.filled_by(
     blocks.size() * block_size,
     at => @range_of(blocks.start + at / block_size).map(range => byte_for(range, @version + at))
@@ -489,18 +508,28 @@ fn World.check_every_copy(edit self) {
   }
 }
 
-// Any part of the site's data is blanked or corrupted, and the rest is still there to be erased.
-// Any part of what it has erased comes back.
-fn World.lose_disk(edit self, site: SiteId) {
+fn World.mark_lost(edit self, site: SiteId, is_mistake: Bool) {
+  var loss = Loss { is_mistake }
   for range in 0..@collections.size {
     held = @volume.locations(id_of(range)).filter(each => (each.fresh + each.stale).has(site))
-    if not held.is_empty() { @collections[range].losses.push(:lost(site)) }
+    if held.is_empty() { continue }
+    @collections[range].losses.push(:lost(site))
+    loss.earlier[range] = @unsigned.get((range, site)) else Set()
     for location in held {
       @unsigned.get_or_insert((range, site), Set()).extend(blocks_in(location.blocks))
       if location.fresh == [site] { @lost.extend(blocks_in(location.blocks)) }
+      if location.fresh.has(site) { loss.untouched.extend(blocks_in(location.blocks)) }
     }
   }
 
+  @latest_losses[site] = loss
+  _ = Sites.half_erased.swap_remove(site)
+  @volume.mark_lost(site)
+}
+
+// Any part of the site's data is blanked or corrupted, and the rest is still there to be erased.
+// Any part of what it has erased comes back.
+fn World.lose_disk(edit self, site: SiteId) {
   var bytes = copy Sites.disks[u32(site)].bytes
   is_blanked = @rng.chance(0.5)
   for at, is_reached in reached_bytes(edit @rng, bytes.size) {
@@ -516,7 +545,52 @@ fn World.lose_disk(edit self, site: SiteId) {
   }
 
   Sites.disks[u32(site)].bytes = bytes
-  @volume.mark_lost(site)
+  @mark_lost(site, is_mistake: false)
+}
+
+// Rule 11. Nobody vouches for a disk that really was changed. Reads check what's brought back.
+fn World.take_back_loss(edit self, site: SiteId) {
+  note = "inspection {@rng.below(1000)}"
+  loss = @latest_losses.get(site) else {
+    expect @volume.take_back_loss(site, note) fails Problem(:no_loss_to_take_back(_))
+    return
+  }
+
+  if not loss.is_mistake { return }
+  _ = @latest_losses.swap_remove(site)
+  before = outline(@volume)
+  @volume.take_back_loss(site, note)
+  for range, earlier in loss.earlier {
+    @collections[range].losses.push(:loss_taken_back(site, note))
+    @unsigned[(range, site)] = earlier
+    if earlier.is_empty() { _ = @unsigned.swap_remove((range, site)) }
+  }
+
+  for range, was in before.ranges {
+    expect @volume.range(id_of(range)).history.first_items(was.history.size) == was.history
+  }
+
+  for at, place in @places(@window) {
+    :held(range, now) = place else continue
+    block = @window.start + at
+    if now.fresh.has(site) {
+      _ = @lost.swap_remove(block)
+    } else if loss.untouched.has(block) and not Sites.half_erased.has(site) {
+      expect is_erased_since_loss(before.ranges[range].history, site, block)
+    }
+  }
+
+  if @rng.chance(0.3) {
+    for other in copy @sites { @bring_up(other) }
+    @check_every_copy()
+  }
+}
+
+fn is_erased_since_loss(history: [Event], site: SiteId, block: Int) -> Bool {
+  lost_at = history.find_last_where(event => event == :lost(site)) else panic("it has the loss")
+  history[lost_at..].any(
+    event => event is :erased(from, blocks) and from == site and blocks.start <= block < blocks.end
+  )
 }
 
 fn World.sign_off(edit self, site: SiteId) {
@@ -527,6 +601,7 @@ fn World.sign_off(edit self, site: SiteId) {
     }
   }
 
+  _ = @latest_losses.swap_remove(site)
   @volume.sign_off(site, note)
 }
 
@@ -900,7 +975,7 @@ fn World.check_step(edit self) {
 
 fn World.act(edit self) {
   site = @any_site()
-  match @rng.below(102) {
+  match @rng.below(110) {
     0..=5 => if @collections.size < most_ranges { @add_any_range() }
     6..=7 => if @sites.size < most_sites { @add_site(@rng.below(@scale.site)) }
     8..=19 => @change_rule(@rng.below(@collections.size))
@@ -914,6 +989,8 @@ fn World.act(edit self) {
     61 => @sign_off(site)
     62..=78 => @bring_up(site)
     79..=83 => @check_settles()
+    84..=86 => @mark_lost(site, is_mistake: true)
+    87..=91 => @take_back_loss(site)
     else => @check_step()
   }
 }
@@ -1007,6 +1084,7 @@ fn stop_in_write(edit world: World<InStore>) {
 fn stop_in_steps(edit world: World<InStore>) {
   before = world.places(world.window)
   stop_in(edit world, volume => _ = volume.settle())
+  Sites.half_erased.extend(world.sites)
   for at, place in world.places(world.window) {
     :held(range, now) = place else continue
     :held(_, was) = before[at] else panic("a step adds no range")
