@@ -95,6 +95,13 @@ fn Volume.write_first(edit self, id: RangeId, blocks: Span, bytes: [u8]) -> (Spa
     }
   }
 
+  // Nor can any be brought back by taking a loss back.
+  claim if succeeds and result.1 > 0 {
+    every block in result.0.start..result.0.end {
+      every site: SiteId { not @set_aside.has(block, site) }
+    }
+  }
+
   extent = @table.first_in(blocks)
   part = extent.span
 
@@ -107,6 +114,8 @@ fn Volume.write_first(edit self, id: RangeId, blocks: Span, bytes: [u8]) -> (Spa
           to.site == extent.replicas[i].site and stored == part
         }
     }
+
+    invariant has_stale or every i in 0..at { extent.replicas[i].is_fresh() }
 
     has_stale = has_stale or not replica.is_fresh()
     if not @may_write(id, replica.site) {

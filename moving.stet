@@ -209,6 +209,11 @@ fn Volume.wipe(edit self, id: RangeId, replica: Replica, blocks: Span) -> Bool {
       and size == (released.end - released.start) * block_size
   }
 
+  // What a site has erased, even in part, can't be brought back by taking a loss back.
+  claim if succeeds and not (Sites.erase returned :down) {
+    every block in blocks.start..blocks.end { not @set_aside.has(block, replica.site) }
+  }
+
   is_in_doubt = replica.is_fresh() or @set_aside.has_any(blocks, replica.site)
   @commit_before_touching(replica, blocks, is_in_doubt)
   outcome =

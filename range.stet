@@ -329,9 +329,14 @@ internal fn Range.record_erasure(edit self, site: SiteId, blocks: Span) {
 internal fn Range.record_loss(edit self, site: SiteId, blocks: [Span]) {
   claim @history == old @history + [:lost(site)]
 
-  before = @losses.get(site)?.blocks else SpanSet.new()
-  count = (@losses.get(site)?.count else 0) + 1
-  var losses = Losses { count, blocks: before, blocks_before_last: before }
+  earlier = @losses.swap_remove(site)
+  before = earlier?.blocks else SpanSet.new()
+  var losses = Losses {
+    count: (earlier?.count else 0) + 1,
+    blocks: before,
+    blocks_before_last: before,
+  }
+
   losses.blocks.add_all(blocks)
   @losses[site] = losses
   @history.push(:lost(site))
@@ -359,9 +364,25 @@ internal fn Range.record_sign_off(edit self, site: SiteId, note: Str) {
   @record_if_complete(site)
 }
 
+// The history is `was`'s, and then has one loss at the site taken back, if any needed a sign-off.
+pub spec fn Range.takes_back(self, was: Range, site: SiteId, note: Str) -> Bool {
+  if not lacks_sign_off(was.history, site) { return @history == was.history }
+  was.history.is_prefix_of(@history)
+    and @history.size > was.history.size
+    and (@history[was.history.size] is :loss_taken_back(at, vouched)
+      and at == site
+      and vouched == note)
+    and every other: SiteId {
+      unsigned_losses(@history, other)
+        == unsigned_losses(was.history, other) - if other == site { 1 } else { 0 }
+    }
+}
+
 // Takes back the range's last loss at the site, which mustn't have been taken back already. It does
 // nothing if that has been signed off.
 internal fn Range.take_back_loss(edit self, site: SiteId, note: Str) {
+  claim @takes_back(old self, site, note)
+
   var losses = @losses.swap_remove(site) else return
   if losses.count > 1 {
     losses.count -= 1

@@ -150,6 +150,13 @@ pub unique type Volume<K: Keeper = NoStore> {
       @table.replica_at(block, site) is none or any range in @ranges { range.span.has(block) }
     }
   }
+  // A copy is set aside only while it's out of date, and its loss can still be taken back.
+  claim every block in 0..block_limit {
+    every site: SiteId {
+      not @set_aside.has(block, site)
+        or (@table.replica_at(block, site)?.state == :stale and @latest_losses.has(site))
+    }
+  }
   // A destroyed range approves no site, so nothing of it is ever written again.
   claim every range in @ranges { not range.is_destroyed or range.rule.approved.is_empty() }
   // Every approved site is one of the volume's.
@@ -180,6 +187,14 @@ pub unique type Volume<K: Keeper = NoStore> {
     take_back_loss,
     range_at,
   ] { @revives_nothing(old self) }
+  // Only `mark_lost` sets a copy aside, so one that has been given up on stays so.
+  claim every method except [mark_lost, range_at] {
+    every block in 0..block_limit {
+      every site: SiteId {
+        not @set_aside.has(block, site) or (old @set_aside).has(block, site)
+      }
+    }
+  }
   // No call succeeds until all the changes that it noted are on record.
   claim every pub method {
     if succeeds and (old @keeper).is_saved() { @keeper.is_saved() }
@@ -302,6 +317,25 @@ pub fn Volume.mark_lost(edit self, id: SiteId) fails Problem | K.Failure {
     every block in 0..block_limit { not @table.is_fresh_at(block, id) }
   }
 
+  // Taking it back can only affect those ranges, and the copies that were up to date until now.
+  claim if succeeds {
+    @latest_losses.get(id) is some(told)
+      and every at, was in old @ranges { told.has(RangeId(u32(at))) == (was.blocks_at(id) > 0) }
+  }
+
+  claim if succeeds {
+    every block in 0..block_limit {
+      every site: SiteId {
+        @set_aside.has(block, site)
+          == if site == id {
+            (old @table).is_fresh_at(block, id)
+          } else {
+            (old @set_aside).has(block, site)
+          }
+      }
+    }
+  }
+
   @keeper.check()
   @check_site(id)
   @commit_ahead(:lost_revocably(id))
@@ -323,6 +357,24 @@ pub fn Volume.mark_lost(edit self, id: SiteId) fails Problem | K.Failure {
     invariant every i in 0..at {
       every block in @ranges[i].span.start..@ranges[i].span.end {
         not @table.is_fresh_at(block, id)
+      }
+    }
+
+    invariant every i, was in old @ranges {
+      told.has(RangeId(u32(i))) == (i < at and was.blocks_at(id) > 0)
+    }
+
+    invariant every block in 0..block_limit {
+      every site: SiteId {
+        was = (old @table).replica_at(block, site)
+        if site != id {
+          @set_aside.has(block, site) == (old @set_aside).has(block, site)
+            and @table.replica_at(block, site) == was
+        } else if @set_aside.has(block, id) {
+          (old @table).is_fresh_at(block, id) and @table.replica_at(block, id)?.state == :stale
+        } else {
+          @table.is_fresh_at(block, id) == (old @table).is_fresh_at(block, id)
+        }
       }
     }
 
@@ -349,6 +401,7 @@ pub fn Volume.mark_lost(edit self, id: SiteId) fails Problem | K.Failure {
 pub fn Volume.sign_off(edit self, id: SiteId, note: Str) fails Problem | K.Failure {
   claim succeeds == (u32(id) < old @sites.size and not note.is_empty() and @keeper.is_working())
   claim if fails { @is_unchanged_from(old self) }
+  claim if succeeds { not @latest_losses.has(id) }
   claim if succeeds {
     every at, was in old @ranges {
       every site: SiteId {

@@ -165,6 +165,8 @@ fn relive_placement(edit volume: Volume, id: RangeId, site: SiteId, blocks: Span
 }
 
 fn relive_erasure(edit volume: Volume, id: RangeId, site: SiteId, blocks: Span) fails Problem {
+  require volume.latest_losses.is_empty()
+
   _ = held_copy(volume.table, volume.ranges[u32(id)], site, blocks)
   volume.table.remove(blocks, site)
   volume.ranges[u32(id)].record_erasure(site, blocks)
@@ -172,6 +174,8 @@ fn relive_erasure(edit volume: Volume, id: RangeId, site: SiteId, blocks: Span) 
 
 // Puts a copy in the place of its stand-in.
 fn restore_copy(edit volume: Volume, id: RangeId, blocks: Span, replica: Replica) fails Problem {
+  require volume.latest_losses.is_empty()
+
   _ = held_copy(volume.table, volume.ranges[u32(id)], replica.site, blocks)
   volume.table.remove(blocks, replica.site)
   volume.table.add(blocks, replica)

@@ -217,6 +217,16 @@ spec fn ExtentTable.has_states(
   }
 }
 
+// This table is `earlier`, except that no site has these blocks.
+spec fn ExtentTable.is_cleared(self, earlier: ExtentTable, blocks: Span) -> Bool {
+  every block in 0..block_limit {
+    every site: SiteId {
+      @replica_at(block, site)
+        == if blocks.has(block) { none } else { earlier.replica_at(block, site) }
+    }
+  }
+}
+
 // Gives a site these blocks. It mustn't have any of them yet.
 pub fn ExtentTable.add(edit self, span: Span, replica: Replica) {
   claim every block in span.start..span.end { (old self).replica_at(block, replica.site) is none }
@@ -266,8 +276,13 @@ pub fn ExtentTable.remove(edit self, span: Span, site: SiteId) {
 
 // Forgets every site's copy of these blocks.
 pub fn ExtentTable.clear(edit self, span: Span) {
+  claim @is_cleared(old self, span)
+
   var rest = span
   while not rest.is_empty() {
+    invariant span.start <= rest.start and rest.end == span.end
+    invariant @is_cleared(old self, span.first(rest.start - span.start))
+
     extent = @first_in(rest)
     part = extent.span
     if not extent.replicas.is_empty() { @set(part, []) }
