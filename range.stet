@@ -120,7 +120,11 @@ pub type Withdrawal =
 data Holding { site: SiteId, blocks: Size }
 
 // A site's losses that need a sign-off, and the blocks that those disks had room for.
-data Losses { count: Int where it >= 1, blocks: SpanSet, blocks_before_last: SpanSet }
+data Losses {
+  count: Int where it >= 1 = 1,
+  blocks: SpanSet = SpanSet.new(),
+  blocks_before_last: SpanSet = SpanSet.new(),
+}
 
 pub type Range {
   pub readonly name: Text,
@@ -329,16 +333,12 @@ internal fn Range.record_erasure(edit self, site: SiteId, blocks: Span) {
 internal fn Range.record_loss(edit self, site: SiteId, blocks: [Span]) {
   claim @history == old @history + [:lost(site)]
 
-  earlier = @losses.swap_remove(site)
-  before = earlier?.blocks else SpanSet.new()
-  var losses = Losses {
-    count: (earlier?.count else 0) + 1,
-    blocks: before,
-    blocks_before_last: before,
+  if edit @losses.get(site) is some(losses) {
+    losses.count += 1
+    losses.blocks_before_last = losses.blocks
   }
 
-  losses.blocks.add_all(blocks)
-  @losses[site] = losses
+  @losses.get_or_insert(site, Losses {}).blocks.add_all(blocks)
   @history.push(:lost(site))
   proof same_counts(@history, old @history, @span)
 }
@@ -383,11 +383,12 @@ pub spec fn Range.takes_back(self, was: Range, site: SiteId, note: Str) -> Bool 
 internal fn Range.take_back_loss(edit self, site: SiteId, note: Str) {
   claim @takes_back(old self, site, note)
 
-  var losses = @losses.swap_remove(site) else return
+  edit losses = @losses.get(site) else return
   if losses.count > 1 {
     losses.count -= 1
     losses.blocks = losses.blocks_before_last
-    @losses[site] = losses
+  } else {
+    _ = @losses.swap_remove(site)
   }
 
   @history.push(:loss_taken_back(site, note))

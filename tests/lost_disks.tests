@@ -71,6 +71,14 @@ test "repairs don't wait for a sign-off, which covers all earlier losses and no 
   expect volume.range(id).withdrawal(marae) == :complete
 }
 
+test "shortfalls for sign-offs stay in the order that the sites were first lost" {
+  var volume = three_sites()
+  id = add_written(edit volume, span(0, 100), [marae, office], 2)
+  for site in [marae, office, marae] { volume.mark_lost(site) }
+  volume.destroy(id)
+  expect settled(edit volume) == [(id, :no_sign_off(marae), 100), (id, :no_sign_off(office), 100)]
+}
+
 test "a sign-off is recorded only for ranges that had room on that site's lost disk" {
   var volume = three_sites()
   affected = add_written(edit volume, span(0, 10), [marae], 1)
