@@ -177,6 +177,8 @@ fn Volume.write_precautions(
       replica.state is :empty and reached.has(replica)
     })
     .map(replica => Change.state_set(extent.span, replica.site, :stale))
+  if extent.replicas.all(replica => replica.is_fresh()) { return changes }
+
   spoiled =
     @set_aside.spoiled(extent.span, kept?.site, site => reached.any(each => each.site == site))
   for (blocks, site) in spoiled { changes.push(:state_set(blocks, site, :stale)) }

@@ -59,7 +59,8 @@ fn Volume.commit(edit self) fails K.Failure {
   if @keeper.is_overgrown(extents) { @keeper.rewrite(@snapshot(), extents) }
 }
 
-fn Volume.saved_extents(self) -> Int { @table.size() + @set_aside.size() }
+// One that's set aside takes about an eighth as much of a snapshot as one in the table.
+fn Volume.saved_extents(self) -> Int { @table.size() + @set_aside.size() / 8 }
 
 // Puts a change on record before it's made, so that if the store fails, nobody is shown a decision
 // that a restart would forget.

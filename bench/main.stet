@@ -155,6 +155,9 @@ fn with_store(writes: Int) {
 
   :loaded(record) = Store.load() else panic("the store is up")
   timed("open {record.size.with_commas()} bytes", () => volume = StoredVolume.open())
+  timed("mark the wrong site lost", () => volume.mark_lost(sites[0]))
+  timed("open it again", () => volume = StoredVolume.open())
+  timed("take the loss back", () => volume.take_back_loss(sites[0], "Wrong site"))
   volume.mark_up(sites[0])
   timed("repair", () => settle_fully(edit volume))
   timed("a million writes", () => for _ in 0..million { volume.write(rng.below(blocks), bytes) })

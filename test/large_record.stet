@@ -43,6 +43,11 @@ fn run() {
     _ = volume.add_range("range {at}", "guardians", span_of(at), rule)
   }
 
+  volume.mark_lost(rule.approved[0])
+  volume = StoredVolume.open()
+  volume.take_back_loss(rule.approved[0], "Wrong site")
+  if not volume.settle().is_empty() { panic("every range has its copy back") }
+
   opened = StoredVolume.open()
   for at in 0..ranges {
     id = RangeId(u32(at + 1))
