@@ -14,7 +14,7 @@ pub fn Volume.take_back_loss(edit self, id: SiteId, note: Str) fails Problem | K
   claim succeeds == (is_allowed and @keeper.is_working())
   claim if fails { @is_unchanged_from(old self) } else { not @latest_losses.has(id) }
 
-  // Each range that has the loss is told, and needs one sign-off fewer. No other history changes.
+  // Each range that has the loss is told, and has one fewer to sign off. No other history changes.
   claim if succeeds and (old @latest_losses).get(id) is some(told) {
     every at, was in old @ranges {
       if told.has(RangeId(u32(at))) {

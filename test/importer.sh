@@ -21,6 +21,8 @@ fn main() {
   rule = Rule { approved: [site], copies: 1 }
   id = volume.add_range("Waiata", "Council", Span { start: 0, end: 5 }, rule)
   volume.mark_lost(site)
+  volume.take_back_loss(site, "Wrong site")
+  volume.mark_lost(site)
   volume.sign_off(site, "Tiwhikete 12 (Ōtaki)")
   volume.destroy(id)
   with Sites = SimulatedSites.new() { _ = volume.settle() }
@@ -29,6 +31,7 @@ fn main() {
 STET
 
 expected='[copies_set(1), approved(0), placed(0, 0..5), lost(0), '\
+'loss_taken_back(0, "Wrong site"), lost(0), '\
 'signed_off(0, "Tiwhikete 12 (Ōtaki)"), destroyed, withdrawn(0), erased(0, 0..5), '\
 'withdrawal_complete(0)]'
 printed=$(stet run src/main.stet)
@@ -50,6 +53,8 @@ fn first_run() {
   site = volume.add_site("Marae", 10)
   rule = Rule { approved: [site], copies: 1 }
   id = volume.add_range("Waiata", "Council", Span { start: 0, end: 5 }, rule)
+  volume.mark_lost(site)
+  volume.take_back_loss(site, "Wrong site")
   volume.mark_lost(site)
 
   // These are enough for the record to be rewritten.
