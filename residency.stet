@@ -345,6 +345,7 @@ pub fn Volume.mark_lost(edit self, id: SiteId) fails Problem | K.Failure {
   var told = Set<RangeId>()
   for at, edit range in @ranges {
     invariant @keeper.is_saved()
+    invariant every each in @ranges { agrees(@table, each) }
     invariant every i, was in old @ranges {
       if i >= at {
         identical(@ranges[i], was)

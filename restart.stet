@@ -65,6 +65,9 @@ fn Volume.saved_extents(self) -> Int { @table.size() + @set_aside.size() / 8 }
 // Puts a change on record before it's made, so that if the store fails, nobody is shown a decision
 // that a restart would forget.
 fn Volume.commit_ahead(edit self, take change: Change) fails K.Failure {
+  claim identical(self, Volume { ..old self, keeper: @keeper })
+  claim if succeeds { @keeper.is_saved() } else { not @keeper.is_working() }
+
   // A snapshot can't be taken while the record is ahead of the volume, so one that's due comes
   // first.
   @commit()

@@ -60,6 +60,7 @@ pub fn Volume.take_back_loss(edit self, id: SiteId, note: Str) fails Problem | K
   @moves = none
   for at, edit range in @ranges {
     invariant @keeper.is_saved()
+    invariant every each in @ranges { agrees(old @table, each) }
     invariant every i, was in old @ranges {
       if i >= at or not told.has(RangeId(u32(i))) {
         identical(@ranges[i], was)
