@@ -1,0 +1,37 @@
+// Keeps a volume's record in demo/file_store.stet, on a simulated disk.
+
+import residency { RangeId, StoredVolume }
+import system { FakeDisk }
+import residency/simulated { SimulatedSites }
+import residency/sites { Sites }
+import residency/store { Store }
+import ../demo/file_store { FileStore }
+import ./helpers { add_written, marae, office, span }
+import ./stored { three_stored_sites }
+
+with Fs, Disk, FileInfo, FileControl = FakeDisk.new()
+with Sites = SimulatedSites.new(), Store = FileStore { path: "volume.record" }
+
+const first = RangeId(0)
+const whole = span(0, 100)
+
+fn two_copies() -> StoredVolume {
+  var volume = three_stored_sites()
+  _ = add_written(edit volume, whole, [marae, office], 2)
+  volume
+}
+
+test "a refused creation doesn't write to the record" {
+  var volume = two_copies()
+  changes = Disk.changes_tried
+  expect StoredVolume.new() fails :store_in_use
+  expect Disk.changes_tried == changes
+
+  volume.withdraw(first, marae)
+  expect StoredVolume.open().range(first).rule.approved == [office]
+}
+
+test "opening a path where there's no file leaves none" {
+  expect StoredVolume.open() fails :empty_store
+  expect Fs.files.is_empty()
+}
