@@ -5,7 +5,7 @@ pub module
 // A store is one run of bytes, such as a file, and is empty at first. It may say `done` only once a
 // change would outlast a power cut. No operation has to be atomic.
 pub port Store {
-  // Gives all that the store holds.
+  // Gives all that the store holds, and changes nothing, since another program may be using it.
   load() within forever -> loaded(List<u8>) | failed
 
   // Puts the bytes at `offset`, in place of any that are there. That's never past the store's end,

@@ -7,6 +7,9 @@ pub data FileStore { path: Path }
 
 pub FileStore is Store {
   fn load(self) -> Store.load {
+    // This is the only call that a refused creation or opening makes.
+    claim never uses files except [files.read]
+
     {
       file = io.open_to_write(@path)
       bytes = file.read_all()

@@ -1,5 +1,7 @@
 // Keeps a volume's record in demo/file_store.stet, on a simulated disk.
 
+import io
+import random
 import residency { RangeId, StoredVolume }
 import system { FakeDisk }
 import residency/simulated { SimulatedSites }
@@ -34,4 +36,24 @@ test "a refused creation doesn't write to the record" {
 test "opening a path where there's no file leaves none" {
   expect StoredVolume.open() fails :empty_store
   expect Fs.files.is_empty()
+}
+
+test "whatever the file holds, a refusal changes nothing on the disk" (seed: u64) {
+  var rng = random.new(seed)
+  _ = two_copies()
+  var held = Fs.files["volume.record"]
+  match rng.below(4) {
+    0 => held.truncate(rng.below(held.size))
+    1 => held[rng.below(held.size)] ^= u8(1 + rng.below(255))
+    2 => held = List.filled_by(rng.below(20), _ => u8(rng.below(256)))
+    else => {}
+  }
+
+  io.save("volume.record", held)
+  before = (Fs.files, Disk.changes_tried)
+  _ = (if each(true, false) { StoredVolume.new() } else { StoredVolume.open() }) catch problem {
+    expect problem is :store_in_use | :empty_store | :bad_record
+    expect (Fs.files, Disk.changes_tried) == before
+    return
+  }
 }
