@@ -21,6 +21,7 @@
 9. The store never gets any of our collection's contents.
 10. A record with a changed byte never opens as a different volume.
 11. Taking a loss back removes nothing from our history.
+12. A refused creation or opening changes nothing on the disk.
 
 ## Other rules
 - A place in the guardians' list is one site, and two copies of a block are never at the same site.
@@ -60,4 +61,5 @@
 - A call that fails for any reason but the store's has still returned, so what it did is on record, such as finding a site down.
 - Once the store has failed, every read, write, step and change fails with `store_failed`, even one that would have done nothing or been refused. `range`, `site`, `locations` and `plan` still answer, and may show what the failed call did, but never a change of rule, a loss, a sign-off or a taking back that isn't on record.
 - A store that's down goes unnoticed until a call has something to record, so most reads, and writes to a single up-to-date copy, work until then.
-- Damaged and foreign records are refused with the same problem. Opening finishes or drops a save that was torn, so it may write to the store, unless it refuses.
+- Damaged and foreign records are refused with the same problem. Opening finishes or drops a save that was torn, and makes sure that the rest will outlast a power cut, so it writes to the store unless it refuses.
+- To the file store, a path with no file is an empty store, even if its folder is missing too.

@@ -12,6 +12,8 @@ pub port Store {
   // but they may run on past it. A save that fails or is stopped may leave any first part of them.
   save(offset: Size, bytes: [u8]) keeps within forever -> done | failed
 
-  // Cuts the store down to its first `size` bytes. One that fails or is stopped may leave more.
+  // Cuts the store down to its first `size` bytes, which may be all of them. Once it's done they'll
+  // outlast a power cut, even any that a failed save left. One that fails or is stopped may leave
+  // more.
   truncate(size: Size) keeps within forever -> done | failed
 }

@@ -56,12 +56,10 @@ pub fn Journal.open<T: Owned>(read: fn([[u8]]) -> T fails Problem) -> (Journal, 
   held = load()
   Contents { entries, journal, is_spare } = parse(held)
   value = read(entries)
-  if is_spare {
-    journal.move_to_start(entries[0])
-  } else if journal.end < held.size {
-    truncate(journal.end)
-  }
 
+  // The cut is made even if there's nothing to cut off. The last save may have failed, and left an
+  // entry that can be read but wouldn't outlast a power cut.
+  if is_spare { journal.move_to_start(entries[0]) } else { truncate(journal.end) }
   (journal, value)
 }
 

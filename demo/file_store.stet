@@ -10,33 +10,40 @@ pub FileStore is Store {
     // This is the only call that a refused creation or opening makes.
     claim never uses files except [files.read]
 
-    {
-      file = io.open_to_write(@path)
-      bytes = file.read_all()
-
-      // After a failed sync, bytes can be read back that aren't on the disk until they're
-      // rewritten.
-      file.write_at(0, bytes)
-      file.sync()
-      :loaded(bytes)
-    } catch _ {
-      :failed
-    }
+    :loaded(@read() catch _ { return :failed })
   }
 
   fn save(self, offset: Size, bytes: [u8]) -> Store.save {
-    @change(file => file.write_at(offset, bytes)) catch _ { return :failed }
+    @change(offset == 0, file => file.write_at(offset, bytes)) catch _ { return :failed }
     :done
   }
 
   fn truncate(self, size: Size) -> Store.truncate {
-    @change(file => file.resize(size)) catch _ { return :failed }
+    @change(true, file => {
+      // After a failed sync, bytes can be read back that aren't on the disk until they're
+      // rewritten.
+      file.write_at(0, file.read_all().first_items(size))
+      file.resize(size)
+    }) catch _ {
+      return :failed
+    }
+
     :done
   }
 }
 
-fn FileStore.change(self, work: fn(io.File) fails io.Error) {
-  file = io.open_to_write(@path, create: false)
+fn FileStore.read(self) -> List<u8> {
+  file = io.open(@path) catch io.Error { reason: :missing, .. } { return [] }
+
+  // `read_all` would fail if another program kept saving meanwhile.
+  var bytes = List.filled(file.size(), u8(0))
+  count = file.read_at(0, edit bytes)
+  bytes.truncate(count)
+  bytes
+}
+
+fn FileStore.change(self, create: Bool, work: fn(io.File) fails io.Error) {
+  file = io.open_to_write(@path, create)
   work(file)
   file.sync()
 }

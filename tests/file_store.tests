@@ -41,7 +41,7 @@ test "opening a path where there's no file leaves none" {
 test "whatever the file holds, a refusal changes nothing on the disk" (seed: u64) {
   var rng = random.new(seed)
   _ = two_copies()
-  var held = Fs.files["volume.record"]
+  var held = copy Fs.files["volume.record"]
   match rng.below(4) {
     0 => held.truncate(rng.below(held.size))
     1 => held[rng.below(held.size)] ^= u8(1 + rng.below(255))
@@ -56,4 +56,15 @@ test "whatever the file holds, a refusal changes nothing on the disk" (seed: u64
     expect (Fs.files, Disk.changes_tried) == before
     return
   }
+}
+
+test "what opening shows outlasts a power cut, though its own save had failed" {
+  var volume = two_copies()
+  Disk.syncs_before_failure = each(0..3)
+  volume.withdraw(first, marae) catch :store_failed {}
+  Disk.syncs_before_failure = none
+
+  shown = StoredVolume.open().range(first).rule
+  Disk.restart(each(0..4))
+  expect StoredVolume.open().range(first).rule == shown
 }
