@@ -1,5 +1,6 @@
 // Keeps a volume's record in demo/file_store.stet, on a simulated disk.
 
+import file_details
 import io
 import random
 import residency { RangeId, StoredVolume }
@@ -67,4 +68,15 @@ test "what opening shows outlasts a power cut, though its own save had failed" {
   shown = StoredVolume.open().range(first).rule
   Disk.restart(each(0..4))
   expect StoredVolume.open().range(first).rule == shown
+}
+
+test "a record behind a link to a new file outlasts a power cut" {
+  io.make_folders("safe")
+  file_details.make_symlink("safe/volume.record", "volume.record")
+  io.sync_parent("volume.record")
+
+  var volume = two_copies()
+  volume.withdraw(first, marae)
+  Disk.restart(each(0..8))
+  expect StoredVolume.open().range(first).rule.approved == [office]
 }
