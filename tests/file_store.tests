@@ -10,7 +10,7 @@ import residency/sites { Sites }
 import residency/store { Store }
 import ../demo/file_store { FileStore }
 import ./helpers { add_written, marae, office, span }
-import ./stored { three_stored_sites }
+import ./stored { outline, three_stored_sites }
 
 with Fs, Disk, FileInfo, FileControl = FakeDisk.new()
 with Sites = SimulatedSites.new(), Store = FileStore { path: "volume.record" }
@@ -79,4 +79,27 @@ test "a record behind a link to a new file outlasts a power cut" {
   volume.withdraw(first, marae)
   Disk.restart(each(0..8))
   expect StoredVolume.open().range(first).rule.approved == [office]
+}
+
+// Leads the record's path through up to three links, each in a folder of its own. At the end
+// there may be an empty file, whose name hasn't been synced.
+fn lay_out_path(edit rng: random.Rng) {
+  var path: Path = "volume.record"
+  targets: List<Path> = ["/here/a/next", "/here/b/next", "/tmp/next"]
+  for folder in ["a", "b"] { io.make_folders("./{folder}") }
+  for target in rng.sample(targets, rng.below(4)) {
+    file_details.make_symlink(target, path)
+    io.sync_parent(path)
+    path = target
+  }
+
+  if rng.chance(0.3) { _ = io.create_new(path, none) }
+}
+
+test "wherever its path leads, a new volume outlasts a power cut" (seed: u64) {
+  var rng = random.new(seed)
+  lay_out_path(edit rng)
+  before = outline(two_copies())
+  Disk.restart(rng.below(100))
+  expect outline(StoredVolume.open()) == before
 }
