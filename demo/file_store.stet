@@ -14,12 +14,22 @@ pub FileStore is Store {
   }
 
   fn save(self, offset: Size, bytes: [u8]) -> Store.save {
-    @change(offset == 0, file => file.write_at(offset, bytes)) catch _ { return :failed }
+    {
+      // `io.save` syncs the folder that the new file is really in, even behind a link.
+      if offset == 0 and @read().is_empty() {
+        io.save(@path, bytes)
+      } else {
+        @change(file => file.write_at(offset, bytes))
+      }
+    } catch _ {
+      return :failed
+    }
+
     :done
   }
 
   fn truncate(self, size: Size) -> Store.truncate {
-    @change(true, file => {
+    @change(file => {
       // After a failed sync, bytes can be read back that aren't on the disk until they're
       // rewritten.
       file.write_at(0, file.read_all().first_items(size))
@@ -42,8 +52,8 @@ fn FileStore.read(self) -> List<u8> {
   bytes
 }
 
-fn FileStore.change(self, create: Bool, work: fn(io.File) fails io.Error) {
-  file = io.open_to_write(@path, create)
+fn FileStore.change(self, work: fn(io.File) fails io.Error) {
+  file = io.open_to_write(@path, create: false)
   work(file)
   file.sync()
 }
