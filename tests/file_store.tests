@@ -9,7 +9,7 @@ import residency/simulated { SimulatedSites }
 import residency/sites { Sites }
 import residency/store { Store }
 import ../demo/file_store { FileStore }
-import ./helpers { add_written, marae, office, span }
+import ./helpers { add_written, bytes_in, marae, office, span }
 import ./stored { outline, three_stored_sites }
 
 with Fs, Disk, FileInfo, FileControl = FakeDisk.new()
@@ -17,6 +17,7 @@ with Sites = SimulatedSites.new(), Store = FileStore { path: "volume.record" }
 
 const first = RangeId(0)
 const whole = span(0, 100)
+const sevens = List.filled(100, u8(7))
 
 fn two_copies() -> StoredVolume {
   var volume = three_stored_sites()
@@ -102,4 +103,61 @@ test "wherever its path leads, a new volume outlasts a power cut" (seed: u64) {
   before = outline(two_copies())
   Disk.restart(rng.below(100))
   expect outline(StoredVolume.open()) == before
+}
+
+// Starts afresh, and cuts the power after so many of the changes that `work` makes to the disk. It
+// returns whether the work ended first.
+fn outruns_cut<E>(changes: Int, seed: Int, work: fn(edit StoredVolume) fails E) -> Bool {
+  Fs.files.clear()
+  Disk.garbles_torn_writes = true
+  var volume = two_copies()
+  Disk.power_loss_after = changes
+  has_returned = {
+    work(edit volume)
+    true
+  } catch _ {
+    false
+  }
+
+  Disk.restart(seed)
+  has_returned
+}
+
+test "a withdrawal that a power cut stops is made wholly or not at all" {
+  seed = each(0..12)
+  var changes = 0, has_returned = false
+  while not has_returned {
+    has_returned = outruns_cut(changes, seed, volume => volume.withdraw(first, marae))
+    var volume = StoredVolume.open()
+    expect bytes_in(edit volume, whole) == sevens
+    approved = volume.range(first).rule.approved
+    expect approved == [office] or (approved == [marae, office] and not has_returned)
+    changes += 1
+  }
+}
+
+test "the volume opens wherever a power cut stops its writes" {
+  set_time_limit(120s)
+  changes = each(0..400)
+  for seed in 0..12 {
+    expect not outruns_cut(changes, seed, volume => for _ in 0..400 { volume.write(0, [8]) })
+    var volume = StoredVolume.open()
+    expect bytes_in(edit volume, span(1, 100)) == sevens[1..]
+  }
+}
+
+test "a failed sync doesn't leave later calls to be lost in a power cut" {
+  set_time_limit(120s)
+  var volume = two_copies()
+  Disk.syncs_before_failure = each(0..200)
+  loop {
+    volume.write(0, [8]) catch :store_failed { break }
+  }
+
+  Disk.syncs_before_failure = none
+
+  volume = StoredVolume.open()
+  volume.withdraw(first, marae)
+  Disk.restart(0)
+  expect StoredVolume.open().range(first).rule.approved == [office]
 }
