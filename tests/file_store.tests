@@ -1,16 +1,17 @@
 // Keeps a volume's record in demo/file_store.stet, on a simulated disk.
 
+import codec
 import file_details
 import io
 import random
 import residency { RangeId, StoredVolume }
 import system { FakeDisk }
-import residency/simulated { SimulatedSites }
+import residency/simulated { SimulatedSites, SimulatedStore }
 import residency/sites { Sites }
 import residency/store { Store }
 import ../demo/file_store { FileStore }
-import ./helpers { add_written, bytes_in, marae, office, span }
-import ./stored { outline, three_stored_sites }
+import ./helpers { add, add_written, bytes_in, marae, office, rule, span }
+import ./stored { outline, restart, three_stored_sites }
 
 with Fs, Disk, FileInfo, FileControl = FakeDisk.new()
 with Sites = SimulatedSites.new(), Store = FileStore { path: "volume.record" }
@@ -160,4 +161,100 @@ test "a failed sync doesn't leave later calls to be lost in a power cut" {
   volume.withdraw(first, marae)
   Disk.restart(0)
   expect StoredVolume.open().range(first).rule.approved == [office]
+}
+
+// An earlier version's file, with what `two_copies` makes.
+fn put_older_file() {
+  lines = [
+    "iXJlc2lkZTEaAAAAAAAAAGfmfzdsYH6GhXwImEAUaI2Dvb1gYGCDegVRze/tARhkCmASAAAAAAAAALbz9qw7wOuJ",
+    "gvu/Y+xgYcIURUVtYXJhZRhkEwAAAAAAAADuM1i0aDSwroL7v2PsYGHCFEVGb2ZmaWNlGGQRAAAAAAAAANp8AMSc",
+    "qWNkgvu/Y+xgYcIURURjaXR5GGRgAAAAAAAAAIi2Y0bQatZrgvu/Y+xgY8TvSEpjb2xsZWN0aW9uSWd1YXJkaWFu",
+    "c4IkH/RhGGQAgiRwdKACQgABw3lkAIIkH/RhGGQAg8dKRsff2cC/YgAAw3lkAIIkH/RhGGQAg8dKRsff2cC/YgAB",
+    "FgAAAAAAAACvz2pPcYl6boL7v2PsYcMZfIIkH/RhGGQAAcA6yWAHAAAAAAAAAA0Bq4+ZZhHMgvu/Y+xgYA==",
+  ]
+
+  io.save("volume.record", codec.from_base64(lines.join("")) else panic("it's base64"))
+}
+
+test "an earlier version's file still opens, and can be added to" {
+  expected = with Store = SimulatedStore.new() { outline(two_copies()) }
+  put_older_file()
+  var volume = StoredVolume.open()
+  expect outline(volume) == expected
+  volume.withdraw(first, marae)
+  restart(edit volume)
+}
+
+// Does `work` with one of the disk's faults lying in wait. Then the program may be killed, the
+// system may forget what it couldn't sync, and the power may be cut.
+fn with_fault<E>(edit rng: random.Rng, work: fn() fails E) {
+  after = rng.below([4, 12, 40][rng.below(3)])
+  fault = rng.below(4)
+  match fault {
+    0 => Disk.power_loss_after = after
+    1 => Disk.syncs_before_failure = after
+    2 => Disk.failing_changes = [after]
+    else => Disk.failing_calls = [after]
+  }
+
+  work() catch _ {}
+  (Disk.syncs_before_failure, Disk.failing_changes, Disk.failing_calls) = (none, [], [])
+  if rng.chance(0.5) { Disk.lose_added_bytes() }
+  if rng.chance(0.5) { Disk.kill_process() }
+  if rng.chance(0.2) { Disk.drop_cache() }
+  if fault == 0 or rng.chance(0.3) { Disk.restart(rng.below(1000)) }
+}
+
+// Rule 8. The range's number of copies goes up by one with each change of rule, so it says which
+// of them the record has. The long notes have the record rewritten every few calls.
+test "whatever the disk does, the volume opens, and has forgotten no call that returned" (
+  seed: u64,
+) {
+  set_time_limit(120s)
+  var rng = random.new(seed)
+  Disk.garbles_torn_writes = true
+  Disk.shows_freed_blocks = rng.chance(0.5)
+  Disk.truncate_always_writes = rng.chance(0.5)
+  lay_out_path(edit rng)
+  if rng.chance(0.3) {
+    put_older_file()
+  } else {
+    with_fault(edit rng, () => _ = StoredVolume.new())
+    var volume = StoredVolume.open() catch :empty_store { StoredVolume.new() }
+    _ = add(edit volume, whole, [volume.add_site("marae", 100), volume.add_site("office", 100)], 2)
+  }
+
+  var returned = 2, tried = 2
+  for _ in 0..20 {
+    notes = List.filled_by(rng.below(4), _ => "x".repeat(1 + rng.below(5000)))
+    with_fault(edit rng, () => {
+      var volume = StoredVolume.open()
+      copies = volume.range(first).rule.copies
+      expect returned <= copies <= tried
+      (returned, tried) = (copies, copies)
+      for note in notes {
+        volume.sign_off(marae, note)
+        tried += 1
+        volume.set_rule(first, rule([marae, office], tried))
+        returned = tried
+      }
+    })
+  }
+
+  expect returned <= StoredVolume.open().range(first).rule.copies <= tried
+}
+
+// Rule 10.
+test "a file with a changed byte is refused or opens the same, even after a power cut" {
+  set_time_limit(120s)
+  _ = outruns_cut(each(0..6), each(0..4), volume => volume.withdraw(first, marae))
+  held = Fs.files["volume.record"]
+  expected = outline(StoredVolume.open())
+  for at in 0..held.size {
+    var changed = copy held
+    changed[at] ^= u8(1 + at * 37 % 255)
+    io.save("volume.record", changed)
+    opened = StoredVolume.open() catch :bad_record { continue }
+    expect outline(opened) == expected
+  }
 }
