@@ -17,7 +17,7 @@
 5. If our approved sites lack room, we're told by how much, and our list stands. If moves can make room, they're made, with one exception: withdrawals that wait on each other's room may stick. The shortfall is then reported, and nothing is lost.
 6. Our history names every site that has held any of our data.
 7. Empty room that's held for unreadable blocks never keeps our copies from being made.
-8. Whenever the program stops, the volume that's opened again from its store keeps all of these rules, and has forgotten no call that returned.
+8. Whenever the program stops or the power is cut, our volume opens again from its store, keeps all of these rules, and has forgotten no call that returned.
 9. The store never gets any of our collection's contents.
 10. A record with a changed byte never opens as a different volume.
 11. Taking a loss back removes nothing from our history.

@@ -258,3 +258,51 @@ test "a file with a changed byte is refused or opens the same, even after a powe
     expect outline(opened) == expected
   }
 }
+
+test "a volume opens on a disk that has filled up" {
+  var volume = two_copies()
+  Disk.free_bytes = each(0, 10)
+  expect volume.withdraw(first, marae) fails :store_failed
+  volume = StoredVolume.open()
+  expect bytes_in(edit volume, whole) == sevens
+}
+
+test "a cut whose own sync failed is made again" {
+  Disk.truncate_always_writes = each(true, false)
+
+  // This leaves a torn save for opening to cut off.
+  expect not outruns_cut(1, 1, volume => volume.withdraw(first, marae))
+  Disk.syncs_before_failure = 0
+  expect StoredVolume.open() fails :store_failed
+  Disk.syncs_before_failure = none
+
+  Disk.power_loss_after = each(0..8)
+  { _ = StoredVolume.open() } catch :store_failed {}
+  Disk.restart(each(0..40))
+  expect StoredVolume.open() succeeds
+}
+
+test "on average, a save writes a fixed multiple of its bytes, however large the record is" {
+  var volume = two_copies()
+  _ = volume.add_site("x".repeat(each(1, 30_000, 300_000)), 0)
+
+  // These are enough for any of those records to be rewritten more than once.
+  earlier = Disk.write_at.calls.size
+  for _ in 0..1000 { volume.sign_off(marae, "x".repeat(1000)) }
+  expect Disk.write_at.calls[earlier..].sum(call => call.args.data.size) <= 7 * 1000 * 1000
+}
+
+test "with no faults, it answers as the simulated store does" (seed: u64) {
+  var rng = random.new(seed), model = SimulatedStore.new()
+  for _ in 0..10 {
+    at = if rng.chance(0.5) { model.bytes.size } else { rng.below(model.bytes.size + 3) }
+    if rng.chance(0.7) {
+      bytes = List.filled_by(rng.below(50), _ => u8(rng.below(256)))
+      expect Store.save(at, bytes) == with Store = edit model { Store.save(at, bytes) }
+    } else if not model.bytes.is_empty() {
+      expect Store.truncate(at) == with Store = edit model { Store.truncate(at) }
+    }
+
+    expect Store.load() == :loaded(model.bytes)
+  }
+}
