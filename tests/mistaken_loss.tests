@@ -1,0 +1,102 @@
+// Steps keep what only taking a loss back could restore.
+
+import residency { Options, RangeId, StoredVolume }
+import residency/simulated { SimulatedSites, SimulatedStore }
+import residency/sites { Sites }
+import residency/store { Store }
+import ./helpers { add, add_written, bytes_in, city, marae, office, rule, settled, span }
+import ./stored { restart }
+
+with Sites = SimulatedSites.new(), Store = SimulatedStore.new()
+
+const note = "Wrong site"
+const first = RangeId(0)
+const whole = span(0, 100)
+const sevens = List.filled(100, u8(7))
+const nines = List.filled(50, u8(9))
+
+// The first range's only copy fills the marae, and it also approves the office, which is larger.
+fn at_the_marae(full_percent: Int = 100) -> StoredVolume {
+  var volume = StoredVolume.new(Options { block_size: 1, step_blocks: 10, full_percent })
+  for capacity in [100, 1000, 100] { _ = volume.add_site("site", capacity) }
+  _ = add_written(edit volume, whole, [marae], 1)
+  volume.set_rule(first, rule([marae, office], 1))
+  volume
+}
+
+test "empty room goes as surplus before a copy that could be brought back" {
+  is_written = each(false, true)
+  var volume = at_the_marae()
+  volume.mark_down(marae)
+  volume.mark_lost(marae)
+  _ = volume.settle()
+  if is_written { volume.write(0, nines) }
+  volume.mark_up(marae)
+  restart(edit volume)
+  _ = volume.settle()
+  expect volume.site(office).used == if is_written { 50 } else { 0 }
+
+  volume.take_back_loss(marae, note)
+  expect bytes_in(edit volume, whole) == if is_written { nines + sevens[50..] } else { sevens }
+}
+
+test "a full site stays full until its loss is taken back or signed off" {
+  var volume = at_the_marae(full_percent: 90)
+  volume.mark_lost(marae)
+  _ = volume.settle()
+  expect volume.site(marae).used == 100
+
+  if each(true, false) {
+    volume.take_back_loss(marae, note)
+    expect bytes_in(edit volume, whole) == sevens
+  } else {
+    volume.sign_off(marae, "Shredded")
+  }
+
+  _ = volume.settle()
+  expect volume.site(marae).used == 90
+}
+
+test "a withdrawal still erases such a copy" {
+  var volume = at_the_marae()
+  volume.mark_lost(marae)
+  volume.withdraw(first, marae)
+  _ = volume.settle()
+  expect Sites.count_held(marae, 7) == 0
+  expect volume.range(first).withdrawal(marae) == :awaiting_sign_off
+}
+
+test "so does another copy that needs its room" {
+  var volume = at_the_marae()
+  volume.mark_lost(marae)
+  _ = add(edit volume, span(100, 200), [marae], 1)
+  expect settled(edit volume) == [(first, :lost, 100)]
+  expect volume.locations(first).map(each => each.stale) == [[office]]
+  expect volume.write(100, sevens) == 1
+}
+
+test "but not if other data could move out of the way" {
+  var volume = at_the_marae()
+  crowded = volume.add_site("crowded", 100)
+  other = add_written(edit volume, span(100, 200), [crowded], 1)
+  volume.set_rule(other, rule([crowded, city], 1))
+  volume.mark_lost(marae)
+  _ = add(edit volume, span(200, 300), [marae, crowded], 1)
+  expect settled(edit volume) == [(first, :lost, 100)]
+
+  volume.take_back_loss(marae, note)
+  expect bytes_in(edit volume, whole) == sevens
+}
+
+test "nor to give room to other blocks that can't be read" {
+  var volume = at_the_marae()
+  other = add_written(edit volume, span(100, 200), [city], 1)
+  volume.mark_lost(marae)
+  volume.mark_down(city)
+  volume.set_rule(other, rule([marae, city], 1))
+  expect settled(edit volume)
+    == [(first, :lost, 100), (other, :no_room, 100), (other, :unreachable, 100)]
+
+  volume.take_back_loss(marae, note)
+  expect bytes_in(edit volume, whole) == sevens
+}
