@@ -198,6 +198,8 @@ data Loss {
   earlier: Map<Int, Set<Int>> = Map(),
   // The blocks that were up to date at the site, and that no write has been tried on since.
   untouched: Set<Int> = Set(),
+  // The blocks that were up to date at the site, and haven't been written or erased for certain.
+  restorable: Set<Int> = Set(),
 }
 
 data World<K: Keeper = NoStore> {
@@ -218,6 +220,8 @@ data World<K: Keeper = NoStore> {
   latest_losses: Map<SiteId, Loss> = Map(),
   // By site and block. Room that isn't here is known not to be empty.
   emptiness: Map<(SiteId, Int), Emptiness> = Map(),
+  // How many blocks that taking a loss back would have restored have been erased to make room.
+  displaced: Int = 0,
   version: Int = 0,
 }
 
@@ -448,6 +452,7 @@ fn World.write(edit self, blocks: Span) {
     if block < written_to {
       @contents[first + at].clear()
       _ = @lost.swap_remove(block)
+      for _, edit loss in @latest_losses { _ = loss.restorable.swap_remove(block) }
     }
 
     @contents[first + at].push(byte)
@@ -522,6 +527,7 @@ fn World.mark_lost(edit self, site: SiteId, is_mistake: Bool) {
     }
   }
 
+  loss.restorable = loss.untouched
   @latest_losses[site] = loss
   _ = Sites.half_erased.swap_remove(site)
   @volume.mark_lost(site)
@@ -695,8 +701,8 @@ fn World.check_history(self, range: Int) {
   expect held == located and approved == Set.of(Sites.approved[range])
 }
 
-// So many of a range's blocks that each want so many copies.
-type Demands = Map<(Int, Int), Int>
+// So many of a range's blocks that each want so many copies, and have to keep those at these sites.
+type Demands = Map<(Int, Int, List<SiteId>), Int>
 
 // Rule 5. Take any group of sites. The copies that can't go outside it, less its room, have to be
 // missing. By the max-flow min-cut theorem, the worst group gives the fewest that can be missing.
@@ -706,9 +712,9 @@ fn World.fewest_missing(self, demands: Demands, shortfalls: [Shortfall]) -> i128
   for bits in 0..1 << @sites.size {
     group = up.filter(site => (bits >> Int(u32(site))) % 2 == 1)
     var missing: i128 = 0
-    for (range, copies), blocks in demands {
+    for (range, copies, pinned), blocks in demands {
       outside = Sites.approved[range].count(site => up.has(site) and not group.has(site))
-      missing += blocks * max(copies - outside, 0)
+      missing += blocks * max(copies - outside, pinned.count(site => group.has(site)))
     }
 
     for site in group {
@@ -723,8 +729,9 @@ fn World.fewest_missing(self, demands: Demands, shortfalls: [Shortfall]) -> i128
 }
 
 // How well one block is held. `copies` counts any room, but none beyond its rule's number. `kept`
-// leaves out the room that has to be given up if a copy needs it.
-data Standing { range: Int, copies: Int, kept: Int, is_readable: Bool }
+// leaves out the room that has to be given up if a copy needs it. If the block can't be read,
+// `pinned` has the sites where taking a loss back might restore it.
+data Standing { range: Int, copies: Int, kept: Int, is_readable: Bool, pinned: List<SiteId> }
 
 // There's one for each block of each range that isn't destroyed.
 fn World.standings(self) -> List<Standing> {
@@ -737,16 +744,22 @@ fn World.standings(self) -> List<Standing> {
     is_readable = @is_readable(block, location)
     filled = holders.count(site => @emptiness.get((site, block)) != :empty)
     kept = if is_readable { copies } else { min(copies, filled) }
-    standings.push(Standing { range, copies, kept, is_readable })
+    pinned = holders.filter(site => not is_readable and @may_be_restored(site, block))
+    standings.push(Standing { range, copies, kept, is_readable, pinned })
   }
 
   standings
+}
+
+fn World.may_be_restored(self, site: SiteId, block: Int) -> Bool {
+  @latest_losses.get(site) is some(loss) and loss.restorable.has(block)
 }
 
 // Scarce room goes to first copies, then to second and third ones, and then in the same order to
 // blocks that can't be read. So if all the later turns' copies were left out, there would still be
 // no way to find room for more of the earlier ones. No block gives up a copy for another. Empty
 // room stands in the way of no copy, and no more of it is given up than the copies that are made.
+// What taking a loss back might restore makes way for copies, but not for unreadable blocks.
 fn World.check_fair(self, before: [Standing], shortfalls: [Shortfall]) {
   after = @standings()
   var given_up = 0, made = 0
@@ -776,7 +789,7 @@ fn World.check_turn(
     due = if was.is_readable { turn } else { turn - most_copies }
     had = if due <= 0 { after[at].kept } else { min(was.copies, after[at].copies) }
     wanted = due.clamp(had, @collections[was.range].copies)
-    demands.increment((was.range, wanted))
+    demands.increment((was.range, wanted, if turn > most_copies { after[at].pinned } else { [] }))
     missing += max(wanted - after[at].copies, 0)
   }
 
@@ -794,7 +807,8 @@ fn World.check_first_copies_come_first(edit self) {
   @check_turn(1, before, @standings(), @volume.plan().shortfalls)
 }
 
-// A site stays past full only if none of its data may go to a site that isn't full.
+// A site stays past full only if none of its data may go to a site that isn't full, apart from what
+// only taking a loss back could restore.
 fn World.check_balanced(self) {
   percent = @volume.options.full_percent
   headroom =
@@ -803,10 +817,41 @@ fn World.check_balanced(self) {
     for location in @volume.locations(id_of(range)) {
       holders = @holders(range, location)
       others = approved.filter(site => @is_up(site) and not holders.has(site))
-      expect holders.all(site => headroom[u32(site)] >= 0)
+      expect holders.all(site => headroom[u32(site)] >= 0 or @is_pinned(site, location))
         or others.all(site => headroom[u32(site)] <= 0)
     }
   }
+}
+
+fn World.is_pinned(self, site: SiteId, location: Location) -> Bool {
+  blocks_in(location.blocks)
+    .all(block => not @is_readable(block, location) and @may_be_restored(site, block))
+}
+
+// Lists the withdrawn copies that keep their room until they've been replaced.
+fn World.unreplaced(self) -> List<Shortfall> {
+  var unerased = List<Shortfall>()
+  for place in @places(@window) {
+    :held(range, location) = place else continue
+    if not @holders(range, location).is_empty() { continue }
+    for site in location.fresh {
+      unerased.push(Shortfall { range: id_of(range), cause: :unerased(site), blocks: 1 })
+    }
+  }
+
+  unerased
+}
+
+// Rule 13. Steps have erased something to make room, which taking a loss back would have restored.
+// So with all of that left in place, there can't have been room for the copies that there are now.
+fn World.check_room_was_needed(self, before: [Standing], unreplaced: [Shortfall]) {
+  var demands = Demands()
+  for at, now in @standings() {
+    was = before[at]
+    demands.increment((was.range, if was.is_readable { now.copies } else { was.kept }, was.pinned))
+  }
+
+  expect @fewest_missing(demands, unreplaced) > 0
 }
 
 // Once steps are done, what came back from a backup is left only in room that's held and not read.
@@ -827,6 +872,7 @@ fn World.will_fail(self) -> Bool {
 fn World.check_settles(edit self) {
   will_fail = @will_fail()
   before = @standings()
+  (displaced, unreplaced) = (@displaced, @unreplaced())
 
   // A program gets to the end whether it asks for the plan before every step, once or never.
   if @rng.chance(0.3) {
@@ -849,12 +895,13 @@ fn World.check_settles(edit self) {
   missing =
     shortfalls.filter(each => each.cause is :no_room | :too_few_sites).sum(each => each.blocks)
   var demands = Demands()
-  for range, each in @collections {
-    if not each.is_destroyed { demands[(range, each.copies)] = each.span.size() }
+  for each in @standings() {
+    demands.increment((each.range, @collections[each.range].copies, each.pinned))
   }
 
   expect missing == @fewest_missing(demands, shortfalls)
   @check_fair(if will_fail { @standings() } else { before }, shortfalls)
+  if @displaced > displaced and not will_fail { @check_room_was_needed(before, unreplaced) }
   @check_balanced()
   @check_free_room_is_blank()
   for range in 0..@collections.size {
@@ -932,12 +979,44 @@ fn World.step(edit self) -> Move? {
         and @holders(range, now).size < @collections[range].copies {
       expect @emptiness.has((from, block)) and not @is_readable(block, now)
     }
+
+    if move.action is :erase(from) | :transfer(from, _) { @check_erasure(move, from, block, now) }
   }
 
   move
 }
 
+// Rule 13. The move has just erased this block from a site.
+fn World.check_erasure(edit self, move: Move, from: SiteId, block: Int, now: Location) {
+  edit loss = @latest_losses.get(from) else return
+  was_restorable = loss.restorable.swap_remove(block)
+    and loss.untouched.has(block)
+    and not Sites.half_erased.has(from)
+  range = @range_of(block) else panic("the block was held")
+  if not was_restorable or @is_readable(block, now) or not Sites.approved[range].has(from) {
+    return
+  }
+
+  if move.reason is :making_room {
+    @displaced += 1
+  } else {
+    left = now.stale.count(site => @may_be_restored(site, block))
+    expect move.reason == :surplus and left >= @collections[range].copies
+  }
+}
+
+// After a fault, there's no telling from the steps what has been erased.
+fn World.catch_up_on_erasures(edit self) {
+  for site in @latest_losses.keys() {
+    @latest_losses[site].restorable = @latest_losses[site].restorable.filter(block => {
+      range = @range_of(block) else panic("the block was held")
+      not is_erased_since_loss(@volume.range(id_of(range)).history, site, block)
+    })
+  }
+}
+
 fn World.lose_track_of_empty_room(edit self) {
+  @catch_up_on_erasures()
   @emptiness.clear()
   for range in 0..@collections.size {
     for location in @volume.locations(id_of(range)) {
