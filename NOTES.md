@@ -1,9 +1,7 @@
 # Notes
 
 ## Open questions about the spec
-- **Does taking a loss back bring back a copy that has missed a write since?** It doesn't, even if there's no other copy left, since rule 3 forbids old data. Nor does it bring back one that may have been partly erased.
-- **What if a site is marked lost twice, both times by mistake?** Only the second can be taken back. The first stands, so what it made unreadable stays so, and it still needs a sign-off.
-- **What if a write is torn or cut short while its blocks are lost at several sites?** Their copies may then differ, and the volume can't know which loss was the mistake. Those that the write never reached can still be brought back, or else the one at the lowest-numbered site.
+- **Is room for other unreadable blocks "another copy", for which steps may erase what taking a loss back would restore?** It isn't, since nothing can be copied there and the erase can't be undone. Those blocks get a `no_room` shortfall, and may be unwritable, until the loss is taken back or signed off. Rule 5 is read as being about room for copies.
 - **What if the only copy is at a site that has lost approval, and no approved site has room?** The copy stays, nothing more is written to it, and the withdrawal stays pending with a shortfall. Erasing it can't be undone, so that takes the guardians' own call to `destroy`.
 - **What if there's room for some of the copies, but not all?** The withdrawal wins. The old copy is erased once one approved copy is up to date, and the missing ones are reported.
 - **What if a withdrawn site never comes back?** Its withdrawal stays pending. Only the site's own answer to an erase counts.
@@ -22,6 +20,7 @@
 10. A record with a changed byte never opens as a different volume.
 11. Taking a loss back removes nothing from our history.
 12. A refused creation or opening changes nothing on the disk.
+13. Steps keep what only taking a loss back could restore, unless our rule or another copy needs it gone.
 
 ## Other rules
 - A place in the guardians' list is one site, and two copies of a block are never at the same site.
@@ -40,9 +39,9 @@
 - That room is empty until something reaches it, even in part. A write that its site answers with `down` reaches nothing. Room is empty too if it was taken for a copy whose source then failed to answer.
 - Room isn't empty if the program stopped just as it was to be sent something, since the record can't say whether the site got any of it.
 - While its blocks can't be read, empty room is erased and given up for any copy that has no other room, though that leaves them unwritable. It isn't given up for other unreadable blocks, or to relieve a full site.
-- Other room of unreadable blocks is never given up, but it can be moved to another approved site to make way. Nothing can be copied there, so the new room is empty, and can then be given up. It may even move into the place of its own empty room.
+- Other room of unreadable blocks is never given up, but it can be moved to another approved site to make way, as far as rule 13 allows. Nothing can be copied there, so the new room is empty, and can then be given up. It may even move into the place of its own empty room.
 - No room is kept for a withdrawal whose only copy is at a site that's down, so another range's second copy can take it. The withdrawal may then have no room when its site comes back, which is reported.
-- A site is full at 90% unless `full_percent` says otherwise. It then sheds data to approved sites that aren't full, but it's filled to the last block before a shortfall is reported.
+- A site is full at 90% unless `full_percent` says otherwise. It then sheds data to approved sites that aren't full, apart from what rule 13 keeps, but it's filled to the last block before a shortfall is reported.
 - Lost blocks fail to read until they're written again, or their loss is taken back. Losing a disk doesn't count as erasing it.
 - After `mark_lost`, steps scrub (erase) all of the site's free room that the volume has ever used, and none of it is given out until then. A copy waits only for the room that it needs, and the rest is scrubbed after every other move. Room that's waiting counts as free.
 - What a site once confirmed as erased still counts as erased, even if a backup brings it back.
@@ -50,7 +49,9 @@
 - A sign-off covers a site's earlier losses only, and may come before or after the withdrawal and the erase. Reads, writes and repairs never wait for one. Any note but an empty one is accepted.
 - Taking a loss back makes the site's copies up to date again if they were when it was marked, and have missed no write since. A torn or stopped write counts as missed if the copy may now differ from the one that's read. A torn or stopped repair doesn't spoil the copy, since it sends the bytes that are there already.
 - A copy that's brought back follows its range's rule as it is now. So it may be withdrawn or surplus, and a destroyed range gets none back.
-- Steps don't wait in case a loss is taken back. They erase or move a lost site's room as they would any other that's out of date.
+- A copy that has missed a write, or may have been partly erased, isn't brought back even if there's no other.
+- If a write is torn or cut short while its blocks are lost at several sites, the copies that it never reached can still be brought back, or else the one at the lowest-numbered site.
+- A copy needs the room of one that could be brought back only if no other moves, early erasures or giving up of empty room would do. Any copy may need it, even a second one or a new range's. The room then moves to another approved site, by the chain of moves that erases the fewest such copies.
 - A loss can be taken back even if no range had room at the site. One that was recorded by a version without `take_back_loss` can't be, and is refused with `no_loss_to_take_back`.
 - A withdrawal that lacks a sign-off has a shortfall for it, even while it's still pending. That counts each block that the lost disks had room for, once.
 - A history gives the order of each block's events, and no times. A move's steps are joined into one event, so events about different blocks may be out of order.

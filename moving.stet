@@ -7,12 +7,13 @@
 part of residency
 
 // Works out the moves that the volume needs, and how far it will still fall short of its rules. The
-// next steps make those moves, unless a rule or a site changes first, or blocks that couldn't be
-// read are written. Steps don't need this call, and without it they plan only a little way ahead.
+// next steps make those moves, unless a rule or a site changes first, a loss is signed off, or
+// blocks that couldn't be read are written. Steps don't need this call, and without it they plan
+// only a little way ahead.
 pub fn Volume.plan(edit self) -> Plan {
-  (plan, may_reclaim) = planner.plan(@sites, @ranges, @table)
+  (plan, outlook) = planner.plan(@sites, @ranges, @table, @set_aside)
   @moves = plan.moves.reversed()
-  @may_reclaim = may_reclaim
+  @outlook = outlook
   plan
 }
 
@@ -23,9 +24,9 @@ pub fn Volume.step(edit self) -> Move? fails K.Failure uses Sites {
   @keeper.check()
   loop {
     if @moves is none {
-      (first_moves, may_reclaim) = planner.first_moves(@sites, @ranges, @table)
+      (first_moves, outlook) = planner.first_moves(@sites, @ranges, @table, @set_aside)
       @moves = first_moves.reversed()
-      @may_reclaim = may_reclaim
+      @outlook = outlook
 
       // This clears the watchlist of ranges that have moved, so that `add_range` needn't.
       _ = @is_any_range_waiting()
@@ -65,7 +66,15 @@ pub fn Volume.settle(edit self) -> List<Shortfall> fails K.Failure uses Sites {
 fn Volume.replan_if_short(edit self, id: RangeId, copies: Size) {
   rule = @range_at(id).rule
   is_short = copies < min(rule.copies, rule.approved.count(site => @is_up(site)))
-  if is_short and (@may_reclaim or @moves?.last() is not none) { @moves = none }
+  if is_short and (@outlook.may_reclaim or @moves?.last() is not none) { @moves = none }
+}
+
+// Blocks that couldn't be read have just been written. The plan left their set-aside copies in
+// place if it could, but their room is now free to move.
+fn Volume.replan_if_in_the_way(edit self, blocks: Span) {
+  for (_, site) in @set_aside.within(blocks) {
+    if @outlook.crowded.has(site) or @sites[index_of(site)].headroom() < 0 { @moves = none }
+  }
 }
 
 // Like `fill` and `erase`, this returns the start of the move that it did, or none if a new plan is

@@ -402,7 +402,7 @@ test "the moves that a step plans are the start of the whole plan" (seed: u64) {
     volume.set_rule(RangeId(u32(at)), rule(rng.sample(sites, 1 + rng.below(3)), 1 + rng.below(2)))
   }
 
-  var first = planner.first_moves(volume.sites, volume.ranges, volume.table).0
+  var first = planner.first_moves(volume.sites, volume.ranges, volume.table, volume.set_aside).0
   whole = volume.plan().moves
   expect first.is_empty() == whole.is_empty()
   if first.pop() is some(last) {

@@ -11,7 +11,7 @@ import ./core/journal as journals { Journal }
 import ./core/keeper as keepers
 import ./core/placement
 import ./core/plan as plans
-import ./core/planner
+import ./core/planner { Outlook }
 import ./core/record { Change, Entry, SavedExtent, SavedLoss, SavedRange, SavedSite, Snapshot }
 import ./core/set_aside { SetAside, all_blocks }
 import ./core/site { Site, index_of }
@@ -124,9 +124,8 @@ pub unique type Volume<K: Keeper = NoStore> {
   // The moves that have been planned, with the next one last. It's empty if there's nothing to do,
   // and none if a new plan is needed.
   moves: List<Move>? = none,
-  // Whether the last plan left unreadable blocks short of room that empty room would be given up
-  // for, if they were written again.
-  may_reclaim: Bool = false,
+  // That of the last plan.
+  outlook: Outlook = Outlook {},
   watchlist: Watchlist = Watchlist.new(),
 }
   // No block is in two ranges.

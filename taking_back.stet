@@ -106,5 +106,9 @@ fn Volume.close_latest_loss(edit self, site: SiteId) {
     }
   }
 
-  if @latest_losses.swap_remove(site) is not none { @set_aside.remove(all_blocks, site) }
+  if @latest_losses.swap_remove(site) is none { return }
+
+  // The plan may have been sparing the site's copies.
+  if @set_aside.has_any(all_blocks, site) { @moves = none }
+  @set_aside.remove(all_blocks, site)
 }

@@ -8,6 +8,8 @@ type Way =
   | give_up
   // Its room there isn't, but could move to where its empty room is now.
   | move_over
+  // The same, but that erases a copy that's set aside.
+  | displace
 
 // Frees the room that a piece's first `count` blocks have at a site.
 fn Planner.yield_room(edit self, id: PieceId, site: SiteId, count: Size) {
@@ -23,7 +25,7 @@ fn Planner.yield_room(edit self, id: PieceId, site: SiteId, count: Size) {
 
 fn Piece.way_to_free(self, site: SiteId) -> Way? {
   if @empty.is_empty() or not @holders.has(site) { return none }
-  if @empty.has(site) { :give_up } else { :move_over }
+  if @empty.has(site) { :give_up } else if @set_aside.has(site) { :displace } else { :move_over }
 }
 
 fn Planner.list_if_yielding(edit self, id: PieceId) {
@@ -45,4 +47,13 @@ fn Planner.next_yielding(edit self, site: SiteId, way: Way) -> PieceId? {
 // Returns the first of these sites that some piece can free in this way.
 fn Planner.first_yielding(edit self, sites: [SiteId], way: Way) -> SiteId? {
   sites.first_where(site => @next_yielding(site, way) is not none)
+}
+
+// Returns one of these sites and the way to free it, without erasing a copy that's set aside.
+fn Planner.best_yielding(edit self, sites: [SiteId]) -> (SiteId, Way)? {
+  for way in [Way.give_up, Way.move_over] {
+    if @first_yielding(sites, way) is some(site) { return (site, way) }
+  }
+
+  none
 }

@@ -2,12 +2,13 @@
 //
 // The planner only proposes. It touches no site, and each move is checked again as it's made.
 
-part survey, room, empty_room
+part survey, room, empty_room, displacing
 
 import ../range { Range, RangeId }
 import ../sites { SiteId }
 import ./extents { Extent, ExtentTable }
 import ./plan { Cause, Move, Plan, Reason, Shortfall }
+import ./set_aside { SetAside }
 import ./site { Site, index_of }
 import ./span { Span }
 import ./span_set { SpanSet }
@@ -23,6 +24,8 @@ type Piece {
   holders: List<SiteId> = [],
   // If it can't be read, the holders whose room is empty.
   empty: List<SiteId> = [],
+  // If it can't be read, the holders where taking a loss back would restore it.
+  set_aside: List<SiteId> = [],
   // The withdrawn sites that are up and have it up to date.
   leaving: List<SiteId> = [],
 }
@@ -30,6 +33,7 @@ type Piece {
 fn Piece.vacate(edit self, site: SiteId) {
   @holders.retain(other => other != site)
   @empty.retain(other => other != site)
+  @set_aside.retain(other => other != site)
 }
 
 type PieceId = u32
@@ -41,6 +45,14 @@ type Candidates = Map<SiteId, List<PieceId>>
 // The pieces that are getting a copy now: those that can or can't be read, and have so many
 // holders. If `must_make_way`, it's only those that are leaving a site that's wanted.
 data Round { is_readable: Bool, holders: Int, must_make_way: Bool = false }
+
+// Says which writes to unreadable blocks could make a plan wrong.
+pub data Outlook {
+  // Whether blocks that can be written but not read are short of room that a copy could take back.
+  may_reclaim: Bool = false,
+  // The sites where set-aside copies stand in the way of room.
+  crowded: Set<SiteId> = Set(),
+}
 
 type Planner {
   sites: [Site],
@@ -60,21 +72,26 @@ type Planner {
   has_filled: List<Bool>,
   pieces: List<Piece> = [],
   round: Round? = none,
-  // Whether blocks that can be written but not read are short of room that a copy could take back.
-  may_reclaim: Bool = false,
+  outlook: Outlook = Outlook {},
   waiting: Candidates = Map(),
   // By site, the pieces that could move from it. It's left empty until some piece has to.
   movable: List<Candidates> = [],
+  // The same, for the pieces whose copy there is set aside. They aren't in `movable`.
+  displaceable: List<Candidates> = [],
   // For each site and way, a stack of the pieces that may be able to make room there.
   yielding: Map<(SiteId, Way), List<PieceId>> = Map(),
   moves: List<Move> = [],
   shortfalls: Map<(RangeId, Cause), i128> = Map(),
 }
 
-// Like `first_moves`, this also returns the planner's `may_reclaim`.
-pub fn plan(sites: [Site], ranges: [Range], table: ExtentTable) -> (Plan, Bool) {
+pub fn plan(
+  sites: [Site],
+  ranges: [Range],
+  table: ExtentTable,
+  set_aside: SetAside,
+) -> (Plan, Outlook) {
   var planner = Planner.new(sites, ranges, most_splits: none)
-  planner.plan_moves(table)
+  planner.plan_moves(table, set_aside)
 
   for piece in replace(edit planner.pieces, []) { planner.report_piece(piece) }
   for at, range in ranges {
@@ -86,16 +103,21 @@ pub fn plan(sites: [Site], ranges: [Range], table: ExtentTable) -> (Plan, Bool) 
   var shortfalls =
     planner.shortfalls.map(((range, cause), blocks) => Shortfall { range, cause, blocks })
   shortfalls.sort_by(shortfall => shortfall.range)
-  (Plan { moves: take planner.moves, shortfalls }, planner.may_reclaim)
+  (Plan { moves: take planner.moves, shortfalls }, take planner.outlook)
 }
 
 // Returns the start of the plan, which is empty only if the whole plan is. Data that has to pass
 // through a few free blocks needs a move for every few blocks, so this stops once it has done about
 // as much work as going through the volume took.
-pub fn first_moves(sites: [Site], ranges: [Range], table: ExtentTable) -> (List<Move>, Bool) {
+pub fn first_moves(
+  sites: [Site],
+  ranges: [Range],
+  table: ExtentTable,
+  set_aside: SetAside,
+) -> (List<Move>, Outlook) {
   var planner = Planner.new(sites, ranges, most_splits: sites.size + ranges.size + table.size())
-  planner.plan_moves(table)
-  (take planner.moves, planner.may_reclaim)
+  planner.plan_moves(table, set_aside)
+  (take planner.moves, take planner.outlook)
 }
 
 fn Planner.new(sites: [Site], ranges: [Range], most_splits: Int?) -> Planner {
@@ -111,8 +133,8 @@ fn Planner.new(sites: [Site], ranges: [Range], most_splits: Int?) -> Planner {
   }
 }
 
-fn Planner.plan_moves(edit self, table: ExtentTable) {
-  for at, range in @ranges { @survey(table, RangeId(u32(at)), range) }
+fn Planner.plan_moves(edit self, table: ExtentTable, set_aside: SetAside) {
+  for at, range in @ranges { @survey(table, set_aside, RangeId(u32(at)), range) }
   for id in 0..@pieces.size {
     @list_if_yielding(u32(id))
     @plan_departures(u32(id))
@@ -158,26 +180,37 @@ fn Planner.make_way(edit self) {
 }
 
 // Gives one more copy to as much of the round's pieces as there's room for. Empty room is given up
-// only once there's no other, and only for data that can be copied.
+// only once there's no other, and set-aside copies after that, and both only for data that can be
+// copied.
 fn Planner.add_copies(edit self, round: Round) {
-  @round = round
-  @waiting.clear()
-  for id in reverse 0..@pieces.size { @list_if_waiting(u32(id)) }
+  @start_round(round)
 
   var way: Way? = none
   while not @is_cut_short() {
-    match @search_for_room(way) {
-      :found(site, came_from) => @follow_chain(came_from, site, way)
-      :all_full(sites) => if not sites.any(site => @erase_early(site)) {
-        way = Way.all.first_where(each => @first_yielding(sites, each) is not none)
-        if way is none { return }
-        if not round.is_readable {
-          if round.holders > 0 { @may_reclaim = true }
-          return
-        }
+    var search = @start_search()
+    if @search_for_room(edit search, way) is some(site) {
+      @follow_chain(search.came_from, site, way)
+    } else if not search.reached.any(site => @erase_early(site)) {
+      way = @best_yielding(search.reached)?.1
+      if way is not none and not round.is_readable {
+        @note_reclaimable(round)
+        way = none
       }
+
+      if way is none and not @displace(round, search) { return }
     }
   }
+}
+
+fn Planner.start_round(edit self, round: Round) {
+  @round = round
+  @waiting.clear()
+  for id in reverse 0..@pieces.size { @list_if_waiting(u32(id)) }
+}
+
+// The round's pieces could have more room if they could be read. With none, they can't be written.
+fn Planner.note_reclaimable(edit self, round: Round) {
+  if round.holders > 0 { @outlook.may_reclaim = true }
 }
 
 fn Planner.add_copy(edit self, id: PieceId, site: SiteId, count: Size) {

@@ -9,43 +9,50 @@ part of planner
 // How a search got to a site: a waiting piece wants it, or another site could send it a piece.
 type Origin = not_reached | wanted | sent_by(SiteId)
 
-type Search =
-  // A site that has room or can be given some, and the origin of every site.
-  | found(SiteId, List<Origin>)
-  // The sites that were reached, nearest first.
-  | all_full(List<SiteId>)
+// The sites that a search has reached, nearest first, and the origin of every site. Those before
+// `expanded` have no room, and have had their neighbors added.
+type Search { reached: List<SiteId>, came_from: List<Origin>, expanded: Size = 0 }
 
 data Hop { piece: PieceId, from: SiteId, to: SiteId }
 
-// Searches outward from the sites that waiting pieces want, for the nearest one with a free block,
-// or where a piece can yield in `way`. Since the chain is a shortest one, no piece is in it twice.
-fn Planner.search_for_room(edit self, way: Way?) -> Search {
-  var reached = @waiting.keys().filter(site => @next_waiting(site) is not none)
+// A search starts from the sites that waiting pieces want.
+fn Planner.start_search(edit self) -> Search {
+  reached = @waiting.keys().filter(site => @next_waiting(site) is not none)
   var came_from = List.filled(@sites.size, Origin.not_reached)
   for site in reached { came_from[index_of(site)] = :wanted }
+  Search { reached, came_from }
+}
 
-  // The sites before `expanded` have had their neighbors added, and those before `full` have no
-  // room.
-  var expanded = 0, full = 0
-  while expanded < reached.size {
-    if @roomiest(reached[full..]) is some(site) { return :found(site, came_from) }
-    if way is some(how) and @first_yielding(reached[full..], how) is some(site) {
-      return :found(site, came_from)
+// Searches outward for the nearest site with a free block, or where a piece can yield in `way`.
+// Since the chain is a shortest one, no piece is in it twice.
+fn Planner.search_for_room(edit self, edit search: Search, way: Way?) -> SiteId? {
+  // The sites before this have no room.
+  var full = search.expanded
+  while search.expanded < search.reached.size {
+    if @roomiest(search.reached[full..]) is some(site) { return site }
+    if way is some(how) and @first_yielding(search.reached[full..], how) is some(site) {
+      return site
     }
 
-    full = reached.size
+    full = search.reached.size
 
-    from = reached[expanded]
-    expanded += 1
-    for to in @destinations(from) {
-      if came_from[index_of(to)] is :not_reached and @next_movable(from, to) is not none {
-        came_from[index_of(to)] = :sent_by(from)
-        reached.push(to)
-      }
-    }
+    from = search.reached[search.expanded]
+    search.expanded += 1
+    @reach_from(edit search, from, is_set_aside: false)
   }
 
-  :all_full(reached)
+  none
+}
+
+// Adds the sites that a piece could move to, if its copy at `from` is or isn't set aside.
+fn Planner.reach_from(edit self, edit search: Search, from: SiteId, is_set_aside: Bool) {
+  for to in @destinations(from, is_set_aside) {
+    if search.came_from[index_of(to)] is :not_reached
+        and @next_movable(from, to, is_set_aside) is not none {
+      search.came_from[index_of(to)] = :sent_by(from)
+      search.reached.push(to)
+    }
+  }
 }
 
 // Moves as much as it can along the chain that ends at `room_at`, starting there, and gives the
@@ -65,7 +72,9 @@ fn Planner.follow_chain(edit self, came_from: [Origin], room_at: SiteId, way: Wa
 
   var hops = List<Hop>(), site = room_at
   while came_from[index_of(site)] is :sent_by(from) {
-    piece = @next_movable(from, site) else panic("the search came this way")
+    piece = @next_movable(from, site)
+      else @next_movable(from, site, is_set_aside: true)
+      else panic("the search came this way")
     hops.push(Hop { piece, from, to: site })
     count = min(count, @pieces[piece].blocks.size())
     site = from
@@ -96,13 +105,18 @@ fn Planner.transfer(edit self, hop: Hop, count: Size, reason: Reason) {
 }
 
 // Returns every site that a piece at `from` could move to, and perhaps some that none can any more.
-fn Planner.destinations(edit self, from: SiteId) -> List<SiteId> {
+fn Planner.destinations(edit self, from: SiteId, is_set_aside: Bool = false) -> List<SiteId> {
   if @movable.is_empty() {
     @movable = @sites.map(_ => Candidates())
+    @displaceable = @movable
     for id in reverse 0..@pieces.size { @list_if_movable(u32(id)) }
   }
 
-  @movable[index_of(from)].keys()
+  @movers(from, is_set_aside).keys()
+}
+
+fn Planner.movers(self, from: SiteId, is_set_aside: Bool) -> edit Candidates {
+  if is_set_aside { @displaceable[index_of(from)] } else { @movable[index_of(from)] }
 }
 
 fn Planner.list_if_movable(edit self, id: PieceId) {
@@ -111,21 +125,35 @@ fn Planner.list_if_movable(edit self, id: PieceId) {
   piece = @pieces[id]
   for to in @ranges[u32(piece.range)].rule.approved {
     if @may_go_to(piece, to) {
-      for from in piece.holders { @movable[index_of(from)].get_or_insert(to, []).push(id) }
+      for from in piece.holders {
+        edit by_site = if piece.set_aside.has(from) { @displaceable } else { @movable }
+        by_site[index_of(from)].get_or_insert(to, []).push(id)
+      }
     }
   }
 }
 
-fn Planner.next_movable(edit self, from: SiteId, to: SiteId) -> PieceId? {
+fn Planner.next_movable(
+  edit self,
+  from: SiteId,
+  to: SiteId,
+  is_set_aside: Bool = false,
+) -> PieceId? {
   loop {
-    id = try (try @movable[index_of(from)].get(to)).last()
-    if @pieces[id].holders.has(from) and @may_go_to(@pieces[id], to) { return id }
-    _ = @movable[index_of(from)][to].pop()
+    id = try (try @movers(from, is_set_aside).get(to)).last()
+    piece = @pieces[id]
+    if piece.holders.has(from)
+        and piece.set_aside.has(from) == is_set_aside
+        and @may_go_to(piece, to) {
+      return id
+    }
+
+    _ = @movers(from, is_set_aside)[to].pop()
   }
 }
 
 // Moves data off a site that's past full, until it isn't. No other site is taken past full, so
-// nothing ever has to move back.
+// nothing ever has to move back. A copy that's set aside stays, so the site may stay past full.
 fn Planner.relieve(edit self, from: SiteId) {
   while @headroom(from) < 0 {
     open = @destinations(from)

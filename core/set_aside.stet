@@ -1,10 +1,11 @@
 // The copies that would be up to date, if their site's latest loss hadn't been marked.
 //
 // The extent table has them as stale. They aren't a state of their own there, since that would keep
-// extents apart which are otherwise joined, and so change what's planned.
+// extents apart which are otherwise joined, and so change what's planned for blocks that can be
+// read.
 
 import ../sites { SiteId }
-import ./extents { ExtentTable, Replica, State }
+import ./extents { ExtentTable, Extents, Replica, State }
 import ./span { Span, block_limit }
 
 // Only the sites of its replicas mean anything.
@@ -20,6 +21,9 @@ pub fn SetAside.new() -> SetAside { SetAside { copies: ExtentTable.new() } }
 
 // Counts the extents that it takes. With no copies, that's 0.
 pub fn SetAside.size(self) -> Int { @copies.size() - 1 }
+
+// Cuts the blocks into runs that are set aside at the same sites, or at none.
+pub fn SetAside.extents(self, blocks: Span) -> Extents { @copies.within(blocks) }
 
 pub fn SetAside.within(self, blocks: Span) -> List<(Span, SiteId)> {
   var found = List<(Span, SiteId)>()

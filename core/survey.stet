@@ -3,21 +3,34 @@
 
 part of planner
 
-fn Planner.survey(edit self, table: ExtentTable, id: RangeId, range: Range) {
+fn Planner.survey(edit self, table: ExtentTable, set_aside: SetAside, id: RangeId, range: Range) {
   has_surplus = table.within(range.span).any(extent => extent.replicas.size > range.rule.copies)
   fresh_blocks = if has_surplus { count_fresh(table, range.span) } else { Map() }
-  for extent in table.within(range.placed()) { @survey_extent(id, range, extent, fresh_blocks) }
+  for extent in table.within(range.placed()) {
+    if @content_of(extent) is :readable {
+      @survey_extent(id, range, extent, [], fresh_blocks)
+      continue
+    }
+
+    for part in set_aside.extents(extent.span) {
+      sites = part.replicas.map(replica => replica.site)
+      @survey_extent(id, range, Extent { ..extent, span: part.span }, sites, fresh_blocks)
+    }
+  }
 
   if not range.unplaced().is_empty() and not range.is_destroyed {
     @pieces.push(Piece { range: id, blocks: range.unplaced(), content: :readable })
   }
 }
 
+// If the blocks can't be read, `set_aside` has the sites where taking a loss back would restore
+// them.
 fn Planner.survey_extent(
   edit self,
   id: RangeId,
   range: Range,
   extent: Extent,
+  set_aside: [SiteId],
   fresh_blocks: Map<SiteId, Int>,
 ) {
   var piece = Piece { range: id, blocks: extent.span, content: @content_of(extent) }
@@ -40,7 +53,7 @@ fn Planner.survey_extent(
     // Favoring the same sites all through a range keeps it in few extents.
     piece.holders.sort_by(
       site => (
-        not extent.is_fresh_at(site),
+        not (extent.is_fresh_at(site) or set_aside.has(site)),
         -(fresh_blocks.get(site) else 0),
         -@sites[index_of(site)].headroom(),
       )
@@ -55,6 +68,7 @@ fn Planner.survey_extent(
 
   if piece.content is not :readable {
     piece.empty = piece.holders.filter(site => extent.replica_at(site)?.state == :empty)
+    piece.set_aside = piece.holders.filter(site => set_aside.has(site))
   }
 
   for site in piece.holders {
@@ -84,6 +98,7 @@ fn Piece.continues(self, last: Piece) -> Bool {
     and @content == last.content
     and @holders == last.holders
     and @empty == last.empty
+    and @set_aside == last.set_aside
     and @leaving == last.leaving
 }
 

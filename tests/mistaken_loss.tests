@@ -100,3 +100,85 @@ test "nor to give room to other blocks that can't be read" {
   volume.take_back_loss(marae, note)
   expect bytes_in(edit volume, whole) == sevens
 }
+
+test "a full site sheds such blocks once they've been written again" {
+  var volume = at_the_marae(full_percent: 90)
+  volume.mark_lost(marae)
+  _ = volume.settle()
+  volume.write(50, nines)
+  _ = volume.settle()
+  expect volume.site(marae).used == 90
+
+  volume.take_back_loss(marae, note)
+  expect bytes_in(edit volume, whole) == sevens[..50] + nines
+}
+
+test "blocks that are written again make way in its place, though the plan had chosen it" {
+  var volume = at_the_marae()
+  volume.mark_lost(marae)
+  _ = add(edit volume, span(100, 150), [marae], 1)
+  expect volume.plan().moves[0].blocks == span(0, 50)
+  volume.write(50, nines)
+  _ = volume.settle()
+
+  volume.take_back_loss(marae, note)
+  expect bytes_in(edit volume, whole) == sevens[..50] + nines
+}
+
+test "such copies are erased down to the rule's number, and no further" {
+  var volume = at_the_marae()
+  volume.set_rule(first, rule([marae, office, city], 3))
+  _ = volume.settle()
+  for site in [marae, office, city] { volume.mark_lost(site) }
+  volume.set_rule(first, rule([marae, office, city], 2))
+  _ = volume.settle()
+  expect [marae, office, city].sum(site => Sites.count_held(site, 7)) == 200
+}
+
+// Each range is one block, which starts at its first list's site and is then given its second list.
+fn one_block_ranges(capacities: [Size], lists: [(List<Int>, List<Int>)]) -> StoredVolume {
+  var volume = StoredVolume.new(Options { block_size: 1, full_percent: 100 })
+  sites = capacities.map(capacity => volume.add_site("site", capacity))
+  for at, (start, approved) in lists {
+    id = add(edit volume, span(at, at + 1), start.map(each => sites[each]), 1)
+    volume.set_rule(id, rule(approved.map(each => sites[each]), 1))
+  }
+
+  volume
+}
+
+test "a longer chain of moves is taken if it erases fewer such copies" {
+  // The last range needs site 0, whose range can go to site 1 or 2. Room for it at site 1 would
+  // erase another, while that at site 2 takes two harmless moves.
+  var volume = one_block_ranges(
+    [1, 1, 1, 1, 1],
+    [([0], [0, 1, 2]), ([1], [1, 4]), ([2], [2, 3]), ([3], [3, 4]), ([], [0])],
+  )
+  for site in [marae, office] { volume.mark_lost(site) }
+  expect settled(edit volume) == [(first, :lost, 1), (RangeId(1), :lost, 1)]
+  volume.take_back_loss(office, note)
+  expect settled(edit volume) == [(first, :lost, 1)]
+}
+
+test "a withdrawal that others wait for erases none, if another withdrawal will free some room" {
+  // The fourth range is leaving site 3 for site 0, and the last is waiting for that. The second
+  // could make way, once the third has left site 1.
+  var volume = one_block_ranges(
+    [2, 1, 2, 1],
+    [([0], [0, 2]), ([0], [0, 1]), ([1], [2]), ([3], [0]), ([], [3])],
+  )
+  volume.mark_lost(marae)
+  volume.write(1, [9])
+  expect settled(edit volume) == [(first, :lost, 1)]
+  volume.take_back_loss(marae, note)
+  expect settled(edit volume) == []
+}
+
+test "the room of such a copy moves to free room, before any empty room is given up for it" {
+  var volume = at_the_marae()
+  volume.mark_lost(marae)
+  volume.set_rule(first, rule([marae, office, city], 2))
+  _ = volume.settle()
+  _ = add(edit volume, span(100, 200), [marae], 1)
+  expect volume.plan().moves.map(move => move.action) == [:transfer(marae, city), :fill(marae)]
+}
