@@ -61,3 +61,59 @@ test "a step takes little memory, however little room there is to move through" 
     expect sim.bytes_allocated(() => _ = volume.step()) <= 100_000
   }
 }
+
+// Makes so many runs of four blocks unreadable, on roomy sites. It returns the memory that's asked
+// for by writing each again with a step after it, which a new plan adds to.
+fn cost_of_restoring(seed: u64, runs: Size) -> Int {
+  var rng = random.new(seed), volume = Volume.new(Options { block_size: 1, full_percent: 50 })
+
+  // The first site may be past full, though it's never out of room.
+  lost = volume.add_site("lost", runs * [5, 100][rng.below(2)])
+  others = List.filled_by(2 + rng.below(3), _ => volume.add_site("site", runs * 100))
+  held = [lost].list() + others[..rng.below(2)]
+  rules = List.filled_by(3, _ => Rule {
+    approved: held + rng.sample(others, rng.below(others.size + 1)),
+    copies: held.size + rng.below(2),
+  })
+
+  // Another range may be short of room, in a corner of its own.
+  corner = List.filled_by(2, _ => volume.add_site("corner", 2 + rng.below(3)))
+  span = Span { start: 4 * runs, end: 4 * runs + 4 }
+  _ = volume.add_range("corner", "guardians", span, Rule { approved: corner, copies: 2 })
+  for site in corner { volume.mark_lost(site) }
+
+  size = [4, 4 * runs][rng.below(2)]
+  for start in 0..4 * runs by size {
+    id = volume.add_range(
+      "collection",
+      "guardians",
+      Span { start, end: start + size },
+      Rule { approved: held, copies: held.size },
+    )
+    volume.set_rule(id, rules[start % 3])
+  }
+
+  volume.mark_lost(lost)
+  for site in held[1..] { volume.mark_down(site) }
+  if rng.chance(0.5) { _ = volume.settle() }
+
+  var order = List.filled_by(runs, at => at)
+  match rng.below(3) {
+    0 => order.reverse()
+    1 => rng.shuffle(edit order)
+    else => {}
+  }
+
+  written = List.filled(1 + rng.below(4), u8(9))
+  sim.bytes_allocated(
+    () => for at in order {
+      volume.write(4 * at, written)
+      _ = volume.step()
+    }
+  )
+}
+
+test "restoring blocks between steps costs in proportion to the writes" (seed: u64) {
+  set_time_limit(120s)
+  expect cost_of_restoring(seed, 240) <= 2 * 8 * cost_of_restoring(seed, 30)
+}
