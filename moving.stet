@@ -61,9 +61,11 @@ pub fn Volume.settle(edit self) -> List<Shortfall> fails K.Failure uses Sites {
 }
 
 // Blocks that couldn't be read have just been written to so many sites. The plan has them last in
-// line for room, which is wrong now if they could have more copies and it has room to give out, or
-// to take back.
-fn Volume.replan_if_short(edit self, id: RangeId, copies: Size) {
+// line for room. If they get all of it even so, its moves will copy them there. If they don't,
+// that's wrong now if they could have more copies and it has room to give out, or to take back.
+fn Volume.replan_if_short(edit self, id: RangeId, blocks: Span, copies: Size) {
+  if not @outlook.short.overlaps(blocks) { return }
+
   rule = @range_at(id).rule
   is_short = copies < min(rule.copies, rule.approved.count(site => @is_up(site)))
   if is_short and (@outlook.may_reclaim or @moves?.last() is not none) { @moves = none }

@@ -48,7 +48,9 @@ data Round { is_readable: Bool, holders: Int, must_make_way: Bool = false }
 
 // Says which writes to unreadable blocks could make a plan wrong.
 pub data Outlook {
-  // Whether blocks that can be written but not read are short of room that a copy could take back.
+  // The unreadable blocks that it leaves short of room, or that it stopped before it got to.
+  short: SpanSet = SpanSet.new(),
+  // Whether any that can be written are short of room that a copy could take back.
   may_reclaim: Bool = false,
   // The sites where set-aside copies stand in the way of room.
   crowded: Set<SiteId> = Set(),
@@ -92,6 +94,7 @@ pub fn plan(
 ) -> (Plan, Outlook) {
   var planner = Planner.new(sites, ranges, most_splits: none)
   planner.plan_moves(table, set_aside)
+  planner.note_short()
 
   for piece in replace(edit planner.pieces, []) { planner.report_piece(piece) }
   for at, range in ranges {
@@ -117,6 +120,7 @@ pub fn first_moves(
 ) -> (List<Move>, Outlook) {
   var planner = Planner.new(sites, ranges, most_splits: sites.size + ranges.size + table.size())
   planner.plan_moves(table, set_aside)
+  planner.note_short()
   (take planner.moves, take planner.outlook)
 }
 
@@ -161,6 +165,16 @@ fn Planner.plan_moves(edit self, table: ExtentTable, set_aside: SetAside) {
   for at, site in @sites {
     if site.is_up { @scrub(SiteId(u32(at)), leaving: 0) }
   }
+}
+
+fn Planner.note_short(edit self) {
+  @outlook.short.add_all(@pieces.filter_map(piece => {
+    if piece.content is not :readable and piece.holders.size < @possible_copies(piece) {
+      piece.blocks
+    } else {
+      none
+    }
+  }))
 }
 
 fn Planner.is_cut_short(self) -> Bool { @most_splits is some(most) and @splits > most }
@@ -359,9 +373,14 @@ fn Planner.headroom(self, site: SiteId) -> Int {
   @free[index_of(site)] - @sites[index_of(site)].spare
 }
 
+fn Planner.possible_copies(self, piece: Piece) -> Int {
+  rule = @range(piece.range).rule
+  min(rule.copies, rule.approved.count(site => @is_up(site)))
+}
+
 fn Planner.report_piece(edit self, piece: Piece) {
   copies = @range(piece.range).rule.copies
-  possible = min(copies, @range(piece.range).rule.approved.count(site => @is_up(site)))
+  possible = @possible_copies(piece)
   @report(piece, :no_room, possible - piece.holders.size)
   @report(piece, :too_few_sites, copies - possible)
   for site in piece.leaving { @report(piece, :unerased(site), 1) }

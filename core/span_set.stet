@@ -25,6 +25,11 @@ pub fn SpanSet.add_all(edit self, spans: [Span]) {
   @size = @runs.sum(run => run.size())
 }
 
+pub fn SpanSet.overlaps(self, span: Span) -> Bool {
+  at = @runs.partition_point(run => run.start >= span.end)
+  @runs.get(at) is some(run) and run.overlaps(span)
+}
+
 // Returns the lowest run.
 pub fn SpanSet.first(self) -> Span? { @runs.last() }
 

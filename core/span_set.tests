@@ -9,6 +9,12 @@ test "each block counts once, however the spans overlap" (batches: List<List<(Bl
     expect set.size == is_in.count(each => each)
   }
 
+  for start in 0..20 {
+    for end in start + 1..=20 {
+      expect set.overlaps(Span { start, end }) == is_in[start..end].has(true)
+    }
+  }
+
   while set.size > 0 {
     taken = set.take_first(3)
     expect is_in.find(true) == taken.start and not is_in[taken.start..taken.end].has(false)
