@@ -145,7 +145,7 @@ fn Volume.write_first(edit self, id: RangeId, blocks: Span, bytes: [u8]) -> (Spa
   } else if has_stale or not missed.is_empty() {
     if was_unreadable {
       @replan_if_short(id, part, copies)
-      @replan_if_in_the_way(part)
+      @replan_if_in_the_way(id, part)
     }
 
     @set_aside.clear(part)

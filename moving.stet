@@ -12,8 +12,7 @@ part of residency
 // only a little way ahead.
 pub fn Volume.plan(edit self) -> Plan {
   (plan, outlook) = planner.plan(@sites, @ranges, @table, @set_aside)
-  @moves = plan.moves.reversed()
-  @outlook = outlook
+  @follow(plan.moves, outlook)
   plan
 }
 
@@ -23,15 +22,7 @@ pub fn Volume.plan(edit self) -> Plan {
 pub fn Volume.step(edit self) -> Move? fails K.Failure uses Sites {
   @keeper.check()
   loop {
-    if @moves is none {
-      (first_moves, outlook) = planner.first_moves(@sites, @ranges, @table, @set_aside)
-      @moves = first_moves.reversed()
-      @outlook = outlook
-
-      // This clears the watchlist of ranges that have moved, so that `add_range` needn't.
-      _ = @is_any_range_waiting()
-    }
-
+    @plan_ahead()
     move = try @moves?.last()
 
     carried_out = @carry_out(move)
@@ -46,9 +37,6 @@ pub fn Volume.step(edit self) -> Move? fails K.Failure uses Sites {
       moves.push(Move { ..move, blocks: move.blocks.rest_from(done.end) })
     }
 
-    // Those moves may have been only the start of a plan.
-    if moves.is_empty() { @moves = none }
-
     return Move { ..move, blocks: done }
   }
 }
@@ -58,6 +46,29 @@ pub fn Volume.step(edit self) -> Move? fails K.Failure uses Sites {
 pub fn Volume.settle(edit self) -> List<Shortfall> fails K.Failure uses Sites {
   while @step() is not none {}
   @plan().shortfalls
+}
+
+// Leaves `moves` empty only if there's nothing more that can be done.
+fn Volume.plan_ahead(edit self) {
+  // A new plan would find these moves too, but would go through the whole volume for each write.
+  if @moves is some([]) and not @rewritten.is_empty() {
+    @moves = planner.relief(@sites, @ranges, @table, replace(edit @rewritten, [])).reversed()
+  }
+
+  if @moves is none or (@moves is some([]) and not @was_settled) {
+    (first_moves, outlook) = planner.first_moves(@sites, @ranges, @table, @set_aside)
+    @follow(first_moves, outlook)
+
+    // This clears the watchlist of ranges that have moved, so that `add_range` needn't.
+    _ = @is_any_range_waiting()
+  }
+}
+
+fn Volume.follow(edit self, moves: [Move], take outlook: Outlook) {
+  @moves = moves.reversed()
+  @was_settled = moves.is_empty()
+  @outlook = outlook
+  @rewritten.clear()
 }
 
 // Blocks that couldn't be read have just been written to so many sites. The plan has them last in
@@ -73,9 +84,17 @@ fn Volume.replan_if_short(edit self, id: RangeId, blocks: Span, copies: Size) {
 
 // Blocks that couldn't be read have just been written. The plan left their set-aside copies in
 // place if it could, but their room is now free to move.
-fn Volume.replan_if_in_the_way(edit self, blocks: Span) {
-  for (_, site) in @set_aside.within(blocks) {
-    if @outlook.crowded.has(site) or @sites[index_of(site)].headroom() < 0 { @moves = none }
+fn Volume.replan_if_in_the_way(edit self, id: RangeId, blocks: Span) {
+  sites = @set_aside.within(blocks).map(((_, site)) => site)
+  if sites.any(site => @outlook.crowded.has(site)) {
+    @moves = none
+  } else if sites.any(site => @sites[index_of(site)].headroom() < 0) {
+    // Once this list is as large as the volume, a new plan costs no more.
+    if @rewritten.size < @ranges.size + @table.size() {
+      @rewritten.push((id, blocks))
+    } else {
+      @moves = none
+    }
   }
 }
 

@@ -121,11 +121,13 @@ pub unique type Volume<K: Keeper = NoStore> {
   // For each site whose latest loss can still be taken back, the ranges that have that loss.
   latest_losses: Map<SiteId, Set<RangeId>> = Map(),
   set_aside: SetAside = SetAside.new(),
-  // The moves that have been planned, with the next one last. It's empty if there's nothing to do,
-  // and none if a new plan is needed.
+  // The moves that have been planned, with the next one last. It's none if a new plan is needed.
   moves: List<Move>? = none,
-  // That of the last plan.
+  // Whether the last plan had no moves. Any other may have been only the start of what's needed.
+  was_settled: Bool = false,
   outlook: Outlook = Outlook {},
+  // Blocks that were set aside at a site that's past full, and have been written since that plan.
+  rewritten: List<(RangeId, Span)> = [],
   watchlist: Watchlist = Watchlist.new(),
 }
   // No block is in two ranges.

@@ -124,6 +124,25 @@ pub fn first_moves(
   (take planner.moves, take planner.outlook)
 }
 
+// Plans just the moves of these blocks that would relieve full sites, at a cost that doesn't depend
+// on the rest of the volume. The blocks have to be readable, and no two spans may overlap.
+pub fn relief(
+  sites: [Site],
+  ranges: [Range],
+  table: ExtentTable,
+  spans: [(RangeId, Span)],
+) -> List<Move> {
+  var planner = Planner.new(sites, ranges, most_splits: none)
+  for (id, blocks) in spans {
+    for extent in table.within(blocks) {
+      planner.survey_extent(id, ranges[u32(id)], extent, [], Map())
+    }
+  }
+
+  for at in 0..sites.size { planner.relieve(SiteId(u32(at))) }
+  take planner.moves
+}
+
 fn Planner.new(sites: [Site], ranges: [Range], most_splits: Int?) -> Planner {
   Planner {
     sites,

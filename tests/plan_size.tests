@@ -97,6 +97,7 @@ fn cost_of_restoring(seed: u64, runs: Size) -> Int {
   for site in held[1..] { volume.mark_down(site) }
   if rng.chance(0.5) { _ = volume.settle() }
 
+  written = List.filled(1 + rng.below(4), u8(9))
   var order = List.filled_by(runs, at => at)
   match rng.below(3) {
     0 => order.reverse()
@@ -104,13 +105,15 @@ fn cost_of_restoring(seed: u64, runs: Size) -> Int {
     else => {}
   }
 
-  written = List.filled(1 + rng.below(4), u8(9))
-  sim.bytes_allocated(
-    () => for at in order {
+  sim.bytes_allocated(() => {
+    for at in order {
       volume.write(4 * at, written)
       _ = volume.step()
     }
-  )
+
+    // The plan that follows the last move counts, whether or not those steps got that far.
+    _ = volume.settle()
+  })
 }
 
 test "restoring blocks between steps costs in proportion to the writes" (seed: u64) {
