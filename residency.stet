@@ -94,7 +94,7 @@ Problem is Shown {
       :overlaps(range) => "those blocks overlap range {u32(range)}"
       :destroyed(range) => "range {u32(range)} has been destroyed"
       :partial_block => "the data isn't a whole number of blocks"
-      :empty_note => "a sign-off needs a note of who vouches for it"
+      :empty_note => "a note of who vouches for this is needed"
       :no_loss_to_take_back(site) => "site {u32(site)} has no loss that can be taken back"
       :store_failed => "the store has failed, and has to be opened again"
       :empty_store => "the store holds no volume"
