@@ -35,7 +35,7 @@
 - Repair starts at the first step after a site goes down. If the site comes back, copies beyond the rule's number are erased.
 - When room is scarce, every range's first copy comes before any range's second. No range gives up an approved copy for another.
 - Among first copies, blocks that are leaving a site where another's first copy could go come first.
-- Room for lost or unreachable blocks isn't a copy, so it's given after every copy that can be made. Once they're written again, they take their turn like any others.
+- Room for lost or unreachable blocks isn't a copy, so it's given after every copy that can be made. Once they're written again, they take their turn like any others. If there's room for all, their other copies may wait for the moves that were already planned.
 - That room is empty until something reaches it, even in part. A write that its site answers with `down` reaches nothing. Room is empty too if it was taken for a copy whose source then failed to answer.
 - Room isn't empty if the program stopped just as it was to be sent something, since the record can't say whether the site got any of it.
 - While its blocks can't be read, empty room is erased and given up for any copy that has no other room, though that leaves them unwritable. It isn't given up for other unreadable blocks, or to relieve a full site.
