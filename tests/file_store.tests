@@ -4,27 +4,19 @@ import codec
 import file_details
 import io
 import random
-import residency { RangeId, StoredVolume }
+import residency { StoredVolume }
 import system { FakeDisk }
 import residency/simulated { SimulatedSites, SimulatedStore }
 import residency/sites { Sites }
 import residency/store { Store }
 import ../demo/file_store { FileStore }
-import ./helpers { add, add_written, bytes_in, marae, office, rule, span }
-import ./stored { outline, restart, three_stored_sites }
+import ./helpers { add, bytes_in, first, marae, office, rule, sevens, span, whole }
+import ./stored { outline, restart, written_at }
 
 with Fs, Disk, FileInfo, FileControl = FakeDisk.new()
 with Sites = SimulatedSites.new(), Store = FileStore { path: "volume.record" }
 
-const first = RangeId(0)
-const whole = span(0, 100)
-const sevens = List.filled(100, u8(7))
-
-fn two_copies() -> StoredVolume {
-  var volume = three_stored_sites()
-  _ = add_written(edit volume, whole, [marae, office], 2)
-  volume
-}
+fn two_copies() -> StoredVolume { written_at([marae, office]) }
 
 test "a refused creation doesn't write to the record" {
   var volume = two_copies()

@@ -4,15 +4,14 @@ import residency { Options, RangeId, StoredVolume }
 import residency/simulated { SimulatedSites, SimulatedStore }
 import residency/sites { Sites }
 import residency/store { Store }
-import ./helpers { add, add_written, bytes_in, city, marae, office, rule, settled, span }
+import ./helpers {
+  add, add_written, bytes_in, city, first, marae, office, rule, settled, sevens, span, whole,
+}
 import ./stored { restart }
 
 with Sites = SimulatedSites.new(), Store = SimulatedStore.new()
 
 const note = "Wrong site"
-const first = RangeId(0)
-const whole = span(0, 100)
-const sevens = List.filled(100, u8(7))
 const nines = List.filled(50, u8(9))
 
 // The first range's only copy fills the marae, and it also approves the office, which is larger.

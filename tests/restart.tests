@@ -3,14 +3,14 @@ import residency { Options, RangeId, StoredVolume, Volume }
 import residency/simulated { SimulatedSites, SimulatedStore }
 import residency/sites { SiteId, Sites }
 import residency/store { Store }
-import ./helpers { add, add_written, bytes_in, city, marae, office, rule, settled, span }
+import ./helpers {
+  add, add_written, bytes_in, city, first, marae, office, rule, settled, sevens, site_calls, span,
+}
 import ./stored {
   churn_until_rewritten, expect_no_changed_byte_to_matter, outline, restart, three_stored_sites,
 }
 
 with Sites = SimulatedSites.new(), Store = SimulatedStore.new()
-
-const first = RangeId(0)
 
 // Makes one of each kind of decision, by its number.
 fn decide(edit volume: StoredVolume, decision: Int) {
@@ -124,8 +124,6 @@ test "a volume without a store never calls one" {
   expect Store.load never called and Store.save never called
 }
 
-fn sevens(count: Size) -> List<u8> { List.filled(count, u8(7)) }
-
 test "a loss and its sign-off outlast restarts" {
   var volume = three_stored_sites()
   id = add_written(edit volume, span(0, 100), [marae, office], 2)
@@ -138,7 +136,7 @@ test "a loss and its sign-off outlast restarts" {
   calls = site_calls()
   restart(edit volume)
   expect site_calls() == calls and not volume.site(city).is_up
-  expect bytes_in(edit volume, span(0, 100)) == sevens(100)
+  expect bytes_in(edit volume, span(0, 100)) == sevens
   expect volume.range(id).withdrawal(marae) == :awaiting_sign_off
   expect settled(edit volume) == [(id, :no_sign_off(marae), 100)]
 
@@ -148,10 +146,6 @@ test "a loss and its sign-off outlast restarts" {
   expect volume.range(id).withdrawal(marae) == :complete
   expect volume.range(id).history.has(:signed_off(marae, note))
   expect "{volume.range(id).history}".contains(note)
-}
-
-fn site_calls() -> Int {
-  Sites.read.calls.size + Sites.write.calls.size + Sites.erase.calls.size
 }
 
 test "steps go on from where they were" {
@@ -200,7 +194,7 @@ test "a restored disk's free room is still scrubbed after a restart, and only on
   id = add_written(edit volume, span(0, 100), [marae], 1)
   volume.set_rule(id, rule([office], 1))
   _ = volume.settle()
-  _ = Sites.write(marae, 0, sevens(100))
+  _ = Sites.write(marae, 0, sevens)
   volume.mark_lost(marae)
 
   restart(edit volume)
@@ -245,7 +239,7 @@ test "a store that fails stops the volume until it's opened again" {
   expect site_calls() == calls
 
   restart(edit volume)
-  expect volume.range(id).approves(marae) and bytes_in(edit volume, span(0, 100)) == sevens(100)
+  expect volume.range(id).approves(marae) and bytes_in(edit volume, span(0, 100)) == sevens
   expect_no_changed_byte_to_matter()
   expect StoredVolume.new() fails :store_in_use
 }
@@ -328,7 +322,7 @@ test "the record shrinks again once scattered extents have been joined" {
 
   if each(true, false) { restart(edit volume) }
   volume.mark_up(marae)
-  if each(true, false) { _ = volume.settle() } else { volume.write(0, sevens(2000)) }
+  if each(true, false) { _ = volume.settle() } else { volume.write(0, List.filled(2000, u8(7))) }
   expect Store.bytes.size < 6000
 }
 

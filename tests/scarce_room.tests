@@ -1,26 +1,15 @@
-import residency { Location, Options, RangeId, Volume }
+import residency { Location, Options, Volume }
 import residency/simulated { SimulatedSites }
 import residency/sites { SiteId, Sites }
 import ./helpers {
-  add, add_written, bytes_in, city, marae, office, rule, settled, span, three_sites,
+  add, add_written, bytes_in, city, first, marae, office, rule, second, settled, span, three_sites,
+  with_empty_room,
 }
 
 with Sites = SimulatedSites.new()
 
-// The first range's only copy is at the marae, which is down, so it has been given all of the
-// office's room. The second is at the city.
-fn with_empty_room(step_blocks: Size) -> (Volume, RangeId, RangeId) {
-  var volume = three_sites(step_blocks)
-  first = add_written(edit volume, span(0, 100), [marae], 1)
-  volume.set_rule(first, rule([marae, office], 1))
-  second = add_written(edit volume, span(100, 200), [city], 1)
-  volume.mark_down(marae)
-  expect settled(edit volume) == [(first, :unreachable, 100)] and volume.site(office).used == 100
-  (volume, first, second)
-}
-
 test "empty room is given up for another range's withdrawal" {
-  var (volume, first, second) = with_empty_room(each(7, 256))
+  var volume = with_empty_room(three_sites(step_blocks: each(7, 256)))
   volume.set_rule(second, rule([office], 1))
   expect settled(edit volume) == [(first, :no_room, 100), (first, :unreachable, 100)]
   expect volume.range(second).withdrawal(city) == :complete
@@ -32,7 +21,7 @@ test "empty room is given up for another range's withdrawal" {
 }
 
 test "room that has been written since isn't given up" {
-  var (volume, first, second) = with_empty_room(each(7, 256))
+  var volume = with_empty_room(three_sites(step_blocks: each(7, 256)))
   volume.write(0, List.filled(10, u8(8)))
   volume.set_rule(second, rule([office], 1))
   _ = volume.settle()
@@ -43,7 +32,7 @@ test "room that has been written since isn't given up" {
 }
 
 test "room that's written after the plan chose to give it up is kept" {
-  var (volume, _, second) = with_empty_room(10)
+  var volume = with_empty_room(three_sites(step_blocks: 10))
   volume.set_rule(second, rule([office], 1))
   expect volume.step()?.reason == :empty_room
   volume.write(15, List.filled(10, u8(8)))
@@ -53,7 +42,7 @@ test "room that's written after the plan chose to give it up is kept" {
 }
 
 test "only as much empty room is given up as a copy needs" {
-  var (volume, first, _) = with_empty_room(256)
+  var volume = with_empty_room(three_sites())
   _ = add(edit volume, span(200, 230), [office], 1)
   expect volume.plan().moves.map(move => (move.action, move.blocks.size()))
     == [(:erase(office), 30), (:fill(office), 30)]
@@ -61,7 +50,7 @@ test "only as much empty room is given up as a copy needs" {
 }
 
 test "room is no longer empty after a torn write, but is after one that its site never got" {
-  var (volume, _, second) = with_empty_room(256)
+  var volume = with_empty_room(three_sites())
   is_torn = each(false, true)
   if is_torn { Sites.interrupt_next(office) } else { Sites.take_down(office) }
   expect volume.write(0, List.filled(10, u8(8))) fails :write_failed(0)
@@ -73,7 +62,7 @@ test "room is no longer empty after a torn write, but is after one that its site
 }
 
 test "room is no longer empty after a torn copy" {
-  var (volume, first, second) = with_empty_room(10)
+  var volume = with_empty_room(three_sites(step_blocks: 10))
   volume.mark_up(marae)
   volume.set_rule(first, rule([office], 1))
   Sites.interrupt_next(office)
@@ -87,7 +76,7 @@ test "room is no longer empty after a torn copy" {
 }
 
 test "empty room stays empty through a new rule, a lost disk and a torn erase" {
-  var (volume, first, second) = with_empty_room(256)
+  var volume = with_empty_room(three_sites())
   volume.set_rule(first, rule([office], 1))
   volume.mark_lost(office)
   volume.set_rule(second, rule([office], 1))
@@ -101,8 +90,8 @@ test "empty room stays empty through a new rule, a lost disk and a torn erase" {
 
 test "room is empty if it was taken for a copy whose source turned out to be down" {
   var volume = three_sites()
-  first = add_written(edit volume, span(0, 100), [marae], 1)
-  second = add_written(edit volume, span(100, 200), [city], 1)
+  _ = add_written(edit volume, span(0, 100), [marae], 1)
+  _ = add_written(edit volume, span(100, 200), [city], 1)
   Sites.take_down(marae)
   volume.set_rule(first, rule([office], 1))
   _ = volume.settle()
@@ -114,14 +103,14 @@ test "room is empty if it was taken for a copy whose source turned out to be dow
 test "room that held a copy isn't given up, though its disk was lost" {
   var volume = three_sites()
   _ = add_written(edit volume, span(0, 100), [office], 1)
-  second = add_written(edit volume, span(100, 200), [city], 1)
+  _ = add_written(edit volume, span(100, 200), [city], 1)
   volume.mark_lost(office)
   volume.set_rule(second, rule([office], 1))
   expect volume.plan().moves == []
 }
 
 test "lost blocks that are written again take empty room for their second copy" {
-  var (volume, _, second) = with_empty_room(256)
+  var volume = with_empty_room(three_sites())
   volume.mark_lost(city)
   volume.set_rule(second, rule([office, city], 2))
   expect volume.step() is none
@@ -132,8 +121,8 @@ test "lost blocks that are written again take empty room for their second copy" 
 
 test "empty room doesn't keep other room from moving out of a copy's way" {
   var volume = three_sites()
-  first = add_written(edit volume, span(0, 100), [marae], 1)
-  second = add_written(edit volume, span(100, 200), [city], 1)
+  _ = add_written(edit volume, span(0, 100), [marae], 1)
+  _ = add_written(edit volume, span(100, 200), [city], 1)
   volume.mark_lost(marae)
   volume.set_rule(first, rule([marae, office], 2))
   _ = volume.settle()
@@ -148,9 +137,9 @@ test "empty room doesn't keep other room from moving out of a copy's way" {
 
 test "a new range's second copy leaves room for another range's first" {
   var volume = three_sites()
-  first = add_written(edit volume, span(0, 100), [marae], 1)
+  _ = add_written(edit volume, span(0, 100), [marae], 1)
   volume.set_rule(first, rule([office], 1))
-  second = add(edit volume, span(100, 200), [office, city], 2)
+  _ = add(edit volume, span(100, 200), [office, city], 2)
   expect settled(edit volume) == [(second, :no_room, 100)]
   expect volume.range(first).withdrawal(marae) == :complete
   expect [first, second].map(id => volume.locations(id).map(each => each.fresh))
@@ -165,7 +154,7 @@ fn copies_at_once(edit volume: Volume, block: Size) -> Int {
 
 test "a new range gets all of its copies at once unless another lacks a first that's up" {
   var volume = three_sites()
-  first = add_written(edit volume, span(0, 10), [marae, office], 2)
+  _ = add_written(edit volume, span(0, 10), [marae, office], 2)
   volume.withdraw(first, marae)
   expect copies_at_once(edit volume, 10) == 2
   volume.mark_down(office)
@@ -181,7 +170,7 @@ test "a new range gets all of its copies at once unless another lacks a first th
 test "a range is waiting again if its only approved copy moves to a site that then fails" {
   var volume = three_sites()
   overseas = volume.add_site("overseas", 100)
-  first = add_written(edit volume, span(0, 10), [city, overseas], 2)
+  _ = add_written(edit volume, span(0, 10), [city, overseas], 2)
   volume.mark_down(overseas)
   volume.set_rule(first, rule([city, office], 1))
   crowding = add(edit volume, span(100, 200), [city], 1)
@@ -197,7 +186,7 @@ test "a range is waiting again if its only approved copy moves to a site that th
 }
 
 test "a range that gives up its empty room is waiting for a first copy again" {
-  var (volume, first, second) = with_empty_room(256)
+  var volume = with_empty_room(three_sites())
   volume.set_rule(first, rule([office], 1))
   volume.set_rule(second, rule([office], 1))
   _ = volume.settle()
@@ -208,8 +197,8 @@ test "a range that gives up its empty room is waiting for a first copy again" {
 
 test "withdrawals that are stuck on each other's room move again once one is lent a third site" {
   var volume = three_sites()
-  first = add_written(edit volume, span(0, 100), [marae], 1)
-  second = add_written(edit volume, span(100, 200), [office], 1)
+  _ = add_written(edit volume, span(0, 100), [marae], 1)
+  _ = add_written(edit volume, span(100, 200), [office], 1)
   volume.set_rule(first, rule([office], 1))
   volume.set_rule(second, rule([marae], 1))
   expect settled(edit volume) == [
@@ -229,8 +218,8 @@ test "withdrawals that are stuck on each other's room move again once one is len
 test "lending a site also frees a withdrawal that another order of moves would have completed" {
   var volume = Volume.new(Options { block_size: 1, full_percent: 100 })
   for capacity in [1, 1, 2] { _ = volume.add_site("site", capacity) }
-  first = add_written(edit volume, span(0, 1), [office], 1)
-  second = add_written(edit volume, span(1, 2), [city], 1)
+  _ = add_written(edit volume, span(0, 1), [office], 1)
+  _ = add_written(edit volume, span(1, 2), [city], 1)
   third = add_written(edit volume, span(2, 3), [marae], 1)
   volume.set_rule(first, rule([city], 1))
   volume.set_rule(second, rule([marae, office], 1))

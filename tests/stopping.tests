@@ -1,11 +1,13 @@
 // Stops the program at every call that it makes to a site or the store, and opens the store again.
 
-import residency { RangeId, StoredVolume }
+import residency { StoredVolume }
 import residency/simulated { SimulatedSites }
 import residency/sites { Outcome, SiteId, Sites }
 import residency/store { Store }
-import ./helpers { add_written, bytes_in, city, marae, office, rule, settled, span }
-import ./stored { outline, restart, three_stored_sites }
+import ./helpers {
+  bytes_in, city, first, marae, office, rule, second, settled, sevens, span, whole, with_empty_room,
+}
+import ./stored { outline, restart, three_stored_sites, written_at }
 
 // The program stops in the call after the next `calls`, which does so many halves of its work.
 data Stop { calls: Int, halves: Int }
@@ -118,17 +120,6 @@ fn reopened() -> StoredVolume {
   StoredVolume.open()
 }
 
-const first = RangeId(0)
-const second = RangeId(1)
-const whole = span(0, 100)
-const sevens = List.filled(100, u8(7))
-
-fn written_at(sites: [SiteId]) -> StoredVolume {
-  var volume = three_stored_sites()
-  _ = add_written(edit volume, whole, sites, sites.size)
-  volume
-}
-
 fn with_rule(take volume: StoredVolume, sites: [SiteId], copies: Int) -> StoredVolume {
   volume.set_rule(first, rule(sites, copies))
   volume
@@ -222,20 +213,11 @@ test "a write that's stopped keeps a copy at a site that hasn't failed it" {
   )
 }
 
-// The first range can't be reached, and has empty room at the office, which the second could use.
-fn with_empty_room() -> StoredVolume {
-  var volume = with_rule(written_at([marae]), [marae, office], 1)
-  _ = add_written(edit volume, span(100, 200), [city], 1)
-  volume.mark_down(marae)
-  _ = volume.settle()
-  volume
-}
-
 test "room that a stopped write or fill may have reached isn't given up, and the rest is" {
   is_write = each(true, false)
   stop_everywhere(
     () => {
-      var volume = with_empty_room()
+      var volume = with_empty_room(three_stored_sites())
       if not is_write {
         volume.set_rule(first, rule([marae, office], 2))
         volume.mark_up(marae)

@@ -1,17 +1,20 @@
 // Helpers for tests of a volume that has a store.
 
 import residency {
-  Event, Keeper, Location, Options, RangeId, Rule, SiteStatus, Span, StoredVolume, Volume,
+  Event, InStore, Keeper, Location, Options, RangeId, Rule, SiteStatus, Span, StoredVolume, Volume,
   Withdrawal,
 }
 import residency/simulated { SimulatedStore }
 import residency/sites { SiteId }
 import residency/store { Store }
+import ./helpers { add_written, three_sites_kept_by, whole }
 
-// The same sites as `three_sites`, with a step of 10 blocks.
-pub fn three_stored_sites() -> StoredVolume {
-  var volume = StoredVolume.new(Options { block_size: 1, step_blocks: 10, full_percent: 100 })
-  for name in ["marae", "office", "city"] { _ = volume.add_site(name, 100) }
+pub fn three_stored_sites() -> StoredVolume { three_sites_kept_by<InStore>(step_blocks: 10) }
+
+// The first range has a copy at each of these sites, and fills them.
+pub fn written_at(sites: [SiteId]) -> StoredVolume {
+  var volume = three_stored_sites()
+  _ = add_written(edit volume, whole, sites, sites.size)
   volume
 }
 

@@ -1,26 +1,18 @@
 import codec
-import residency { Keeper, Plan, Problem, RangeId, StoredVolume, Volume }
+import residency { Keeper, Plan, Problem, StoredVolume, Volume }
 import residency/simulated { SimulatedSites, SimulatedStore }
 import residency/sites { SiteId, Sites }
 import residency/store { Store }
 import ./helpers {
-  add, add_written, bytes_in, city, marae, office, rule, settled, span, three_sites,
+  add, add_written, bytes_in, city, first, marae, office, rule, settled, sevens, site_calls, span,
+  three_sites, whole,
 }
-import ./stored { churn_until_rewritten, outline, restart, three_stored_sites }
+import ./stored { churn_until_rewritten, outline, restart, three_stored_sites, written_at }
 
 with Sites = SimulatedSites.new(), Store = SimulatedStore.new()
 
 const note = "Wrong site, disk checked (Ōtaki)"
-const first = RangeId(0)
-const whole = span(0, 100)
-const sevens = List.filled(100, u8(7))
 const eights = List.filled(10, u8(8))
-
-fn written_at(sites: [SiteId]) -> StoredVolume {
-  var volume = three_stored_sites()
-  _ = add_written(edit volume, whole, sites, sites.size)
-  volume
-}
 
 // The test is run each way: going straight on, and restarting from changes and from a snapshot.
 fn maybe_restart(edit volume: StoredVolume) {
@@ -30,10 +22,6 @@ fn maybe_restart(edit volume: StoredVolume) {
   }
 
   if way > 0 { restart(edit volume) }
-}
-
-fn site_calls() -> Int {
-  Sites.read.calls.size + Sites.write.calls.size + Sites.erase.calls.size
 }
 
 fn is_lost<K: Keeper>(edit volume: Volume<K>, block: Size) -> Bool {
