@@ -85,7 +85,10 @@ type PageRows = Int where 2 <= it <= 8
 type Change = toggle(Few) | set_state(State) | clear
 data Step { from: Block, to: Block, site: Few, change: Change }
 
-test "it agrees with a list that has an entry for each block" (steps: List<Step>, rows: PageRows) {
+test "the extent table agrees with a list that has an entry for each block" (
+  steps: List<Step>,
+  rows: PageRows,
+) {
   var table = ExtentTable.new(rows), model = List.filled(41, List<Replica>())
   for step in steps {
     span = Span { start: min(step.from, step.to), end: max(step.from, step.to) }

@@ -112,7 +112,7 @@ test "wherever a rewrite stops, the store has the old entries or the new one, an
   }
 }
 
-test "nor does a changed byte then give any other entries" {
+test "after a stopped rewrite, a changed byte never gives other entries" {
   set_time_limit(120s)
   first: Text = each("tahi", "rima")
   _ = write_all(three)

@@ -284,7 +284,7 @@ test "on average, a save writes a fixed multiple of its bytes, however large the
   expect Disk.write_at.calls[earlier..].sum(call => call.args.data.size) <= 7 * 1000 * 1000
 }
 
-test "with no faults, it answers as the simulated store does" (seed: u64) {
+test "with no faults, the file store answers as the simulated store does" (seed: u64) {
   var rng = random.new(seed), model = SimulatedStore.new()
   for _ in 0..10 {
     at = if rng.chance(0.5) { model.bytes.size } else { rng.below(model.bytes.size + 3) }

@@ -106,7 +106,7 @@ fn disturb<T: Copy + Owned>(edit items: List<T>, edit rng: random.Rng) {
   }
 }
 
-test "nor do parts that are missing, repeated or out of order" (seed: u64) {
+test "a record whose parts are missing, repeated or out of order causes no panic" (seed: u64) {
   set_time_limit(120s)
   var rng = random.new(seed)
   entries = true_entries()
@@ -129,11 +129,11 @@ test "nor do parts that are missing, repeated or out of order" (seed: u64) {
   }
 }
 
-test "nor does any entry at all" (entry: Entry) {
+test "no entry that's added to a true record causes a panic" (entry: Entry) {
   _ = try_entries(true_entries() + [bytes.encode(entry)])
 }
 
-test "nor any snapshot" (drawn: Snapshot) {
+test "no forged snapshot causes a panic" (drawn: Snapshot) {
   // Losses that are drawn seldom fit the rest, so it's tried without them too.
   var snapshot = drawn
   if each(false, true) {

@@ -56,7 +56,7 @@ test "a full site stays full until its loss is taken back or signed off" {
   expect volume.site(marae).used == 90
 }
 
-test "a withdrawal still erases such a copy" {
+test "a withdrawal erases even a copy that could be brought back" {
   var volume = at_the_marae()
   volume.mark_lost(marae)
   volume.withdraw(first, marae)
@@ -65,7 +65,7 @@ test "a withdrawal still erases such a copy" {
   expect volume.range(first).withdrawal(marae) == :awaiting_sign_off
 }
 
-test "so does another copy that needs its room" {
+test "a copy that could be brought back is erased if another copy needs its room" {
   var volume = at_the_marae()
   volume.mark_lost(marae)
   _ = add(edit volume, span(100, 200), [marae], 1)
@@ -74,7 +74,7 @@ test "so does another copy that needs its room" {
   expect volume.write(100, sevens) == 1
 }
 
-test "but not if other data could move out of the way" {
+test "a copy that could be brought back is kept if other data can move out of the way" {
   var volume = at_the_marae()
   crowded = volume.add_site("crowded", 100)
   other = add_written(edit volume, span(100, 200), [crowded], 1)
@@ -87,7 +87,7 @@ test "but not if other data could move out of the way" {
   expect bytes_in(edit volume, whole) == sevens
 }
 
-test "nor to give room to other blocks that can't be read" {
+test "a copy that could be brought back isn't erased to give room to other unreadable blocks" {
   var volume = at_the_marae()
   other = add_written(edit volume, span(100, 200), [city], 1)
   volume.mark_lost(marae)
@@ -100,7 +100,7 @@ test "nor to give room to other blocks that can't be read" {
   expect bytes_in(edit volume, whole) == sevens
 }
 
-test "a full site sheds such blocks once they've been written again" {
+test "a full site sheds its lost blocks once they've been written again" {
   var volume = at_the_marae(full_percent: 90)
   volume.mark_lost(marae)
   _ = volume.settle()
@@ -112,7 +112,7 @@ test "a full site sheds such blocks once they've been written again" {
   expect bytes_in(edit volume, whole) == sevens[..50] + nines
 }
 
-test "blocks that are written again make way in its place, though the plan had chosen it" {
+test "lost blocks that are written again make way in place of those that the plan was to erase" {
   var volume = at_the_marae()
   volume.mark_lost(marae)
   _ = add(edit volume, span(100, 150), [marae], 1)
@@ -124,7 +124,7 @@ test "blocks that are written again make way in its place, though the plan had c
   expect bytes_in(edit volume, whole) == sevens[..50] + nines
 }
 
-test "such copies are erased down to the rule's number, and no further" {
+test "copies that could be brought back are erased down to the rule's number, and no further" {
   var volume = at_the_marae()
   volume.set_rule(first, rule([marae, office, city], 3))
   _ = volume.settle()
@@ -146,7 +146,7 @@ fn one_block_ranges(capacities: [Size], lists: [(List<Int>, List<Int>)]) -> Stor
   volume
 }
 
-test "a longer chain of moves is taken if it erases fewer such copies" {
+test "a longer chain of moves is taken if it erases fewer copies that could be brought back" {
   // The last range needs site 0, whose range can go to site 1 or 2. Room for it at site 1 would
   // erase another, while that at site 2 takes two harmless moves.
   var volume = one_block_ranges(
@@ -159,7 +159,7 @@ test "a longer chain of moves is taken if it erases fewer such copies" {
   expect settled(edit volume) == [(first, :lost, 1)]
 }
 
-test "a withdrawal that others wait for erases none, if another withdrawal will free some room" {
+test "a copy that could be brought back is kept if a later withdrawal will free enough room" {
   // The fourth range is leaving site 3 for site 0, and the last is waiting for that. The second
   // could make way, once the third has left site 1.
   var volume = one_block_ranges(
@@ -173,7 +173,7 @@ test "a withdrawal that others wait for erases none, if another withdrawal will 
   expect settled(edit volume) == []
 }
 
-test "the room of such a copy moves to free room, before any empty room is given up for it" {
+test "a lost copy's room moves to free room, before any empty room is given up for it" {
   var volume = at_the_marae()
   volume.mark_lost(marae)
   volume.set_rule(first, rule([marae, office, city], 2))

@@ -148,7 +148,7 @@ test "a loss and its sign-off outlast restarts" {
   expect "{volume.range(id).history}".contains(note)
 }
 
-test "steps go on from where they were" {
+test "after a restart, steps go on from where they were" {
   var volume = three_stored_sites()
   id = add_written(edit volume, span(0, 100), [marae], 1)
   volume.set_rule(id, rule([office], 1))

@@ -20,7 +20,7 @@ test "empty room is given up for another range's withdrawal" {
   expect bytes_in(edit volume, span(0, 200)).all(byte => byte == 7)
 }
 
-test "room that has been written since isn't given up" {
+test "room that was empty, and has since been written, isn't given up" {
   var volume = with_empty_room(three_sites(step_blocks: each(7, 256)))
   volume.write(0, List.filled(10, u8(8)))
   volume.set_rule(second, rule([office], 1))

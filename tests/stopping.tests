@@ -291,7 +291,7 @@ test "a lost copy that a stopped write may have missed isn't brought back" {
   )
 }
 
-test "nor is one that a stopped step may have partly erased" {
+test "a lost copy that a stopped step may have partly erased isn't brought back" {
   stop_everywhere(
     () => with_loss(with_rule(written_at([marae]), [office], 1), marae),
     volume => _ = volume.step(),

@@ -47,7 +47,7 @@ fn expect_only_copy_to_come_back<K: Keeper>(take volume: Volume<K>) {
   expect "{history}".contains(note)
 }
 
-test "an only copy can be read again, with or without a store" {
+test "an only copy can be read again once its loss is taken back, with or without a store" {
   if each(true, false) {
     expect_only_copy_to_come_back(three_stored_sites())
   } else {
@@ -55,7 +55,7 @@ test "an only copy can be read again, with or without a store" {
   }
 }
 
-test "steps don't copy to the site what it already has" {
+test "after a loss is taken back, steps don't copy to the site what it already has" {
   var volume = written_at([marae, office])
   volume.mark_lost(marae)
   for _ in 0..3 { _ = volume.step() }
@@ -69,7 +69,7 @@ test "steps don't copy to the site what it already has" {
   expect bytes_in(edit volume, whole) == sevens
 }
 
-test "a site that's down stays down" {
+test "a site that's down stays down when its loss is taken back" {
   var volume = written_at([marae])
   volume.mark_down(marae)
   volume.mark_lost(marae)
@@ -89,7 +89,7 @@ test "a withdrawn copy that's brought back is moved" {
   expect bytes_in(edit volume, whole) == sevens
 }
 
-test "its range is waiting for a first approved copy again" {
+test "a range whose withdrawn copy is brought back is waiting for a first approved copy again" {
   var volume = written_at([marae])
   volume.mark_lost(marae)
   volume.set_rule(first, rule([office], 1))
@@ -99,7 +99,7 @@ test "its range is waiting for a first approved copy again" {
   expect volume.locations(newest).map(each => each.fresh.size) == [1]
 }
 
-test "what steps have erased stays erased, even in part" {
+test "taking a loss back doesn't restore what steps have erased, even in part" {
   var volume = written_at([marae])
   volume.set_rule(first, rule([office], 1))
   volume.mark_lost(marae)
@@ -189,7 +189,7 @@ test "a torn repair doesn't spoil the copy that it was repairing" {
   expect bytes_in(edit volume, whole) == sevens
 }
 
-test "what an earlier loss made unreadable stays so" {
+test "what an earlier loss made unreadable stays so when a later one is taken back" {
   var volume = written_at([marae])
   volume.mark_lost(marae)
   volume.write(0, eights)
@@ -202,7 +202,7 @@ test "what an earlier loss made unreadable stays so" {
   expect bytes_in(edit volume, whole) fails :lost(10)
 }
 
-test "a destroyed range gets no copy back" {
+test "a destroyed range gets no copy back when a loss is taken back" {
   var volume = written_at([marae])
   volume.mark_lost(marae)
   volume.destroy(first)
@@ -212,7 +212,7 @@ test "a destroyed range gets no copy back" {
   expect Sites.count_held(marae, 7) == 0
 }
 
-test "free room that's waiting is still scrubbed" {
+test "free room that's waiting is still scrubbed after its loss is taken back" {
   var volume = written_at([marae])
   volume.set_rule(first, rule([office], 1))
   _ = volume.settle()
@@ -233,7 +233,7 @@ test "a loss joins the extents that differed only at that site, and taking it ba
   expect volume.locations(first) == before
 }
 
-test "a withdrawal that waited only for that loss is complete" {
+test "taking a loss back completes a withdrawal that waited only for its sign-off" {
   var volume = written_at([marae, office])
   volume.mark_lost(marae)
   volume.withdraw(first, marae)
@@ -251,7 +251,7 @@ test "a withdrawal that waited only for that loss is complete" {
     == [(whole, [office], [])]
 }
 
-test "an earlier loss still needs its sign-off" {
+test "an earlier loss still needs its sign-off after a later one is taken back" {
   var volume = written_at([marae, office])
   Sites.replace_disk(marae)
   volume.mark_lost(marae)
@@ -284,7 +284,7 @@ test "the shortfall for an earlier loss leaves out the room that only the mistak
   expect settled(edit volume) == [(first, :no_sign_off(marae), 30)]
 }
 
-test "only the ranges that have the site's latest loss are told" {
+test "only the ranges that have a site's latest loss are told that it's taken back" {
   var volume = three_stored_sites()
   gone = add_written(edit volume, span(0, 10), [marae], 1)
   volume.mark_lost(marae)
@@ -315,7 +315,7 @@ test "a loss that no range has can be taken back once, unless it's signed off" {
   }
 }
 
-test "a refusal changes nothing" {
+test "a refusal to take a loss back changes nothing" {
   var volume = written_at([marae])
   volume.mark_lost(marae)
   var before = (outline(volume), Store.bytes)
