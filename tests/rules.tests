@@ -9,6 +9,7 @@ import residency {
 }
 import residency/sites { Outcome, SiteId, Sites }
 import residency/store { Store }
+import ./stoppable { Program, StoppableStore }
 import ./stored { outline, restart }
 
 const most_sites = 5
@@ -49,17 +50,6 @@ shared type Watcher {
   erased: Int = 0,
   // The sites where an erase may have been torn or stopped, since their latest loss.
   half_erased: Set<SiteId> = Set(),
-  record: List<u8> = [],
-  // The program stops in the call to a site or the store that comes after this many more.
-  calls_left: Int? = none,
-}
-
-type Life = running | stopping | stopped
-
-fn Watcher.count_call(edit self) -> Life {
-  left = @calls_left else return :running
-  @calls_left = left - 1
-  if left > 0 { :running } else if left == 0 { :stopping } else { :stopped }
 }
 
 // Chooses which of `size` bytes a fault reaches. That may be any of them, including all or none.
@@ -75,7 +65,7 @@ fn reached_bytes(edit rng: random.Rng, size: Size) -> List<Bool> {
 }
 
 fn Watcher.change(edit self, site: SiteId, offset: Size, bytes: [u8]) -> Outcome {
-  life = @count_call()
+  life = Program.count_call()
   edit disk = @disks[u32(site)]
   if life is not :running {
     for at, is_reached in reached_bytes(edit @rng, bytes.size) {
@@ -146,39 +136,7 @@ Watcher is Sites {
   }
 }
 
-// Once the program has stopped the store fails, which is what ends the volume's call.
-Watcher is Store {
-  fn load(edit self) -> Store.load {
-    if @count_call() is :running { :loaded(@record) } else { :failed }
-  }
-
-  fn save(edit self, offset: Size, bytes: [u8]) -> Store.save {
-    (done, is_running) = @work_on_store(bytes.size)
-    if done > 0 {
-      @record.grow_to(offset + done, 0)
-      @record[offset..][..done].copy_from(bytes[..done])
-    }
-
-    if is_running { :done } else { :failed }
-  }
-
-  fn truncate(edit self, size: Size) -> Store.truncate {
-    (done, is_running) = @work_on_store(max(@record.size - size, 0))
-    @record.truncate(@record.size - done)
-    if is_running { :done } else { :failed }
-  }
-}
-
-// Returns how many of a call's bytes are reached, and whether the program is still running.
-fn Watcher.work_on_store(edit self, size: Size) -> (Size, Bool) {
-  match @count_call() {
-    :running => (size, true)
-    :stopping => ([0, @rng.below(size + 1), size][@rng.below(3)], false)
-    :stopped => (0, false)
-  }
-}
-
-with Sites, Store = Watcher {}
+with Store, Program = StoppableStore {}, Sites = Watcher {}
 
 // `losses` has the events for each disk that was lost with room for the range, each sign-off, and
 // each loss that was taken back.
@@ -1120,11 +1078,11 @@ test "every rule holds in a table of several pages" (seed: u64) {
 // while the store is being opened.
 fn stop_in<E>(edit world: World<InStore>, work: fn(edit StoredVolume) fails E) {
   was_down = world.sites.filter(site => not world.is_up(site))
-  Sites.calls_left = world.rng.below([4, 12, 40][world.rng.below(3)])
+  Store.calls_left = world.rng.below([4, 12, 40][world.rng.below(3)])
   work(edit world.volume) catch _ {}
-  Sites.calls_left = world.rng.below(4)
+  Store.calls_left = world.rng.below(4)
   _ = StoredVolume.open() catch problem { expect problem == :store_failed }
-  Sites.calls_left = none
+  Store.calls_left = none
   world.volume = StoredVolume.open()
 
   // It may have forgotten that a site failed in that work, and nothing else.
@@ -1175,6 +1133,7 @@ fn stop_in_steps(edit world: World<InStore>) {
 // Rule 8.
 test "every rule holds through restarts, wherever the program stops" (seed: u64) {
   set_time_limit(120s)
+  Store.last_share = :drawn(random.stream(seed, 2))
   var world = World<InStore>.new(seed, Scale { range: 10, site: 20, call: 4 })
   for _ in 0..=world.rng.below(most_sites) { world.add_site(world.rng.below(world.scale.site)) }
   world.add_any_range()

@@ -7,76 +7,41 @@ import residency/store { Store }
 import ./helpers {
   bytes_in, city, first, marae, office, rule, second, settled, sevens, span, whole, with_empty_room,
 }
+import ./stoppable { Program, StoppableStore }
 import ./stored { outline, restart, three_stored_sites, written_at }
 
 // The program stops in the call after the next `calls`, which does so many halves of its work.
 data Stop { calls: Int, halves: Int }
 
-shared type Machine {
-  sites: SimulatedSites = SimulatedSites.new(),
-  record: List<u8> = [],
-  stop: Stop? = none,
-  has_stopped: Bool = false,
-}
+shared type StoppableSites { sites: SimulatedSites = SimulatedSites.new() }
 
-// Returns how much of a call's work is done.
-fn Machine.share_of(edit self, size: Size) -> Size {
-  if @has_stopped { return 0 }
-  edit stop = @stop else return size
-  stop.calls -= 1
-  @has_stopped = stop.calls < 0
-  if @has_stopped { size * stop.halves / 2 } else { size }
-}
-
-Machine is Sites {
+StoppableSites is Sites {
   fn read(edit self, site: SiteId, offset: Size, edit bytes: [u8]) -> Outcome {
-    share = @share_of(bytes.size)
+    share = Program.share_of(bytes.size)
     with Sites = edit @sites { Sites.read(site, offset, edit bytes[..share]) }
   }
 
   fn write(edit self, site: SiteId, offset: Size, bytes: [u8]) -> Outcome {
-    share = @share_of(bytes.size)
+    share = Program.share_of(bytes.size)
     with Sites = edit @sites { Sites.write(site, offset, bytes[..share]) }
   }
 
   fn erase(edit self, site: SiteId, offset: Size, size: Size) -> Outcome {
-    share = @share_of(size)
+    share = Program.share_of(size)
     with Sites = edit @sites { Sites.erase(site, offset, share) }
   }
 }
 
-// Failing from the stop on is what ends the volume's call.
-Machine is Store {
-  fn load(edit self) -> Store.load {
-    _ = @share_of(0)
-    if @has_stopped { :failed } else { :loaded(@record) }
-  }
-
-  fn save(edit self, offset: Size, bytes: [u8]) -> Store.save {
-    share = @share_of(bytes.size)
-    if share > 0 {
-      @record.grow_to(offset + share, 0)
-      @record[offset..][..share].copy_from(bytes[..share])
-    }
-
-    if @has_stopped { :failed } else { :done }
-  }
-
-  fn truncate(edit self, size: Size) -> Store.truncate {
-    share = @share_of(@record.size - size)
-    @record.truncate(@record.size - share)
-    if @has_stopped { :failed } else { :done }
-  }
-}
-
-with Sites, Store = Machine {}
+with Store, Program = StoppableStore {}, Sites = StoppableSites {}
 
 // Returns whether the program stopped before the work was over.
 fn stops_in<E>(stop: Stop, work: fn() fails E) -> Bool {
-  Sites.stop = stop
-  work() catch _ { expect Sites.has_stopped }
-  Sites.stop = none
-  replace(edit Sites.has_stopped, false)
+  Store.calls_left = stop.calls
+  Store.last_share = :halves(stop.halves)
+  work() catch _ { expect Store.has_stopped() }
+  has_stopped = Store.has_stopped()
+  Store.calls_left = none
+  has_stopped
 }
 
 // From a fresh start each time, stops at every point of `work`, opens the store and runs `check`.
@@ -89,7 +54,7 @@ fn stop_everywhere<E>(
   loop {
     for halves in 0..=2 {
       Sites.sites = SimulatedSites.new()
-      Sites.record = []
+      Store.record = []
       var volume = start()
       if not stops_in(Stop { calls, halves }, () => work(edit volume)) {
         expect calls > 0
@@ -107,11 +72,11 @@ fn stop_everywhere<E>(
 
 // Opens the store, which gives the same volume even if that's stopped at any point and begun again.
 fn reopened() -> StoredVolume {
-  held = Sites.record
+  held = Store.record
   expected = outline(StoredVolume.open())
   for calls in 0..4 {
     for halves in 0..=2 {
-      Sites.record = held
+      Store.record = held
       _ = stops_in(Stop { calls, halves }, () => _ = StoredVolume.open())
       expect outline(StoredVolume.open()) == expected
     }
@@ -338,7 +303,7 @@ test "a rewrite of the record that's stopped loses no call" {
     },
     volume => {
       volume.withdraw(first, marae)
-      expect Sites.has_stopped or Sites.record.size < note.size
+      expect Store.has_stopped() or Store.record.size < note.size
     },
     volume => {
       expect bytes_in(edit volume, whole) == sevens
