@@ -3,12 +3,7 @@
 # rules than it does the tests here.
 set -eu
 
-package=$PWD
-work=$(mktemp -d)
-trap 'rm -rf "$work"' EXIT
-cd "$work"
-stet new . tool empty > /dev/null
-stet add "$package" local/residency > /dev/null
+. test/importer_setup
 
 cat > src/main.stet <<'STET'
 import local/residency { Rule, Span, Volume }
@@ -38,9 +33,7 @@ printed=$(stet run src/main.stet)
 [ "$printed" = "$expected" ] || { echo "the history printed as $printed"; exit 1; }
 
 # The same again with a store in a real file, where a second run has to find what the first did.
-sed 's|import residency/|import local/residency/|' "$package/demo/file_store.stet" > src/file_store.stet
-sed -i.bak '/may run nothing/a\
-  may edit volume.record' package.stet
+add_file_store
 cat > src/main.stet <<'STET'
 import local/residency { RangeId, Rule, Span, StoredVolume }
 import local/residency/simulated { SimulatedSites }

@@ -2,15 +2,8 @@
 # One program uses a record in a real file, while another keeps trying to create a volume there.
 set -eu
 
-package=$PWD
-work=$(mktemp -d)
-trap 'rm -rf "$work"' EXIT
-cd "$work"
-stet new . tool empty > /dev/null
-stet add "$package" local/residency > /dev/null
-sed 's|import residency/|import local/residency/|' "$package/demo/file_store.stet" > src/file_store.stet
-sed -i.bak '/may run nothing/a\
-  may edit volume.record' package.stet
+. test/importer_setup
+add_file_store
 
 cat > src/main.stet <<'STET'
 import local/residency { Options, RangeId, Rule, Span, StoredVolume }
