@@ -33,6 +33,15 @@ test "opening a path where there's no file leaves none" {
   expect Fs.files.is_empty()
 }
 
+test "a path whose folder is missing opens as empty, and no volume can be created there" {
+  with Store = FileStore { path: "missing/volume.record" } {
+    expect StoredVolume.open() fails :empty_store
+    expect StoredVolume.new() fails :store_failed
+  }
+
+  expect Fs.files.is_empty()
+}
+
 test "whatever the file holds, a refusal changes nothing on the disk" (seed: u64) {
   var rng = random.new(seed)
   _ = two_copies()

@@ -1,13 +1,14 @@
 // Steps keep what only taking a loss back could restore.
 
-import residency { Options, RangeId, StoredVolume }
+import residency { Location, Options, RangeId, StoredVolume }
 import residency/simulated { SimulatedSites, SimulatedStore }
 import residency/sites { Sites }
 import residency/store { Store }
 import ./helpers {
-  add, add_written, bytes_in, city, first, marae, office, rule, settled, sevens, span, whole,
+  add, add_written, bytes_in, city, first, marae, office, rule, second, settled, sevens, span,
+  whole,
 }
-import ./stored { restart }
+import ./stored { restart, written_at }
 
 with Sites = SimulatedSites.new(), Store = SimulatedStore.new()
 
@@ -180,4 +181,38 @@ test "a lost copy's room moves to free room, before any empty room is given up f
   _ = volume.settle()
   _ = add(edit volume, span(100, 200), [marae], 1)
   expect volume.plan().moves.map(move => move.action) == [:transfer(marae, city), :fill(marae)]
+}
+
+// The first range's only copy is at the marae, which is lost, and it also approves the office. The
+// second is at the city.
+fn lost_beside_another() -> StoredVolume {
+  var volume = written_at([marae])
+  volume.set_rule(first, rule([marae, office], 1))
+  _ = add(edit volume, span(100, 200), [city], 1)
+  volume.mark_lost(marae)
+  volume
+}
+
+test "a copy that could be brought back is erased even for another range's second copy" {
+  var volume = lost_beside_another()
+  volume.set_rule(second, rule([marae, city], 2))
+  expect settled(edit volume) == [(first, :lost, 100)]
+  expect volume.locations(second).map(each => each.fresh) == [[marae, city]]
+  expect volume.locations(first) == [Location { blocks: whole, fresh: [], stale: [office] }]
+
+  volume.take_back_loss(marae, note)
+  expect bytes_in(edit volume, whole) fails :lost(0)
+}
+
+test "unreadable blocks get the room of a lost copy once its loss is signed off" {
+  var volume = lost_beside_another()
+  volume.mark_down(city)
+  volume.set_rule(second, rule([marae, city], 1))
+  _ = volume.settle()
+  expect volume.write(100, [8]) fails :no_approved_room(100)
+
+  volume.sign_off(marae, "Shredded")
+  expect settled(edit volume) == [(first, :lost, 100), (second, :unreachable, 100)]
+  expect volume.locations(first) == [Location { blocks: whole, fresh: [], stale: [office] }]
+  expect volume.write(100, [8]) == 1
 }

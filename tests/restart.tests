@@ -4,10 +4,12 @@ import residency/simulated { SimulatedSites, SimulatedStore }
 import residency/sites { SiteId, Sites }
 import residency/store { Store }
 import ./helpers {
-  add, add_written, bytes_in, city, first, marae, office, rule, settled, sevens, site_calls, span,
+  add, add_written, bytes_in, city, first, marae, office, rule, second, settled, sevens, site_calls,
+  span,
 }
 import ./stored {
   churn_until_rewritten, expect_no_changed_byte_to_matter, outline, restart, three_stored_sites,
+  written_at,
 }
 
 with Sites = SimulatedSites.new(), Store = SimulatedStore.new()
@@ -222,6 +224,30 @@ test "empty room is still given up after a restart" {
   volume.set_rule(moving, rule([office], 1))
   _ = volume.settle()
   expect volume.range(moving).withdrawal(city) == :complete
+}
+
+test "after a restart, a new range's second copy still leaves room for a waiting range's first" {
+  var volume = written_at([marae])
+  volume.set_rule(first, rule([office], 1))
+  if each(false, true) { churn_until_rewritten(edit volume, city) }
+  restart(edit volume)
+
+  _ = add(edit volume, span(100, 200), [office, city], 2)
+  expect volume.locations(second).map(each => each.fresh + each.stale) == [[office]]
+  expect settled(edit volume) == [(second, :no_room, 100)]
+  expect volume.range(first).withdrawal(marae) == :complete
+}
+
+test "a long note outlasts a restart whole, though a printed history cuts it off" {
+  var volume = written_at([marae])
+  note = "x".repeat(1100) + " (Ōtaki)"
+  volume.mark_lost(marae)
+  volume.sign_off(marae, note)
+  restart(edit volume)
+
+  history = volume.range(first).history
+  expect history.last() == :signed_off(marae, note)
+  expect "{history}".ends_with("signed_off(0, \"{note.first_bytes(1000)}...\")]")
 }
 
 test "a store that fails stops the volume until it's opened again" {

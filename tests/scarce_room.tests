@@ -1,12 +1,14 @@
 import residency { Location, Options, Volume }
-import residency/simulated { SimulatedSites }
+import residency/simulated { SimulatedSites, SimulatedStore }
 import residency/sites { SiteId, Sites }
+import residency/store { Store }
 import ./helpers {
-  add, add_written, bytes_in, city, first, marae, office, rule, second, settled, span, three_sites,
-  with_empty_room,
+  add, add_written, bytes_in, city, first, marae, office, rule, second, settled, sevens, span,
+  three_sites, whole, with_empty_room,
 }
+import ./stored { written_at }
 
-with Sites = SimulatedSites.new()
+with Sites = SimulatedSites.new(), Store = SimulatedStore.new()
 
 test "empty room is given up for another range's withdrawal" {
   var volume = with_empty_room(three_sites(step_blocks: each(7, 256)))
@@ -230,4 +232,28 @@ test "lending a site also frees a withdrawal that another order of moves would h
   expect settled(edit volume) == []
   volume.withdraw(third, city)
   expect settled(edit volume) == [] and bytes_in(edit volume, span(0, 3)) == [7, 7, 7]
+}
+
+test "a withdrawal sticks if a new range takes its room first, until it's lent another site" {
+  var volume = written_at([marae])
+  volume.set_rule(first, rule([office], 1))
+  _ = add(edit volume, span(100, 200), [office], 1)
+  expect settled(edit volume) == [(first, :no_room, 100), (first, :unerased(marae), 100)]
+  expect bytes_in(edit volume, whole) == sevens
+
+  volume.set_rule(first, rule([office, city], 1))
+  expect settled(edit volume) == [] and volume.range(first).withdrawal(marae) == :complete
+}
+
+test "a withdrawal sticks if a second copy takes its room while its own site is down" {
+  var volume = written_at([marae])
+  _ = add(edit volume, span(100, 200), [city], 1)
+  volume.set_rule(first, rule([office], 1))
+  volume.set_rule(second, rule([office, city], 2))
+  volume.mark_down(marae)
+  _ = volume.settle()
+  volume.mark_up(marae)
+  expect settled(edit volume) == [(first, :no_room, 100), (first, :unerased(marae), 100)]
+  expect volume.locations(second).map(each => each.fresh) == [[office, city]]
+  expect bytes_in(edit volume, whole) == sevens
 }

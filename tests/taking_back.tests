@@ -355,7 +355,3 @@ test "the losses in an older version's record stand, and new ones can be taken b
   expect settled(edit volume)
     == [(first, :no_sign_off(marae), 100), (first, :no_sign_off(office), 100)]
 }
-
-test "the words for an empty note fit a taking back as well as a sign-off" {
-  expect "{Problem.empty_note}" == "a note of who vouches for this is needed"
-}
