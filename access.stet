@@ -143,10 +143,7 @@ fn Volume.write_first(edit self, id: RangeId, blocks: Span, bytes: [u8]) -> (Spa
   if copies == 0 {
     @distrust_torn(part, torn)
   } else if has_stale or not missed.is_empty() {
-    if was_unreadable {
-      @replan_if_short(id, part, copies)
-      @replan_if_in_the_way(id, part)
-    }
+    if was_unreadable { @review_schedule(id, part, copies) }
 
     @set_aside.clear(part)
     @table.set_states(part, replica => {

@@ -1,8 +1,4 @@
 // Planning moves, and carrying them out a step at a time.
-//
-// Anything that could make the plan wrong, such as a new rule or a site that fails, throws it away.
-// The table is right after every step, so the next plan goes on from there. A write to blocks that
-// can be read keeps it, since it reaches every approved copy, and so can only save some copying.
 
 part of residency
 
@@ -12,7 +8,7 @@ part of residency
 // only a little way ahead.
 pub fn Volume.plan(edit self) -> Plan {
   (plan, outlook) = planner.plan(@sites, @ranges, @table, @set_aside)
-  @follow(plan.moves, outlook)
+  @schedule = Schedule.of(plan.moves, outlook)
   plan
 }
 
@@ -22,21 +18,13 @@ pub fn Volume.plan(edit self) -> Plan {
 pub fn Volume.step(edit self) -> Move? fails K.Failure uses Sites {
   @keeper.check()
   loop {
-    @plan_ahead()
-    move = try @moves?.last()
-
+    move = try @next_move()
     carried_out = @carry_out(move)
     @commit()
 
     // If a site fails, it's marked down, so the next plan does without it.
     done = carried_out else continue
-
-    edit moves = @moves else panic("a step that succeeds keeps the plan")
-    _ = moves.pop()
-    if done != move.blocks {
-      moves.push(Move { ..move, blocks: move.blocks.rest_from(done.end) })
-    }
-
+    @schedule.advance(done)
     return Move { ..move, blocks: done }
   }
 }
@@ -48,54 +36,36 @@ pub fn Volume.settle(edit self) -> List<Shortfall> fails K.Failure uses Sites {
   @plan().shortfalls
 }
 
-// Leaves `moves` empty only if there's nothing more that can be done.
-fn Volume.plan_ahead(edit self) {
-  // A new plan would find these moves too, but would go through the whole volume for each write.
-  if @moves is some([]) and not @rewritten.is_empty() {
-    @moves = planner.relief(@sites, @ranges, @table, replace(edit @rewritten, [])).reversed()
-  }
+// Plans if it has to, and returns none only if there's nothing more that can be done.
+fn Volume.next_move(edit self) -> Move? {
+  loop {
+    match @schedule.next_task() {
+      :make(move) => return move
+      :nothing => return none
+      :plan_relief => @schedule.plan_relief(@sites, @ranges, @table)
+      :plan_afresh => {
+        (first_moves, outlook) = planner.first_moves(@sites, @ranges, @table, @set_aside)
+        @schedule = Schedule.of(first_moves, outlook)
 
-  if @moves is none or (@moves is some([]) and not @was_settled) {
-    (first_moves, outlook) = planner.first_moves(@sites, @ranges, @table, @set_aside)
-    @follow(first_moves, outlook)
-
-    // This clears the watchlist of ranges that have moved, so that `add_range` needn't.
-    _ = @is_any_range_waiting()
-  }
-}
-
-fn Volume.follow(edit self, moves: [Move], take outlook: Outlook) {
-  @moves = moves.reversed()
-  @was_settled = moves.is_empty()
-  @outlook = outlook
-  @rewritten.clear()
-}
-
-// Blocks that couldn't be read have just been written to so many sites. The plan has them last in
-// line for room. If they get all of it even so, its moves will copy them there. If they don't,
-// that's wrong now if they could have more copies and it has room to give out, or to take back.
-fn Volume.replan_if_short(edit self, id: RangeId, blocks: Span, copies: Size) {
-  if not @outlook.short.overlaps(blocks) { return }
-
-  rule = @range_at(id).rule
-  is_short = copies < min(rule.copies, rule.approved.count(site => @is_up(site)))
-  if is_short and (@outlook.may_reclaim or @moves?.last() is not none) { @moves = none }
-}
-
-// Blocks that couldn't be read have just been written. The plan left their set-aside copies in
-// place if it could, but their room is now free to move.
-fn Volume.replan_if_in_the_way(edit self, id: RangeId, blocks: Span) {
-  sites = @set_aside.within(blocks).map(((_, site)) => site)
-  if sites.any(site => @outlook.crowded.has(site)) {
-    @moves = none
-  } else if sites.any(site => @sites[index_of(site)].headroom() < 0) {
-    // Once this list is as large as the volume, a new plan costs no more.
-    if @rewritten.size < @ranges.size + @table.size() {
-      @rewritten.push((id, blocks))
-    } else {
-      @moves = none
+        // This clears the watchlist of ranges that have moved, so that `add_range` needn't.
+        _ = @is_any_range_waiting()
+      }
     }
   }
+}
+
+// Tells the schedule that blocks which couldn't be read have just been written to so many sites.
+// Call it while their copies are still set aside.
+fn Volume.review_schedule(edit self, id: RangeId, blocks: Span, copies: Size) {
+  @schedule.discard_if_short(blocks, copies, @ranges[u32(id)].rule, @sites)
+  set_aside_at = @set_aside.within(blocks).map(((_, site)) => site)
+  @schedule.note_movable(
+    id,
+    blocks,
+    set_aside_at,
+    @sites,
+    planning_cost: @ranges.size + @table.size(),
+  )
 }
 
 // Like `fill` and `erase`, this returns the start of the move that it did, or none if a new plan is
@@ -181,7 +151,7 @@ fn Volume.give_up(edit self, id: RangeId, blocks: Span, site: SiteId) -> Span? {
 
   extent = @table.first_in(blocks.first(@options.step_blocks))
   if extent.replica_at(site)?.state != :empty or @best_source(extent) is not none {
-    @moves = none
+    @schedule.discard()
     return none
   }
 

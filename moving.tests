@@ -435,7 +435,7 @@ test "writing lost blocks again costs no new plan if they get all the copies tha
   volume.set_rule(other, rule([city], 1))
   _ = volume.step()
   volume.write(0, blocks_of([1, 2]))
-  expect volume.moves is not none
+  expect volume.schedule.next_task() is :make(_)
 }
 
 test "a history doesn't say that a block was copied before it was erased, when it was after" {

@@ -11,8 +11,9 @@ import ./core/journal as journals { Journal }
 import ./core/keeper as keepers
 import ./core/placement
 import ./core/plan as plans
-import ./core/planner { Outlook }
+import ./core/planner
 import ./core/record { Change, Entry, SavedExtent, SavedLoss, SavedRange, SavedSite, Snapshot }
+import ./core/schedule { Schedule }
 import ./core/set_aside { SetAside, all_blocks }
 import ./core/site { Site, index_of }
 import ./core/space { Space }
@@ -121,13 +122,7 @@ pub unique type Volume<K: Keeper = NoStore> {
   // For each site whose latest loss can still be taken back, the ranges that have that loss.
   latest_losses: Map<SiteId, Set<RangeId>> = Map(),
   set_aside: SetAside = SetAside.new(),
-  // The moves that have been planned, with the next one last. It's none if a new plan is needed.
-  moves: List<Move>? = none,
-  // Whether the last plan had no moves. Any other may have been only the start of what's needed.
-  was_settled: Bool = false,
-  outlook: Outlook = Outlook {},
-  // Blocks that were set aside at a site that's past full, and have been written since that plan.
-  rewritten: List<(RangeId, Span)> = [],
+  schedule: Schedule = Schedule.new(),
   watchlist: Watchlist = Watchlist.new(),
 }
   // No block is in two ranges.
@@ -340,7 +335,7 @@ pub fn Volume.mark_lost(edit self, id: SiteId) fails Problem | K.Failure {
   @keeper.check()
   @check_site(id)
   @commit_ahead(:lost_revocably(id))
-  @moves = none
+  @schedule.discard()
   @sites[index_of(id)].space.distrust()
   @close_latest_loss(id)
   var told = Set<RangeId>()
@@ -464,7 +459,7 @@ fn Volume.add_unplaced_range(
   for site in rule.approved { @check_site(site) }
   if @range_overlapping(span) is some(other) { fail :overlaps(other) }
 
-  @moves = none
+  @schedule.discard()
   id = RangeId(u32(@ranges.size))
   @ranges.push(Range.new(name, guardians, span, rule))
   _ = @ranges_by_start.put(span.start, id)
@@ -498,7 +493,7 @@ pub fn Volume.set_rule(edit self, id: RangeId, rule: Rule) fails Problem | K.Fai
   for site in rule.approved { @check_site(site) }
 
   @commit_ahead(:rule_set(id, rule))
-  @moves = none
+  @schedule.discard()
   @watchlist.watch(id)
   @range_at(id).set_rule(rule)
   @table.set_states(@range_at(id).span, replica => {
@@ -545,7 +540,7 @@ pub fn Volume.destroy(edit self, id: RangeId) fails Problem | K.Failure {
   if @range(id).is_destroyed { return }
 
   @commit_ahead(:destroyed(id))
-  @moves = none
+  @schedule.discard()
   @range_at(id).destroy()
   @set_aside.clear(@range_at(id).span)
   @table.set_states(@range_at(id).span, _ => :stale)
@@ -579,7 +574,7 @@ fn Volume.set_up(edit self, site: SiteId, is_up: Bool) {
   if @is_up(site) == is_up { return }
   @sites[index_of(site)].is_up = is_up
   @keeper.note(:site_marked(site, is_up))
-  @moves = none
+  @schedule.discard()
   if not is_up { @watchlist.note_failure(site) }
 }
 

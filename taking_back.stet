@@ -57,7 +57,7 @@ pub fn Volume.take_back_loss(edit self, id: SiteId, note: Str) fails Problem | K
   told = @latest_losses.get(id) else fail :no_loss_to_take_back(id)
 
   @commit_ahead(:loss_taken_back(id, note))
-  @moves = none
+  @schedule.discard()
   for at, edit range in @ranges {
     invariant @keeper.is_saved()
     invariant every each in @ranges { agrees(old @table, each) }
@@ -109,6 +109,6 @@ fn Volume.close_latest_loss(edit self, site: SiteId) {
   if @latest_losses.swap_remove(site) is none { return }
 
   // The plan may have been sparing the site's copies.
-  if @set_aside.has_any(all_blocks, site) { @moves = none }
+  if @set_aside.has_any(all_blocks, site) { @schedule.discard() }
   @set_aside.remove(all_blocks, site)
 }

@@ -4,7 +4,7 @@
 
 part survey, room, empty_room, displacing
 
-import ../range { Range, RangeId }
+import ../range { Range, RangeId, Rule }
 import ../sites { SiteId }
 import ./extents { Extent, ExtentTable }
 import ./plan { Cause, Move, Plan, Reason, Shortfall }
@@ -188,7 +188,8 @@ fn Planner.plan_moves(edit self, table: ExtentTable, set_aside: SetAside) {
 
 fn Planner.note_short(edit self) {
   @outlook.short.add_all(@pieces.filter_map(piece => {
-    if piece.content is not :readable and piece.holders.size < @possible_copies(piece) {
+    if piece.content is not :readable
+        and piece.holders.size < possible_copies(@range(piece.range).rule, @sites) {
       piece.blocks
     } else {
       none
@@ -392,16 +393,16 @@ fn Planner.headroom(self, site: SiteId) -> Int {
   @free[index_of(site)] - @sites[index_of(site)].spare
 }
 
-fn Planner.possible_copies(self, piece: Piece) -> Int {
-  rule = @range(piece.range).rule
-  min(rule.copies, rule.approved.count(site => @is_up(site)))
+// Counts the copies that a rule could have now, if its sites had room.
+pub fn possible_copies(rule: Rule, sites: [Site]) -> Int {
+  min(rule.copies, rule.approved.count(site => sites[index_of(site)].is_up))
 }
 
 fn Planner.report_piece(edit self, piece: Piece) {
-  copies = @range(piece.range).rule.copies
-  possible = @possible_copies(piece)
+  rule = @range(piece.range).rule
+  possible = possible_copies(rule, @sites)
   @report(piece, :no_room, possible - piece.holders.size)
-  @report(piece, :too_few_sites, copies - possible)
+  @report(piece, :too_few_sites, rule.copies - possible)
   for site in piece.leaving { @report(piece, :unerased(site), 1) }
   match piece.content {
     :readable => {}
