@@ -125,7 +125,8 @@ pub fn first_moves(
 }
 
 // Plans just the moves of these blocks that would relieve full sites, at a cost that doesn't depend
-// on the rest of the volume. The blocks have to be readable, and no two spans may overlap.
+// on the rest of the volume. The blocks have to be readable, with no copy left to repair or to
+// erase as surplus, and no two spans may overlap.
 pub fn relief(
   sites: [Site],
   ranges: [Range],
@@ -134,9 +135,7 @@ pub fn relief(
 ) -> List<Move> {
   var planner = Planner.new(sites, ranges, most_splits: none)
   for (id, blocks) in spans {
-    for extent in table.within(blocks) {
-      planner.survey_extent(id, ranges[u32(id)], extent, [], Map())
-    }
+    for extent in table.within(blocks) { planner.add_piece(planner.start_piece(id, extent)) }
   }
 
   for at in 0..sites.size { planner.relieve(SiteId(u32(at))) }

@@ -58,7 +58,8 @@ pub fn Schedule.advance(edit self, done: Span) {
 }
 
 // Plans to move the rewritten blocks off full sites. A new plan would find these moves too, but
-// would go through the whole volume for each write.
+// would go through the whole volume for each write. The last plan's moves have to be done, so that
+// the blocks need nothing else.
 pub fn Schedule.plan_relief(edit self, sites: [Site], ranges: [Range], table: ExtentTable) {
   @moves = planner.relief(sites, ranges, table, replace(edit @rewritten, [])).reversed()
 }

@@ -8,13 +8,13 @@ fn Planner.survey(edit self, table: ExtentTable, set_aside: SetAside, id: RangeI
   fresh_blocks = if has_surplus { count_fresh(table, range.span) } else { Map() }
   for extent in table.within(range.placed()) {
     if @content_of(extent) is :readable {
-      @survey_extent(id, range, extent, [], fresh_blocks)
+      @survey_readable(id, extent, fresh_blocks)
       continue
     }
 
     for part in set_aside.extents(extent.span) {
       sites = part.replicas.map(replica => replica.site)
-      @survey_extent(id, range, Extent { ..extent, span: part.span }, sites, fresh_blocks)
+      @survey_unreadable(id, Extent { ..extent, span: part.span }, sites, fresh_blocks)
     }
   }
 
@@ -23,22 +23,43 @@ fn Planner.survey(edit self, table: ExtentTable, set_aside: SetAside, id: RangeI
   }
 }
 
-// If the blocks can't be read, `set_aside` has the sites where taking a loss back would restore
-// them.
-fn Planner.survey_extent(
+fn Planner.survey_readable(edit self, id: RangeId, extent: Extent, fresh_blocks: Map<SiteId, Int>) {
+  var piece = @start_piece(id, extent)
+  @erase_surplus(edit piece, extent, fresh_blocks)
+  for site in piece.holders {
+    if not extent.is_fresh_at(site) {
+      @add_move(Move { range: id, blocks: piece.blocks, action: :fill(site), reason: :out_of_date })
+    }
+  }
+
+  @add_piece(piece)
+}
+
+// `set_aside` has the sites where taking a loss back would restore the blocks.
+fn Planner.survey_unreadable(
   edit self,
   id: RangeId,
-  range: Range,
   extent: Extent,
   set_aside: [SiteId],
   fresh_blocks: Map<SiteId, Int>,
 ) {
+  var piece = @start_piece(id, extent)
+  piece.empty = piece.holders.filter(site => extent.replica_at(site)?.state == :empty)
+  piece.set_aside = piece.holders.filter(site => set_aside.has(site))
+  @erase_surplus(edit piece, extent, fresh_blocks)
+  @add_piece(piece)
+}
+
+// Sorts an extent's sites into holders and those that it's leaving. Any other withdrawn copy is
+// erased at once, or reported if its site is down.
+fn Planner.start_piece(edit self, id: RangeId, extent: Extent) -> Piece {
   var piece = Piece { range: id, blocks: extent.span, content: @content_of(extent) }
   for replica in extent.replicas {
     site = replica.site
+    is_approved = @range(id).approves(site)
     if not @is_up(site) {
-      if not range.approves(site) { @report(piece, :unerased(site), 1) }
-    } else if range.approves(site) {
+      if not is_approved { @report(piece, :unerased(site), 1) }
+    } else if is_approved {
       piece.holders.push(site)
     } else if replica.is_fresh() {
       piece.leaving.push(site)
@@ -47,35 +68,35 @@ fn Planner.survey_extent(
     }
   }
 
-  if range.is_destroyed { return }
+  piece
+}
 
-  if piece.holders.size > range.rule.copies {
-    // Favoring the same sites all through a range keeps it in few extents.
-    piece.holders.sort_by(
-      site => (
-        not (extent.is_fresh_at(site) or set_aside.has(site)),
-        -(fresh_blocks.get(site) else 0),
-        -@sites[index_of(site)].headroom(),
-      )
+// Favoring the sites that have the most of the range up to date keeps it in few extents.
+fn Planner.erase_surplus(
+  edit self,
+  edit piece: Piece,
+  extent: Extent,
+  fresh_blocks: Map<SiteId, Int>,
+) {
+  copies = @range(piece.range).rule.copies
+  if piece.holders.size <= copies { return }
+
+  best_first = piece.holders.sorted_by(
+    site => (
+      not (extent.is_fresh_at(site) or piece.set_aside.has(site)),
+      -(fresh_blocks.get(site) else 0),
+      -@sites[index_of(site)].headroom(),
     )
+  )
 
-    for site in piece.holders.split_off(range.rule.copies) {
-      @erase(id, piece.blocks, site, :surplus)
-    }
-
-    piece.holders.sort()
+  for site in best_first[copies..] {
+    piece.vacate(site)
+    @erase(piece.range, piece.blocks, site, :surplus)
   }
+}
 
-  if piece.content is not :readable {
-    piece.empty = piece.holders.filter(site => extent.replica_at(site)?.state == :empty)
-    piece.set_aside = piece.holders.filter(site => set_aside.has(site))
-  }
-
-  for site in piece.holders {
-    if piece.content is :readable and not extent.is_fresh_at(site) {
-      @add_move(Move { range: id, blocks: piece.blocks, action: :fill(site), reason: :out_of_date })
-    }
-  }
+fn Planner.add_piece(edit self, take piece: Piece) {
+  if @range(piece.range).is_destroyed { return }
 
   if edit @pieces.last() is some(last) and piece.continues(last) {
     last.blocks.end = piece.blocks.end
