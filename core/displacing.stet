@@ -29,10 +29,13 @@ fn Planner.displace(edit self, round: Round, take search: Search) -> Bool {
 fn Planner.search_past_set_aside(edit self, edit search: Search) -> (SiteId, Way?)? {
   loop {
     full = copy search.reached
-    for from in full { @reach_from(edit search, from, is_set_aside: true) }
+    for site in full { @reach_from(edit search, Source { site, kind: :set_aside }) }
     if @search_for_room(edit search, none) is some(site) { return (site, none) }
     if search.reached.first_where(each => @erase_early(each)) is some(site) { return (site, none) }
-    if @first_yielding(full, :displace) is some(site) { return (site, :displace) }
+    if @first_yielding(full, :move_over(:set_aside)) is some(site) {
+      return (site, :move_over(:set_aside))
+    }
+
     if @best_yielding(search.reached) is some((site, way)) { return (site, way) }
     if search.reached.size == full.size { return none }
   }

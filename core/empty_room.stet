@@ -7,9 +7,7 @@ type Way =
   // Its room at that site is empty.
   | give_up
   // Its room there isn't, but could move to where its empty room is now.
-  | move_over
-  // The same, but that erases a copy that's set aside.
-  | displace
+  | move_over(RoomKind)
 
 // Frees the room that a piece's first `count` blocks have at a site.
 fn Planner.yield_room(edit self, id: PieceId, site: SiteId, count: Size) {
@@ -25,7 +23,7 @@ fn Planner.yield_room(edit self, id: PieceId, site: SiteId, count: Size) {
 
 fn Piece.way_to_free(self, site: SiteId) -> Way? {
   if @empty.is_empty() or not @holders.has(site) { return none }
-  if @empty.has(site) { :give_up } else if @set_aside.has(site) { :displace } else { :move_over }
+  if @empty.has(site) { :give_up } else { :move_over(@room_at(site).kind) }
 }
 
 fn Planner.list_if_yielding(edit self, id: PieceId) {
@@ -51,7 +49,7 @@ fn Planner.first_yielding(edit self, sites: [SiteId], way: Way) -> SiteId? {
 
 // Returns one of these sites and the way to free it, without erasing a copy that's set aside.
 fn Planner.best_yielding(edit self, sites: [SiteId]) -> (SiteId, Way)? {
-  for way in [Way.give_up, Way.move_over] {
+  for way in [Way.give_up, Way.move_over(:ordinary)] {
     if @first_yielding(sites, way) is some(site) { return (site, way) }
   }
 

@@ -76,10 +76,8 @@ type Planner {
   round: Round? = none,
   outlook: Outlook = Outlook {},
   waiting: Candidates = Map(),
-  // By site, the pieces that could move from it. It's left empty until some piece has to.
-  movable: List<Candidates> = [],
-  // The same, for the pieces whose copy there is set aside. They aren't in `movable`.
-  displaceable: List<Candidates> = [],
+  // It's left empty until some piece has to move.
+  movable: Movable = Movable {},
   // For each site and way, a stack of the pieces that may be able to make room there.
   yielding: Map<(SiteId, Way), List<PieceId>> = Map(),
   moves: List<Move> = [],

@@ -6,8 +6,27 @@
 
 part of planner
 
+// Room that holds a set-aside copy can be moved too, but nothing can be copied from it. So that
+// erases what taking the loss back would have restored.
+type RoomKind = ordinary | set_aside
+
+// A site's room of one kind, which a piece could move out of.
+data Source { site: SiteId, kind: RoomKind }
+
+// The site has to be one of its holders.
+fn Piece.room_at(self, site: SiteId) -> Source {
+  Source { site, kind: if @set_aside.has(site) { :set_aside } else { :ordinary } }
+}
+
+// The pieces that could move, by their site and then by the kind of their room there.
+type Movable { by_site: List<[Candidates; 2]> = [] }
+
+fn Movable.out_of(self, source: Source) -> edit Candidates {
+  @by_site[index_of(source.site)][Int(source.kind)]
+}
+
 // How a search got to a site: a waiting piece wants it, or another site could send it a piece.
-type Origin = not_reached | wanted | sent_by(SiteId)
+type Origin = not_reached | wanted | sent_by(Source)
 
 // The sites that a search has reached, nearest first, and the origin of every site. Those before
 // `expanded` have no room, and have had their neighbors added.
@@ -38,17 +57,16 @@ fn Planner.search_for_room(edit self, edit search: Search, way: Way?) -> SiteId?
 
     from = search.reached[search.expanded]
     search.expanded += 1
-    @reach_from(edit search, from, is_set_aside: false)
+    @reach_from(edit search, Source { site: from, kind: :ordinary })
   }
 
   none
 }
 
-// Adds the sites that a piece could move to, if its copy at `from` is or isn't set aside.
-fn Planner.reach_from(edit self, edit search: Search, from: SiteId, is_set_aside: Bool) {
-  for to in @destinations(from, is_set_aside) {
-    if search.came_from[index_of(to)] is :not_reached
-        and @next_movable(from, to, is_set_aside) is not none {
+// Adds the sites that a piece could move to.
+fn Planner.reach_from(edit self, edit search: Search, from: Source) {
+  for to in @destinations(from) {
+    if search.came_from[index_of(to)] is :not_reached and @next_movable(from, to) is not none {
       search.came_from[index_of(to)] = :sent_by(from)
       search.reached.push(to)
     }
@@ -72,12 +90,10 @@ fn Planner.follow_chain(edit self, came_from: [Origin], room_at: SiteId, way: Wa
 
   var hops = List<Hop>(), site = room_at
   while came_from[index_of(site)] is :sent_by(from) {
-    piece = @next_movable(from, site)
-      else @next_movable(from, site, is_set_aside: true)
-      else panic("the search came this way")
-    hops.push(Hop { piece, from, to: site })
+    piece = @next_movable(from, site) else panic("the search came this way")
+    hops.push(Hop { piece, from: from.site, to: site })
     count = min(count, @pieces[piece].blocks.size())
-    site = from
+    site = from.site
   }
 
   waiting = @next_waiting(site) else panic("the search began at a site that's wanted")
@@ -105,62 +121,50 @@ fn Planner.transfer(edit self, hop: Hop, count: Size, reason: Reason) {
 }
 
 // Returns every site that a piece at `from` could move to, and perhaps some that none can any more.
-fn Planner.destinations(edit self, from: SiteId, is_set_aside: Bool = false) -> List<SiteId> {
-  if @movable.is_empty() {
-    @movable = @sites.map(_ => Candidates())
-    @displaceable = @movable
+fn Planner.destinations(edit self, from: Source) -> List<SiteId> {
+  if @movable.by_site.is_empty() {
+    @movable.by_site = @sites.map(_ => [Candidates(), Candidates()])
     for id in reverse 0..@pieces.size { @list_if_movable(u32(id)) }
   }
 
-  @movers(from, is_set_aside).keys()
-}
-
-fn Planner.movers(self, from: SiteId, is_set_aside: Bool) -> edit Candidates {
-  if is_set_aside { @displaceable[index_of(from)] } else { @movable[index_of(from)] }
+  @movable.out_of(from).keys()
 }
 
 fn Planner.list_if_movable(edit self, id: PieceId) {
-  if @movable.is_empty() { return }
+  if @movable.by_site.is_empty() { return }
 
   piece = @pieces[id]
   for to in @ranges[u32(piece.range)].rule.approved {
     if @may_go_to(piece, to) {
-      for from in piece.holders {
-        edit by_site = if piece.set_aside.has(from) { @displaceable } else { @movable }
-        by_site[index_of(from)].get_or_insert(to, []).push(id)
+      for site in piece.holders {
+        @movable.out_of(piece.room_at(site)).get_or_insert(to, []).push(id)
       }
     }
   }
 }
 
-fn Planner.next_movable(
-  edit self,
-  from: SiteId,
-  to: SiteId,
-  is_set_aside: Bool = false,
-) -> PieceId? {
+fn Planner.next_movable(edit self, from: Source, to: SiteId) -> PieceId? {
   loop {
-    id = try (try @movers(from, is_set_aside).get(to)).last()
+    id = try (try @movable.out_of(from).get(to)).last()
     piece = @pieces[id]
-    if piece.holders.has(from)
-        and piece.set_aside.has(from) == is_set_aside
-        and @may_go_to(piece, to) {
+    if piece.holders.has(from.site) and piece.room_at(from.site) == from and @may_go_to(piece, to) {
       return id
     }
 
-    _ = @movers(from, is_set_aside)[to].pop()
+    _ = @movable.out_of(from)[to].pop()
   }
 }
 
 // Moves data off a site that's past full, until it isn't. No other site is taken past full, so
 // nothing ever has to move back. A copy that's set aside stays, so the site may stay past full.
-fn Planner.relieve(edit self, from: SiteId) {
-  while @headroom(from) < 0 {
+fn Planner.relieve(edit self, full: SiteId) {
+  from = Source { site: full, kind: :ordinary }
+  while @headroom(full) < 0 {
     open = @destinations(from)
       .filter(site => @headroom(site) > 0 and @next_movable(from, site) is not none)
     to = @roomiest(open) else return
     piece = @next_movable(from, to) else panic("it's a destination")
-    count = min(@pieces[piece].blocks.size(), min(-@headroom(from), @headroom(to)))
-    @transfer(Hop { piece, from, to }, count, :site_full)
+    count = min(@pieces[piece].blocks.size(), min(-@headroom(full), @headroom(to)))
+    @transfer(Hop { piece, from: full, to }, count, :site_full)
   }
 }
