@@ -7,11 +7,7 @@ part of planner
 fn Planner.displace(edit self, round: Round, take search: Search) -> Bool {
   (site, way) = @search_past_set_aside(edit search) else return false
   @outlook.crowded.extend(search.reached[..search.expanded])
-
-  if not round.is_readable {
-    @note_reclaimable(round)
-    return false
-  }
+  if not @ask_to_reclaim(round) { return false }
 
   // Pieces that are leaving these sites may yet free some room, so they have their turn first.
   if round.must_make_way and search.reached.any(each => not @is_wanted[index_of(each)]) {

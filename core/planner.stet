@@ -210,27 +210,39 @@ fn Planner.make_way(edit self) {
   }
 }
 
-// Gives one more copy to as much of the round's pieces as there's room for. Empty room is given up
-// only once there's no other, and set-aside copies after that, and both only for data that can be
-// copied.
+// Gives one more copy to as much of the round's pieces as there's room for. Each means of making
+// room is tried only once those before it have run out.
 fn Planner.add_copies(edit self, round: Round) {
   @start_round(round)
+  loop {
+    // First comes room that's free, or that a withdrawn copy can leave early.
+    var search = @use_up_room(way: none) else return
 
-  var way: Way? = none
+    // Then empty room is given up.
+    while @best_yielding(search.reached) is some((_, way)) {
+      if not @ask_to_reclaim(round) { break }
+      search = @use_up_room(way) else return
+    }
+
+    // Set-aside copies go last, and only for one chain before the others are tried again.
+    if not @displace(round, search) { return }
+  }
+}
+
+// Gives waiting pieces the room that's free or that others can yield in `way`, and erases withdrawn
+// copies early whenever that runs out. It returns the search that found no more, or none if
+// planning has been cut short.
+fn Planner.use_up_room(edit self, way: Way?) -> Search? {
   while not @is_cut_short() {
     var search = @start_search()
     if @search_for_room(edit search, way) is some(site) {
       @follow_chain(search.came_from, site, way)
     } else if not search.reached.any(site => @erase_early(site)) {
-      way = @best_yielding(search.reached)?.1
-      if way is not none and not round.is_readable {
-        @note_reclaimable(round)
-        way = none
-      }
-
-      if way is none and not @displace(round, search) { return }
+      return search
     }
   }
+
+  none
 }
 
 fn Planner.start_round(edit self, round: Round) {
@@ -239,9 +251,12 @@ fn Planner.start_round(edit self, round: Round) {
   for id in reverse 0..@pieces.size { @list_if_waiting(u32(id)) }
 }
 
-// The round's pieces could have more room if they could be read. With none, they can't be written.
-fn Planner.note_reclaimable(edit self, round: Round) {
-  if round.holders > 0 { @outlook.may_reclaim = true }
+// Returns whether the round may have room that's held for unreadable blocks, which goes only to
+// data that can be copied. If it may not, the outlook notes that writing its pieces would change
+// that. Those with no holders can't be written.
+fn Planner.ask_to_reclaim(edit self, round: Round) -> Bool {
+  if not round.is_readable and round.holders > 0 { @outlook.may_reclaim = true }
+  round.is_readable
 }
 
 fn Planner.add_copy(edit self, id: PieceId, site: SiteId, count: Size) {
