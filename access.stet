@@ -102,103 +102,89 @@ fn Volume.write_first(edit self, id: RangeId, blocks: Span, bytes: [u8]) -> (Spa
     }
   }
 
+  delivery = @deliver(id, blocks, bytes)
+  for miss in delivery.misses {
+    if delivery.has_failed_at(miss.site) { @set_up(miss.site, false) }
+  }
+
+  if delivery.copies == 0 {
+    @distrust_torn(delivery)
+  } else if not delivery.is_clean() {
+    if delivery.was_unreadable { @review_schedule(id, delivery.blocks, delivery.copies) }
+    @trust_only_written(delivery)
+  }
+
+  (delivery.blocks, delivery.copies)
+}
+
+// Sends the first extent in `blocks` to each site that may have it. It changes no copy's state.
+fn Volume.deliver(edit self, id: RangeId, blocks: Span, bytes: [u8]) -> Delivery {
   extent = @table.first_in(blocks)
-  part = extent.span
-
-  // While all is well, these lists don't allocate and the table isn't touched.
-  var missed = List<SiteId>(), failed = List<SiteId>(), torn = List<SiteId>(), has_stale = false
-  for at, replica in extent.replicas {
-    invariant every i in 0..at {
-      missed.has(extent.replicas[i].site)
-        or any Volume.store(_, _, to, stored, _) returned :done {
-          to.site == extent.replicas[i].site and stored == part
-        }
-    }
-
-    invariant has_stale or every i in 0..at { extent.replicas[i].is_fresh() }
-
-    has_stale = has_stale or not replica.is_fresh()
-    if not @may_write(id, replica.site) {
-      missed.push(replica.site)
+  was_all_fresh = extent.replicas.all(replica => replica.is_fresh())
+  was_unreadable = not was_all_fresh and @best_source(extent) is none
+  var delivery = Delivery { blocks: extent.span, was_all_fresh, was_unreadable }
+  for replica in extent.replicas {
+    site = replica.site
+    if not @may_write(id, site) {
+      delivery.misses.push(Miss { site, kind: :skipped })
       continue
     }
 
-    if K.has_store {
-      reached =
-        extent.replicas[..=at].filter(each => torn.has(each.site) or not missed.has(each.site))
-      @keeper.save(@write_precautions(extent, reached, failed))
-    }
-
-    outcome = @store(id, replica, part, bytes)
-    if outcome is not :done {
-      failed.push(replica.site)
-      missed.push(replica.site)
-      if outcome is :interrupted { torn.push(replica.site) }
+    if K.has_store { @keeper.save(@write_precautions(extent, delivery, site)) }
+    match @store(id, replica, extent.span, bytes) {
+      :done => delivery.copies += 1
+      :down => delivery.misses.push(Miss { site, kind: :refused })
+      :interrupted => delivery.misses.push(Miss { site, kind: :torn })
     }
   }
 
-  copies = extent.replicas.size - missed.size
-  was_unreadable = has_stale and @best_source(extent) is none
-  for site in failed { @set_up(site, false) }
-  if copies == 0 {
-    @distrust_torn(part, torn)
-  } else if has_stale or not missed.is_empty() {
-    if was_unreadable { @review_schedule(id, part, copies) }
-
-    @set_aside.clear(part)
-    @table.set_states(part, replica => {
-      if torn.has(replica.site) { return :stale }
-      if missed.has(replica.site) { replica.outdated() } else { :current }
-    })
-
-    @note_states(part)
-  }
-
-  (part, copies)
+  delivery
 }
 
 // If the program stops during a write, the copies may differ. Any one that was up to date has only
 // old and new bytes, so the best of those is kept, and steps repair the rest from it. Room that the
 // write may have reached is no longer empty, and a copy that may differ is no longer set aside.
-fn Volume.write_precautions(
-  self,
-  extent: Extent,
-  reached: [Replica],
-  failed: [SiteId],
-) -> List<Change> {
+fn Volume.write_precautions(self, extent: Extent, so_far: Delivery, next: SiteId) -> List<Change> {
   kept = extent.replicas
     .filter(replica => replica.is_fresh())
     .min_by(
-      replica => (failed.has(replica.site) or not @is_up(replica.site), replica.state is :withdrawn)
+      each => (so_far.has_failed_at(each.site) or not @is_up(each.site), each.state is :withdrawn)
     )
   var changes = extent.replicas
     .filter(replica => if replica.is_fresh() {
       replica != kept
     } else {
-      replica.state is :empty and reached.has(replica)
+      replica.state is :empty and so_far.may_have_reached(replica.site, next)
     })
     .map(replica => Change.state_set(extent.span, replica.site, :stale))
-  if extent.replicas.all(replica => replica.is_fresh()) { return changes }
+  if so_far.was_all_fresh { return changes }
 
-  spoiled =
-    @set_aside.spoiled(extent.span, kept?.site, site => reached.any(each => each.site == site))
+  spoiled = @set_aside.spoiled(extent.span, kept?.site, site => so_far.may_have_reached(site, next))
   for (blocks, site) in spoiled { changes.push(:state_set(blocks, site, :stale)) }
   changes
 }
 
+// After a write that some site took, no other copy is up to date, or can be brought back.
+fn Volume.trust_only_written(edit self, delivery: Delivery) {
+  @set_aside.clear(delivery.blocks)
+  @table.set_states(delivery.blocks, replica => delivery.state_of(replica))
+  @note_states(delivery.blocks)
+}
+
 // After a write that no site finished, the copies that it never reached are still good. If there
 // are none, one torn copy is kept, since that's all there is, and every later read has to agree.
-fn Volume.distrust_torn(edit self, blocks: Span, torn: [SiteId]) {
-  for site in torn {
+fn Volume.distrust_torn(edit self, delivery: Delivery) {
+  blocks = delivery.blocks
+  for miss in delivery.misses {
     extent = @table.first_in(blocks)
-    if extent.replica_at(site)?.state == :stale { continue }
-    if not extent.is_fresh_at(site) or extent.replicas.count(replica => replica.is_fresh()) > 1 {
-      @set_state(blocks, site, :stale)
+    if miss.kind is not :torn or extent.replica_at(miss.site)?.state == :stale { continue }
+    if not extent.is_fresh_at(miss.site) or extent.replicas.count(each => each.is_fresh()) > 1 {
+      @set_state(blocks, miss.site, :stale)
     }
   }
 
   kept = @table.first_in(blocks).replicas.first_where(replica => replica.is_fresh())?.site
-  for (part, site) in @set_aside.spoiled(blocks, kept, site => torn.has(site)) {
+  for (part, site) in @set_aside.spoiled(blocks, kept, site => delivery.is_torn_at(site)) {
     @set_state(part, site, :stale)
   }
 }

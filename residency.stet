@@ -6,6 +6,7 @@ part access, moving, restart, snapshot, taking_back
 
 import bytes as encoding
 import sorted { SortedMap }
+import ./core/delivery { Delivery, Miss }
 import ./core/extents { Extent, ExtentTable, Replica, State }
 import ./core/journal as journals { Journal }
 import ./core/keeper as keepers
