@@ -109,6 +109,7 @@ fn Volume.write_first(edit self, id: RangeId, blocks: Span, bytes: [u8]) -> (Spa
 
   if delivery.copies == 0 {
     @distrust_torn(delivery)
+    @drop_spoiled(delivery)
   } else if not delivery.is_clean() {
     if delivery.was_unreadable { @review_schedule(id, delivery.blocks, delivery.copies) }
     @trust_only_written(delivery)
@@ -160,7 +161,7 @@ fn Volume.write_precautions(self, extent: Extent, so_far: Delivery, next: SiteId
   if so_far.was_all_fresh { return changes }
 
   spoiled = @set_aside.spoiled(extent.span, kept?.site, site => so_far.may_have_reached(site, next))
-  for (blocks, site) in spoiled { changes.push(:state_set(blocks, site, :stale)) }
+  for (blocks, site) in spoiled { changes.push(no_longer_set_aside(blocks, site)) }
   changes
 }
 
@@ -174,18 +175,28 @@ fn Volume.trust_only_written(edit self, delivery: Delivery) {
 // After a write that no site finished, the copies that it never reached are still good. If there
 // are none, one torn copy is kept, since that's all there is, and every later read has to agree.
 fn Volume.distrust_torn(edit self, delivery: Delivery) {
-  blocks = delivery.blocks
   for miss in delivery.misses {
-    extent = @table.first_in(blocks)
-    if miss.kind is not :torn or extent.replica_at(miss.site)?.state == :stale { continue }
-    if not extent.is_fresh_at(miss.site) or extent.replicas.count(each => each.is_fresh()) > 1 {
-      @set_state(blocks, miss.site, :stale)
-    }
-  }
+    if miss.kind is not :torn { continue }
 
-  kept = @table.first_in(blocks).replicas.first_where(replica => replica.is_fresh())?.site
-  for (part, site) in @set_aside.spoiled(blocks, kept, site => delivery.is_torn_at(site)) {
-    @set_state(part, site, :stale)
+    extent = @table.first_in(delivery.blocks)
+    becomes_stale = if extent.is_fresh_at(miss.site) {
+      extent.replicas.count(replica => replica.is_fresh()) > 1
+    } else {
+      extent.replica_at(miss.site)?.state == :empty
+    }
+
+    if becomes_stale { @set_state(extent.span, miss.site, :stale) }
+  }
+}
+
+// After `distrust_torn`, a set-aside copy that may differ from the one that's read can no longer be
+// brought back.
+fn Volume.drop_spoiled(edit self, delivery: Delivery) {
+  kept = @table.first_in(delivery.blocks).replicas.first_where(replica => replica.is_fresh())?.site
+  spoiled = @set_aside.spoiled(delivery.blocks, kept, site => delivery.is_torn_at(site))
+  for (blocks, site) in spoiled {
+    @set_aside.remove(blocks, site)
+    @keeper.note(no_longer_set_aside(blocks, site))
   }
 }
 

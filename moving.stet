@@ -139,6 +139,7 @@ fn Volume.fill(edit self, id: RangeId, blocks: Span, site: SiteId, limit: Size) 
     return none
   }
 
+  @set_aside.remove(part, site)
   @set_state(part, site, :current)
   part
 }
@@ -219,7 +220,11 @@ fn Volume.wipe(edit self, id: RangeId, replica: Replica, blocks: Span) -> Bool {
   outcome =
     Sites.erase(replica.site, @offset_at(replica, blocks), @bytes_between(blocks.start, blocks.end))
   if outcome is not :done {
-    if outcome is :interrupted { @set_state(blocks, replica.site, replica.outdated()) }
+    if outcome is :interrupted {
+      @set_aside.remove(blocks, replica.site)
+      @set_state(blocks, replica.site, replica.outdated())
+    }
+
     @set_up(replica.site, false)
     return false
   }

@@ -13,7 +13,9 @@ import ./core/keeper as keepers
 import ./core/placement
 import ./core/plan as plans
 import ./core/planner
-import ./core/record { Change, Entry, SavedExtent, SavedLoss, SavedRange, SavedSite, Snapshot }
+import ./core/record {
+  Change, Entry, SavedExtent, SavedLoss, SavedRange, SavedSite, Snapshot, no_longer_set_aside,
+}
 import ./core/schedule { Schedule }
 import ./core/set_aside { SetAside, all_blocks }
 import ./core/site { Site, index_of }
@@ -579,9 +581,10 @@ fn Volume.set_up(edit self, site: SiteId, is_up: Bool) {
   if not is_up { @watchlist.note_failure(site) }
 }
 
-// Whatever the state, the copy can no longer be brought back by taking a loss back.
 fn Volume.set_state(edit self, blocks: Span, site: SiteId, state: State) {
-  @set_aside.remove(blocks, site)
+  // On record, this change also means that the copy isn't set aside.
+  proved require every block in blocks.start..blocks.end { not @set_aside.has(block, site) }
+
   @table.set_state(blocks, site, state)
   @keeper.note(:state_set(blocks, site, state))
 }

@@ -138,7 +138,10 @@ fn replay(edit volume: Volume, change: Change) fails Problem {
       if not volume.sites[index_of(replica.site)].space.can_allocate(room) { fail :bad_record }
       volume.occupy(id, blocks, replica)
     }
-    :state_set(blocks, site, state) => volume.set_state(blocks, site, state)
+    :state_set(blocks, site, state) => {
+      volume.set_aside.remove(blocks, site)
+      volume.set_state(blocks, site, state)
+    }
     :erased(id, blocks, site) => {
       volume.check_range(id)
       replica = held_copy(volume.table, volume.ranges[u32(id)], site, blocks)

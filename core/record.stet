@@ -63,3 +63,8 @@ pub type Change =
   | erased(RangeId, Span, SiteId)
   // The blocks are the site's own.
   | scrubbed(SiteId, Span)
+
+// This has no case of its own. A set-aside copy is stale already, so its state doesn't change.
+pub fn no_longer_set_aside(blocks: Span, site: SiteId) -> Change {
+  :state_set(blocks, site, :stale)
+}
