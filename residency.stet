@@ -2,7 +2,7 @@
 
 pub module
 
-part access, moving, restart, snapshot, taking_back
+part access, losses, moving, restart, snapshot
 
 import bytes as encoding
 import sorted { SortedMap }
@@ -296,127 +296,6 @@ pub fn Volume.mark_up(edit self, id: SiteId) fails Problem | K.Failure {
   @check_site(id)
   @set_up(id, true)
   @commit()
-}
-
-// Stops trusting what a site holds now, as when its disk has been replaced. That doesn't count as
-// erasing it, so a range that has room there can't complete a withdrawal from the site until
-// `sign_off`. In case the disk was restored from a backup, steps erase all of its free room that
-// the volume has ever used, and none of that is handed out until they have.
-pub fn Volume.mark_lost(edit self, id: SiteId) fails Problem | K.Failure {
-  // Each range that has any room there is told, whatever the room holds, and no other is.
-  claim if succeeds {
-    every at, was in old @ranges {
-      @ranges[at].history
-        == if was.blocks_at(id) > 0 { was.history + [:lost(id)] } else { was.history }
-    }
-  }
-
-  // No copy there counts as up to date any more, so none is read until it has been written again.
-  claim if succeeds {
-    every block in 0..block_limit { not @table.is_fresh_at(block, id) }
-  }
-
-  // Taking it back can only affect those ranges, and the copies that were up to date until now.
-  claim if succeeds {
-    @latest_losses.get(id) is some(told)
-      and every at, was in old @ranges { told.has(RangeId(u32(at))) == (was.blocks_at(id) > 0) }
-  }
-
-  claim if succeeds {
-    every block in 0..block_limit {
-      every site: SiteId {
-        @set_aside.has(block, site)
-          == if site == id {
-            (old @table).is_fresh_at(block, id)
-          } else {
-            (old @set_aside).has(block, site)
-          }
-      }
-    }
-  }
-
-  @keeper.check()
-  @check_site(id)
-  @commit_ahead(:lost_revocably(id))
-  @schedule.discard()
-  @sites[index_of(id)].space.distrust()
-  @close_latest_loss(id)
-  var told = Set<RangeId>()
-  for at, edit range in @ranges {
-    invariant @keeper.is_saved()
-    invariant every each in @ranges { agrees(@table, each) }
-    invariant every i, was in old @ranges {
-      if i >= at {
-        identical(@ranges[i], was)
-      } else {
-        @ranges[i].history
-          == if was.blocks_at(id) > 0 { was.history + [:lost(id)] } else { was.history }
-      }
-    }
-
-    invariant every i in 0..at {
-      every block in @ranges[i].span.start..@ranges[i].span.end {
-        not @table.is_fresh_at(block, id)
-      }
-    }
-
-    invariant every i, was in old @ranges {
-      told.has(RangeId(u32(i))) == (i < at and was.blocks_at(id) > 0)
-    }
-
-    invariant every block in 0..block_limit {
-      every site: SiteId {
-        was = (old @table).replica_at(block, site)
-        if site != id {
-          @set_aside.has(block, site) == (old @set_aside).has(block, site)
-            and @table.replica_at(block, site) == was
-        } else if @set_aside.has(block, id) {
-          (old @table).is_fresh_at(block, id) and @table.replica_at(block, id)?.state == :stale
-        } else {
-          @table.is_fresh_at(block, id) == (old @table).is_fresh_at(block, id)
-        }
-      }
-    }
-
-    if range.has_room_at(id) {
-      held = @table.blocks_at(id, range.span)
-      @set_aside.add_fresh(@table, range.span, id)
-      @table.set_states(range.span, replica => if replica.site == id {
-        replica.outdated()
-      } else {
-        replica.state
-      })
-
-      range.record_loss(id, held)
-      told.add(RangeId(u32(at)))
-    }
-  }
-
-  @latest_losses[id] = told
-}
-
-// Records that the disks that a site has lost so far were wiped or destroyed. The note says who
-// vouches for that, and goes into the history of each range that has such a loss. It erases
-// nothing, so the site may be down.
-pub fn Volume.sign_off(edit self, id: SiteId, note: Str) fails Problem | K.Failure {
-  claim succeeds == (u32(id) < old @sites.size and not note.is_empty() and @keeper.is_working())
-  claim if fails { @is_unchanged_from(old self) }
-  claim if succeeds { not @latest_losses.has(id) }
-  claim if succeeds {
-    every at, was in old @ranges {
-      every site: SiteId {
-        lacks_sign_off(@ranges[at].history, site)
-          == (site != id and lacks_sign_off(was.history, site))
-      }
-    }
-  }
-
-  @keeper.check()
-  @check_site(id)
-  if note.is_empty() { fail :empty_note }
-  @commit_ahead(:signed_off(id, note))
-  @close_latest_loss(id)
-  for edit range in @ranges { range.record_sign_off(id, note) }
 }
 
 // Puts `span` in the care of its guardians, and gives its copies the blank room that's free at the
