@@ -233,22 +233,6 @@ fn Volume.wipe(edit self, id: RangeId, replica: Replica, blocks: Span) -> Bool {
   true
 }
 
-// Frees the room of blocks that a site has erased.
-fn Volume.release(edit self, id: RangeId, erased: Replica, blocks: Span) {
-  proved require u32(id) < @ranges.size and @ranges[u32(id)].span.covers(blocks)
-  proved require @table.has(blocks, erased)
-  claim Range.record_erasure.calls.size <= 1
-  claim before Range.record_erasure(_, site, counted) { site == erased.site and counted == blocks }
-
-  @set_aside.remove(blocks, erased.site)
-  @table.remove(blocks, erased.site)
-  room = Span { start: blocks.start + erased.shift, end: blocks.end + erased.shift }
-  @sites[index_of(erased.site)].space.release(room)
-  @ranges[u32(id)].record_erasure(erased.site, blocks)
-  @watchlist.note_erasure(id, erased.site)
-  @keeper.note(:erased(id, blocks, erased.site))
-}
-
 // Erases the start of `room`, which is in the site's own blocks, so that it can be handed out.
 fn Volume.scrub(edit self, site: SiteId, room: Span) -> Span? {
   spec block_size = old @options.block_size

@@ -1,8 +1,11 @@
 // A block volume that keeps each range of its data at the sites that the range's guardians approve.
+//
+// This file has the volume's state, and the claims that every call keeps. The calls are in its
+// parts.
 
 pub module
 
-part access, losses, moving, restart, snapshot
+part access, allocation, losses, moving, problems, range_calls, restart, site_calls, snapshot
 
 import bytes as encoding
 import sorted { SortedMap }
@@ -65,52 +68,6 @@ pub data Options {
   step_blocks: Positive = 256,
   // A site counts as full once this much of it is used, and sheds any more if it can.
   full_percent: Percent = 90,
-}
-
-pub type Problem =
-  | unknown_site(SiteId)
-  | unknown_range(RangeId)
-  | site_too_large
-  | empty_range
-  | overlaps(RangeId)
-  | destroyed(RangeId)
-  | partial_block
-  | empty_note
-  | no_loss_to_take_back(SiteId)
-  | store_failed
-  | empty_store
-  | store_in_use
-  | bad_record
-  // Each of the rest names the first block that it's about.
-  | unmapped(Int)
-  | unreachable(Size)
-  | lost(Size)
-  | no_approved_room(Size)
-  | write_failed(Size)
-
-Problem is Shown {
-  fn text(self) -> Text {
-    match self {
-      :unknown_site(site) => "the volume has no site {u32(site)}"
-      :unknown_range(range) => "the volume has no range {u32(range)}"
-      :site_too_large => "a site can hold at most 2^56 bytes"
-      :empty_range => "a range needs at least one block"
-      :overlaps(range) => "those blocks overlap range {u32(range)}"
-      :destroyed(range) => "range {u32(range)} has been destroyed"
-      :partial_block => "the data isn't a whole number of blocks"
-      :empty_note => "a note of who vouches for this is needed"
-      :no_loss_to_take_back(site) => "site {u32(site)} has no loss that can be taken back"
-      :store_failed => "the store has failed, and has to be opened again"
-      :empty_store => "the store holds no volume"
-      :store_in_use => "the store isn't empty"
-      :bad_record => "the store's record is damaged, or isn't a volume's"
-      :unmapped(block) => "block {block} isn't in any range"
-      :unreachable(block) => "every up-to-date copy of block {block} is at a site that's down"
-      :lost(block) => "every up-to-date copy of block {block} has been lost"
-      :no_approved_room(block) => "block {block} has no room at an approved site that's up"
-      :write_failed(block) => "no approved site took block {block}"
-    }
-  }
 }
 
 // It's unique because two copies of a volume would each give away the same room at the sites.
@@ -261,285 +218,5 @@ pub fn Volume.new(options: Options = Options {}) -> Volume<K> fails K.Failure {
   Volume { keeper: K.start(options), options }
 }
 
-// Adds a blank site with room for `capacity` blocks. It gets no data until a rule approves it.
-pub fn Volume.add_site(edit self, name: Str, capacity: Size) -> SiteId fails Problem | K.Failure {
-  @keeper.check()
-  if capacity > block_limit / @options.block_size { fail :site_too_large }
-
-  @commit_ahead(:site_added(name, capacity))
-  spare = capacity - capacity * @options.full_percent / 100
-  @sites.push(Site { name, space: Space.new(capacity), spare })
-  SiteId(u32(@sites.size - 1))
-}
-
-// The capacity and the amount used are in blocks.
-pub data SiteStatus { name: Text, capacity: Size, used: Size, is_up: Bool }
-
-pub fn Volume.site(self, id: SiteId) -> SiteStatus fails Problem {
-  @check_site(id)
-  site = @sites[index_of(id)]
-  capacity = site.space.capacity
-  SiteStatus { name: site.name, capacity, used: capacity - site.space.free(), is_up: site.is_up }
-}
-
-// Stops using a site until `mark_up`. A site that fails a call is marked down without being asked.
-pub fn Volume.mark_down(edit self, id: SiteId) fails Problem | K.Failure {
-  @keeper.check()
-  @check_site(id)
-  @set_up(id, false)
-  @commit()
-}
-
-// Starts using a site again, which must still have its data. If it doesn't, call `mark_lost` first.
-pub fn Volume.mark_up(edit self, id: SiteId) fails Problem | K.Failure {
-  @keeper.check()
-  @check_site(id)
-  @set_up(id, true)
-  @commit()
-}
-
-// Puts `span` in the care of its guardians, and gives its copies the blank room that's free at the
-// sites they approve. Its blocks read as zeros until they're written. If another range is waiting
-// for room for a first approved copy, this one gets only its own first, and steps make the rest.
-pub fn Volume.add_range(edit self, name: Str, guardians: Str, span: Span, rule: Rule) -> RangeId
-    fails Problem | K.Failure {
-  claim if succeeds {
-    u32(result) == old @ranges.size
-      and @ranges.size == old @ranges.size + 1
-      and @ranges[u32(result)].span == span
-      and @ranges[u32(result)].rule.is_same_as(rule)
-  }
-
-  claim @keeps_rules(old self, changed: none)
-  claim if fails and @keeper.is_working() { identical(self, old self) }
-
-  @keeper.check()
-  id = @add_unplaced_range(name, guardians, span, rule)
-  copies = if @is_any_range_waiting() { 1 } else { rule.copies }
-  for chosen in placement.place(@sites, span, @range_at(id).rule.approved, copies) {
-    var rest = chosen.blocks
-    while not rest.is_empty() {
-      // Blank room is already a good copy of a range that's new.
-      placed = @reserve(id, chosen.site, rest, rest.size(), :current)
-      rest = rest.rest_from(placed.end)
-    }
-  }
-
-  if not @range_at(id).unplaced().is_empty() { @watchlist.watch(id) }
-  @commit()
-  id
-}
-
-fn Volume.add_unplaced_range(
-  edit self,
-  name: Str,
-  guardians: Str,
-  span: Span,
-  rule: Rule,
-) -> RangeId fails Problem {
-  if span.is_empty() { fail :empty_range }
-  for site in rule.approved { @check_site(site) }
-  if @range_overlapping(span) is some(other) { fail :overlaps(other) }
-
-  @schedule.discard()
-  id = RangeId(u32(@ranges.size))
-  @ranges.push(Range.new(name, guardians, span, rule))
-  _ = @ranges_by_start.put(span.start, id)
-  @keeper.note(:range_added(name, guardians, span, rule))
-  id
-}
-
-// Replaces a range's rule. It binds every write from now on, whether or not there's room to meet
-// it.
-pub fn Volume.set_rule(edit self, id: RangeId, rule: Rule) fails Problem | K.Failure {
-  claim if succeeds { @ranges[u32(id)].rule.is_same_as(rule) }
-  claim @keeps_rules(old self, changed: id)
-  claim if fails { @is_unchanged_from(old self) }
-
-  // It makes no old copy count as up to date, and no good one count as old.
-  claim every block in 0..block_limit {
-    every site: SiteId {
-      @table.is_fresh_at(block, site) == (old @table).is_fresh_at(block, site)
-    }
-  }
-
-  // A lack of room is never a reason to refuse.
-  claim succeeds
-    == (u32(id) < old @ranges.size
-      and not (old @ranges)[u32(id)].is_destroyed
-      and every site in rule.approved { u32(site) < old @sites.size }
-      and @keeper.is_working())
-
-  @keeper.check()
-  if @range(id).is_destroyed { fail :destroyed(id) }
-  for site in rule.approved { @check_site(site) }
-
-  @commit_ahead(:rule_set(id, rule))
-  @schedule.discard()
-  @watchlist.watch(id)
-  @range_at(id).set_rule(rule)
-  @table.set_states(@range_at(id).span, replica => {
-    if not replica.is_fresh() { return replica.state }
-    if rule.approved.has(replica.site) { :current } else { :withdrawn }
-  })
-}
-
-// Takes one site off a range's list, if it's on it. `Range.withdrawal` says when that's complete.
-pub fn Volume.withdraw(edit self, id: RangeId, site: SiteId) fails Problem | K.Failure {
-  claim if succeeds { not @ranges[u32(id)].rule.approved.has(site) }
-  claim if succeeds {
-    was = (old @ranges)[u32(id)].rule
-    now = @ranges[u32(id)].rule
-    now.copies == was.copies and every other: SiteId {
-      other == site or now.approved.has(other) == was.approved.has(other)
-    }
-  }
-
-  claim @keeps_rules(old self, changed: id)
-  claim if fails { @is_unchanged_from(old self) }
-  claim succeeds
-    == (u32(id) < old @ranges.size and u32(site) < old @sites.size and @keeper.is_working())
-
-  @keeper.check()
-  @check_site(site)
-  rule = @range(id).rule
-  if rule.approved.has(site) {
-    @set_rule(id, Rule { ..rule, approved: rule.approved.filter(other => other != site) })
-  }
-}
-
-// Withdraws a range from every site, and lets even its last copy be erased. This can't be undone.
-// The range keeps its history, and its blocks, so that an old address can't reach others' data.
-pub fn Volume.destroy(edit self, id: RangeId) fails Problem | K.Failure {
-  claim if succeeds {
-    @ranges[u32(id)].is_destroyed and @ranges[u32(id)].rule.approved.is_empty()
-  }
-
-  claim @keeps_rules(old self, changed: id)
-  claim succeeds == (u32(id) < old @ranges.size and @keeper.is_working())
-
-  @keeper.check()
-  if @range(id).is_destroyed { return }
-
-  @commit_ahead(:destroyed(id))
-  @schedule.discard()
-  @range_at(id).destroy()
-  @set_aside.clear(@range_at(id).span)
-  @table.set_states(@range_at(id).span, _ => :stale)
-}
-
-// Gives a range's name, guardians, rule, withdrawals and history.
-pub fn Volume.range(self, id: RangeId) -> read Range fails Problem {
-  @check_range(id)
-  @range_at(id)
-}
-
-// Blocks that lie side by side at each of their sites. The `fresh` sites have the latest data. The
-// `stale` ones have room for the blocks, and may hold older data, but aren't read.
-pub data Location { blocks: Span, fresh: List<SiteId>, stale: List<SiteId> }
-
-// Says where each part of a range is held now.
-pub fn Volume.locations(self, id: RangeId) -> List<Location> fails Problem {
-  @table.within(@range(id).span).map(extent => Location {
-    blocks: extent.span,
-    fresh: extent.replicas.filter(replica => replica.is_fresh()).map(replica => replica.site),
-    stale: extent.replicas.filter(replica => not replica.is_fresh()).map(replica => replica.site),
-  })
-}
-
 // Counts the entries in the extent table, including those for gaps between ranges.
 pub fn Volume.extent_count(self) -> Int { @table.size() }
-
-fn Volume.is_up(self, site: SiteId) -> Bool { @sites[index_of(site)].is_up }
-
-fn Volume.set_up(edit self, site: SiteId, is_up: Bool) {
-  if @is_up(site) == is_up { return }
-  @sites[index_of(site)].is_up = is_up
-  @keeper.note(:site_marked(site, is_up))
-  @schedule.discard()
-  if not is_up { @watchlist.note_failure(site) }
-}
-
-fn Volume.set_state(edit self, blocks: Span, site: SiteId, state: State) {
-  // On record, this change also means that the copy isn't set aside.
-  proved require every block in blocks.start..blocks.end { not @set_aside.has(block, site) }
-
-  @table.set_state(blocks, site, state)
-  @keeper.note(:state_set(blocks, site, state))
-}
-
-fn Volume.is_any_range_waiting(edit self) -> Bool {
-  @watchlist.is_any_waiting(@sites, @ranges, @table)
-}
-
-// Gives a site the first of `blocks`, up to `limit` of them, and returns those that it got. The
-// site has to have some blank room, and none of the blocks yet.
-fn Volume.reserve(
-  edit self,
-  id: RangeId,
-  site: SiteId,
-  blocks: Span,
-  limit: Size,
-  state: State,
-) -> Span {
-  require u32(id) < @ranges.size, @ranges[u32(id)].span.covers(blocks)
-  claim result.start == blocks.start and result.size() <= limit
-  claim every block in result.start..result.end {
-    @table.replica_at(block, site) == @table.replica_at(result.start, site)
-  }
-
-  claim every block in 0..block_limit {
-    every other: SiteId {
-      other == site or @table.replica_at(block, other) == (old @table).replica_at(block, other)
-    }
-  }
-
-  continuing = @continuation(site, blocks.start)
-  space = @sites[index_of(site)].space
-  run = space.best_run(blocks.size(), continuing) else panic("a site is only chosen if it has room")
-  placed = blocks.first(min(limit, run.size()))
-  @occupy(id, placed, Replica { shift: run.start - placed.start, site, state })
-  placed
-}
-
-// The replica's room has to be the start of a blank run.
-fn Volume.occupy(edit self, id: RangeId, blocks: Span, replica: Replica) {
-  require u32(id) < @ranges.size, @ranges[u32(id)].span.covers(blocks)
-
-  room = replica.room_for(blocks) else panic("a blank run is within its site")
-  @sites[index_of(replica.site)].space.allocate(room)
-  @table.add(blocks, replica)
-
-  // allow(slow-guard): the loop is only over one range's approved sites.
-  @ranges[u32(id)].record_placement(replica.site, blocks)
-  @keeper.note(:placed(id, blocks, replica))
-}
-
-// Returns where `block` would have to go at a site to lie right after the block before it.
-fn Volume.continuation(self, site: SiteId, block: Size) -> Size? {
-  if block == 0 { return none }
-  before = @table.first_in(Span { start: block - 1, end: block })
-  block + (try before.replica_at(site)).shift
-}
-
-// Returns the last range that has any of these blocks.
-fn Volume.range_overlapping(self, blocks: Span) -> RangeId? {
-  claim if result is some(id) {
-    u32(id) < @ranges.size and @ranges[u32(id)].span.overlaps(blocks)
-  } else {
-    every range in @ranges { not range.span.overlaps(blocks) }
-  }
-
-  id = (try @ranges_by_start.iter().less_than(blocks.end).descending().first()).value
-  if @range_at(id).span.end > blocks.start { id } else { none }
-}
-
-fn Volume.range_at(self, id: RangeId) -> edit Range { @ranges[u32(id)] }
-
-fn Volume.check_range(self, id: RangeId) fails Problem {
-  if u32(id) >= @ranges.size { fail :unknown_range(id) }
-}
-
-fn Volume.check_site(self, id: SiteId) fails Problem {
-  if index_of(id) >= @sites.size { fail :unknown_site(id) }
-}
