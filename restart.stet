@@ -12,6 +12,7 @@ pub type StoredVolume = Volume<InStore>
 // For code that takes either kind of volume, as in `fn report<K: Keeper>(volume: Volume<K>)`.
 pub trait Keeper = keepers.Keeper
 
+// core/keeper.stet implements these two keepers, and says why they have to be declared here.
 pub data NoStore {}
 
 pub type InStore {

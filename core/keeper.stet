@@ -3,6 +3,10 @@
 // This is a volume's type parameter, and not an optional field, so that a program whose volumes
 // have no store doesn't have to provide the Store port, or allow for waits and failures that can't
 // happen.
+//
+// `NoStore` and `InStore` are declared in restart.stet, since a public type whose methods use a
+// port has to be in a public module. They can't be implemented there too, as that would make the
+// record's own types, such as `Change`, public.
 
 import bytes
 import ../residency { InStore, NoStore, Options, Problem }
