@@ -48,7 +48,6 @@ fn restore(snapshot: Snapshot) -> Volume fails Problem {
     }
 
     if saved_range(volume.range(id), volume.table) != saved { fail :bad_record }
-    volume.watchlist.watch(id)
   }
 
   for at, site in snapshot.sites {
@@ -97,7 +96,7 @@ fn restore_history(edit volume: Volume, saved: SavedRange) -> RangeId fails Prob
     done = volume.range(id).history.size
   }
 
-  // A history doesn't give the order of the list.
+  // A history doesn't give the order of the list. This also puts the range on the watchlist.
   if not volume.range(id).is_destroyed { volume.set_rule(id, saved.rule) }
   id
 }
