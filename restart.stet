@@ -20,7 +20,7 @@ pub type InStore {
   internal unsaved: List<Change> = [],
   // As it is on record.
   internal if_stopped: List<Change> = [],
-  // How many extents the volume had at the last snapshot.
+  // The volume's `estimated_size` at the last snapshot.
   internal snapshot_extents: Int = 1,
   // The record may then be behind the volume, or end in a torn save.
   internal has_failed: Bool = false,
@@ -56,12 +56,13 @@ pub fn Volume.open() -> StoredVolume fails Problem uses Store {
 // Puts all that the volume has done so far on record.
 fn Volume.commit(edit self) fails K.Failure {
   @keeper.save([])
-  extents = @saved_extents()
+  extents = @estimated_size()
   if @keeper.is_overgrown(extents) { @keeper.rewrite(@snapshot(), extents) }
 }
 
-// One that's set aside takes about an eighth as much of a snapshot as one in the table.
-fn Volume.saved_extents(self) -> Int { @table.size() + @set_aside.size() / 8 }
+// Estimates how large a snapshot would be, in extents. One that's set aside takes about an eighth
+// as much as one in the table.
+fn Volume.estimated_size(self) -> Int { @table.size() + @set_aside.size() / 8 }
 
 // Puts a change on record before it's made, so that if the store fails, nobody is shown a decision
 // that a restart would forget.
@@ -100,7 +101,7 @@ type Rebuilt { volume: Volume, precautions: List<Change>, snapshot_extents: Int 
 fn rebuild(entries: [[u8]]) -> Rebuilt fails Problem {
   snapshot = encoding.try_decode<Snapshot>(entries[0]) else fail :bad_record
   var volume = restore(snapshot) catch _ { fail :bad_record }
-  snapshot_extents = volume.saved_extents()
+  snapshot_extents = volume.estimated_size()
   var if_stopped = List<Change>()
   for encoded in entries[1..] {
     entry = encoding.try_decode<Entry>(encoded) else fail :bad_record

@@ -39,7 +39,7 @@ pub trait Keeper: Owned {
   // next save, opening makes the changes in `if_stopped` too.
   save(edit self, take if_stopped: List<Change>) fails Self.Failure
 
-  // Whether it's time to rewrite the record, now that the volume has so many extents.
+  // Whether it's time to rewrite the record, now that a snapshot would take about so many extents.
   is_overgrown(self, extents: Int) -> Bool
 
   // Makes this the whole record. It has to be of the volume that's on record already.
