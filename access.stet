@@ -120,11 +120,28 @@ fn Volume.write_first(edit self, id: RangeId, blocks: Span, bytes: [u8]) -> (Spa
 
 // Sends the first extent in `blocks` to each site that may have it. It changes no copy's state.
 fn Volume.deliver(edit self, id: RangeId, blocks: Span, bytes: [u8]) -> Delivery {
+  claim if succeeds {
+    (result.copies > 0) == (Volume.store(_, _, _, _, _) returned :done)
+  }
+
+  // Each copy either took the write, or is listed as having missed it.
+  claim if succeeds {
+    every block in result.blocks.start..result.blocks.end {
+      every site: SiteId {
+        if @table.replica_at(block, site) is some(replica) {
+          (replica.is_fresh() or not result.was_all_fresh) and accounts_for(result, site)
+        }
+      }
+    }
+  }
+
   extent = @table.first_in(blocks)
   was_all_fresh = extent.replicas.all(replica => replica.is_fresh())
   was_unreadable = not was_all_fresh and @best_source(extent) is none
   var delivery = Delivery { blocks: extent.span, was_all_fresh, was_unreadable }
-  for replica in extent.replicas {
+  for at, replica in extent.replicas {
+    invariant every i in 0..at { accounts_for(delivery, extent.replicas[i].site) }
+
     site = replica.site
     if not @may_write(id, site) {
       delivery.misses.push(Miss { site, kind: :skipped })
@@ -140,6 +157,13 @@ fn Volume.deliver(edit self, id: RangeId, blocks: Span, bytes: [u8]) -> Delivery
   }
 
   delivery
+}
+
+spec fn accounts_for(delivery: Delivery, site: SiteId) -> Bool {
+  (any miss in delivery.misses { miss.site == site })
+    or any Volume.store(_, _, to, stored, _) returned :done {
+      to.site == site and stored == delivery.blocks
+    }
 }
 
 // If the program stops during a write, the copies may differ. Any one that was up to date has only

@@ -136,6 +136,7 @@ pub unique type Volume<K: Keeper = NoStore> {
     set_state,
     write,
     write_first,
+    trust_only_written,
     fill,
     carry_out,
     step,
