@@ -151,10 +151,6 @@ pub fn Volume.locations(self, id: RangeId) -> List<Location> fails Problem {
   })
 }
 
-fn Volume.is_any_range_waiting(edit self) -> Bool {
-  @watchlist.is_any_waiting(@sites, @ranges, @table)
-}
-
 // Returns the last range that has any of these blocks.
 fn Volume.range_overlapping(self, blocks: Span) -> RangeId? {
   claim if result is some(id) {

@@ -221,3 +221,9 @@ pub fn Volume.new(options: Options = Options {}) -> Volume<K> fails K.Failure {
 
 // Counts the entries in the extent table, including those for gaps between ranges.
 pub fn Volume.extent_count(self) -> Int { @table.size() }
+
+// Unless this file has a method that edits a volume, check takes the spec functions of the
+// `every method` claims to be unused, though they're proved of the methods in every part.
+fn Volume.is_any_range_waiting(edit self) -> Bool {
+  @watchlist.is_any_waiting(@sites, @ranges, @table)
+}
