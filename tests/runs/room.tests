@@ -15,7 +15,7 @@ pub type Outset {
   pub will_fail: Bool,
   standings: List<Standing>,
   displaced: Int,
-  unreplaced: List<Shortfall>,
+  unreplaced: Unerased,
 }
 
 pub fn Outset.of<K: Keeper>(world: World<K>) -> Outset {
@@ -36,7 +36,7 @@ pub fn check_room<K: Keeper>(world: World<K>, outset: Outset, shortfalls: [Short
     demands.increment((each.range, world.collections[each.range].copies, each.pinned))
   }
 
-  expect missing == world.fewest_missing(demands, shortfalls)
+  expect missing == world.fewest_missing(demands, unerased_in(shortfalls))
   world.check_fair(if outset.will_fail { world.standings() } else { outset.standings }, shortfalls)
   if world.displaced > outset.displaced and not outset.will_fail {
     world.check_room_was_needed(outset.standings, outset.unreplaced)
@@ -61,15 +61,27 @@ pub fn check_first_copies_came_first<K: Keeper>(
     if was.range == world.collections.size - 1 { was.copies = min(was.copies, 1) }
   }
 
-  world.check_turn(1, before, world.standings(), shortfalls)
+  world.check_turn(Turn { is_readable: true, copies: 1 }, before, world.standings(), shortfalls)
 }
 
 // So many of a range's blocks that each want so many copies, and have to keep those at these sites.
 type Demands = Map<(Int, Int, List<SiteId>), Int>
 
+// By site, how many blocks are taken up by withdrawn copies, and so can't meet any demand.
+type Unerased = Map<SiteId, i128>
+
+fn unerased_in(shortfalls: [Shortfall]) -> Unerased {
+  var unerased = Unerased()
+  for each in shortfalls {
+    if each.cause is :unerased(site) { unerased.get_or_insert(site, 0) += each.blocks }
+  }
+
+  unerased
+}
+
 // Rule 5. Take any group of sites. The copies that can't go outside it, less its room, have to be
 // missing. By the max-flow min-cut theorem, the worst group gives the fewest that can be missing.
-fn World.fewest_missing(self, demands: Demands, shortfalls: [Shortfall]) -> i128 {
+fn World.fewest_missing(self, demands: Demands, unerased: Unerased) -> i128 {
   up = @sites.filter(site => @is_up(site))
   var worst: i128 = 0
   for bits in 0..1 << @sites.size {
@@ -82,7 +94,7 @@ fn World.fewest_missing(self, demands: Demands, shortfalls: [Shortfall]) -> i128
 
     for site in group {
       missing -= @volume.site(site).capacity
-      missing += shortfalls.filter(each => each.cause == :unerased(site)).sum(each => each.blocks)
+      missing += unerased.get(site) else 0
     }
 
     worst = max(worst, missing)
@@ -133,26 +145,39 @@ fn World.check_fair(self, before: [Standing], shortfalls: [Shortfall]) {
   }
 
   expect given_up <= made
-  for turn in 1..=2 * most_copies { @check_turn(turn, before, after, shortfalls) }
+  for is_readable in [true, false] {
+    for copies in 1..=most_copies {
+      @check_turn(Turn { is_readable, copies }, before, after, shortfalls)
+    }
+  }
+}
+
+// In a turn at scarce room, the blocks that can or can't be read are brought up to so many copies.
+data Turn { is_readable: Bool, copies: Int }
+
+// Counts the copies that a block may have by the end of this turn, if its rule asks for so many.
+fn Turn.due_to(self, block: Standing) -> Int {
+  if block.is_readable == @is_readable { return @copies }
+  if block.is_readable { most_copies } else { 0 }
 }
 
 fn World.check_turn(
   self,
-  turn: Int,
+  turn: Turn,
   before: [Standing],
   after: [Standing],
   shortfalls: [Shortfall],
 ) {
   var demands = Demands(), missing = 0
   for at, was in before {
-    due = if was.is_readable { turn } else { turn - most_copies }
-    had = if due <= 0 { after[at].kept } else { min(was.copies, after[at].copies) }
+    due = turn.due_to(was)
+    had = if due == 0 { after[at].kept } else { min(was.copies, after[at].copies) }
     wanted = due.clamp(had, @collections[was.range].copies)
-    demands.increment((was.range, wanted, if turn > most_copies { after[at].pinned } else { [] }))
+    demands.increment((was.range, wanted, if turn.is_readable { [] } else { after[at].pinned }))
     missing += max(wanted - after[at].copies, 0)
   }
 
-  expect missing == @fewest_missing(demands, shortfalls)
+  expect missing == @fewest_missing(demands, unerased_in(shortfalls))
 }
 
 // A site stays past full only if none of its data may go to a site that isn't full, apart from what
@@ -176,15 +201,13 @@ fn World.is_pinned(self, site: SiteId, location: Location) -> Bool {
     .all(block => not @is_readable(block, location) and @may_be_restored(site, block))
 }
 
-// Lists the withdrawn copies that keep their room until they've been replaced.
-fn World.unreplaced(self) -> List<Shortfall> {
-  var unerased = List<Shortfall>()
+// Counts the withdrawn copies that keep their room until they've been replaced.
+fn World.unreplaced(self) -> Unerased {
+  var unerased = Unerased()
   for place in @places(@window) {
     :held(range, location) = place else continue
     if not @holders(range, location).is_empty() { continue }
-    for site in location.fresh {
-      unerased.push(Shortfall { range: id_of(range), cause: :unerased(site), blocks: 1 })
-    }
+    for site in location.fresh { unerased.get_or_insert(site, 0) += 1 }
   }
 
   unerased
@@ -192,7 +215,7 @@ fn World.unreplaced(self) -> List<Shortfall> {
 
 // Rule 13. Steps have erased something to make room, which taking a loss back would have restored.
 // So with all of that left in place, there can't have been room for the copies that there are now.
-fn World.check_room_was_needed(self, before: [Standing], unreplaced: [Shortfall]) {
+fn World.check_room_was_needed(self, before: [Standing], unreplaced: Unerased) {
   var demands = Demands()
   for at, now in @standings() {
     was = before[at]
