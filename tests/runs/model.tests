@@ -310,6 +310,21 @@ pub fn World.check_read(edit self, blocks: Span) {
   }
 }
 
+// A read asks only one site. This reads each site alone, so that a bad copy can't hide behind a
+// good one. Every site has to be up.
+pub fn World.check_every_copy(edit self) {
+  for site in copy @sites {
+    for other in @sites.filter(each => each != site) { @mark_down(other) }
+    for range in 0..@collections.size {
+      for location in @volume.locations(id_of(range)) {
+        if location.fresh.has(site) { @check_read(location.blocks) }
+      }
+    }
+
+    for other in copy @sites { @bring_up(other) }
+  }
+}
+
 pub fn World.mark_lost(edit self, site: SiteId, is_mistake: Bool) {
   var loss = Loss { is_mistake }
   for range in 0..@collections.size {
