@@ -81,7 +81,7 @@ fn Planner.erase_surplus(
   copies = @range(piece.range).rule.copies
   if piece.holders.size <= copies { return }
 
-  best_first = piece.holders.sorted_by(
+  piece.holders.sort_by(
     site => (
       not (extent.is_fresh_at(site) or piece.set_aside.has(site)),
       -(fresh_blocks.get(site) else 0),
@@ -89,10 +89,12 @@ fn Planner.erase_surplus(
     )
   )
 
-  for site in best_first[copies..] {
+  for site in piece.holders.split_off(copies) {
     piece.vacate(site)
     @erase(piece.range, piece.blocks, site, :surplus)
   }
+
+  piece.holders.sort()
 }
 
 fn Planner.add_piece(edit self, take piece: Piece) {
