@@ -22,6 +22,7 @@
 - **Waiting ranges.** A range is waiting for a first approved copy if it approves any site, and has blocks that have never had room, or that are at a withdrawn site and have no room at an approved one that's up.
 - **Withdrawn copies.** One is erased once it's been replaced. It goes sooner if an approved copy is up to date, and either its site's room is needed or it can't be replaced, and the missing copies are then reported. An only copy that has no approved room stays, with a shortfall, and only `destroy` can have it erased. Until it's erased, a withdrawn copy is read if no approved one can be.
 - **Pending withdrawals.** Only the site's own answer to an erase counts, so a withdrawal from a site that never comes back stays pending. Approving the site again calls it off.
+- **Histories.** One gives the order of each block's events, and no times. A move's steps are joined into one event, so events about different blocks may be out of order.
 - **Who may change a rule.** The package records who the guardians are, and the program that imports it has to check that a change comes from them.
 
 ### Room
@@ -39,7 +40,7 @@
 ### Losses
 - **Lost blocks.** They fail to read until they're written again, or their loss is taken back. Losing a disk doesn't count as erasing it. A range has the loss even if it's destroyed, or its room there wasn't up to date.
 - **Scrubbing.** A copy waits only for the scrubbing of the room that it needs, and the rest is scrubbed after every other move. Room that's waiting counts as free.
-- **Sign-offs.** One covers a site's earlier losses only, and may come before or after the withdrawal and the erase. Reads, writes and repairs never wait for one, except as rule 13 says. Any note but an empty one is accepted.
+- **Sign-offs.** One covers a site's earlier losses only, and may come before or after the withdrawal and the erase. Reads, writes and repairs never wait for one, except as rule 13 says. Any note but an empty one is accepted. A withdrawal that lacks a sign-off has a shortfall for it, even while it's still pending. That counts each block that the lost disks had room for, once.
 - **Taking a loss back.** That can be done even if no range had room at the site. A copy that's brought back follows its range's rule as it is now, so it may be withdrawn or surplus, and a destroyed range gets none back. One that has missed a write, or may have been partly erased, isn't brought back even if there's no other.
 
 ### The store
