@@ -20,7 +20,7 @@
 ### Ranges and withdrawals
 - **New ranges.** A range takes its room whether or not it's written. Blocks that have never had room read as zeros. A destroyed range's block numbers aren't used again.
 - **Waiting ranges.** A range is waiting for a first approved copy if it approves any site, and has blocks that have never had room, or that are at a withdrawn site and have no room at an approved one that's up.
-- **Withdrawn copies.** One is erased once it's been replaced. It goes sooner if an approved copy is up to date, and either its site's room is needed or it can't be replaced, and the missing copies are then reported. An only copy that has no approved room stays, with a shortfall, and only `destroy` can have it erased. Until it's erased, a withdrawn copy is read if no approved one can be.
+- **Withdrawn copies.** One is erased once it's been replaced. It goes sooner if an approved copy is up to date, and either its site's room is needed or it can't be replaced, and the missing copies are then reported. If it's the only up-to-date copy and no approved site has room, it stays, with a shortfall, unless the guardians call `destroy`. Until it's erased, a withdrawn copy is read if no approved one can be.
 - **Pending withdrawals.** Only the site's own answer to an erase counts, so a withdrawal from a site that never comes back stays pending. Approving the site again calls it off.
 - **Histories.** One gives the order of each block's events, and no times. A move's steps are joined into one event, so events about different blocks may be out of order.
 - **Who may change a rule.** The package records who the guardians are, and the program that imports it has to check that a change comes from them.
